@@ -1,0 +1,45 @@
+// The polynomials that a reader can make: f(x) = (x − p₁)(x − p₂)…(x − pₙ) + lift.
+//
+// The curve is threaded through its pegs, which sit on a rail at the height of the lift. Pegs and
+// lift are whole numbers of tenths, so that a double root is exactly one, and not a near miss.
+import ./wide { Wide }
+
+pub const peg_limit = 20
+pub const lift_limit = 30
+pub const fewest_pegs = 2
+pub const most_pegs = 5
+
+pub type Peg = Int where -peg_limit <= it <= peg_limit
+pub type Lift = Int where -lift_limit <= it <= lift_limit
+pub data Curve { pegs: List<Peg>, lift: Lift = 0 } where fewest_pegs <= pegs.size <= most_pegs
+
+// A point of the curve, and the slope there.
+pub data Tangent { x: F64, height: F64, slope: F64 }
+
+pub fn from_tenths(tenths: Int) -> F64 { F64(tenths) / 10.0 }
+
+pub fn Curve.tangent(self, x: F64) -> Tangent {
+  claim identical(result.x, x)
+
+  // Each factor is 10x − peg, since a peg is exact in tenths. `scale` takes the tens out again.
+  x_in_tenths = wide.exact_product(x, 10.0)
+  var product = Wide { head: 1.0 }, derivative = Wide { head: 0.0 }, scale = 1.0
+  for peg in @pegs {
+    factor = x_in_tenths.plus(Wide { head: -F64(peg) })
+    derivative = derivative.times(factor).plus(product)
+    product = product.times(factor)
+    scale *= 10.0
+  }
+
+  lifted = product.plus(Wide { head: F64(@lift) * scale / 10.0 })
+  Tangent { x, height: lifted.head / scale, slope: derivative.head * 10.0 / scale }
+}
+
+pub fn Curve.height(self, x: F64) -> F64 { @tangent(x).height }
+
+// The places that have a peg, from left to right, and how many pegs each one has.
+pub fn Curve.stacks(self) -> List<(Peg, Int)> {
+  var counts = Map<Peg, Int>()
+  for peg in @pegs.sorted() { counts.get_or_insert(peg, 0) += 1 }
+  counts.map((peg, count) => (peg, count))
+}

@@ -1,0 +1,95 @@
+import big { Integer }
+
+test "the roots of x² − 2 are right to the last digit or so" {
+  [left, right] = find_roots(Curve { pegs: [0, 0], lift: -20 }) else panic("two roots")
+  expect left.x.is_near(-(2.0.sqrt()), 3e-16) and right.x.is_near(2.0.sqrt(), 3e-16)
+}
+
+test "a valley that's lifted to the axis is one double root, and then none" {
+  expect find_roots(Curve { pegs: [-10, 10], lift: 9 }).map(root => root.multiplicity) == [1, 1]
+  [root] = find_roots(Curve { pegs: [-10, 10], lift: 10 }) else panic("one root")
+  expect root.multiplicity == 2 and root.x.abs() < 1e-15
+  expect find_roots(Curve { pegs: [-10, 10], lift: 11 }).is_empty()
+}
+
+test "double roots are found where they're irrational" {
+  // (x + 1.5)(x + 0.5)(x − 0.5)(x − 1.5) + 1 is (x² − 1.25)².
+  roots = find_roots(Curve { pegs: [-15, -5, 5, 15], lift: 10 })
+  expect roots.map(root => root.multiplicity) == [2, 2]
+  expect roots[1].x.is_near(1.25.sqrt(), 3e-16)
+}
+
+test "stacked pegs make a flat spot, which is a multiple root only on the axis" {
+  expect flat_spots(Curve { pegs: [3, 3, 3], lift: 10 }) == [0.3]
+  expect find_roots(Curve { pegs: [3, 3, 3] }) == [Root { x: 0.3, multiplicity: 3 }]
+  expect find_roots(Curve { pegs: [3, 3, 3], lift: 10 }).map(root => root.multiplicity) == [1]
+}
+
+test "the furthest roots that a reader can make are found" {
+  expect find_roots(Curve { pegs: [20, 20], lift: -30 })[1].x.is_near(2.0 + 3.0.sqrt(), 1e-15)
+}
+
+test "no root is missed or invented, by Sturm's exact count" (curve: Curve) { check_roots(curve) }
+
+// These have many double roots, which random curves seldom do.
+test "nor is one on any symmetric quartic with pegs on the halves" {
+  for inner in 0..=20 by 5 {
+    for outer in inner..=20 by 5 {
+      for lift in -30..=30 {
+        check_roots(Curve { pegs: [-outer, -inner, inner, outer], lift })
+      }
+    }
+  }
+}
+
+fn check_roots(curve: Curve) {
+  roots = find_roots(curve)
+  expect roots.size == count_by_sturm(curve)
+  expect roots.sum(root => root.multiplicity) % 2 == curve.pegs.size % 2
+  for i, root in roots {
+    expect i == 0 or roots[i - 1].x < root.x
+    expect curve.height(root.x).abs() < 1e-13
+  }
+}
+
+// The curve's coefficients as a polynomial in 10x, scaled to be whole, with the highest first.
+fn whole_coefficients(curve: Curve) -> List<Integer> {
+  var terms: List<Int> = [1]
+  for peg in curve.pegs {
+    terms.push(0)
+    for i in reverse 1..terms.size { terms[i] -= peg * terms[i - 1] }
+  }
+
+  terms[terms.size - 1] += curve.lift * 10.pow(curve.pegs.size - 1)
+  terms.map(term => Integer.from_int(term))
+}
+
+// A positive multiple of minus the remainder.
+fn next_in_chain(dividend: [Integer], divisor: [Integer]) -> List<Integer> {
+  var rest = dividend.map(term => term.neg())
+  while rest.size >= divisor.size {
+    factor = rest[0].mul_int(divisor[0].sign())
+    for edit term in rest { term = term.mul(divisor[0].abs()) }
+    for i, term in divisor { rest[i] = rest[i].sub(term.mul(factor)) }
+    while rest.size > 0 and rest[0].is_zero() { _ = rest.remove(0) }
+  }
+
+  rest
+}
+
+// The number of distinct real roots is the chain's changes of sign far left, less those far right.
+fn count_by_sturm(curve: Curve) -> Int {
+  var earlier = whole_coefficients(curve)
+  degree = earlier.size - 1
+  var later = List.filled_by(degree, i => earlier[i].mul_int(degree - i))
+  var count = 0
+  while not later.is_empty() {
+    differs_on_right = earlier[0].sign() != later[0].sign()
+    differs_on_left = differs_on_right == ((earlier.size - later.size) % 2 == 0)
+    if differs_on_left { count += 1 }
+    if differs_on_right { count -= 1 }
+    (earlier, later) = (later, next_in_chain(earlier, later))
+  }
+
+  count
+}
