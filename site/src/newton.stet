@@ -1,0 +1,76 @@
+// Newton's method: follow the tangent to the axis, and start again from there.
+import ./curve { Tangent }
+import ./problem { Problem }
+
+// A tangent that wouldn't meet the axis within this distance counts as flat. A start such as 0.3
+// isn't exact as a float, so the slope at a flat spot there is tiny and not quite zero.
+pub const horizon = 1e9
+
+pub type Outcome = root(index: Size) | cycle(period: Int) | flat | undecided
+
+// `points` has the start, and then where each step landed.
+pub data Run { points: List<F64>, outcome: Outcome } where points.size > 0
+
+pub fn Run.steps(self) -> Size { @points.size - 1 }
+pub fn Run.end(self) -> F64 { @points[@points.size - 1] }
+
+fn divide(dividend: F64, divisor: F64) -> F64 {
+  proved require divisor != 0.0
+
+  dividend / divisor
+}
+
+// Where a tangent meets the axis, or none if it's flat. Nothing else divides by a slope.
+pub fn landing(tangent: Tangent) -> F64? {
+  claim if tangent.slope == 0.0 { result is none }
+  claim (result is not none) == (tangent.height.abs() < tangent.slope.abs() * horizon)
+  claim if result is some(x) { identical(x, tangent.x - tangent.height / tangent.slope) }
+
+  if not (tangent.height.abs() < tangent.slope.abs() * horizon) { return none }
+  tangent.x - divide(tangent.height, tangent.slope)
+}
+
+// How many steps ago the last point was visited before. Only an exact repeat counts, since that
+// alone shows that the steps will go round for ever.
+fn period_of(points: [F64]) -> Int? {
+  require points.size > 0
+  claim if result is some(period) {
+    0 < period < points.size and points[points.size - 1 - period] == points[points.size - 1]
+  }
+
+  last = points.size - 1
+  last - (try points[..last].find_last_where(x => x == points[last]))
+}
+
+// What each outcome tells the reader about a run.
+pub spec fn is_justified(problem: Problem, run: Run) -> Bool {
+  match run.outcome {
+    :root(index) => problem.passes(run.end(), index)
+    :cycle(period) => 0 < period <= run.steps() and run.points[run.steps() - period] == run.end()
+    :flat => landing(problem.curve.tangent(run.end())) is none
+    :undecided => run.steps() == problem.stopping.step_limit
+  }
+}
+
+pub fn follow(problem: Problem, start: F64) -> Run {
+  claim terminates
+  claim is_justified(problem, result)
+  claim identical(result.points[0], start) and result.steps() <= problem.stopping.step_limit
+  claim every i in 0..result.steps() {
+    identical(landing(problem.curve.tangent(result.points[i])), some(result.points[i + 1]))
+  }
+
+  // A success is never missed, or stepped past.
+  claim every i in 0..result.steps() { problem.root_reached(result.points[i]) is none }
+  claim (result.outcome is :root(_)) == (problem.root_reached(result.end()) is not none)
+
+  var points: List<F64> = [start]
+  loop {
+    x = points[points.size - 1]
+    if problem.root_reached(x) is some(index) { return Run { points, outcome: :root(index) } }
+    if period_of(points) is some(period) { return Run { points, outcome: :cycle(period) } }
+    next = landing(problem.curve.tangent(x)) else return Run { points, outcome: :flat }
+    if points.size > problem.stopping.step_limit { return Run { points, outcome: :undecided } }
+    points.push(next)
+  }
+}

@@ -1,0 +1,72 @@
+import ./curve { Curve }
+import ./problem { Stopping }
+
+const square_minus_two = Curve { pegs: [0, 0], lift: -20 }
+
+// The expected runs on this curve were worked out separately, in exact fractions.
+const quintic = Curve { pegs: [-19, -8, -8, 10, 20], lift: 23 }
+
+test "from 1, the steps toward the square root of 2 are Heron's, and the digits double" {
+  problem = Problem(square_minus_two)
+  run = follow(problem, 1.0)
+  expect run.outcome == :root(1)
+  for i, x in [1.0, 1.5, 17.0 / 12.0, 577.0 / 408.0, 665_857.0 / 470_832.0] {
+    expect run.points[i].is_near(x, 1e-15)
+  }
+
+  expect run.points.map(x => problem.correct_digits(x)) == [0, 1, 2, 5, 11, 15]
+}
+
+test "a looser tolerance stops sooner" {
+  steps =
+    [3, 9, 12].map(digits => follow(Problem(square_minus_two, Stopping { digits }), 1.0).steps())
+  expect steps == [3, 4, 5]
+}
+
+test "a success on the last allowed step counts, and one step fewer is undecided" {
+  expect follow(Problem(square_minus_two, Stopping { step_limit: 5 }), 1.0).outcome == :root(1)
+  expect follow(Problem(square_minus_two, Stopping { step_limit: 4 }), 1.0).outcome == :undecided
+}
+
+test "one curve has starts that home in, leap, bounce and stall" {
+  problem = Problem(quintic)
+  outcomes = [2.3, -1.5, 0.1, -0.2, -0.8].map(start => follow(problem, start).outcome)
+  expect outcomes == [:root(2), :root(1), :root(2), :cycle(2), :flat]
+  expect follow(problem, 0.1).points[2].is_near(250.79, 0.005)
+}
+
+test "a tangent can turn flat after a step" {
+  run = follow(Problem(Curve { pegs: [0, 0], lift: 10 }), 1.0)
+  expect run == Run { points: [1.0, 0.0], outcome: :flat }
+}
+
+test "a start on a double root is a success, though the tangent is flat there" {
+  expect follow(Problem(Curve { pegs: [3, 3] }), 0.3) == Run { points: [0.3], outcome: :root(0) }
+}
+
+test "at a double root each step halves the error, however the root was made" {
+  for curve in [Curve { pegs: [0, 0] }, Curve { pegs: [-10, 10], lift: 10 }] {
+    // 2⁻⁴⁰ is the first power of a half that's under 10⁻¹².
+    run = follow(Problem(curve), 1.0)
+    expect run.outcome == :root(0) and run.steps() == 40
+  }
+}
+
+test "a valley that skims the axis isn't taken for a root" {
+  // The floor of this valley is 0.0007 above the axis, which is within the tolerance.
+  problem = Problem(Curve { pegs: [-20, 9, 16], lift: 4 }, Stopping { digits: 3 })
+  expect 0.0 < problem.curve.height(1.2687) < 0.001
+  expect problem.root_reached(1.2687) is none
+}
+
+test "every run stays finite, and a success really is at a zero" (
+  curve: Curve,
+  stopping: Stopping,
+  thousandths: i16,
+) {
+  run = follow(Problem(curve, stopping), F64(thousandths % 3001) / 1000.0)
+  expect run.points.all(x => x.is_finite() and curve.height(x).is_finite())
+  if run.outcome is :root(_) {
+    expect curve.height(run.end()).abs() <= 10.0.powi(-stopping.digits)
+  }
+}

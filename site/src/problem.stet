@@ -1,0 +1,66 @@
+// A curve, its roots, and the test that a result has to pass to be called a success.
+import ./curve { Curve }
+import ./roots { Root, find_roots }
+
+// A float has no more trustworthy decimal places than this, at the size of these roots.
+pub const most_digits = 15
+
+const negative_powers: List<F64> = List.filled_by(most_digits + 1, n => F64.from_decimal(1, -n))
+
+pub type ToleranceDigits = Int where 3 <= it <= 12
+pub type StepLimit = Int where 1 <= it <= 100
+
+// When to stop. The tolerance is 10 to the power of minus `digits`.
+pub data Stopping { digits: ToleranceDigits = 12, step_limit: StepLimit = 60 }
+
+pub fn Stopping.tolerance(self) -> F64 { negative_powers[@digits] }
+
+pub type Problem {
+  pub readonly curve: Curve,
+  pub readonly roots: List<Root>,
+  pub readonly stopping: Stopping,
+}
+
+pub fn Problem.new(take curve: Curve, stopping: Stopping = Stopping {}) -> Problem {
+  Problem { roots: find_roots(curve), curve, stopping }
+}
+
+// The position in `roots` of the one that's nearest to x.
+pub fn Problem.nearest_root(self, x: F64) -> Size? {
+  claim (result is none) == @roots.is_empty()
+  claim if result is some(index) { index < @roots.size }
+
+  if @roots.is_empty() { return none }
+  var nearest: Size = 0
+  for index in 1..@roots.size {
+    if (x - @roots[index].x).abs() < (x - @roots[nearest].x).abs() { nearest = index }
+  }
+
+  nearest
+}
+
+// The stated tolerance. A small height alone isn't enough, since a valley can skim the axis.
+pub spec fn Problem.passes(self, x: F64, index: Size) -> Bool {
+  index < @roots.size
+    and (x - @roots[index].x).abs() <= @stopping.tolerance()
+    and @curve.height(x).abs() <= @stopping.tolerance()
+}
+
+// The root that x has reached, if it passes the tolerance. Every success on the page comes from
+// here.
+pub fn Problem.root_reached(self, x: F64) -> Size? {
+  claim if result is some(index) { @passes(x, index) }
+  claim if @nearest_root(x) is some(index) and @passes(x, index) { result == index }
+
+  index = try @nearest_root(x)
+  tolerance = @stopping.tolerance()
+  is_close = (x - @roots[index].x).abs() <= tolerance and @curve.height(x).abs() <= tolerance
+  if is_close { index } else { none }
+}
+
+// x has n correct digits when it's within 10 to the power of minus n of the nearest root.
+pub fn Problem.correct_digits(self, x: F64) -> Size {
+  index = @nearest_root(x) else return 0
+  error = (x - @roots[index].x).abs()
+  negative_powers[1..].count(power => error <= power)
+}
