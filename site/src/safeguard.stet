@@ -1,0 +1,124 @@
+// Newton's method inside a bracket, which halves the bracket whenever the tangent can't be trusted.
+import ./curve { Curve }
+import ./newton { Run, landing }
+import ./problem { Problem }
+
+pub data Bracket { low: F64, high: F64 } where -10.0 <= low <= high <= 10.0
+
+pub fn Bracket.holds(self, x: F64) -> Bool { @low <= x <= @high }
+
+// The clamp means that the rule doesn't depend on how the average rounds.
+fn Bracket.middle(self) -> F64 {
+  claim @holds(result)
+
+  ((@low + @high) / 2.0).clamp(@low, @high)
+}
+
+pub spec fn Bracket.is_inside(self, outer: Bracket) -> Bool {
+  outer.low <= @low and @high <= outer.high
+}
+
+// The curve is below the axis at just one of the walls, so it has to meet the axis between them.
+pub fn Bracket.traps_root(self, curve: Curve) -> Bool {
+  (curve.height(@low) < 0.0) != (curve.height(@high) < 0.0)
+}
+
+// Why two walls can't be used.
+pub type Refusal = wall_on_root(index: Size) | same_side
+
+pub fn refusal_of(problem: Problem, walls: Bracket) -> Refusal? {
+  claim if result is none { walls.traps_root(problem.curve) }
+
+  // On a root, the sign of the height is only a matter of rounding.
+  if problem.root_reached(walls.low) is some(index) { return :wall_on_root(index) }
+  if problem.root_reached(walls.high) is some(index) { return :wall_on_root(index) }
+  if walls.traps_root(problem.curve) { none } else { :same_side }
+}
+
+// A step follows the tangent, or else goes to the middle of the bracket for one of three reasons.
+pub type Move = tangent | too_flat | too_far | too_slow
+
+// Step i goes from the run's point i to the next, and has to land in `bracket`.
+pub data Step { bracket: Bracket, move: Move }
+pub data GuardedRun { run: Run, steps: List<Step> } where steps.size == run.points.size - 1
+
+// Moves one wall in to x, keeping the root between the two.
+fn narrowed(bracket: Bracket, curve: Curve, x: F64) -> Bracket {
+  proved require bracket.holds(x)
+  claim result.is_inside(bracket)
+  claim if bracket.traps_root(curve) { result.traps_root(curve) }
+
+  if (curve.height(x) < 0.0) == (curve.height(bracket.low) < 0.0) {
+    Bracket { low: x, high: bracket.high }
+  } else {
+    Bracket { low: bracket.low, high: x }
+  }
+}
+
+// Chooses the step from x. A tangent's step may be at most half as long as the step before, or the
+// method could creep or bounce inside the bracket.
+fn choose_step(curve: Curve, bracket: Bracket, x: F64, last_length: F64) -> (F64, Move) {
+  claim bracket.holds(result.0)
+
+  middle = bracket.middle()
+  next = landing(curve.tangent(x)) else return (middle, :too_flat)
+  if not (bracket.low < next < bracket.high) { return (middle, :too_far) }
+  if (next - x).abs() > last_length / 2.0 { return (middle, :too_slow) }
+  (next, :tangent)
+}
+
+// A start that's outside the walls is moved to the nearer one.
+pub fn follow_guarded(problem: Problem, walls: Bracket, start: F64) -> GuardedRun {
+  claim terminates
+  claim every x in result.run.points { walls.holds(x) }
+  claim if walls.holds(start) { result.run.points[0] == start }
+  claim every i, step in result.steps {
+    step.bracket.holds(result.run.points[i + 1])
+      and step.bracket.is_inside(if i == 0 { walls } else { result.steps[i - 1].bracket })
+  }
+
+  claim if walls.traps_root(problem.curve) {
+    every step in result.steps { step.bracket.traps_root(problem.curve) }
+  }
+
+  claim newton.is_justified(problem, result.run) and result.run.outcome is :root(_) | :undecided
+  claim result.steps.size <= problem.stopping.step_limit
+
+  var x = if walls.holds(start) {
+    start
+  } else if start > walls.high {
+    walls.high
+  } else {
+    walls.low
+  }
+
+  var points: List<F64> = [x], steps = List<Step>()
+  var bracket = walls, last_length = F64.infinity()
+  loop {
+    invariant points.size == steps.size + 1 and identical(points[steps.size], x)
+    invariant bracket.holds(x) and bracket.is_inside(walls)
+    invariant identical(
+      bracket,
+      if steps.is_empty() { walls } else { steps[steps.size - 1].bracket },
+    )
+    invariant every i, step in steps {
+      step.bracket.holds(points[i + 1])
+        and step.bracket.is_inside(if i == 0 { walls } else { steps[i - 1].bracket })
+    }
+
+    if problem.root_reached(x) is some(index) {
+      return GuardedRun { run: Run { points, outcome: :root(index) }, steps }
+    }
+
+    if steps.size == problem.stopping.step_limit {
+      return GuardedRun { run: Run { points, outcome: :undecided }, steps }
+    }
+
+    bracket = narrowed(bracket, problem.curve, x)
+    (next, move) = choose_step(problem.curve, bracket, x, last_length)
+    steps.push(Step { bracket, move })
+    points.push(next)
+    last_length = (next - x).abs()
+    x = next
+  }
+}

@@ -1,0 +1,75 @@
+import ./problem { Stopping }
+
+const square_minus_two = Curve { pegs: [0, 0], lift: -20 }
+const quintic = Curve { pegs: [-19, -8, -8, 10, 20], lift: 23 }
+
+test "a good start is left to Newton's method" {
+  problem = Problem(square_minus_two)
+  guarded = follow_guarded(problem, Bracket { low: 0.0, high: 3.0 }, 1.0)
+  expect guarded.run == newton.follow(problem, 1.0)
+  expect guarded.steps.all(step => step.move == :tangent)
+}
+
+test "a flat tangent, and one that leaves the bracket, give way to halving" {
+  problem = Problem(square_minus_two)
+  walls = Bracket { low: 0.0, high: 3.0 }
+  from_flat = follow_guarded(problem, walls, 0.0)
+  expect from_flat.steps[0] == Step { bracket: walls, move: :too_flat }
+  expect from_flat.run.points[1] == 1.5
+
+  // The tangent at 0.25 meets the axis at 4.125.
+  from_shallow = follow_guarded(problem, walls, 0.25)
+  expect from_shallow.steps[0] == Step { bracket: Bracket { low: 0.25, high: 3.0 }, move: :too_far }
+  expect from_shallow.run.points[1] == 1.625
+}
+
+test "a tangent that creeps toward a triple root gives way too" {
+  // On x³ each step is two thirds of the one before: 3, 2, and then 4/3 if it were allowed.
+  guarded =
+    follow_guarded(Problem(Curve { pegs: [0, 0, 0] }), Bracket { low: -1.0, high: 3.0 }, 3.0)
+  expect guarded.run.points[..3] == [3.0, 2.0, 0.5]
+  expect guarded.steps[1].move == :too_slow
+}
+
+test "a start that bounces for ever is brought to a root" {
+  guarded = follow_guarded(Problem(quintic), Bracket { low: -2.5, high: 0.5 }, -0.2)
+  expect guarded.run.outcome == :root(0)
+}
+
+test "a start outside the walls is moved to the nearer one" {
+  walls = Bracket { low: 1.0, high: 2.0 }
+  starts = [-5.0, 5.0].map(x => follow_guarded(Problem(square_minus_two), walls, x).run.points[0])
+  expect starts == [1.0, 2.0]
+}
+
+test "the step limit leaves it undecided" {
+  problem = Problem(square_minus_two, Stopping { step_limit: 2 })
+  run = follow_guarded(problem, Bracket { low: 0.0, high: 3.0 }, 1.0).run
+  expect run.outcome == :undecided and run.steps() == 2
+}
+
+test "walls are refused unless the curve changes sign between them" {
+  problem = Problem(Curve { pegs: [-10, 3, 3] })
+  expect refusal_of(problem, Bracket { low: -2.0, high: 0.0 }) is none
+  expect refusal_of(problem, Bracket { low: 0.0, high: 1.0 }) == :same_side
+  expect refusal_of(problem, Bracket { low: 0.5, high: 0.5 }) == :same_side
+  expect refusal_of(problem, Bracket { low: -2.0, high: 0.3 }) == :wall_on_root(1)
+  expect refusal_of(problem, Bracket { low: -1.0, high: 2.0 }) == :wall_on_root(0)
+}
+
+type Tenths = Int where -30 <= it <= 30
+
+test "given 100 steps, every start finds a root between the walls" (
+  curve: Curve,
+  one: Tenths,
+  other: Tenths,
+) {
+  problem = Problem(curve, Stopping { step_limit: 100 })
+  walls = Bracket { low: F64(min(one, other)) / 10.0, high: F64(max(one, other)) / 10.0 }
+  if refusal_of(problem, walls) is not none { return }
+  for tenths in min(one, other)..=max(one, other) {
+    :root(index) =
+      follow_guarded(problem, walls, F64(tenths) / 10.0).run.outcome else panic("it was undecided")
+    expect walls.holds(problem.roots[index].x)
+  }
+}
