@@ -1,0 +1,29 @@
+// A starting guess, as a whole number of hundred-thousandths. A guess and a sample on a strip can
+// then be the very same number, and each is printed exactly.
+
+pub const per_unit = 100_000
+pub const hundredth = 1000
+
+// The page shows x from −3 to 3.
+pub const limit = 300_000
+
+pub type Start = Int where -limit <= it <= limit
+
+pub fn x_of(start: Int) -> F64 { F64(start) / F64(per_unit) }
+
+// The nearest multiple of `spacing`.
+pub fn snapped(start: Int, spacing: Int) -> Int {
+  require spacing > 0
+
+  (start + spacing / 2).floor_div(spacing) * spacing
+}
+
+pub fn limited(start: Int) -> Start { start.clamp(-limit, limit) }
+
+// The start that's nearest to x, among the hundredths.
+pub fn near(x: F64) -> Start {
+  limited((x * 100.0).round().to_int_clamped(-limit, limit) * hundredth)
+}
+
+expect [1499, 1500, -1499, -1501].map(start => snapped(start, 1000)) == [1000, 2000, -1000, -2000]
+expect [0.126, -0.124, 7.0, -1e300].map(x => near(x)) == [13_000, -12_000, limit, -limit]
