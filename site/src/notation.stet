@@ -1,0 +1,80 @@
+// How numbers and formulas are written on the page.
+import ./curve { Curve, from_tenths }
+import ./start
+
+const subscripts: List<Text> = ["₀", "₁", "₂", "₃", "₄", "₅", "₆", "₇", "₈", "₉"]
+const superscripts: List<Text> = ["⁰", "¹", "²", "³", "⁴", "⁵", "⁶", "⁷", "⁸", "⁹"]
+
+fn small_digits(n: Int, digits: [Text]) -> Text {
+  "{n.abs()}".bytes.map(digit => digits[Int(digit - '0')]).join("")
+}
+
+fn superscript(n: Int) -> Text {
+  (if n < 0 { "⁻" } else { "" }) + small_digits(n, superscripts)
+}
+
+pub fn x_name(step: Int) -> Text { "x" + small_digits(step, subscripts) }
+pub fn power_of_ten(exponent: Int) -> Text { "10" + superscript(exponent) }
+
+pub fn root_letter(index: Size) -> Text { "ABCDE"[index..index + 1] }
+
+// With a real minus sign, which is left off a number that rounds to zero.
+pub fn fixed(x: F64, places: Int) -> Text {
+  require 0 <= places <= 100
+
+  digits = x.abs().to_fixed(places)
+  if x < 0.0 and digits.to_float() != 0.0 { "−" + digits } else { digits }
+}
+
+// About three significant digits, for a number of any size.
+pub fn rough(x: F64) -> Text {
+  if x == 0.0 { return "0" }
+  exponent = (x.abs() * 1.0005).log10().floor().to_int_clamped(-400, 400)
+  if -3 <= exponent < 5 { return fixed(x, max(0, 2 - exponent)) }
+  "{fixed(x / F64.from_decimal(1, exponent), 2)}×{power_of_ten(exponent)}"
+}
+
+// Two decimal places, or as many more as it takes to be exact.
+pub fn guess_text(guess: Int) -> Text {
+  places = if guess % 1000 == 0 {
+    2
+  } else if guess % 100 == 0 {
+    3
+  } else if guess % 10 == 0 {
+    4
+  } else {
+    5
+  }
+
+  fixed(start.x_of(guess), places)
+}
+
+pub fn tenths_text(tenths: Int) -> Text {
+  fixed(from_tenths(tenths), if tenths % 10 == 0 { 0 } else { 1 })
+}
+
+fn signed_term(tenths: Int) -> Text {
+  if tenths == 0 { return "" }
+  " {if tenths < 0 { "−" } else { "+" }} {tenths_text(tenths.abs())}"
+}
+
+pub fn formula(curve: Curve) -> Text {
+  var factors = ""
+  for (peg, count) in curve.stacks() {
+    factors += if peg == 0 { "x" } else { "(x{signed_term(-peg)})" }
+    if count > 1 { factors += superscript(count) }
+  }
+
+  "f(x) = {factors}{signed_term(curve.lift)}"
+}
+
+expect formula(Curve { pegs: [20, -8, 0, -8], lift: -23 }) == "f(x) = (x + 0.8)²x(x − 2) − 2.3"
+expect [fixed(-1.256, 2), fixed(-0.004, 2)] == ["−1.26", "0.00"]
+
+expect [0.0, -250.79, 0.012345, 0.99999, 1.5e-9, -9.9999e7].map(x => rough(x))
+  == ["0", "−251", "0.0123", "1.00", "1.50×10⁻⁹", "−1.00×10⁸"]
+
+expect [-150_000, 12_300, 12_340, 1].map(guess => guess_text(guess))
+  == ["−1.50", "0.123", "0.1234", "0.00001"]
+
+expect x_name(12) == "x₁₂" and power_of_ten(-12) == "10⁻¹²"

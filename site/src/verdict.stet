@@ -1,0 +1,77 @@
+// Says in words how a run ended.
+import ./newton { Run }
+import ./notation { fixed, root_letter, rough, x_name }
+import ./problem { Problem }
+
+pub data Verdict { headline: Text, detail: Text }
+
+// A run has strayed if it went this much further from its root than it began.
+const straying = 1.5
+
+pub fn tolerance_text(problem: Problem) -> Text { notation.power_of_ten(-problem.stopping.digits) }
+
+pub table multiplicity_word(multiplicity: Int) -> Str {
+  1    => "simple"
+  2    => "double"
+  3    => "triple"
+  4    => "quadruple"
+  else => "quintuple"
+}
+
+pub fn root_name(problem: Problem, index: Size) -> Text {
+  multiplicity = problem.roots[index].multiplicity
+  kind = if multiplicity == 1 { "" } else { "{multiplicity_word(multiplicity)} " }
+  "{kind}root {root_letter(index)}"
+}
+
+pub fn verdict_of(problem: Problem, run: Run) -> Verdict {
+  match run.outcome {
+    :root(index) => arrival(problem, run, index)
+    :cycle(period) => Verdict {
+      headline: "Bounces forever",
+      detail: "{x_name(run.steps())} is exactly {x_name(run.steps() - period)} again, so it goes round "
+        + "the same {period.with_noun("point", "points")} without end.",
+    }
+    :flat => stall(problem, run)
+    :undecided => Verdict {
+      headline: "Undecided after {run.steps().with_noun("step", "steps")}",
+      detail: "The step limit ran out before x passed the tolerance of {tolerance_text(problem)}."
+        + (if problem.roots.is_empty() { " This curve has no real root to find." } else { "" }),
+    }
+  }
+}
+
+fn arrival(problem: Problem, run: Run, index: Size) -> Verdict {
+  name = root_name(problem, index)
+  detail = "After {run.steps().with_noun("step", "steps")}, x = {fixed(run.end(), problem.stopping.digits)} "
+    + "passes the tolerance of {tolerance_text(problem)}."
+  if run.steps() == 0 { return Verdict { headline: "Starts on {name}", detail } }
+
+  (start, root) = (run.points[0], problem.roots[index].x)
+  nearest = problem.nearest_root(start) else index
+
+  // The margin keeps rounding from breaking a tie.
+  if (start - problem.roots[nearest].x).abs() < (start - root).abs() - 1e-9 {
+    return Verdict {
+      headline: "Leaps to {name}",
+      detail: "It began nearer to root {root_letter(nearest)}. {detail}",
+    }
+  }
+
+  has_strayed = run.points.any(x => (x - root).abs() > (start - root).abs() + straying)
+  Verdict {
+    headline: if has_strayed { "Strays, then returns to {name}" } else { "Homes in on {name}" },
+    detail,
+  }
+}
+
+fn stall(problem: Problem, run: Run) -> Verdict {
+  height = problem.curve.height(run.end())
+  side = if height < 0.0 { "below" } else { "above" }
+  Verdict {
+    headline: "Stalls on a flat tangent",
+    detail: "At {x_name(run.steps())} = {fixed(run.end(), 2)} the tangent runs level, {rough(height.abs())} "
+      + "{side} the axis, so there’s no crossing to follow. The method stops rather than divide by a "
+      + "slope of zero.",
+  }
+}
