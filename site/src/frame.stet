@@ -1,0 +1,76 @@
+// The part of the plane that a plot shows, and the geometry of drawing in it.
+import ./curve { Curve }
+import ./notation
+import ./start
+
+pub data Frame { left: F64, right: F64, bottom: F64, top: F64 }
+
+// A place in a plot, in percent from its top left corner.
+pub data Spot { across: F64, down: F64 }
+
+// A frame that shows every start.
+pub fn overview(bottom: F64, top: F64) -> Frame {
+  Frame { left: start.x_of(-start.limit), right: start.x_of(start.limit), bottom, top }
+}
+
+pub fn Frame.width(self) -> F64 { @right - @left }
+pub fn Frame.across(self, x: F64) -> F64 { (x - @left) / @width() * 100.0 }
+pub fn Frame.down(self, y: F64) -> F64 { (@top - y) / (@top - @bottom) * 100.0 }
+pub fn Frame.spot(self, x: F64, y: F64) -> Spot { Spot { across: @across(x), down: @down(y) } }
+
+pub fn Spot.is_in_view(self) -> Bool { 0.0 <= @across <= 100.0 and 0.0 <= @down <= 100.0 }
+fn Spot.text(self) -> Text { "{@across.round_to(2)} {@down.round_to(2)}" }
+
+pub fn Spot.toward(self, other: Spot, share: F64) -> Spot {
+  Spot {
+    across: @across + (other.across - @across) * share,
+    down: @down + (other.down - @down) * share,
+  }
+}
+
+// An SVG path for the part of a line that's in view. Its ends may be billions of screens away,
+// which a browser wouldn't draw.
+pub fn line_path(from: Spot, to: Spot) -> Text {
+  var enters = 0.0, leaves = 1.0
+  for (begin, end) in [(from.across, to.across), (from.down, to.down)] {
+    if begin == end {
+      if 0.0 <= begin <= 100.0 { continue }
+      return ""
+    }
+
+    (at_0, at_100) = (-begin / (end - begin), (100.0 - begin) / (end - begin))
+    enters = max(enters, min(at_0, at_100))
+    leaves = min(leaves, max(at_0, at_100))
+  }
+
+  if enters >= leaves { return "" }
+  "M{from.toward(to, enters).text()}L{from.toward(to, leaves).text()}"
+}
+
+const curve_pieces = 300
+
+pub fn Frame.curve_path(self, curve: Curve) -> Text {
+  spots = List.filled_by(curve_pieces + 1, i => {
+    x = @left + @width() * F64(i) / F64(curve_pieces)
+    Spot { across: @across(x), down: @down(curve.height(x)).clamp(-1000.0, 1000.0) }
+  })
+
+  "M" + spots.map(spot => spot.text()).join("L")
+}
+
+pub data Tick { across: F64, label: Text }
+
+// Round values of x to label. There are fewer in a close-up, where each has many digits.
+pub fn Frame.ticks(self) -> List<Tick> {
+  least_gap = @width() / (if @width() < 0.001 { 3.0 } else { 7.0 })
+  exponent = least_gap.log10().floor().to_int_clamped(-20, 20)
+  gaps = [1, 2, 5, 10].map(n => F64.from_decimal(n, exponent))
+  gap = gaps.first_where(each => each >= least_gap) else gaps[3]
+  places = max(0, if gap == gaps[3] { -exponent - 1 } else { -exponent })
+
+  first = (@left / gap).ceil()
+  List
+    .filled_by(8, i => (first + F64(i)) * gap)
+    .filter(x => 4.0 < @across(x) < 96.0)
+    .map(x => Tick { across: @across(x), label: notation.fixed(x, places) })
+}

@@ -1,0 +1,119 @@
+// Draws a run on a plot. Each step is a riser from the axis to the curve, and a tangent back down.
+import ./basins
+import ./curve { Curve }
+import ./frame { Frame, Spot, line_path }
+import ./newton { Run }
+import ./notation { rough, x_name }
+import ./plot { Dot, Layer, tone }
+
+// The share of a step's time that goes to its riser.
+const rising = 0.35
+
+// Labels that are nearer than this, in percent of the plot's width, would overlap.
+const label_room = 4.5
+
+// `progress` is how many steps are drawn, and may stop partway through one.
+pub view Trail(curve: Curve, run: Run, frame: Frame, progress: F64, ...div) {
+  live landed = progress.floor().to_int_clamped(0, run.steps())
+  live is_finished = @landed == run.steps()
+
+  <div class="trail" aria-hidden="true" ...>
+    <Layer>
+      for i in 0..min(@landed + 1, run.steps()) {
+        <StepLines
+          curve={curve}
+          frame={frame}
+          from={run.points[i]}
+          to={run.points[i + 1]}
+          share={min(progress - F64(i), 1.0)}
+        />
+      }
+      if @is_finished { <Ending curve={curve} run={run} frame={frame}/> }
+    </Layer>
+    for i in 0..=@landed {
+      if F64(i) + rising <= progress and i < run.steps() {
+        <Dot class="touch" spot={frame.spot(run.points[i], curve.height(run.points[i]))}/>
+      }
+      <Dot class="landing" spot={frame.spot(run.points[i], 0.0)}/>
+    }
+    <Labels curve={curve} points={run.points[..@landed + 1]} frame={frame}/>
+  </div>
+}
+
+pub fn tone_of(run: Run) -> Literal { tone(basins.fate_of(run.outcome)) }
+
+view StepLines(curve: Curve, frame: Frame, from: F64, to: F64, share: F64) {
+  live foot = frame.spot(from, 0.0)
+  live touch = frame.spot(from, curve.height(from))
+
+  <path class="riser" d={line_path(@foot, @foot.toward(@touch, min(share / rising, 1.0)))}/>
+  if share > rising {
+    tip = @touch.toward(frame.spot(to, 0.0), (share - rising) / (1.0 - rising))
+    <path class="tangent" d={line_path(@touch, tip)}/>
+  }
+}
+
+// A flat tangent is drawn right across the plot, and a cycle's loop is set moving.
+view Ending(curve: Curve, run: Run, frame: Frame) {
+  match run.outcome {
+    :flat => {
+      touch = frame.spot(run.end(), curve.height(run.end()))
+      <path class="riser" d={line_path(frame.spot(run.end(), 0.0), touch)}/>
+      <path
+        class="tangent level"
+        d={line_path(Spot { ..touch, across: 0.0 }, Spot { ..touch, across: 100.0 })}
+      />
+    }
+    :cycle(period) => <path
+      class="orbit"
+      d={loop_path(curve, frame, run.points[run.steps() - period..])}
+    />
+    else => {}
+  }
+}
+
+fn loop_path(curve: Curve, frame: Frame, points: [F64]) -> Text {
+  var path = ""
+  for i in 1..points.size {
+    touch = frame.spot(points[i - 1], curve.height(points[i - 1]))
+    path += line_path(frame.spot(points[i - 1], 0.0), touch)
+    path += line_path(touch, frame.spot(points[i], 0.0))
+  }
+
+  path
+}
+
+// The first few steps whose labels have room.
+fn labeled_steps(points: [F64], frame: Frame) -> List<Size> {
+  var chosen = List<Size>()
+  for i, x in points {
+    across = frame.across(x)
+    has_room = chosen.all(other => (frame.across(points[other]) - across).abs() > label_room)
+    if 1.0 < across < 99.0 and has_room and chosen.size < 6 { chosen.push(i) }
+  }
+
+  chosen
+}
+
+view Labels(curve: Curve, points: [F64], frame: Frame) {
+  for i in labeled_steps(points, frame) {
+    <span
+      class="step-label"
+      class.above={curve.height(points[i]) < 0.0}
+      style.left="{frame.across(points[i])}%"
+      style.top="{frame.down(0.0)}%"
+    >
+      {x_name(i)}
+    </span>
+  }
+
+  // When the whole range is in view, a sign at the edge says how far a leap went.
+  if frame.width() > 5.0 {
+    if points.min() is some(x) and x < frame.left {
+      <span class="off-plot" style.top="{frame.down(0.0)}%">"← out to {rough(x)}"</span>
+    }
+    if points.max() is some(x) and x > frame.right {
+      <span class="off-plot right" style.top="{frame.down(0.0)}%">"out to {rough(x)} →"</span>
+    }
+  }
+}
