@@ -25,7 +25,7 @@
 .tone-flat { --tone: light-dark(#c81a5b, #ff7aa8) }
 .tone-undecided { --tone: light-dark(#767069, #96928d) }
 
-body {
+html, body {
   background: var(--paper);
   color: var(--ink);
 }
@@ -34,4 +34,35 @@ main {
   max-width: 78rem;
   margin-inline: auto;
   padding: 0 clamp(0.9rem, 3.5vw, 2.5rem);
+}
+
+.sheet {
+  display: grid;
+  grid-template-columns: minmax(0, 1fr);
+  gap: 0.6rem;
+  margin: 0;
+  padding: clamp(0.8rem, 2vw, 1.25rem) clamp(0.9rem, 2vw, 1.5rem);
+  border: 1px solid var(--rule);
+  border-radius: 1rem;
+  background: var(--sheet);
+  box-shadow: 0 10px 30px -18px rgb(60 40 10 / 0.3);
+}
+
+.formula {
+  margin: 0;
+  font: italic clamp(0.9rem, 3.4vw, 1.1rem) / 1.3 var(--serif);
+}
+
+.choices {
+  display: flex;
+  flex-wrap: wrap;
+  gap: 0.4rem;
+}
+
+.choices button { border-radius: 2rem }
+
+.choices button[aria-pressed="true"] {
+  border-color: var(--ink);
+  background: var(--ink);
+  color: var(--sheet);
 }

@@ -1,29 +1,91 @@
 // The opening figure, where one curve shows all the ways that a run can go.
+import ./caption { Caption }
 import ./curve { Curve }
 import ./frame
+import ./guess { Guess }
 import ./newton
+import ./notation
 import ./plot { Plot }
 import ./problem { Problem }
 import ./start { Start }
 import ./trail { Trail }
 
-const puzzle = Problem(Curve { pegs: [-19, -8, -8, 10, 20], lift: 23 })
-const view_of_curve = frame.overview(-2.5, 7.0)
+const showpiece = Problem(Curve { pegs: [-19, -8, -8, 10, 20], lift: 23 })
+const whole_curve = frame.overview(-3.5, 6.5)
 
-var guess: Start = 70_000
-live run = newton.follow(puzzle, start.x_of(@guess))
+table Example | label: Str | guess: Start {
+  home        | "Home in"  | 70_000
+  leap        | "Leap"     | -150_000
+  bounce      | "Bounce"   | -40_000
+  stall       | "Stall"    | -80_000
+}
+
+var guess: Start = Example.home.guess
+live run = newton.follow(showpiece, start.x_of(@guess))
+
+// How many steps are drawn while the run is being played. Otherwise all of them are.
+var playhead: F64? = none
+
+// Each step is drawn a little faster than the last, so that a long run doesn't drag.
+action play() {
+  restart if running
+
+  if Window.matches_media("(prefers-reduced-motion: reduce)") { return }
+  @playhead = 0.0
+  began = await Window.next_frame()
+  while @playhead is some(steps) and steps < F64(@run.steps()) {
+    seconds = (await Window.next_frame() - began) / 1000.0
+    @playhead = seconds + 0.15 * seconds.powi(3)
+  }
+
+  @playhead = none
+}
+
+task opening { play() }
+
+fn place(moved: Start) {
+  play.stop()
+  @playhead = none
+  @guess = moved
+}
 
 pub view Hero() {
   <header class="hero">
-    <h1>"Where the Tangent Leads"</h1>
-    <Plot problem={puzzle} frame={view_of_curve}>
-      <Trail
-        class={trail.tone_of(@run)}
-        curve={puzzle.curve}
-        run={@run}
-        frame={view_of_curve}
-        progress={F64(@run.steps())}
-      />
-    </Plot>
+    <hgroup>
+      <h1>"Where the Tangent Leads"</h1>
+      <p>
+        "To find where a curve hits zero, Newton’s method slides down the tangent, and does it again. "
+        "It’s astonishingly fast, except when it isn’t. " <strong>"Drag the guess and see."</strong>
+      </p>
+    </hgroup>
+    <figure class="sheet">
+      <p class="formula">{notation.formula(showpiece.curve)}</p>
+      <Plot problem={showpiece} frame={whole_curve}>
+        <Trail
+          class={trail.tone_of(@run)}
+          curve={showpiece.curve}
+          run={@run}
+          frame={whole_curve}
+          progress={@playhead else F64(@run.steps())}
+        />
+        <Guess curve={showpiece.curve} frame={whole_curve} guess={@guess} on.change={place(value)}/>
+      </Plot>
+      <figcaption>
+        <Caption problem={showpiece} run={@run}/>
+        <div class="choices" role="group" aria-label="Show me a run">
+          for example in Example.all {
+            <button
+              aria-pressed={@guess == example.guess}
+              on.click={
+                place(example.guess)
+                play()
+              }
+            >
+              {example.label}
+            </button>
+          }
+        </div>
+      </figcaption>
+    </figure>
   </header>
 }

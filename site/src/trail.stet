@@ -10,7 +10,7 @@ import ./plot { Dot, Layer, tone }
 const rising = 0.35
 
 // Labels that are nearer than this, in percent of the plot's width, would overlap.
-const label_room = 4.5
+const label_room = 3.2
 
 // `progress` is how many steps are drawn, and may stop partway through one.
 pub view Trail(curve: Curve, run: Run, frame: Frame, progress: F64, ...div) {
@@ -83,13 +83,14 @@ fn loop_path(curve: Curve, frame: Frame, points: [F64]) -> Text {
   path
 }
 
-// The first few steps whose labels have room.
+// The steps in view, up to the first whose label would run into an earlier one.
 fn labeled_steps(points: [F64], frame: Frame) -> List<Size> {
   var chosen = List<Size>()
   for i, x in points {
     across = frame.across(x)
-    has_room = chosen.all(other => (frame.across(points[other]) - across).abs() > label_room)
-    if 1.0 < across < 99.0 and has_room and chosen.size < 6 { chosen.push(i) }
+    if not (1.0 < across < 99.0) { continue }
+    if chosen.any(other => (frame.across(points[other]) - across).abs() < label_room) { break }
+    chosen.push(i)
   }
 
   chosen

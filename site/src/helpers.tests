@@ -1,0 +1,22 @@
+import test_tabs { BrowserTab, css }
+
+// Moves the pointer over an element, to shares of its width and height.
+pub fn point_in(tab: BrowserTab, target: Str, across: F64, down: F64 = 0.9) {
+  box = tab.bounding_box(target)
+  tab.point_at(target, box.width * across, box.height * down)
+}
+
+// How far across a plot of the whole range x is.
+pub fn share_of(x: F64) -> F64 { (x + 3.0) / 6.0 }
+
+pub fn slider(chapter: Str, label: Str) -> Text {
+  css("{chapter} [role=slider][aria-label='{label}']")
+}
+
+pub fn reading(tab: BrowserTab, target: Str) -> Text {
+  tab.attribute(target, "aria-valuetext") else panic("a slider says what its value is")
+}
+
+pub fn headlines(tab: BrowserTab, chapter: Str) -> List<Text> {
+  tab.texts(css("{chapter} .caption strong"))
+}

@@ -1,0 +1,73 @@
+import test_tabs { css, open_tab, wait }
+import ./helpers { headlines, point_in, reading, share_of, slider }
+
+with test_tabs
+
+const guess_slider = slider(".hero", "Starting guess")
+
+test "each example does what its button says" {
+  tab = open_tab("/")
+  for (button, headline) in [
+    ("Leap", "Leaps to root B"),
+    ("Bounce", "Bounces forever"),
+    ("Stall", "Stalls on a flat tangent"),
+    ("Home in", "Homes in on root B"),
+  ] {
+    tab.click(button)
+    expect headlines(tab, ".hero") == [headline]
+  }
+}
+
+test "the opening run is drawn a step at a time, and a move shows the new run at once" {
+  tab = open_tab("/")
+  wait(700ms)
+  expect tab.count(css(".hero .tangent")) == 1
+  tab.press_in(guess_slider, "end")
+  expect tab.count(css(".hero .tangent")) == 8
+  wait(100ms)
+  expect tab.count(css(".hero .tangent")) == 8
+}
+
+test "the first tangent goes from the curve to where it should meet the axis" {
+  tab = open_tab("/")
+  tab.click("Leap")
+  wait(5s)
+
+  // f(−1.5) = 4.015 and f′(−1.5) = −1.7885, so it lands at 0.7449. The plot is 6 by 10.
+  expect tab.attribute(css(".hero .tangent:nth-child(2)"), "d") == "M25 24.85L62.41 65"
+}
+
+test "the guess follows a drag, stops at the edge, and stays put afterward" {
+  tab = open_tab("/")
+  point_in(tab, guess_slider, share_of(0.4))
+  tab.pointer_down()
+  expect reading(tab, guess_slider) == "0.40"
+  expect headlines(tab, ".hero") == ["Leaps to root C"]
+  expect tab.texts(css(".hero .off-plot")) == ["out to 9.46 →"]
+  point_in(tab, guess_slider, 1.02)
+  tab.pointer_up()
+  point_in(tab, guess_slider, 0.3)
+  expect reading(tab, guess_slider) == "3.00"
+}
+
+test "the keys move the guess" {
+  tab = open_tab("/")
+  tab.press_in(guess_slider, "left")
+  tab.press("shift+right")
+  expect reading(tab, guess_slider) == "0.79"
+  tab.press("home")
+  tab.press("left")
+  expect reading(tab, guess_slider) == "−3.00"
+}
+
+test "an interrupted touch puts the guess back, and a second finger is ignored" {
+  tab = open_tab("/")
+  width = tab.bounding_box(guess_slider).width
+  tab.finger_down(guess_slider, width / 4.0, 20.0)
+  tab.finger_move(guess_slider, width / 2.0, 20.0)
+  tab.finger_down(guess_slider, width * 0.9, 20.0, finger: 2)
+  tab.finger_up(finger: 2)
+  expect reading(tab, guess_slider) == "0.00"
+  tab.cancel_touch()
+  expect reading(tab, guess_slider) == "0.70"
+}
