@@ -1,0 +1,53 @@
+// What the reader is told about each step as she scrolls.
+import ./newton { Run }
+import ./notation { rough, x_name }
+import ./problem { Problem, most_digits }
+
+// The numbers that make up one step.
+pub fn arithmetic(problem: Problem, run: Run, step: Size) -> Text {
+  require 1 <= step <= run.steps()
+
+  tangent = problem.curve.tangent(run.points[step - 1])
+  shift = run.points[step] - tangent.x
+  "At {x_name(step - 1)} the height is {rough(tangent.height)} and the slope is {rough(tangent.slope)}, "
+    + "so the tangent meets the axis {rough(shift.abs())} to the {if shift < 0.0 { "left" } else { "right" }}."
+}
+
+// The most telling thing about one step.
+pub fn remark(problem: Problem, run: Run, step: Size) -> Str {
+  require 1 <= step <= run.steps()
+
+  (from, to) = (run.points[step - 1], run.points[step])
+  (before, after) = (problem.correct_digits(from), problem.correct_digits(to))
+  length = (to - from).abs()
+  if after == most_digits {
+    return "That’s every digit that the computer’s numbers can hold."
+  }
+
+  if before >= 4 {
+    return "This close up, curve and tangent are one line. The error is squared again."
+  }
+
+  if before >= 2 {
+    return "Magnified, the curve is almost straight, so the tangent can hardly miss."
+  }
+
+  if before == 1 and after > 1 {
+    return "The error is roughly squared, so the correct digits double."
+  }
+
+  if after >= 1 { return "A root is within reach. Watch the digits now." }
+  if step >= 2 and (to - run.points[step - 2]).abs() < 0.1 * length {
+    return "That’s about where it was two steps ago."
+  }
+
+  if from.abs() > 4.0 {
+    return "Out here each step wins back only about a fifth of the way."
+  }
+
+  if length > 1.5 {
+    return "The slope is shallow for such a height, so the tangent goes a long way."
+  }
+
+  "No digit is right yet. From here, the tangent is only a rough guide to the curve."
+}
