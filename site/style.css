@@ -21,6 +21,7 @@
 .tone-c { --tone: light-dark(#0a7f68, #4fd0b0) }
 .tone-d { --tone: light-dark(#946c00, #e9c54f) }
 .tone-e { --tone: light-dark(#5b7a12, #b0d65c) }
+.tone-pending { --tone: light-dark(#d97e00, #ffc53d) }
 .tone-cycle { --tone: light-dark(#7d3cb8, #c79bf5) }
 .tone-flat { --tone: light-dark(#c81a5b, #ff7aa8) }
 .tone-undecided { --tone: light-dark(#767069, #96928d) }
@@ -66,3 +67,49 @@ main {
   background: var(--ink);
   color: var(--sheet);
 }
+
+@media (prefers-reduced-motion: no-preference) {
+  html { scroll-behavior: smooth }
+}
+
+.chapter { padding-top: clamp(3.5rem, 9vw, 7rem) }
+
+.chapter > hgroup {
+  display: grid;
+  gap: 0.6rem;
+  max-width: 44rem;
+  margin-bottom: 1.75rem;
+}
+
+h3 { margin: 0; font-family: var(--serif); font-weight: 700 }
+
+.chapter h2 {
+  font-size: clamp(1.8rem, 4vw, 2.75rem);
+  font-weight: 700;
+  letter-spacing: -0.02em;
+  line-height: 1.1;
+}
+
+.chapter > hgroup > p:not(.kicker) {
+  color: var(--ink);
+  font: clamp(1.05rem, 2vw, 1.2rem) / 1.5 var(--serif);
+}
+
+.kicker {
+  color: var(--soft-ink);
+  font-size: 0.8rem;
+  font-weight: 700;
+  letter-spacing: 0.1em;
+  text-transform: uppercase;
+}
+
+.hint {
+  margin: 0;
+  color: var(--soft-ink);
+  font-size: 0.875rem;
+  line-height: 1.45;
+}
+
+.hint strong { color: var(--ink) }
+
+.math { font-style: italic; white-space: nowrap }

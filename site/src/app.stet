@@ -1,5 +1,9 @@
 import ./hero { Hero }
+import ./predict { Predict }
 
 view Page() {
-  <main><Hero/></main>
+  <main>
+    <Hero/>
+    <Predict/>
+  </main>
 }

@@ -1,7 +1,7 @@
 .trail { pointer-events: none }
 
 .riser { stroke: var(--tone); stroke-width: 1.25; stroke-dasharray: 2 4; opacity: 0.8 }
-.tangent { stroke: var(--tone); stroke-width: 1.75; opacity: 0.8 }
+.tangent { stroke: var(--tone); stroke-width: var(--tangent-width, 1.75); opacity: 0.9 }
 .tangent.level { stroke-width: 2.5; opacity: 1 }
 
 .orbit { stroke: var(--tone); stroke-width: 5; stroke-dasharray: 0 16 }
