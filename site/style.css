@@ -13,6 +13,7 @@
   --ink: light-dark(#26221d, #eee9df);
   --soft-ink: light-dark(#6a6257, #aaa49a);
   --rule: light-dark(#e6dfd1, #35333d);
+  --brass: #f0bf4c;
   --tone: var(--ink);
 }
 
@@ -113,3 +114,24 @@ h3 { margin: 0; font-family: var(--serif); font-weight: 700 }
 .hint strong { color: var(--ink) }
 
 .math { font-style: italic; white-space: nowrap }
+
+/* A figure, with its readings and controls beside it. */
+.bench {
+  --plot-height: clamp(16rem, 54svh, 30rem);
+  --caption-height: 7rem;
+  display: grid;
+  grid-template-columns: minmax(0, 1fr) 20rem;
+  gap: 1.25rem 2rem;
+  align-items: start;
+  margin-top: 0.9rem;
+}
+
+.side {
+  display: grid;
+  grid-template-columns: minmax(0, 1fr);
+  gap: 1.1rem;
+}
+
+@media (width < 56rem) {
+  .bench { --plot-height: clamp(14rem, 36svh, 24rem); grid-template-columns: minmax(0, 1fr) }
+}

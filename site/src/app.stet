@@ -1,9 +1,11 @@
 import ./hero { Hero }
 import ./predict { Predict }
+import ./reshape { Reshape }
 
 view Page() {
   <main>
     <Hero/>
     <Predict/>
+    <Reshape/>
   </main>
 }

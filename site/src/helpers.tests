@@ -20,3 +20,7 @@ pub fn reading(tab: BrowserTab, target: Str) -> Text {
 pub fn headlines(tab: BrowserTab, chapter: Str) -> List<Text> {
   tab.texts(css("{chapter} .caption strong"))
 }
+
+pub fn button(chapter: Str, label: Str) -> Text { css("{chapter} button", text: label) }
+
+pub fn field(chapter: Str, label: Str) -> Text { css("{chapter} input[aria-label='{label}']") }

@@ -1,0 +1,55 @@
+// The controls and drawings that each chapter with the reader's own curve has.
+import ./guess { Guess }
+import ./lab
+import ./notation
+import ./shapes { Shape }
+import ./trail { Trail }
+
+pub view ShapePicker() {
+  <div class="choices shapes" role="group" aria-label="Ready-made curves">
+    for shape in Shape.all {
+      <button class="small" aria-pressed={lab.curve == shape.curve} on.click={lab.choose(shape)}>
+        {shape.label}
+      </button>
+    }
+  </div>
+}
+
+pub view StoppingControls() {
+  <div class="stopping">
+    <label>
+      <span>"Tolerance " <b>{notation.power_of_ten(-lab.stopping.digits)}</b></span>
+      <input
+        type="range"
+        aria-label="Digits of tolerance"
+        min="3"
+        max="12"
+        value={lab.stopping.digits}
+        on.input={lab.set_tolerance(value)}
+      />
+    </label>
+    <label>
+      <span>"Step limit " <b>"{lab.stopping.step_limit}"</b></span>
+      <input
+        type="range"
+        aria-label="Step limit"
+        min="1"
+        max="100"
+        value={lab.stopping.step_limit}
+        on.input={lab.set_step_limit(value)}
+      />
+    </label>
+  </div>
+}
+
+// The plain method's run, and the guess that it starts from.
+pub view PlainRun() {
+  <Trail
+    class={trail.tone_of(lab.run)}
+    curve={lab.curve}
+    run={lab.run}
+    frame={lab.frame}
+    progress={F64(lab.run.steps())}
+  />
+  <Guess curve={lab.curve} frame={lab.frame} guess={lab.guess} on.change={lab.place(value)}/>
+}

@@ -1,0 +1,65 @@
+// The curve, the guess and the stopping rule that the last three chapters share.
+import extra/undo
+import ./curve { Curve, Lift, Peg, fewest_pegs, most_pegs }
+import ./newton
+import ./problem { Problem, StepLimit, Stopping, ToleranceDigits }
+import ./shapes { Shape }
+import ./start { Start }
+
+pub var curve = Shape.four_roots.curve
+pub var guess: Start = Shape.four_roots.guess
+pub var stopping = Stopping {}
+
+pub live problem = Problem(@curve, @stopping)
+pub live run = newton.follow(@problem, start.x_of(@guess))
+pub live frame = shapes.frame_for(@curve)
+
+// The curve as it was when the last drag ended. A whole drag is one step to undo.
+var settled = Shape.four_roots.curve
+var history = undo.History<Curve>.new()
+pub live can_undo = @history.can_undo()
+
+pub fn settle() {
+  if @curve != @settled { @history.record(@settled) }
+  @settled = @curve
+}
+
+pub fn undo_change() {
+  settle()
+  @history.undo(edit @curve)
+  @settled = @curve
+}
+
+pub fn place(moved: Start) { @guess = moved }
+
+pub fn choose(shape: Shape) {
+  @curve = shape.curve
+  @guess = shape.guess
+  settle()
+}
+
+pub fn move_peg(index: Size, place: Peg) {
+  var pegs = copy @curve.pegs
+  pegs[index] = place
+  @curve = Curve { ..@curve, pegs }
+}
+
+pub fn set_lift(lift: Lift) { @curve = Curve { ..@curve, lift } }
+
+pub live can_add_peg = @curve.pegs.size < most_pegs
+pub live can_remove_peg = @curve.pegs.size > fewest_pegs
+
+pub fn add_peg() {
+  if not @can_add_peg { return }
+  @curve = Curve { ..@curve, pegs: @curve.pegs + [shapes.roomiest_place(@curve)] }
+  settle()
+}
+
+pub fn remove_peg() {
+  if not @can_remove_peg { return }
+  @curve = Curve { ..@curve, pegs: @curve.pegs[..@curve.pegs.size - 1] }
+  settle()
+}
+
+pub fn set_tolerance(digits: ToleranceDigits) { @stopping.digits = digits }
+pub fn set_step_limit(limit: StepLimit) { @stopping.step_limit = limit }

@@ -1,0 +1,56 @@
+// The handles that reshape the curve: its pegs, and the rail that they sit on.
+import ./curve { from_tenths, lift_limit, peg_limit }
+import ./lab
+import ./notation { tenths_text }
+import ./roots
+import ./shapes
+import ./slider { Scale, Slider }
+
+// The plot's width, in tenths.
+const across = Scale { from: -30, to: 30, step: 1 }
+
+pub view Pegs() {
+  live reach = shapes.reach(lab.curve)
+  live rail = lab.frame.down(from_tenths(lab.curve.lift))
+
+  <Slider
+    label="Lift"
+    value={lab.curve.lift}
+    value_text={tenths_text(lab.curve.lift)}
+    low={-lift_limit}
+    high={lift_limit}
+    scale={Scale { from: @reach, to: -@reach, step: 1 }}
+    is_vertical={true}
+    on.change={lab.set_lift(value)}
+    on.settle={lab.settle()}
+  >
+    <span class="rail" style.top="{@rail}%"></span>
+    <span class="knob lift" style.top="{@rail}%">"↕ lift"</span>
+  </Slider>
+  for i, peg in lab.curve.pegs key i {
+    stacked = lab.curve.pegs.count(other => other == peg)
+    <Slider
+      label="Peg {i + 1}"
+      value={peg}
+      value_text={tenths_text(peg)}
+      low={-peg_limit}
+      high={peg_limit}
+      scale={across}
+      on.change={lab.move_peg(i, value)}
+      on.settle={lab.settle()}
+    >
+      <span class="knob peg" style.left="{across.percent(peg)}%" style.top="{@rail}%">
+        if stacked > 1 { "{stacked}" }
+      </span>
+    </Slider>
+  }
+}
+
+pub view FlatSpots() {
+  for i, x in roots.flat_spots(lab.curve) key i {
+    spot = lab.frame.spot(x, lab.curve.height(x))
+    if spot.is_in_view() {
+      <span class="flat-spot tone-flat" style.left="{spot.across}%" style.top="{spot.down}%"></span>
+    }
+  }
+}
