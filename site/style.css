@@ -82,7 +82,7 @@ main {
   margin-bottom: 1.75rem;
 }
 
-h3 { margin: 0; font-family: var(--serif); font-weight: 700 }
+h2, h3 { margin: 0; font-family: var(--serif); font-weight: 700 }
 
 .chapter h2 {
   font-size: clamp(1.8rem, 4vw, 2.75rem);

@@ -5,6 +5,7 @@ import ./lab
 import ./notation { fixed, root_letter }
 import ./pegs { FlatSpots, Pegs }
 import ./plot { Plot, tone }
+import ./progress { DigitChart, StepTable }
 import ./verdict
 
 pub view Reshape() {
@@ -15,9 +16,10 @@ pub view Reshape() {
       <p>
         "This curve is threaded through brass pegs. Slide one onto another to make a "
         <strong>"double root"</strong>
-        ", and the doubling of digits slows to a crawl. Then lift the rail. The root vanishes and leaves a "
+        ", and the doubling of digits slows to a crawl. Then move the rail. One way "
+        "the root splits in two, and the other way it vanishes, leaving a "
         <strong>"flat spot"</strong>
-        ", which throws any guess that comes near."
+        " that throws any guess that comes near."
       </p>
     </hgroup>
     <ShapePicker/>
@@ -43,10 +45,12 @@ pub view Reshape() {
       </figure>
       <div class="side">
         <Caption problem={lab.problem} run={lab.run}/>
+        <DigitChart problem={lab.problem} run={lab.run}/>
         <StoppingControls/>
         <RootList/>
       </div>
     </div>
+    <StepTable problem={lab.problem} run={lab.run}/>
   </section>
 }
 

@@ -1,0 +1,109 @@
+// A run's progress, as a chart of its correct digits and as a table of its numbers.
+import fields
+import extra/data_table
+import ./digits { Digits }
+import ./newton { Run }
+import ./notation { rough }
+import ./problem { Problem, most_digits }
+import ./trail
+import ./verdict
+
+// A short run leaves room on its right, so that it looks short.
+const fewest_columns = 16
+
+fn percent_of(digits: Int) -> F64 { F64(digits) / F64(most_digits) * 100.0 }
+
+pub view DigitChart(problem: Problem, run: Run) {
+  live digits = run.points.map(x => problem.correct_digits(x))
+  live columns = max(fewest_columns, run.points.size)
+
+  <figure class="chart {trail.tone_of(run)}">
+    <figcaption>"Correct digits at each step"</figcaption>
+    <div class="bars" role="img" aria-label={@digits.map(count => "{count}").join(", ")}>
+      <span class="goal" style.bottom="{percent_of(problem.stopping.digits)}%">
+        "{problem.stopping.digits} needed"
+      </span>
+      for step, count in @digits key step {
+        <span
+          class="bar"
+          style.width="{100.0 / F64(@columns)}%"
+          style.height="{percent_of(count)}%"
+        >
+          if count > 0 and (@columns == fewest_columns or step == run.steps()) { <b>"{count}"</b> }
+        </span>
+      }
+    </div>
+    <div class="ends" aria-hidden="true">
+      <span>"start"</span><span>"step {@columns - 1}"</span>
+    </div>
+    <p class="hint">{pace(problem, run)}</p>
+  </figure>
+}
+
+// At a root of multiplicity m, a step leaves (m − 1)/m of the error.
+fn pace(problem: Problem, run: Run) -> Text {
+  if problem.correct_digits(run.end()) == 0 { return "No digit is correct where this run stops." }
+  index = problem.nearest_root(run.end()) else panic("correct digits are those of a root")
+  m = problem.roots[index].multiplicity
+  if m == 1 {
+    return "Close to a simple root, each step about doubles the correct digits."
+  }
+
+  steps_a_digit = 1.0 / (F64(m) / F64(m - 1)).log10()
+  "At a {verdict.multiplicity_word(m)} root each step leaves {m - 1}/{m} of the error, so every digit "
+    + "costs {steps_a_digit.to_fixed(1)} steps."
+}
+
+data Row { step: Int, x: F64, height: F64, slope: F64, digits: Int }
+Row is fields.Fields
+
+const table_columns = [
+  data_table.column("step", "Step", sortable: false, numeric: true),
+  data_table.column("x", "x", sortable: false),
+  data_table.column("height", "f(x)", sortable: false, numeric: true),
+  data_table.column("slope", "f′(x)", sortable: false, numeric: true),
+  data_table.column("digits", "Correct digits", sortable: false, numeric: true),
+]
+
+fn rows_of(problem: Problem, run: Run) -> List<Row> {
+  List.filled_by(run.points.size, step => {
+    tangent = problem.curve.tangent(run.points[step])
+    Row {
+      step,
+      x: tangent.x,
+      height: tangent.height,
+      slope: tangent.slope,
+      digits: problem.correct_digits(tangent.x),
+    }
+  })
+}
+
+// The table is only built while it's open, since it would slow a drag.
+pub view StepTable(problem: Problem, run: Run) {
+  var is_open = false
+
+  <div class="numbers">
+    <button class="link" aria-expanded={@is_open} on.click={@is_open = not @is_open}>
+      if @is_open { "Hide the numbers" } else { "Show the numbers" }
+    </button>
+    if @is_open {
+      <div class="sheet"><Rows problem={problem} run={run}/></div>
+    }
+  </div>
+}
+
+view Rows(problem: Problem, run: Run) {
+  live table =
+    data_table.table(rows_of(problem, run), row => "{row.step}", table_columns, is_paged: false)
+
+  <data_table.Table table={@table} label="Every step" cards={false} style.max-height="24rem">
+    view cell(row, field) {
+      match field {
+        "x" => <Digits problem={problem} x={row.x}/>
+        "height" => "{rough(row.height)}"
+        "slope" => "{rough(row.slope)}"
+        else => "{@table.cell_text(row, field)}"
+      }
+    }
+  </data_table.Table>
+}

@@ -1,0 +1,33 @@
+import test_tabs { css, open_tab }
+import ./helpers { button, slider }
+
+with test_tabs
+
+test "the chart shows a double root gaining a digit every three steps or so" {
+  tab = open_tab("/")
+  tab.click(button("#reshape", "No roots"))
+  expect tab.texts(css(".chart .hint")) == ["No digit is correct where this run stops."]
+
+  // Lowering the rail to the axis makes x², so the points are 1.5, 0.75, 0.375 and so on.
+  tab.press_in(slider("#reshape", "Lift"), "shift+down")
+  expect tab.name_of(css(".bars")).starts_with("0, 0, 0, 0, 1, 1, 1, 1, 2, 2, 2, 3, ")
+  expect tab.count(css(".bar")) == 42 and tab.texts(css(".bar b")) == ["12"]
+  expect tab.attribute(css(".bar:last-child"), "style")?.contains("height: 80%") == true
+  expect tab.texts(css(".chart .hint"))
+    == ["At a double root each step leaves 1/2 of the error, so every digit costs 3.3 steps."]
+}
+
+test "the table has each step's numbers, and follows the curve" {
+  tab = open_tab("/")
+  tab.click("Show the numbers")
+  tab.click(button("#reshape", "No roots"))
+
+  // This makes x² − 2, and the guess is 1.5.
+  for _ in 0..3 { tab.press_in(slider("#reshape", "Lift"), "shift+down") }
+  expect tab.texts(css(".numbers tbody tr"))[..3] == [
+    "0 1.500000000000000 0.250 3.00 1",
+    "1 1.416666666666667 0.00694 2.83 2",
+    "2 1.414215686274510 6.01×10⁻⁶ 2.83 5",
+  ]
+  expect tab.texts(css(".bar b")) == ["1", "2", "5", "11", "15"]
+}
