@@ -20,8 +20,8 @@
 .tone-a { --tone: light-dark(#1f66b8, #6eb0f7) }
 .tone-b { --tone: light-dark(#c84d15, #ff955c) }
 .tone-c { --tone: light-dark(#0a7f68, #4fd0b0) }
-.tone-d { --tone: light-dark(#946c00, #e9c54f) }
-.tone-e { --tone: light-dark(#5b7a12, #b0d65c) }
+.tone-d { --tone: light-dark(#946c00, #e9c54f); --fill: #e0a81e }
+.tone-e { --tone: light-dark(#5b7a12, #b0d65c); --fill: #9cc23c }
 .tone-pending { --tone: light-dark(#d97e00, #ffc53d) }
 .tone-cycle { --tone: light-dark(#7d3cb8, #c79bf5) }
 .tone-flat { --tone: light-dark(#c81a5b, #ff7aa8) }

@@ -1,3 +1,4 @@
+import ./atlas { Atlas }
 import ./hero { Hero }
 import ./predict { Predict }
 import ./reshape { Reshape }
@@ -7,5 +8,6 @@ view Page() {
     <Hero/>
     <Predict/>
     <Reshape/>
+    <Atlas/>
   </main>
 }

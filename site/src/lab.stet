@@ -1,6 +1,7 @@
 // The curve, the guess and the stopping rule that the last three chapters share.
 import extra/undo
 import ./curve { Curve, Lift, Peg, fewest_pegs, most_pegs }
+import ./lenses { Level }
 import ./newton
 import ./problem { Problem, StepLimit, Stopping, ToleranceDigits }
 import ./shapes { Shape }
@@ -9,6 +10,7 @@ import ./start { Start }
 pub var curve = Shape.four_roots.curve
 pub var guess: Start = Shape.four_roots.guess
 pub var stopping = Stopping {}
+pub var ladder = lenses.ladder_around(Shape.four_roots.guess)
 
 pub live problem = Problem(@curve, @stopping)
 pub live run = newton.follow(@problem, start.x_of(@guess))
@@ -30,11 +32,15 @@ pub fn undo_change() {
   @settled = @curve
 }
 
-pub fn place(moved: Start) { @guess = moved }
+// A guess that's moved along a strip leaves that strip, and those above it, where they are.
+pub fn place(moved: Start, level: Level = 0) {
+  @guess = moved
+  @ladder = lenses.aimed(@ladder, level, moved)
+}
 
 pub fn choose(shape: Shape) {
   @curve = shape.curve
-  @guess = shape.guess
+  place(shape.guess)
   settle()
 }
 

@@ -1,0 +1,98 @@
+// Chapter 3. Strips map where every start ends up, each closer in than the last.
+import ./basins { Strip }
+import ./caption { Caption }
+import ./controls { PlainRun, ShapePicker, StoppingControls }
+import ./lab
+import ./lenses { Level }
+import ./notation { guess_text }
+import ./plot { Plot }
+import ./ribbon { Key, Ribbon }
+import ./slider { Scale, Slider }
+import ./start
+
+// Each strip has its own live samples, so that a drag only redoes the strips that it moves.
+live top_samples = basins.survey(lab.problem, lenses.whole_range)
+live has_borders = basins.bands(@top_samples).size > 1
+
+fn find_tangle() { lab.place(lenses.tangled_start(lab.problem) else return) }
+
+pub view Atlas() {
+  <section id="atlas" class="chapter">
+    <hgroup>
+      <p class="kicker">"3 · The map"</p>
+      <h2>"Try every start at once"</h2>
+      <p>
+        "Under the curve are {lenses.whole_range.count} starts, each colored by where it ends up. Near a root all is calm. "
+        "But look between the colors. Each strip magnifies a tenth of the one above, so "
+        <strong>"drag along a strip"</strong>
+        " to a border, and see if it ever comes clean."
+      </p>
+    </hgroup>
+    <ShapePicker/>
+    <div class="bench">
+      <figure class="sheet ladder">
+        <p class="formula">{notation.formula(lab.curve)}</p>
+        <Plot problem={lab.problem} frame={lab.frame}><PlainRun/></Plot>
+        <div>
+          <Rung level={0} samples={@top_samples}/>
+          for level in 1..lenses.levels { <CloserRung level={level}/> }
+        </div>
+      </figure>
+      <div class="side">
+        <Caption problem={lab.problem} run={lab.run}/>
+        <button class="primary" disabled={not @has_borders} on.click={find_tangle()}>
+          "Find a tangled border"
+        </button>
+        <div class="census">
+          <h3>"The top strip’s {@top_samples.size} starts"</h3>
+          <Key problem={lab.problem} samples={@top_samples} shows_all={true}/>
+          <p class="hint">"The taller the deep color stands, the more steps that start took."</p>
+        </div>
+        <StoppingControls/>
+      </div>
+    </div>
+  </section>
+}
+
+fn scale_of(strip: Strip) -> Scale {
+  Scale { from: strip.first, to: strip.last(), step: strip.spacing }
+}
+
+view CloserRung(level: Level) {
+  live strip = lab.ladder[level]
+  live samples = basins.survey(lab.problem, @strip)
+  live above = scale_of(lab.ladder[level - 1])
+
+  <div class="beam">
+    <svg viewBox="0 0 100 100" preserveAspectRatio="none" aria-hidden="true">
+      <path d="M{@above.percent(@strip.first)} 0H{@above.percent(@strip.last())}L100 100H0Z"/>
+    </svg>
+    <span>{guess_text(@strip.first)}</span>
+    <span>{guess_text(@strip.last())}</span>
+  </div>
+  <Rung level={level} samples={@samples}/>
+}
+
+view Rung(level: Level, samples: List<basins.Sample>) {
+  live strip = lab.ladder[level]
+  live scale = scale_of(@strip)
+
+  <div class="rung" id="rung-{level}">
+    <Ribbon problem={lab.problem} samples={samples}/>
+    <Slider
+      label="Guess, magnified {10.pow(level)}×"
+      value={lab.guess}
+      value_text={guess_text(lab.guess)}
+      low={@strip.first}
+      high={@strip.last()}
+      scale={@scale}
+      is_surface={true}
+      on.change={lab.place(start.limited(value), level: level)}
+    >
+      if lab.ladder.get(level + 1) is some(inner) {
+        <span class="lens" style.left="{@scale.percent(inner.first)}%"></span>
+      }
+      <span class="knob needle" style.left="{@scale.percent(lab.guess)}%"></span>
+    </Slider>
+  </div>
+}

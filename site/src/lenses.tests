@@ -1,0 +1,26 @@
+import ./curve { Curve }
+
+test "each strip is a tenth of the one above, and lies inside it" (
+  around: Start,
+  level: Level,
+  moved: Start,
+) {
+  ladder = aimed(ladder_around(around), level, moved)
+  expect ladder.map(strip => strip.spacing) == [1000, 100, 10, 1]
+  expect ladder[..level + 1] == ladder_around(around)[..level + 1]
+  for i in 1..levels {
+    expect ladder[i - 1].first <= ladder[i].first and ladder[i].last() <= ladder[i - 1].last()
+  }
+}
+
+test "the guess is on every strip, even at the edge" (around: Start) {
+  expect ladder_around(around).all(strip => strip.first <= around <= strip.last())
+}
+
+test "a tangled start has several colors on every strip" {
+  problem = Problem(Curve { pegs: [-18, -7, 5, 17] })
+  around = tangled_start(problem) else panic("this curve has borders")
+  for strip in ladder_around(around) {
+    expect basins.tally(basins.survey(problem, strip)).size >= 3
+  }
+}
