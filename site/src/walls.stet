@@ -1,0 +1,65 @@
+// The two walls of a bracket, which stand on tenths, and the choices that the page offers about
+// them.
+import ./basins { Strip }
+import ./curve { from_tenths }
+import ./problem { Problem }
+import ./safeguard { Bracket }
+import ./start { Start }
+
+pub const wall_limit = 30
+const start_per_tenth = 10_000
+
+pub type Wall = Int where -wall_limit <= it <= wall_limit
+pub data Walls { left: Wall, right: Wall } where left < right
+
+pub fn Walls.bracket(self) -> Bracket {
+  Bracket { low: from_tenths(@left), high: from_tenths(@right) }
+}
+
+// The hundredths from one wall to the other.
+pub fn Walls.strip(self) -> Strip {
+  Strip {
+    first: @left * start_per_tenth,
+    spacing: start.hundredth,
+    count: (@right - @left) * 10 + 1,
+  }
+}
+
+pub fn Walls.confine(self, guess: Start) -> Start {
+  guess.clamp(@left * start_per_tenth, @right * start_per_tenth)
+}
+
+// The widest walls that trap a root, out of those that stand well clear of the roots.
+pub fn suggested(problem: Problem) -> Walls? {
+  claim if result is some(walls) { walls.bracket().traps_root(problem.curve) }
+
+  roots = problem.roots
+  outer: Wall = if roots.all(root => root.x.abs() < 2.4) { 25 } else { wall_limit }
+  var places: List<Wall> = [-outer, outer]
+  for i in 1..roots.size {
+    places.push(
+      ((roots[i - 1].x + roots[i].x) * 5.0).round().to_int_clamped(-wall_limit, wall_limit)
+    )
+  }
+
+  var widest: Walls? = none
+  for left in places {
+    for right in places {
+      if right - left <= (widest.map(best => best.right - best.left) else 0) { continue }
+      walls = Walls { left, right }
+      if safeguard.refusal_of(problem, walls.bracket()) is none { widest = walls }
+    }
+  }
+
+  widest
+}
+
+// The start between the walls that goes worst without them. Never arriving is worse than being
+// slow.
+pub fn worst_start(problem: Problem, walls: Walls) -> Start {
+  samples = basins.survey(problem, walls.strip())
+  worst = List
+    .filled_by(samples.size, i => i)
+    .max_by(i => (samples[i].outcome is not :root(_), samples[i].steps))
+  start.limited(walls.strip().start(worst else panic("a strip is never empty")))
+}
