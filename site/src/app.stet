@@ -1,4 +1,5 @@
 import ./atlas { Atlas }
+import ./bracket { SafeBracket }
 import ./hero { Hero }
 import ./predict { Predict }
 import ./reshape { Reshape }
@@ -9,5 +10,6 @@ view Page() {
     <Predict/>
     <Reshape/>
     <Atlas/>
+    <SafeBracket/>
   </main>
 }

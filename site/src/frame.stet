@@ -47,6 +47,14 @@ pub fn line_path(from: Spot, to: Spot) -> Text {
   "M{from.toward(to, enters).text()}L{from.toward(to, leaves).text()}"
 }
 
+// An arch from one place on the axis to another.
+pub fn Frame.hop_path(self, from: F64, to: F64) -> Text {
+  (begin, end) = (@spot(from, 0.0), @spot(to, 0.0))
+  middle = begin.toward(end, 0.5)
+  peak = Spot { ..middle, down: middle.down - min(2.0 * (end.across - begin.across).abs(), 36.0) }
+  "M{begin.text()}Q{peak.text()} {end.text()}"
+}
+
 const curve_pieces = 300
 
 pub fn Frame.curve_path(self, curve: Curve) -> Text {

@@ -1,7 +1,8 @@
 // What the reader is told about each step as she scrolls.
 import ./newton { Run }
-import ./notation { rough, x_name }
+import ./notation { root_letter, rough, x_name }
 import ./problem { Problem, most_digits }
+import ./safeguard { Bracket, GuardedRun, Refusal }
 
 // The numbers that make up one step.
 pub fn arithmetic(problem: Problem, run: Run, step: Size) -> Text {
@@ -50,4 +51,37 @@ pub fn remark(problem: Problem, run: Run, step: Size) -> Str {
   }
 
   "No digit is right yet. From here, the tangent is only a rough guide to the curve."
+}
+
+// Why the guarded method took a step. Step 0 is the start.
+pub fn guarded_step(guarded: GuardedRun, number: Size) -> Text {
+  require number <= guarded.steps.size
+
+  if number == 0 { return "This is the start. Slide on to see each choice." }
+  step = guarded.steps[number - 1]
+  reason = match step.move {
+    :tangent => "lands inside it, so it’s followed"
+    :too_flat => "is flat and has no crossing, so the step goes to the middle"
+    :too_far => "would leave it, so the step goes to the middle"
+    :too_slow => "would go more than half as far as the last step, which is too slow, so the step goes to the middle"
+  }
+
+  "The bracket is {rough(step.bracket.high - step.bracket.low)} wide. The tangent at {x_name(number - 1)} {reason}."
+}
+
+pub fn refusal_text(problem: Problem, walls: Bracket, refusal: Refusal) -> Text {
+  if refusal is :wall_on_root(index) {
+    return "A wall is standing on root {root_letter(index)}, where the curve is neither above nor below the axis. Move it off."
+  }
+
+  side = if problem.curve.height(walls.low) < 0.0 { "below" } else { "above" }
+  advice = if problem.roots.is_empty() {
+    "This curve has no root to trap."
+  } else if problem.roots.all(root => root.multiplicity % 2 == 0) {
+    "This curve touches the axis without crossing it, and no bracket can catch that."
+  } else {
+    "Drag a wall past a place where the curve crosses."
+  }
+
+  "The curve is {side} the axis at both walls, so nothing says that a root lies between them. {advice}"
 }

@@ -4,10 +4,7 @@ import ./lab
 import ./notation { tenths_text }
 import ./roots
 import ./shapes
-import ./slider { Scale, Slider }
-
-// The plot's width, in tenths.
-const across = Scale { from: -30, to: 30, step: 1 }
+import ./slider { Scale, Slider, tenths_across }
 
 pub view Pegs() {
   live reach = shapes.reach(lab.curve)
@@ -35,11 +32,11 @@ pub view Pegs() {
       value_text={tenths_text(peg)}
       low={-peg_limit}
       high={peg_limit}
-      scale={across}
+      scale={tenths_across}
       on.change={lab.move_peg(i, value)}
       on.settle={lab.settle()}
     >
-      <span class="knob peg" style.left="{across.percent(peg)}%" style.top="{@rail}%">
+      <span class="knob peg" style.left="{tenths_across.percent(peg)}%" style.top="{@rail}%">
         if stacked > 1 { "{stacked}" }
       </span>
     </Slider>

@@ -5,6 +5,9 @@ pub data Scale { from: Int, to: Int, step: Int } where from != to and step > 0
 
 pub fn Scale.percent(self, value: Int) -> F64 { F64(value - @from) / F64(@to - @from) * 100.0 }
 
+// A plot's width, in tenths.
+pub const tenths_across = Scale { from: -30, to: 30, step: 1 }
+
 data Grip { pointer: Int, value_before: Int, offset: F64 }
 
 // It covers its parent, and its children are its knobs. If it `is_surface`, a press anywhere on it

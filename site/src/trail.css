@@ -4,6 +4,9 @@
 .tangent { stroke: var(--tone); stroke-width: var(--tangent-width, 1.75); opacity: 0.9 }
 .tangent.level { stroke-width: 2.5; opacity: 1 }
 
+.refused { stroke: var(--tone); stroke-width: 1.5; stroke-dasharray: 7 6; opacity: 0.7 }
+.hop { stroke: light-dark(#d99a12, var(--brass)); stroke-width: 2.5 }
+
 .orbit { stroke: var(--tone); stroke-width: 5; stroke-dasharray: 0 16 }
 
 @media (prefers-reduced-motion: no-preference) {

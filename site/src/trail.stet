@@ -12,21 +12,34 @@ const rising = 0.35
 // Labels that are nearer than this, in percent of the plot's width, would overlap.
 const label_room = 3.2
 
-// `progress` is how many steps are drawn, and may stop partway through one.
-pub view Trail(curve: Curve, run: Run, frame: Frame, progress: F64, ...div) {
+// `progress` is how many steps are drawn, and may stop partway through one. `halvings` are the
+// steps that went to the middle of a bracket.
+pub view Trail(
+  curve: Curve,
+  run: Run,
+  frame: Frame,
+  progress: F64,
+  halvings: List<Int> = [],
+  ...div,
+) {
   live landed = progress.floor().to_int_clamped(0, run.steps())
   live is_finished = @landed == run.steps()
 
   <div class="trail" aria-hidden="true" ...>
     <Layer>
       for i in 0..min(@landed + 1, run.steps()) {
-        <StepLines
-          curve={curve}
-          frame={frame}
-          from={run.points[i]}
-          to={run.points[i + 1]}
-          share={min(progress - F64(i), 1.0)}
-        />
+        (from, to) = (run.points[i], run.points[i + 1])
+        if not halvings.has(i) {
+          <StepLines
+            curve={curve}
+            frame={frame}
+            from={from}
+            to={to}
+            share={min(progress - F64(i), 1.0)}
+          />
+        } else if i < @landed {
+          <Halving curve={curve} frame={frame} from={from} to={to}/>
+        }
       }
       if @is_finished { <Ending curve={curve} run={run} frame={frame}/> }
     </Layer>
@@ -51,6 +64,21 @@ view StepLines(curve: Curve, frame: Frame, from: F64, to: F64, share: F64) {
     tip = @touch.toward(frame.spot(to, 0.0), (share - rising) / (1.0 - rising))
     <path class="tangent" d={line_path(@touch, tip)}/>
   }
+}
+
+// The tangent that was turned down, and a hop along the axis in its place.
+view Halving(curve: Curve, frame: Frame, from: F64, to: F64) {
+  live tangent = curve.tangent(from)
+  live touch = frame.spot(from, @tangent.height)
+  live aim = if newton.landing(@tangent) is some(x) {
+    frame.spot(x, 0.0)
+  } else {
+    frame.spot(frame.right, @tangent.height)
+  }
+
+  <path class="riser" d={line_path(frame.spot(from, 0.0), @touch)}/>
+  <path class="refused tone-flat" d={line_path(@touch, @aim)}/>
+  <path class="hop" d={frame.hop_path(from, to)}/>
 }
 
 // A flat tangent is drawn right across the plot, and a cycle's loop is set moving.

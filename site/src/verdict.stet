@@ -41,10 +41,20 @@ pub fn verdict_of(problem: Problem, run: Run) -> Verdict {
   }
 }
 
+// Between walls a run can't be said to leap or stray.
+pub fn guarded_verdict(problem: Problem, run: Run) -> Verdict {
+  :root(index) = run.outcome else return verdict_of(problem, run)
+  Verdict { headline: "Reaches {root_name(problem, index)}", detail: success_text(problem, run) }
+}
+
+fn success_text(problem: Problem, run: Run) -> Text {
+  "After {run.steps().with_noun("step", "steps")}, x = {fixed(run.end(), problem.stopping.digits)} "
+    + "passes the tolerance of {tolerance_text(problem)}."
+}
+
 fn arrival(problem: Problem, run: Run, index: Size) -> Verdict {
   name = root_name(problem, index)
-  detail = "After {run.steps().with_noun("step", "steps")}, x = {fixed(run.end(), problem.stopping.digits)} "
-    + "passes the tolerance of {tolerance_text(problem)}."
+  detail = success_text(problem, run)
   if run.steps() == 0 { return Verdict { headline: "Starts on {name}", detail } }
 
   (start, root) = (run.points[0], problem.roots[index].x)
