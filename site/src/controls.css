@@ -1,8 +1,10 @@
 .stopping {
   display: grid;
   grid-template-columns: 1fr 1fr;
-  gap: 1rem;
+  gap: 0.4rem 1rem;
 }
+
+.stopping .hint { grid-column: 1 / -1; font-size: 0.8rem }
 
 label { gap: 0.1rem; font-weight: 400 }
 input { width: 100%; accent-color: var(--ink) }

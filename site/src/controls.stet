@@ -39,6 +39,7 @@ pub view StoppingControls() {
         on.input={lab.set_step_limit(value)}
       />
     </label>
+    <p class="hint">"Success needs x that close to a root, and f(x) that close to zero."</p>
   </div>
 }
 

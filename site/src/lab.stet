@@ -4,6 +4,7 @@ import ./curve { Curve, Lift, Peg, fewest_pegs, most_pegs }
 import ./lenses { Level }
 import ./newton
 import ./problem { Problem, StepLimit, Stopping, ToleranceDigits }
+import ./setup { Setup }
 import ./shapes { Shape }
 import ./start { Start }
 
@@ -69,3 +70,10 @@ pub fn remove_peg() {
 
 pub fn set_tolerance(digits: ToleranceDigits) { @stopping.digits = digits }
 pub fn set_step_limit(limit: StepLimit) { @stopping.step_limit = limit }
+
+pub live current_setup = Setup { curve: @curve, guess: @guess, stopping: @stopping }
+
+pub fn load(shared: Setup) {
+  (@curve, @settled, @stopping) = (shared.curve, shared.curve, shared.stopping)
+  place(shared.guess)
+}

@@ -1,0 +1,69 @@
+// The end of the page: a link to the reader's own curve, and what the page's words mean.
+import browser
+import router
+import widgets/toasts
+import ./lab
+import ./setup
+
+task open_link {
+  code = router.query("setup") else return
+  if setup.parse(code) is some(shared) {
+    lab.load(shared)
+  } else {
+    toasts.show("That link’s curve couldn’t be read, so here’s the usual one.", kind: :warning)
+  }
+}
+
+action copy_link() {
+  skip if running
+
+  link =
+    "{window.location.origin}{window.location.pathname}?setup={lab.current_setup.code()}#reshape"
+  if await Clipboard.write(link) {
+    toasts.show("Link copied", kind: :success)
+  } else {
+    toasts.show("This browser wouldn’t copy the link: {link}", kind: :error, duration: 0s)
+  }
+}
+
+pub view Ending() {
+  <footer class="chapter">
+    <hgroup>
+      <h2>"Fast when close, blind when far"</h2>
+      <p>
+        "A tangent knows only the point that it touches. Beside a simple root that’s enough to double your digits "
+        "at every step, and anywhere else it’s a gamble. So working solvers keep the tangent for speed, and "
+        "a bracket for safety."
+      </p>
+    </hgroup>
+    <button on.click={copy_link()}>"Copy a link to my curve and guess"</button>
+    <dl aria-label="What the four outcomes mean">
+      <div class="tone-a">
+        <dt>"Reaches a root"</dt>
+        <dd>
+          "x is within the tolerance of a root, and f(x) is within it of zero. The roots are found separately, "
+          "without Newton’s method. The first two figures use 10⁻¹² and 60 steps."
+        </dd>
+      </div>
+      <div class="tone-cycle">
+        <dt>"Bounces forever"</dt>
+        <dd>
+          "x has come back to an earlier value, to the very last digit. From there the same steps have to repeat."
+        </dd>
+      </div>
+      <div class="tone-flat">
+        <dt>"Flat tangent"</dt>
+        <dd>
+          "The slope is zero, or so near it that the tangent wouldn’t meet the axis within a billion units. "
+          "That’s checked before any division."
+        </dd>
+      </div>
+      <div class="tone-undecided">
+        <dt>"Undecided"</dt>
+        <dd>
+          "None of the others happened within the step limit. It might arrive later, or it might never."
+        </dd>
+      </div>
+    </dl>
+  </footer>
+}
