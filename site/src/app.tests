@@ -1,8 +1,38 @@
-import test_tabs { css, open_tab }
+import test_tabs { css, open_blank_tab, open_tab, wait }
+import ./helpers { button, slider }
 
 with test_tabs
 
 test "the page opens on a curve with its roots" {
   tab = open_tab("/")
   expect tab.texts(css(".hero .root-pin")) == ["A", "B", "C"]
+}
+
+test "a shared link opens at the reader's curve" {
+  tab = open_blank_tab()
+  tab.set_reduced_motion(true)
+  tab.visit("/?setup=200000_12_7_0_5_5_5#reshape")
+  wait(1s)
+  expect tab.bounding_box(css("#reshape")).y.abs() < 2.0
+}
+
+test "it fits a phone, even with the guess and the walls at the edges" {
+  tab = open_blank_tab()
+  tab.set_reduced_motion(true)
+  tab.resize(360, 740)
+  tab.visit("/")
+  tab.click(button("#reshape", "Five roots"))
+  tab.press_in(slider("#reshape", "Starting guess"), "end")
+  tab.press_in(slider("#bracket", "Right wall"), "end")
+  tab.click("Show the numbers")
+  tab.click("Root A")
+  expect not tab.overflows_horizontally(css("html"))
+}
+
+test "a random session breaks nothing" {
+  set_time_limit(3m)
+  tab = open_blank_tab()
+  tab.set_reduced_motion(true)
+  tab.visit("/")
+  tab.run_random_steps(60)
 }

@@ -10,7 +10,6 @@ import ./ribbon { Key, Ribbon }
 import ./slider { Scale, Slider }
 import ./start
 
-// Each strip has its own live samples, so that a drag only redoes the strips that it moves.
 live top_samples = basins.survey(lab.problem, lenses.whole_range)
 live has_borders = basins.bands(@top_samples).size > 1
 
@@ -34,8 +33,12 @@ pub view Atlas() {
         <p class="formula">{notation.formula(lab.curve)}</p>
         <Plot problem={lab.problem} frame={lab.frame}><PlainRun/></Plot>
         <div>
-          <Rung level={0} samples={@top_samples}/>
-          for level in 1..lenses.levels { <CloserRung level={level}/> }
+          for level in 0..lenses.levels {
+            if level > 0 {
+              <Beam outer={lab.ladder[level - 1]} inner={lab.ladder[level]}/>
+            }
+            <Rung level={level}/>
+          }
         </div>
       </figure>
       <div class="side">
@@ -58,27 +61,25 @@ fn scale_of(strip: Strip) -> Scale {
   Scale { from: strip.first, to: strip.last(), step: strip.spacing }
 }
 
-view CloserRung(level: Level) {
-  live strip = lab.ladder[level]
-  live samples = basins.survey(lab.problem, @strip)
-  live above = scale_of(lab.ladder[level - 1])
+// Spreads from the lens on one strip to the ends of the next.
+view Beam(outer: Strip, inner: Strip) {
+  live above = scale_of(outer)
 
   <div class="beam">
     <svg viewBox="0 0 100 100" preserveAspectRatio="none" aria-hidden="true">
-      <path d="M{@above.percent(@strip.first)} 0H{@above.percent(@strip.last())}L100 100H0Z"/>
+      <path d="M{@above.percent(inner.first)} 0H{@above.percent(inner.last())}L100 100H0Z"/>
     </svg>
-    <span>{guess_text(@strip.first)}</span>
-    <span>{guess_text(@strip.last())}</span>
+    <span>{guess_text(inner.first)}</span>
+    <span>{guess_text(inner.last())}</span>
   </div>
-  <Rung level={level} samples={@samples}/>
 }
 
-view Rung(level: Level, samples: List<basins.Sample>) {
+view Rung(level: Level) {
   live strip = lab.ladder[level]
   live scale = scale_of(@strip)
 
   <div class="rung" id="rung-{level}">
-    <Ribbon problem={lab.problem} samples={samples}/>
+    <Ribbon problem={lab.problem} strip={@strip}/>
     <Slider
       label="Guess, magnified {10.pow(level)}×"
       value={lab.guess}

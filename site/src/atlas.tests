@@ -1,4 +1,4 @@
-import test_tabs { BrowserTab, css, open_tab }
+import test_tabs { BrowserTab, css, open_tab, wait }
 import ./helpers { button, field, headlines, point_in, reading, slider }
 
 with test_tabs
@@ -36,6 +36,8 @@ test "a parabola's strip is two halves, with a flat start between them" {
   tab = open_tab("/")
   tab.click(button(chapter, "No roots"))
   for _ in 0..3 { tab.press_in(slider("#reshape", "Lift"), "shift+down") }
+  tab.hover(css("#rung-1"))
+  wait(100ms)
   expect tab.count(css("#rung-0 rect")) == 3
   for (tone, x, width) in [("a", "0", "300"), ("flat", "300", "1"), ("b", "301", "300")] {
     band = css("#rung-0 rect.tone-{tone}")

@@ -91,7 +91,7 @@ view Outcomes(title: Str, method: basins.Method) {
       style.margin-left="{tenths_across.percent(fence.current.left)}%"
       style.margin-right="{100.0 - tenths_across.percent(fence.current.right)}%"
     >
-      <Ribbon problem={lab.problem} samples={@samples}/>
+      <Ribbon problem={lab.problem} strip={fence.current.strip()} method={method}/>
     </div>
   </div>
 }

@@ -39,7 +39,7 @@ fn period_of(points: [F64]) -> Int? {
   }
 
   last = points.size - 1
-  last - (try points[..last].find_last_where(x => x == points[last]))
+  last - (try points[..last].find(points[last]))
 }
 
 // What each outcome tells the reader about a run.

@@ -1,7 +1,9 @@
-.ribbon {
+.ribbon { height: var(--ribbon-height, 3rem) }
+
+svg {
   display: block;
   width: 100%;
-  height: var(--ribbon-height, 3rem);
+  height: 100%;
   border-radius: 4px;
   shape-rendering: crispEdges;
 }

@@ -1,5 +1,6 @@
 // A colored strip of outcomes, and its key.
-import ./basins { Fate, Sample }
+import browser
+import ./basins { Fate, Method, Sample, Strip }
 import ./plot { tone }
 import ./problem { Problem }
 import ./verdict
@@ -17,18 +18,35 @@ fn veil_path(samples: [Sample], step_limit: Int) -> Text {
   path + "V0Z"
 }
 
+// Hundreds of runs go into a ribbon, which would slow a drag in another chapter. So it's only
+// worked out while it's near the screen.
+pub view Ribbon(problem: Problem, strip: Strip, method: Method = :plain) {
+  var is_near = false
+
+  fn watch(element: HTMLElement) {
+    observer = IntersectionObserver(entries => {
+      for entry in entries { @is_near = entry.is_intersecting }
+    }, root_margin: "200px")
+
+    observer.observe(element)
+  }
+
+  <div class="ribbon" on.mount={watch(element)}>
+    if @is_near {
+      <Bands problem={problem} strip={strip} method={method}/>
+    }
+  </div>
+}
+
 // The first and last starts are at the very edges, as they are on a plot.
-pub view Ribbon(problem: Problem, samples: List<Sample>) {
-  <svg
-    class="ribbon"
-    viewBox="0.5 0 {max(samples.size - 1, 1)} 100"
-    preserveAspectRatio="none"
-    aria-hidden="true"
-  >
-    for i, band in basins.bands(samples) key i {
+view Bands(problem: Problem, strip: Strip, method: Method) {
+  live samples = basins.survey(problem, strip, method)
+
+  <svg viewBox="0.5 0 {strip.count - 1} 100" preserveAspectRatio="none" aria-hidden="true">
+    for i, band in basins.bands(@samples) key i {
       <rect class={tone(band.fate)} x={band.from} width={band.to - band.from} height="100"/>
     }
-    <path class="veil" d={veil_path(samples, problem.stopping.step_limit)}/>
+    <path class="veil" d={veil_path(@samples, problem.stopping.step_limit)}/>
   </svg>
 }
 
