@@ -17,6 +17,8 @@
   --tone: var(--ink);
 }
 
+/* A tone colors lines and text. Large areas use its fill, which mustn't be inherited from another. */
+[class*="tone-"] { --fill: var(--tone) }
 .tone-a { --tone: light-dark(#1f66b8, #6eb0f7) }
 .tone-b { --tone: light-dark(#c84d15, #ff955c) }
 .tone-c { --tone: light-dark(#0a7f68, #4fd0b0) }

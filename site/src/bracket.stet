@@ -70,7 +70,7 @@ view Figure() {
     <div class="below {trail.tone_of(@guarded.run)}">
       if fence.refusal is none {
         <p class="hint">
-          "The bracket at each step, from the top down. In brass, the dashed tangent was turned down for the middle."
+          "Each row is one step’s bracket. A brass step turned down its dashed tangent."
         </p>
         <Funnel guarded={@guarded} frame={lab.frame} shown={fence.shown}/>
         <Outcomes title="Every start, unguarded" method={:plain}/>

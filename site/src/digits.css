@@ -42,8 +42,4 @@ i { font-family: var(--serif) }
 small { color: var(--soft-ink); font-size: 0.8em }
 li:not(:has(+ li:not(.blank))) small { color: var(--ink); font-weight: 700 }
 
-.blank { opacity: 0.35 }
-
-@media (width < 56rem) {
-  .blank { display: none }
-}
+.blank { display: var(--blank-row, grid); opacity: 0.35 }

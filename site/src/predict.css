@@ -69,6 +69,8 @@
 .gain span { color: var(--soft-ink) }
 .gain b { font-size: 2.2em; line-height: 1 }
 
+.note .mark { font-size: clamp(1.4rem, 3vw, 2rem) }
+
 .bets button {
   border: 1.5px solid var(--tone);
   background: transparent;
@@ -83,10 +85,21 @@
   opacity: 1;
 }
 
-@media (width < 56rem) {
+/* A phone on its side keeps the two columns, with a shorter stage. */
+@media (height < 36rem) {
+  .story { --plot-height: calc(100svh - 13.5rem); --ledger-rows: 2; --blank-row: none }
+  .stage { gap: 0.25rem }
+  .stage .formula { font-size: 0.85rem }
+  .stage-bar:has(.zoom) .formula { display: none }
+  .stepper .hint { display: none }
+  .cards > li { min-height: 85svh }
+}
+
+@media (width < 56rem) and (orientation: portrait) {
   .story {
     --plot-height: 25svh;
     --ledger-rows: 3;
+    --blank-row: none;
     display: block;
   }
 

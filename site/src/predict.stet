@@ -29,11 +29,12 @@ task follow_scroll {
   }
 }
 
-action go_to_card(number: Int) {
+action go_to_card(number: Int, behavior: ScrollBehavior = :auto) {
   restart if running
 
   await next_draw()
-  window.scroll_by(top: distance_to_card(number) else return)
+  distance = distance_to_card(number) else return
+  window.scroll_by(top: distance, behavior: behavior)
 }
 
 pub view Predict() {
@@ -45,7 +46,7 @@ pub view Predict() {
         "Stand at a guess, go up or down to the curve, and follow the tangent to the axis. That’s the "
         "next guess: "
         <span class="math">"xₙ₊₁ = xₙ − f(xₙ) / f′(xₙ)"</span>
-        ". Can you tell by eye where it will end?"
+        ". A guess that’s within 0.001 of a root has three correct digits, and so on. Can you tell by eye where it will end?"
       </p>
     </hgroup>
     <div class="story">
@@ -99,7 +100,7 @@ view Stage() {
       step={@shot.progress.floor().to_int_clamped(0, quiz.run.steps())}
     />
     <div class="choices stepper" role="group" aria-label="Move through the steps">
-      <p class="hint">"n lit decimals: within 10⁻ⁿ of a root"</p>
+      <p class="hint">"Correct digits are lit."</p>
       <button
         class="small"
         disabled={quiz.scene_number == 0}
@@ -204,9 +205,10 @@ view StepCard(step: Size, previous: Size) {
 
 view Answer(prediction: Prediction) {
   <div class="note answer">
-    <p class="kicker">
-      if quiz.marks.last() == true { "You called it" } else { "You said: {label_of(prediction)}" }
-    </p>
+    <p class="kicker">"You said: {label_of(prediction)}"</p>
+    <h3 class="mark">
+      if quiz.marks.last() == true { "You called it." } else { "It fooled you." }
+    </h3>
     <Caption problem={puzzle} run={quiz.run}/>
     <div class="row">
       <button
@@ -214,7 +216,9 @@ view Answer(prediction: Prediction) {
         on.click={
           quiz.next_round()
           Window.focus("question")
-          go_to_card(0)
+
+          // The cards have gone, so a smooth scroll would sweep through other chapters.
+          go_to_card(0, behavior: :instant)
         }
       >
         "Try another guess"

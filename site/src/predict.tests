@@ -42,7 +42,8 @@ test "the digits multiply from card to card" {
   press(tab, "Skip to the end")
   expect tab.texts(css(".ledger mark"))
     == ["−1.9", "−1.91", "−1.9084", "−1.90838762", "−1.908387615178216"]
-  expect tab.texts(css(".answer .kicker, .score")) == ["You called it", "1 of 1 right"]
+  expect tab.texts(css(".answer .kicker, .answer h3, .score"))
+    == ["You said: Root A", "You called it.", "1 of 1 right"]
 }
 
 test "scrolling draws the steps and zooms in, and scrolling back undoes them" {
@@ -65,11 +66,22 @@ test "each round is marked once, and leads on to the next challenge" {
   press(tab, "Try another guess")
   expect reading(tab, guess_slider) == "1.50" and tab.count(css(".ledger small")) == 1
   press(tab, "Root C")
-  expect tab.texts(css(".answer .kicker, .answer strong, .score"))
-    == ["You said: Root C", "Leaps to root A", "1 of 2 right"]
+  expect tab.texts(css(".answer .kicker, .answer h3, .answer strong, .score"))
+    == ["You said: Root C", "It fooled you.", "Leaps to root A", "1 of 2 right"]
   expect tab.is_visible("Step 10, skipping 5")
   press(tab, "Try another guess")
   press(tab, "No root")
-  expect tab.texts(css(".answer .kicker, .answer strong, .score"))
-    == ["You called it", "Bounces forever", "2 of 3 right"]
+  expect tab.texts(css(".answer .kicker, .answer h3, .answer strong, .score"))
+    == ["You said: No root", "You called it.", "Bounces forever", "2 of 3 right"]
+}
+
+test "with smooth scrolling too, a new round starts at its question" {
+  tab = test_tabs.open_tab("/")
+  for step in ["Root B", "Skip to the end", "Try another guess"] {
+    tab.click(step)
+    wait(2s)
+  }
+
+  question = tab.bounding_box(css("#question"))
+  expect tab.is_focused(css("#question")) and 0.0 < question.y < 800.0
 }

@@ -8,7 +8,7 @@ svg {
   shape-rendering: crispEdges;
 }
 
-rect { fill: var(--fill, var(--tone)) }
+rect { fill: var(--fill) }
 .veil { fill: var(--sheet); opacity: 0.38 }
 
 .key {
@@ -28,7 +28,7 @@ li::before {
   width: 0.8rem;
   height: 0.8rem;
   border-radius: 3px;
-  background: var(--fill, var(--tone));
+  background: var(--fill);
 }
 
 .full { display: grid; gap: 0.25rem; font-size: 0.95rem }

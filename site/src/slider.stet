@@ -34,7 +34,8 @@ pub view Slider(
   }
 
   fn press(event: PointerEvent) {
-    if event.button != 0 or @grip is not none { return }
+    // On a Mac, a press with Ctrl opens a menu, and is never released.
+    if event.button != 0 or event.ctrl or @grip is not none { return }
 
     // A knob that's taken by its edge doesn't jump.
     offset = if event.target_is_self { 0.0 } else { F64(value) - value_under(event) }
@@ -54,7 +55,12 @@ pub view Slider(
   fn release(event: PointerEvent, is_canceled: Bool) {
     held = @grip else return
     if held.pointer != event.id { return }
-    if is_canceled { on.change(held.value_before) } else { drag(event) }
+    if not is_canceled {
+      drag(event)
+    } else if value != held.value_before {
+      on.change(held.value_before)
+    }
+
     @grip = none
     on.settle()
   }
