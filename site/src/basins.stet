@@ -15,6 +15,11 @@ pub type Method = plain | guarded(walls: Bracket)
 pub data Sample { outcome: Outcome, steps: Size }
 
 fn sample(problem: Problem, method: Method, x: F64) -> Sample {
+  claim if method is :plain { result.outcome == newton.follow(problem, x).outcome }
+  claim if method is :guarded(walls) {
+    result.outcome == safeguard.follow_guarded(problem, walls, x).run.outcome
+  }
+
   claim if result.outcome is :root(index) { index < problem.roots.size }
   claim if result.outcome is :undecided { result.steps == problem.stopping.step_limit }
 

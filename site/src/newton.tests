@@ -70,3 +70,9 @@ test "every run stays finite, and a success really is at a zero" (
     expect curve.height(run.end()).abs() <= 10.0.powi(-stopping.digits)
   }
 }
+
+test "a small error in x isn't enough where the curve is steep" {
+  // The slope at 2 is 256, so this x is within the tolerance and its height isn't.
+  problem = Problem(Curve { pegs: [-20, -20, -20, -20, 20] }, Stopping { digits: 3 })
+  expect problem.root_reached(2.0001) is none and problem.root_reached(2.000_001) == 1
+}

@@ -15,6 +15,11 @@ pub data Stopping { digits: ToleranceDigits = 12, step_limit: StepLimit = 60 }
 
 pub fn Stopping.tolerance(self) -> F64 { negative_powers[@digits] }
 
+// The claims about success lean on `tolerance`, so every value of it is checked against the
+// literal.
+expect List.filled_by(10, i => Stopping { digits: i + 3 }.tolerance())
+  == [1e-3, 1e-4, 1e-5, 1e-6, 1e-7, 1e-8, 1e-9, 1e-10, 1e-11, 1e-12]
+
 pub type Problem {
   pub readonly curve: Curve,
   pub readonly roots: List<Root>,
