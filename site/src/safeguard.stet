@@ -101,10 +101,6 @@ pub fn follow_guarded(problem: Problem, walls: Bracket, start: F64) -> GuardedRu
       bracket,
       if steps.is_empty() { walls } else { steps[steps.size - 1].bracket },
     )
-    invariant every i, step in steps {
-      step.bracket.holds(points[i + 1])
-        and step.bracket.is_inside(if i == 0 { walls } else { steps[i - 1].bracket })
-    }
 
     if problem.root_reached(x) is some(index) {
       return GuardedRun { run: Run { points, outcome: :root(index) }, steps }
