@@ -1,5 +1,5 @@
 import test_tabs { BrowserTab, css, open_tab, wait }
-import ./helpers { button, field, headlines, point_in, reading, slider }
+import ./helpers { x_middle, x_range, button, field, headlines, point_in, reading, slider }
 
 with test_tabs
 
@@ -67,4 +67,13 @@ test "at a tangled border, the next start along ends somewhere else" {
   before = tab.attribute(css("#atlas .caption"), "class")
   tab.press_in(slider(chapter, "Guess, magnified 1000×"), "left")
   expect tab.attribute(css("#atlas .caption"), "class") != before
+}
+
+test "the strip lines up with the plot, and its lens is around the guess" {
+  tab = open_tab("/")
+  tab.click(button(chapter, "Five roots"))
+  plot = css("#atlas .plot")
+  expect x_range(tab, css("#rung-0"), plot) == (-3.0, 3.0)
+  expect x_middle(tab, css("#rung-0 .needle"), plot) == 1.55
+  expect x_range(tab, css("#rung-0 .lens"), plot) == (1.25, 1.85)
 }

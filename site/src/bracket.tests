@@ -1,5 +1,5 @@
-import test_tabs { BrowserTab, css, open_tab }
-import ./helpers { button, field, headlines, point_in, reading, share_of, slider }
+import test_tabs { BrowserTab, css, open_tab, wait }
+import ./helpers { x_range, button, field, headlines, point_in, reading, share_of, slider }
 
 with test_tabs
 
@@ -94,4 +94,19 @@ test "the guarded method can run out of steps too" {
   tab = open_tab("/")
   tab.type(field(chapter, "Step limit"), "4")
   expect headlines(tab, chapter) == ["Undecided after 4 steps"]
+}
+
+test "the strips span the walls, and only the unguarded one has the colors of failure" {
+  tab = open_tab("/")
+  plot = css("#bracket .plot")
+  expect x_range(tab, css(".outcomes:last-child .ribbon"), plot) == (-1.3, 2.5)
+  tab.type("Guarded step", "2")
+  expect x_range(tab, css("#bracket .gap"), plot) == (-1.3, -0.63)
+
+  tab.click(button(chapter, "A trap"))
+  tab.hover(css(".outcomes:last-child"))
+  wait(100ms)
+  expect tab.count(css(".outcomes:not(:last-child) rect.tone-flat")) == 1
+  expect tab.count(css(".outcomes:last-child rect:not(.tone-a, .tone-c)")) == 0
+  expect tab.count(css(".outcomes:last-child rect.tone-c")) > 0
 }

@@ -24,3 +24,15 @@ pub fn headlines(tab: BrowserTab, chapter: Str) -> List<Text> {
 pub fn button(chapter: Str, label: Str) -> Text { css("{chapter} button", text: label) }
 
 pub fn field(chapter: Str, label: Str) -> Text { css("{chapter} input[aria-label='{label}']") }
+
+// Where an element's edges are, as values of x on a plot or a strip of the whole range.
+pub fn x_range(tab: BrowserTab, target: Str, within: Str) -> (F64, F64) {
+  (box, whole) = (tab.bounding_box(target), tab.bounding_box(within))
+  left = (box.x - whole.x) / whole.width * 6.0 - 3.0
+  (left.round_to(2), (left + box.width / whole.width * 6.0).round_to(2))
+}
+
+pub fn x_middle(tab: BrowserTab, target: Str, within: Str) -> F64 {
+  (box, whole) = (tab.bounding_box(target), tab.bounding_box(within))
+  ((box.x + box.width / 2.0 - whole.x) / whole.width * 6.0 - 3.0).round_to(2)
+}

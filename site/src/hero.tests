@@ -1,5 +1,5 @@
 import test_tabs { css, open_tab, wait }
-import ./helpers { headlines, point_in, reading, share_of, slider }
+import ./helpers { x_middle, headlines, point_in, reading, share_of, slider }
 
 with test_tabs
 
@@ -70,4 +70,18 @@ test "an interrupted touch puts the guess back, and a second finger is ignored" 
   expect reading(tab, guess_slider) == "0.00"
   tab.cancel_touch()
   expect reading(tab, guess_slider) == "0.70"
+}
+
+test "the roots, the bead and the steps' labels are drawn where they belong" {
+  tab = open_tab("/")
+  wait(5s)
+  plot = css(".hero .plot")
+  pins = ["a", "b", "c"].map(tone => x_middle(tab, css(".hero .root-pin.tone-{tone}"), plot))
+  expect pins == [-2.03, 1.23, 1.91]
+  expect x_middle(tab, css(".hero .step-label", text: "x₁"), plot) == 1.54
+  expect x_middle(tab, css(".hero .bead"), plot) == 0.7
+
+  // f(0.7) is 4.5815, and the plot runs down from 6.5 to −3.5.
+  (bead, box) = (tab.bounding_box(css(".hero .bead")), tab.bounding_box(plot))
+  expect (bead.y + bead.height / 2.0).is_near(box.y + box.height * 0.19185, 1.0)
 }

@@ -165,6 +165,8 @@ view Question() {
           disabled={@is_locked}
           aria-pressed={quiz.prediction == option}
           on.click={
+            // A double click on "Try another guess" would otherwise land here.
+            if event.click_count > 1 { return }
             quiz.predict(option)
             Window.focus("question")
             go_to_card(0)

@@ -85,3 +85,12 @@ test "with smooth scrolling too, a new round starts at its question" {
   question = tab.bounding_box(css("#question"))
   expect tab.is_focused(css("#question")) and 0.0 < question.y < 800.0
 }
+
+test "a double click on the next round's button doesn't make its prediction too" {
+  tab = open_still()
+  press(tab, "Root A")
+  press(tab, "Skip to the end")
+  tab.double_click("Try another guess")
+  wait(100ms)
+  expect tab.is_enabled("Root A")
+}
