@@ -66,6 +66,7 @@ test "a wall pushes the guess ahead of it, and stops short of the other wall" {
   point_in(tab, left_wall, share_of(1.0))
   expect reading(tab, slider(chapter, "Starting guess")) == "1.00"
   expect headlines(tab, chapter) == ["Reaches root D"]
+  expect tab.texts(css(".unguarded")) == ["Homes in on root C"]
   point_in(tab, left_wall, share_of(2.9))
   tab.pointer_up()
   expect reading(tab, left_wall) == "2.4" and reading(tab, right_wall) == "2.5"
@@ -109,4 +110,9 @@ test "the strips span the walls, and only the unguarded one has the colors of fa
   expect tab.count(css(".outcomes:not(:last-child) rect.tone-flat")) == 1
   expect tab.count(css(".outcomes:last-child rect:not(.tone-a, .tone-c)")) == 0
   expect tab.count(css(".outcomes:last-child rect.tone-c")) > 0
+}
+
+test "a halving is drawn as a hop from the guess to the middle" {
+  // That's from 0.04 to −0.63, on a plot that's 6 wide with its axis halfway down.
+  expect open_tab("/").attribute(css("#bracket .hop"), "d") == "M50.67 50Q45.08 27.67 39.5 50"
 }

@@ -1,5 +1,5 @@
 import test_tabs { css, open_tab }
-import ./helpers { button, slider }
+import ./helpers { button, field, slider }
 
 with test_tabs
 
@@ -30,4 +30,11 @@ test "the table has each step's numbers, and follows the curve" {
     "2 1.414215686274510 6.01×10⁻⁶ 2.83 5",
   ]
   expect tab.texts(css(".bar b")) == ["1", "2", "5", "11", "15"]
+}
+
+test "the chart's goal line follows the tolerance" {
+  tab = open_tab("/")
+  tab.type(field("#reshape", "Digits of tolerance"), "3")
+  expect tab.texts(css(".goal")) == ["3 needed"]
+  expect tab.attribute(css(".goal"), "style")?.contains("bottom: 20%") == true
 }
