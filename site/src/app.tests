@@ -8,6 +8,17 @@ test "the page opens on a curve with its roots" {
   expect tab.texts(css(".hero .root-pin")) == ["A", "B", "C"]
 }
 
+test "a link goes to its chapter, and keeps what the reader has made" {
+  tab = open_blank_tab()
+  tab.set_reduced_motion(true)
+  tab.visit("/")
+  tab.click(button("#reshape", "Triple root"))
+  tab.click("4 · Build two walls")
+  wait(1s)
+  expect tab.bounding_box(css("#bracket")).y.abs() < 2.0
+  expect tab.texts(css("#bracket .formula")) == ["f(x) = (x − 0.5)³"]
+}
+
 test "a shared link opens at the reader's curve" {
   tab = open_blank_tab()
   tab.set_reduced_motion(true)

@@ -1,5 +1,5 @@
 .hero {
-  --plot-height: clamp(15rem, 100svh - 24rem, 34rem);
+  --plot-height: clamp(15rem, 100svh - 26rem, 34rem);
   --caption-height: 3.25rem;
   padding-top: clamp(1.25rem, 4vh, 3rem);
 }
@@ -32,6 +32,17 @@ figcaption {
   align-items: center;
   color: inherit;
 }
+
+nav {
+  display: flex;
+  flex-wrap: wrap;
+  justify-content: center;
+  gap: 0.5rem 2.5rem;
+  margin-top: 0.9rem;
+}
+
+nav a { color: var(--soft-ink); font: 1.05rem var(--serif); text-decoration: none }
+nav a:hover { color: var(--ink); text-decoration: underline }
 
 @media (width < 56rem) {
   .hero { --plot-height: clamp(14rem, 38svh, 26rem) }

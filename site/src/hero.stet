@@ -87,5 +87,11 @@ pub view Hero() {
         </div>
       </figcaption>
     </figure>
+    <nav aria-label="Chapters">
+      <a href="#predict">"1 · Call your shot ↓"</a>
+      <a href="#reshape">"2 · Bend the curve"</a>
+      <a href="#atlas">"3 · Try every start"</a>
+      <a href="#bracket">"4 · Build two walls"</a>
+    </nav>
   </header>
 }
