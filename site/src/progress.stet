@@ -58,8 +58,8 @@ data Row { step: Int, x: F64, height: F64, slope: F64, digits: Int }
 Row is fields.Fields
 
 const table_columns = [
-  data_table.column("step", "Step", sortable: false, numeric: true),
-  data_table.column("x", "x", sortable: false),
+  data_table.column("step", "Step", sortable: false, width: 60, numeric: true),
+  data_table.column("x", "x", sortable: false, width: 230),
   data_table.column("height", "f(x)", sortable: false, numeric: true),
   data_table.column("slope", "f′(x)", sortable: false, numeric: true),
   data_table.column("digits", "Correct digits", sortable: false, numeric: true),

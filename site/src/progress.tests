@@ -38,3 +38,12 @@ test "the chart's goal line follows the tolerance" {
   expect tab.texts(css(".goal")) == ["3 needed"]
   expect tab.attribute(css(".goal"), "style")?.contains("bottom: 20%") == true
 }
+
+test "no digit in the table is cut off, even on a phone" {
+  tab = open_tab("/")
+  tab.click(button("#reshape", "No roots"))
+  tab.click("Show the numbers")
+  expect not tab.overflows_horizontally(css(".numbers td"))
+  tab.resize(360, 740)
+  expect not tab.overflows_horizontally(css(".numbers td"))
+}
