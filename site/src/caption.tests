@@ -1,0 +1,58 @@
+import test_tabs { BrowserTab, css, open_tab }
+import ./helpers { button, field, headlines, reading, slider }
+
+with test_tabs
+
+fn detail(tab: BrowserTab, chapter: Str) -> Text { tab.texts(css("{chapter} .caption p")).join("") }
+
+fn open_trap(guess: Int, digits: Int) -> BrowserTab {
+  open_tab("/?setup={guess}_{digits}_60_23_-19_-8_-8_10_20")
+}
+
+test "the opening figure's x passes as it's printed" {
+  // One place fewer would leave f(x) at 2.5×10⁻¹².
+  expect detail(open_tab("/"), ".hero")
+    == "After 6 steps, x = 1.2315782723782 passes the tolerance of 10⁻¹²."
+}
+
+test "so does the x on the last card of a prediction" {
+  tab = open_tab("/")
+  tab.click("Root A")
+  expect detail(tab, ".answer")
+    == "After 6 steps, x = −1.9083876151782 passes the tolerance of 10⁻¹²."
+}
+
+test "x gets as many places as it needs, and is the run's own point and not the root" {
+  for (guess, digits, sentence) in [
+    (-250_000, 3, "After 4 steps, x = −2.0257 passes the tolerance of 10⁻³."),
+    // Both 1.9096 and 1.90960 leave f(x) at 0.000102.
+    (-88_000, 4, "After 5 steps, x = 1.909596 passes the tolerance of 10⁻⁴."),
+    // The root is 1.2315783.
+    (150_000, 5, "After 3 steps, x = 1.2315773 passes the tolerance of 10⁻⁵."),
+  ] {
+    tab = open_trap(guess, digits)
+    expect detail(tab, "#reshape").ends_with(sentence)
+    expect detail(tab, "#atlas").ends_with(sentence)
+    tab.close()
+  }
+}
+
+test "the x that's reached with the walls passes as it's printed" {
+  tab = open_tab("/")
+  tab.click(button("#bracket", "A trap"))
+  tab.type(field("#bracket", "Digits of tolerance"), "3")
+  sliders = ["Left wall", "Starting guess", "Right wall"].map(label => slider("#bracket", label))
+  expect sliders.map(target => reading(tab, target)) == ["−2.5", "−0.40", "2.5"]
+  expect detail(tab, "#bracket") == "After 6 steps, x = −2.0257 passes the tolerance of 10⁻³."
+}
+
+test "a start that passes already is rounded in the same way" {
+  tab = open_trap(123_158, 3)
+  expect headlines(tab, "#reshape") == ["Starts on root B"]
+  expect detail(tab, "#reshape") == "After 0 steps, x = 1.2316 passes the tolerance of 10⁻³."
+}
+
+test "x never has fewer places than the tolerance" {
+  expect detail(open_tab("/"), "#reshape")
+    .ends_with("After 6 steps, x = −0.700000000000 passes the tolerance of 10⁻¹².")
+}
