@@ -1,4 +1,4 @@
-import big { Integer }
+import ./sturm { count_by_sturm }
 
 test "the roots of x² − 2 are right to the last digit or so" {
   [left, right] = find_roots(Curve { pegs: [0, 0], lift: -20 }) else panic("two roots")
@@ -50,46 +50,4 @@ fn check_roots(curve: Curve) {
     expect i == 0 or roots[i - 1].x < root.x
     expect curve.height(root.x).abs() < 1e-13
   }
-}
-
-// The curve's coefficients as a polynomial in 10x, scaled to be whole, with the highest first.
-fn whole_coefficients(curve: Curve) -> List<Integer> {
-  var terms: List<Int> = [1]
-  for peg in curve.pegs {
-    terms.push(0)
-    for i in reverse 1..terms.size { terms[i] -= peg * terms[i - 1] }
-  }
-
-  terms[terms.size - 1] += curve.lift * 10.pow(curve.pegs.size - 1)
-  terms.map(term => Integer.from_int(term))
-}
-
-// A positive multiple of minus the remainder.
-fn next_in_chain(dividend: [Integer], divisor: [Integer]) -> List<Integer> {
-  var rest = dividend.map(term => term.neg())
-  while rest.size >= divisor.size {
-    factor = rest[0].mul_int(divisor[0].sign())
-    for edit term in rest { term = term.mul(divisor[0].abs()) }
-    for i, term in divisor { rest[i] = rest[i].sub(term.mul(factor)) }
-    while rest.size > 0 and rest[0].is_zero() { _ = rest.remove(0) }
-  }
-
-  rest
-}
-
-// The number of distinct real roots is the chain's changes of sign far left, less those far right.
-fn count_by_sturm(curve: Curve) -> Int {
-  var earlier = whole_coefficients(curve)
-  degree = earlier.size - 1
-  var later = List.filled_by(degree, i => earlier[i].mul_int(degree - i))
-  var count = 0
-  while not later.is_empty() {
-    differs_on_right = earlier[0].sign() != later[0].sign()
-    differs_on_left = differs_on_right == ((earlier.size - later.size) % 2 == 0)
-    if differs_on_left { count += 1 }
-    if differs_on_right { count -= 1 }
-    (earlier, later) = (later, next_in_chain(earlier, later))
-  }
-
-  count
 }

@@ -1,5 +1,9 @@
 import ./curve { Curve }
 import ./problem { Stopping }
+import ./safeguard { Bracket }
+import ./shapes { Shape }
+import ./start { Start }
+import ./sturm { passes_by_hand }
 
 const quintic = Curve { pegs: [-19, -8, -8, 10, 20], lift: 23 }
 
@@ -31,5 +35,49 @@ test "an undecided run says when there was no root to find" {
   expect verdict_from(Curve { pegs: [0, 0], lift: 10 }, 0.5) == Verdict {
     headline: "Undecided after 60 steps",
     detail: "The step limit ran out before x passed the tolerance of 10⁻¹². This curve has no real root to find.",
+  }
+}
+
+// Copies the x out of a success's words, and checks it as a reader would.
+fn check_words(problem: Problem, run: Run, words: Verdict) {
+  :root(index) = run.outcome else {
+    expect not words.detail.contains("passes")
+    return
+  }
+
+  (_, some(rest)) = words.detail.cut_text("x = ") else panic("a success gives its x")
+  (number, _) = rest.cut_text(" passes the tolerance")
+  (curve, digits) = (problem.curve, problem.stopping.digits)
+  places = (number.cut('.').1 else "").size
+  expect places >= digits and passes_by_hand(curve, index, digits, number)
+  expect number.replace("−", "-").to_float() == run.end().to_fixed(places).to_float()
+  for fewer in digits..places {
+    expect not passes_by_hand(curve, index, digits, run.end().to_fixed(fewer))
+  }
+}
+
+fn check_both_methods(problem: Problem, x: F64) {
+  plain = newton.follow(problem, x)
+  check_words(problem, plain, verdict_of(problem, plain))
+  guarded = safeguard.follow_guarded(problem, Bracket { low: -3.0, high: 3.0 }, x).run
+  check_words(problem, guarded, guarded_verdict(problem, guarded))
+}
+
+test "any x that's said to pass is the shortest rounding of the last point that does" (
+  curve: Curve,
+  stopping: Stopping,
+  guess: Start,
+) {
+  check_both_methods(Problem(curve, stopping), start.x_of(guess))
+}
+
+test "so is each one on the ready-made curves, at every tolerance" {
+  for shape in Shape.all {
+    for digits in 3..=12 {
+      problem = Problem(shape.curve, Stopping { digits, step_limit: 100 })
+      for guess in -start.limit..=start.limit by 50_000 {
+        check_both_methods(problem, start.x_of(guess))
+      }
+    }
   }
 }
