@@ -21,6 +21,7 @@ It's written in Stet, whose pages are experimental. It has been tried only in Ch
 The brief leaves these words open, so the page defines them:
 
 - **Success** means that x is within the tolerance of a root *and* f(x) is within it of zero. The tolerance is from 10⁻³ to 10⁻¹².
+- **An x that's said to pass** does so just as it's printed. It's the run's last point, rounded to the fewest decimal places at which it passes, and never fewer than the tolerance has (three for 10⁻³). A number that's exactly on the edge passes, as 0.501 does for the triple root 0.5.
 - **Bounces forever** means that x has repeated exactly. A run that only looks like a cycle is undecided.
 - **A flat tangent** is one that wouldn't meet the axis within a billion units.
 - **n correct digits** means within 10⁻ⁿ of the nearest root. So 0.2999 has about four for the root 0.3.
@@ -34,6 +35,7 @@ These hold for every curve, start, tolerance and step limit. They take the curve
 | Every sampled start gets exactly one outcome, that of its own run. The counts add up to the number of starts, and the colored bands cover a strip with no gap or overlap. | basins.stet |
 | Every run ends within the step limit, and is called undecided only if it has used all its steps. | newton.stet, safeguard.stet |
 | Success is claimed only when the last point passes the tolerance. The plain method stops at the first point that passes for the root that the code takes to be nearest. | problem.stet, newton.stet, safeguard.stet |
+| The rounding that's chosen for a result is the shortest that the check of its printed digits accepts, with at least the tolerance's places. That check itself is only tested. | printed.stet |
 | Each plain step is x − f(x)/f′(x), and a cycle is reported only when a point has come back exactly. | newton.stet |
 | A step never divides by a slope of zero, and a run is called flat only when its last tangent is. | newton.stet |
 | The safeguarded method never steps outside its walls. Each bracket lies inside the one before, and if the curve changes sign between the walls, it does so in every bracket. | safeguard.stet |
@@ -42,6 +44,7 @@ These hold for every curve, start, tolerance and step limit. They take the curve
 
 - Heights and slopes are right. They're worked out to about 32 digits, so that rounding doesn't hide a double root.
 - The roots are all found, and none is invented. Their number is compared with Sturm's exact count.
+- The check of a printed x is right, and each sentence gives its own run's x. Tests copy the number out of the sentence, and check it again in whole numbers, with Sturm's count for its distance from the root.
 - The safeguarded method does arrive at a root, given 100 steps.
 - The tolerance's ten values, the choice of the nearest root, and the count of correct digits.
 - All that the page draws and says, including the explanation of a flat tangent, and all its dragging, scrolling and keys. Page tests read the figures back, and compare them with answers worked out by hand or in exact fractions.
@@ -52,7 +55,7 @@ It's all in site/src, with each view's styles and tests beside it.
 
 | | Files |
 |-|-|
-| The mathematics | wide, curve, roots, problem, newton, safeguard, basins |
+| The mathematics | wide, curve, roots, printed, problem, newton, safeguard, basins |
 | Other plain functions | start, shapes, lenses, walls, setup, frame, film, notation, verdict, narration |
 | State | quiz (chapter 1), lab (chapters 2 to 4), fence (chapter 4) |
 | The essay | app, hero, predict, reshape, atlas, bracket, ending |

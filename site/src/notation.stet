@@ -18,9 +18,12 @@ pub fn power_of_ten(exponent: Int) -> Text { "10" + superscript(exponent) }
 
 pub fn root_letter(index: Size) -> Text { "ABCDE"[index..index + 1] }
 
+// As many as `to_fixed` can write.
+pub const most_places = 100
+
 // With a real minus sign, which is left off a number that rounds to zero.
 pub fn fixed(x: F64, places: Int) -> Text {
-  require 0 <= places <= 100
+  require 0 <= places <= most_places
 
   digits = x.abs().to_fixed(places)
   if x < 0.0 and digits.to_float() != 0.0 { "−" + digits } else { digits }

@@ -1,6 +1,7 @@
 // Says in words how a run ended.
 import ./newton { Run }
 import ./notation { fixed, root_letter, rough, x_name }
+import ./printed
 import ./problem { Problem }
 
 pub data Verdict { headline: Text, detail: Text }
@@ -44,17 +45,22 @@ pub fn verdict_of(problem: Problem, run: Run) -> Verdict {
 // Between walls a run can't be said to leap or stray.
 pub fn guarded_verdict(problem: Problem, run: Run) -> Verdict {
   :root(index) = run.outcome else return verdict_of(problem, run)
-  Verdict { headline: "Reaches {root_name(problem, index)}", detail: success_text(problem, run) }
+  Verdict {
+    headline: "Reaches {root_name(problem, index)}",
+    detail: success_text(problem, run, index),
+  }
 }
 
-fn success_text(problem: Problem, run: Run) -> Text {
-  "After {run.steps().with_noun("step", "steps")}, x = {fixed(run.end(), problem.stopping.digits)} "
+fn success_text(problem: Problem, run: Run, index: Size) -> Text {
+  x = printed.passing_text(problem.curve, problem.roots[index], problem.stopping.digits, run.end())
+    else panic("a success has a rounding that passes")
+  "After {run.steps().with_noun("step", "steps")}, x = {x} "
     + "passes the tolerance of {tolerance_text(problem)}."
 }
 
 fn arrival(problem: Problem, run: Run, index: Size) -> Verdict {
   name = root_name(problem, index)
-  detail = success_text(problem, run)
+  detail = success_text(problem, run, index)
   if run.steps() == 0 { return Verdict { headline: "Starts on {name}", detail } }
 
   (start, root) = (run.points[0], problem.roots[index].x)

@@ -15,7 +15,7 @@ fn verdict_from(curve: Curve, start: F64, stopping: Stopping = Stopping {}) -> V
 test "a success gives its steps, its result and the tolerance" {
   expect verdict_from(Curve { pegs: [0, 0], lift: -20 }, 1.0, Stopping { digits: 9 }) == Verdict {
     headline: "Homes in on root B",
-    detail: "After 4 steps, x = 1.414213562 passes the tolerance of 10⁻⁹.",
+    detail: "After 4 steps, x = 1.4142135624 passes the tolerance of 10⁻⁹.",
   }
 }
 
@@ -36,6 +36,12 @@ test "an undecided run says when there was no root to find" {
     headline: "Undecided after 60 steps",
     detail: "The step limit ran out before x passed the tolerance of 10⁻¹². This curve has no real root to find.",
   }
+}
+
+test "it's the printed digits that have to pass, and not the float that's nearest to them" {
+  // The float for −2.5630728185228 passes, but that number's own height is −1.0012×10⁻¹².
+  expect verdict_from(Curve { pegs: [-18, -17, -14, -11, -6], lift: 22 }, 1.2).detail
+    .ends_with("After 8 steps, x = −2.56307281852275 passes the tolerance of 10⁻¹².")
 }
 
 // Copies the x out of a success's words, and checks it as a reader would.

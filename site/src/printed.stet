@@ -1,0 +1,84 @@
+// Rounds a result so that it passes the tolerance just as it's printed.
+//
+// The printed digits are checked in whole numbers. The float that's nearest to them won't do, since
+// on a steep curve its height can differ from theirs by a twentieth of the finest tolerance.
+import big { Integer }
+import ./curve { Curve }
+import ./notation { fixed, most_places }
+import ./roots { Root }
+
+// A root's float is well within this of the true root, and no other root or flat spot is.
+const blur = 1e-14
+
+// The number `units` / 10 to the power of `places`.
+data Numeral { units: Integer, places: Size } where places >= 1
+
+fn ten_to(power: Size) -> Integer { Integer.from_int(10).pow(power) }
+
+fn read_numeral(text: Str) -> Numeral {
+  (whole, some(decimals)) = text.replace("−", "-").cut('.') else panic("it's printed with a point")
+  units = Integer.parse_decimal(whole + decimals) else panic("it's printed in digits")
+  Numeral { units, places: decimals.size }
+}
+
+// The height at x, and a positive multiple of the slope there.
+fn exact_tangent(curve: Curve, x: Numeral) -> (Numeral, Integer) {
+  tenth = ten_to(x.places - 1)
+  var product = Integer.from_int(1), derivative = Integer.from_int(0)
+  for peg in curve.pegs {
+    factor = x.units.sub(tenth.mul_int(peg))
+    derivative = derivative.mul(factor).add(product)
+    product = product.mul(factor)
+  }
+
+  places = x.places * curve.pegs.size
+  (Numeral { units: product.add(ten_to(places - 1).mul_int(curve.lift)), places }, derivative)
+}
+
+// −1 to the left of the true root, 1 to its right, and 0 on it.
+fn side_of_root(curve: Curve, root: Root, x: Numeral) -> Int {
+  gap = (x.units.divide_to_float(ten_to(x.places)) else panic("x is finite")) - root.x
+  if gap.abs() > blur {
+    return if gap < 0.0 { -1 } else { 1 }
+  }
+
+  // Whatever its multiplicity, the curve heads for the axis before a root, and away after it.
+  (height, slope) = exact_tangent(curve, x)
+  height.units.sign() * slope.sign()
+}
+
+// Whether the number in `text` is within 10 to the power of minus `digits` of the true root, with a
+// height that's within that of zero. The very edge is within.
+pub fn passes_as_printed(curve: Curve, root: Root, digits: Size, text: Str) -> Bool {
+  x = read_numeral(text)
+  (height, _) = exact_tangent(curve, x)
+  tolerance = ten_to(x.places - digits)
+  height.units.abs().compare(ten_to(height.places - digits)) <= 0
+    and side_of_root(curve, root, Numeral { ..x, units: x.units.sub(tolerance) }) <= 0
+    and side_of_root(curve, root, Numeral { ..x, units: x.units.add(tolerance) }) >= 0
+}
+
+// x rounded to the fewest places at which it passes, and no fewer than the tolerance has.
+pub fn passing_text(curve: Curve, root: Root, digits: Size, x: F64) -> Text? {
+  claim if result is some(text) { passes_as_printed(curve, root, digits, text) }
+  claim if result is some(text) {
+    any places in digits..=most_places {
+      text == fixed(x, places) and every fewer in digits..places {
+        not passes_as_printed(curve, root, digits, fixed(x, fewer))
+      }
+    }
+  }
+
+  claim if result is none {
+    every places in digits..=most_places {
+      not passes_as_printed(curve, root, digits, fixed(x, places))
+    }
+  }
+
+  for places in digits..=most_places {
+    text = fixed(x, places)
+    if passes_as_printed(curve, root, digits, text) { return text }
+  }
+
+  none
+}

@@ -1,0 +1,40 @@
+import ./problem { ToleranceDigits }
+import ./sturm { passes_by_hand }
+
+// Runs seldom end this near to an edge, so these numbers are put there.
+fn check_edges(curve: Curve, digits: Size) {
+  for index, root in roots.find_roots(curve) {
+    reach = F64.from_decimal(1, -digits) / max(1.0, curve.tangent(root.x).slope.abs())
+    for edge in [root.x - reach, root.x + reach] {
+      for places in [digits, digits + 1, 15, 16, 17] {
+        text = fixed(edge, places)
+        expect passes_as_printed(curve, root, digits, text)
+          == passes_by_hand(curve, index, digits, text)
+      }
+    }
+  }
+}
+
+test "a number at the edge of the tolerance is judged as it is by hand" (
+  curve: Curve,
+  digits: ToleranceDigits,
+) {
+  check_edges(curve, digits)
+}
+
+test "so is one beside a multiple root, or between two roots that nearly touch" {
+  for curve in [
+    Curve { pegs: [5, 5, 5] },
+    Curve { pegs: [-3, -3, -3, -3, 20] },
+    Curve { pegs: [-10, 10], lift: 10 },
+    Curve { pegs: [-18, -10, 7, 15], lift: 10 },
+    Curve { pegs: [-19, -17, -4, 7, 18], lift: 18 },
+  ] {
+    for digits in 3..=12 { check_edges(curve, digits) }
+  }
+}
+
+test "a number that rounds to zero has no sign" {
+  expect passing_text(Curve { pegs: [0, 0] }, Root { x: 0.0, multiplicity: 2 }, 3, -0.0004)
+    == "0.000"
+}
