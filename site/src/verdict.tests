@@ -44,6 +44,15 @@ test "it's the printed digits that have to pass, and not the float that's neares
     .ends_with("After 8 steps, x = −2.56307281852275 passes the tolerance of 10⁻¹².")
 }
 
+test "a point that's a hair outside the tolerance isn't a success, so the run goes on" {
+  // Each run's last point but one is within 10⁻¹² of the root's float, and not of the true root.
+  // Nor is any rounding of it.
+  expect verdict_from(Curve { pegs: [-18, -10, 7, 15], lift: 10 }, 0.1341).detail
+    .ends_with("After 41 steps, x = 1.162440474841 passes the tolerance of 10⁻¹².")
+  expect verdict_from(Curve { pegs: [-15, -15], lift: -2 }, 0.61206).detail
+    .ends_with("After 7 steps, x = −1.052786404500 passes the tolerance of 10⁻¹².")
+}
+
 // Copies the x out of a success's words, and checks it as a reader would.
 fn check_words(problem: Problem, run: Run, words: Verdict) {
   :root(index) = run.outcome else {
