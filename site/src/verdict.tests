@@ -96,3 +96,31 @@ test "so is each one on the ready-made curves, at every tolerance" {
     }
   }
 }
+
+// Few runs come within a float or two of the tolerance's edge, so these start on each one there.
+fn check_edges(problem: Problem) {
+  for root in problem.roots {
+    reach = problem.stopping.tolerance() / max(1.0, problem.curve.tangent(root.x).slope.abs())
+    for edge in [root.x - reach, root.x + reach] {
+      for x in [edge.nextafter(-4.0), edge, edge.nextafter(4.0)] { check_both_methods(problem, x) }
+    }
+  }
+}
+
+test "a success at the very edge of the tolerance has an x that passes" (
+  curve: Curve,
+  stopping: Stopping,
+) {
+  check_edges(Problem(curve, stopping))
+}
+
+// Distance is what counts where the slope is under 1, and few drawn curves have such a root.
+test "so does one beside a shallow root, at every tolerance" {
+  for peg in -20..=20 by 5 {
+    for lift in -2..=0 {
+      for digits in 3..=12 {
+        check_edges(Problem(Curve { pegs: [peg, peg], lift }, Stopping { digits }))
+      }
+    }
+  }
+}
