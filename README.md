@@ -20,7 +20,7 @@ It's written in Stet, whose pages are experimental. It has been tried only in Ch
 
 The brief leaves these words open, so the page defines them:
 
-- **Success** means that x is within the tolerance of a root *and* f(x) is within it of zero. The tolerance is from 10⁻³ to 10⁻¹².
+- **Success** means that x is within the tolerance of a root *and* f(x) is within it of zero. The tolerance is from 10⁻³ to 10⁻¹². Very rarely a point is so near the edge that it passes in the computer's numbers, though no rounding of it passes exactly. That isn't a success, and the run goes on.
 - **An x that's said to pass** does so just as it's printed. It's the run's last point, rounded to the fewest decimal places at which it passes, and never fewer than the tolerance has (three for 10⁻³). A number that's exactly on the edge passes, as 0.501 does for the triple root 0.5.
 - **Bounces forever** means that x has repeated exactly. A run that only looks like a cycle is undecided.
 - **A flat tangent** is one that wouldn't meet the axis within a billion units.
@@ -45,6 +45,7 @@ These hold for every curve, start, tolerance and step limit. They take the curve
 - Heights and slopes are right. They're worked out to about 32 digits, so that rounding doesn't hide a double root.
 - The roots are all found, and none is invented. Their number is compared with Sturm's exact count.
 - The check of a printed x is right, and each sentence gives its own run's x. Tests copy the number out of the sentence, and check it again in whole numbers, with Sturm's count for its distance from the root.
+- Every success has a rounding that passes. The code looks for one before it accepts a point within 10⁻¹⁵ of the edge, and takes it that any other has one.
 - The safeguarded method does arrive at a root, given 100 steps.
 - The tolerance's ten values, the choice of the nearest root, and the count of correct digits.
 - All that the page draws and says, including the explanation of a flat tangent, and all its dragging, scrolling and keys. Page tests read the figures back, and compare them with answers worked out by hand or in exact fractions.

@@ -7,8 +7,9 @@ import ./curve { Curve }
 import ./notation { fixed, most_places }
 import ./roots { Root }
 
-// A root's float is well within this of the true root, and no other root or flat spot is.
-const blur = 1e-14
+// A root's float is at most 4.5e-16 from the true root, and a number's at most 2.3e-16 from that
+// number, so a gap that's wider than this is real. No other root or flat spot is nearly so close.
+pub const blur = 1e-15
 
 // The number `units` / 10 to the power of `places`.
 data Numeral { units: Integer, places: Size } where places >= 1

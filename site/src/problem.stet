@@ -1,5 +1,6 @@
 // A curve, its roots, and the test that a result has to pass to be called a success.
 import ./curve { Curve }
+import ./printed
 import ./roots { Root, find_roots }
 
 // A float has no more trustworthy decimal places than this, at the size of these roots.
@@ -49,6 +50,15 @@ pub spec fn Problem.passes(self, x: F64, index: Size) -> Bool {
   index < @roots.size
     and (x - @roots[index].x).abs() <= @stopping.tolerance()
     and @curve.height(x).abs() <= @stopping.tolerance()
+    and @can_be_printed(x, @curve.height(x), index)
+}
+
+// A root's float is a little off, so a point at the edge can seem to pass when no rounding of it
+// does. A point that's clear of the edge always has one, and the strips have no time to look for it.
+fn Problem.can_be_printed(self, x: F64, height: F64, index: Size) -> Bool {
+  root = @roots[index]
+  max((x - root.x).abs(), height.abs()) <= @stopping.tolerance() - printed.blur
+    or printed.passing_text(@curve, root, @stopping.digits, x) is not none
 }
 
 // The root that x has reached, if it passes the tolerance. Every success on the page comes from
@@ -59,8 +69,9 @@ pub fn Problem.root_reached(self, x: F64) -> Size? {
 
   index = try @nearest_root(x)
   tolerance = @stopping.tolerance()
-  is_close = (x - @roots[index].x).abs() <= tolerance and @curve.height(x).abs() <= tolerance
-  if is_close { index } else { none }
+  if not ((x - @roots[index].x).abs() <= tolerance) { return none }
+  height = @curve.height(x)
+  if height.abs() <= tolerance and @can_be_printed(x, height, index) { index } else { none }
 }
 
 // x has n correct digits when it's within 10 to the power of minus n of the nearest root.

@@ -53,6 +53,12 @@ test "a point that's a hair outside the tolerance isn't a success, so the run go
     .ends_with("After 7 steps, x = −1.052786404500 passes the tolerance of 10⁻¹².")
 }
 
+test "a point whose rounding is exactly on the edge is still a success" {
+  // The float for 0.001 is a little more than a thousandth.
+  expect verdict_from(Curve { pegs: [0, 0] }, 0.001, Stopping { digits: 3 }).detail
+    == "After 0 steps, x = 0.001 passes the tolerance of 10⁻³."
+}
+
 // Copies the x out of a success's words, and checks it as a reader would.
 fn check_words(problem: Problem, run: Run, words: Verdict) {
   :root(index) = run.outcome else {
