@@ -56,3 +56,24 @@ test "x never has fewer places than the tolerance" {
   expect detail(open_tab("/"), "#reshape")
     .ends_with("After 6 steps, x = −0.700000000000 passes the tolerance of 10⁻¹².")
 }
+
+// From this start the run leaps, takes 11 steps, and needs 15 places.
+const long_result = "/?setup=158800_12_60_23_-19_-8_-8_10_20"
+
+test "a long x fits on a phone" {
+  tab = open_tab(long_result)
+  tab.click("Root A")
+  expect detail(tab, "#reshape").contains("x = −2.025690241290155 passes")
+  for width in [320, 360, 390] {
+    tab.resize(width, 740)
+    expect not tab.overflows_horizontally(css("html"))
+    for chapter in [".hero", ".answer", "#reshape", "#atlas", "#bracket"] {
+      words = css("{chapter} .caption p")
+      (box, caption) = (tab.bounding_box(words), tab.bounding_box(css("{chapter} .caption")))
+      expect not tab.overflows_horizontally(words)
+        and 0.0 <= box.x
+        and box.x + box.width <= F64(width)
+      expect box.y + box.height <= caption.y + caption.height + 0.5
+    }
+  }
+}
