@@ -28,7 +28,7 @@ The brief leaves these words open, so the page defines them:
 
 ### Proved
 
-These hold for every curve, start, tolerance and step limit. They take the curve's heights, slopes and roots as the code computes them.
+These hold for every curve, start, tolerance and step limit. They take the curve's heights, slopes and roots as the code computes them, and likewise its check of whether a point has a rounding that passes.
 
 | Rule | Where |
 |-|-|

@@ -54,7 +54,8 @@ pub spec fn Problem.passes(self, x: F64, index: Size) -> Bool {
 }
 
 // A root's float is a little off, so a point at the edge can seem to pass when no rounding of it
-// does. A point that's clear of the edge always has one, and the strips have no time to look for it.
+// does. A point that's clear of the edge always has one, and the strips have no time to look for
+// it.
 fn Problem.can_be_printed(self, x: F64, height: F64, index: Size) -> Bool {
   root = @roots[index]
   max((x - root.x).abs(), height.abs()) <= @stopping.tolerance() - printed.blur
