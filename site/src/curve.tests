@@ -1,3 +1,7 @@
+import ./roots
+import ./start { Start }
+import ./sturm { true_tangent }
+
 test "the height and slope of (x + 1)(x − 2) + 0.5 at 3" {
   parabola = Curve { pegs: [-10, 20], lift: 5 }
   expect parabola.tangent(3.0) == Tangent { x: 3.0, height: 4.5, slope: 5.0 }
@@ -23,6 +27,23 @@ test "the height and slope match the plain formulas" (curve: Curve, hundredths: 
 
   expect curve.height(x).is_near(height + F64(curve.lift) / 10.0, 1e-10)
   expect curve.tangent(x).slope.is_near(slope, 1e-10)
+}
+
+// A success that's clear of the tolerance's edge is taken on the word of this height.
+fn check_tangent(curve: Curve, x: F64) {
+  (height, slope) = true_tangent(curve, x)
+  expect curve.height(x).is_near(height, height.abs() * 4.5e-16 + 1e-27)
+  expect curve.tangent(x).slope.is_near(slope, slope.abs() * 4.5e-16 + 1e-27)
+}
+
+test "the height and slope are right to the last digit or two, even beside a root" (
+  curve: Curve,
+  guess: Start,
+) {
+  check_tangent(curve, start.x_of(guess))
+  for root in roots.find_roots(curve) {
+    for gap in [0.0, 1e-15, -1e-12, 1e-9, -1e-6, 1e-3] { check_tangent(curve, root.x + gap) }
+  }
 }
 
 expect Curve { pegs: [5, -3, 5] }.stacks() == [(-3, 1), (5, 2)]

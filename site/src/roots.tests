@@ -1,4 +1,4 @@
-import ./sturm { count_by_sturm }
+import ./sturm { are_the_roots }
 
 test "the roots of x² − 2 are right to the last digit or so" {
   [left, right] = find_roots(Curve { pegs: [0, 0], lift: -20 }) else panic("two roots")
@@ -29,7 +29,9 @@ test "the furthest roots that a reader can make are found" {
   expect find_roots(Curve { pegs: [20, 20], lift: -30 })[1].x.is_near(2.0 + 3.0.sqrt(), 1e-15)
 }
 
-test "no root is missed or invented, by Sturm's exact count" (curve: Curve) { check_roots(curve) }
+test "no root is missed, invented or misplaced, by Sturm's exact count" (curve: Curve) {
+  check_roots(curve)
+}
 
 // These have many double roots, which random curves seldom do.
 test "nor is one on any symmetric quartic with pegs on the halves" {
@@ -42,9 +44,21 @@ test "nor is one on any symmetric quartic with pegs on the halves" {
   }
 }
 
+// Floats are furthest apart beyond 2, and a root is worst conditioned where pegs crowd together.
+test "nor on any curve whose pegs are all near one end" {
+  for end in [-1, 1] {
+    for count in curve.fewest_pegs..=curve.most_pegs {
+      for gap in 0..=2 {
+        pegs = List.filled_by(count, i => curve.Peg(end * (20 - i * gap)))
+        for lift in -30..=30 { check_roots(Curve { pegs, lift }) }
+      }
+    }
+  }
+}
+
 fn check_roots(curve: Curve) {
   roots = find_roots(curve)
-  expect roots.size == count_by_sturm(curve)
+  expect are_the_roots(curve, roots, 4.5e-16)
   expect roots.sum(root => root.multiplicity) % 2 == curve.pegs.size % 2
   for i, root in roots {
     expect i == 0 or roots[i - 1].x < root.x

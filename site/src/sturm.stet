@@ -1,0 +1,130 @@
+// Answers about a curve in exact arithmetic, for the tests and slow/ to compare with. The page
+// never imports this file, and this file uses none of the page's arithmetic.
+import big { Integer }
+import ./curve { Curve }
+import ./roots { Root }
+
+// The curve's coefficients as a polynomial in 10x, scaled to be whole, with the highest first.
+fn whole_coefficients(curve: Curve) -> List<Integer> {
+  var terms: List<Int> = [1]
+  for peg in curve.pegs {
+    terms.push(0)
+    for i in reverse 1..terms.size { terms[i] -= peg * terms[i - 1] }
+  }
+
+  terms[terms.size - 1] += curve.lift * 10.pow(curve.pegs.size - 1)
+  terms.map(term => Integer.from_int(term))
+}
+
+// A positive multiple of minus the remainder.
+fn next_in_chain(dividend: [Integer], divisor: [Integer]) -> List<Integer> {
+  var rest = dividend.map(term => term.neg())
+  while rest.size >= divisor.size {
+    factor = rest[0].mul_int(divisor[0].sign())
+    for edit term in rest { term = term.mul(divisor[0].abs()) }
+    for i, term in divisor { rest[i] = rest[i].sub(term.mul(factor)) }
+    while rest.size > 0 and rest[0].is_zero() { _ = rest.remove(0) }
+  }
+
+  rest
+}
+
+fn derivative_of(terms: [Integer]) -> List<Integer> {
+  degree = terms.size - 1
+  List.filled_by(degree, i => terms[i].mul_int(degree - i))
+}
+
+fn chain_of(terms: [Integer]) -> List<List<Integer>> {
+  var chain: List<List<Integer>> = [terms]
+  var next = derivative_of(terms)
+  while not next.is_empty() {
+    chain.push(next)
+    next = next_in_chain(chain[chain.size - 2], chain[chain.size - 1])
+  }
+
+  chain
+}
+
+fn ten_to(power: Size) -> Integer { Integer.from_int(10).pow(power) }
+
+// The polynomial's value where 10x is top / bottom, times `bottom` to the power of its degree.
+fn value_at(terms: [Integer], top: Integer, bottom: Integer) -> Integer {
+  var value = terms[0], power = Integer.from_int(1)
+  for term in terms[1..] {
+    power = power.mul(bottom)
+    value = value.mul(top).add(term.mul(power))
+  }
+
+  value
+}
+
+// How many distinct roots are left of where 10x is top / bottom, which mustn't be one of them. It's
+// the chain's changes of sign far left, less those there.
+fn roots_before(chain: [List<Integer>], top: Integer, bottom: Integer) -> Int {
+  far_left = chain.map(terms => terms[0].sign() * (if terms.size % 2 == 0 { -1 } else { 1 }))
+  there = chain.map(terms => value_at(terms, top, bottom).sign()).filter(sign => sign != 0)
+  changes_of_sign(far_left) - changes_of_sign(there)
+}
+
+fn changes_of_sign(signs: [Int]) -> Int {
+  List.filled_by(signs.size, i => i).count(i => i > 0 and signs[i - 1] != signs[i])
+}
+
+// Floats are read in units of 2⁻¹²⁰, which is exact for any that's over 10⁻²⁰.
+const float_scale = 2.0.powi(120)
+const float_bottom = Integer.from_int(1).shl(120)
+
+// The top of 10x, over `float_bottom`.
+fn float_top(x: F64) -> Integer {
+  (Integer.from_float(x * float_scale) else panic("x is finite")).mul_int(10)
+}
+
+// How many roots lie between two places, with a double root as two. A chain ends in a polynomial
+// that has each of the first one's roots one time fewer.
+fn multiplicity_between(chain: [List<Integer>], low: Integer, high: Integer) -> Int {
+  distinct = roots_before(chain, high, float_bottom) - roots_before(chain, low, float_bottom)
+  repeated = chain[chain.size - 1]
+  distinct
+    + (if repeated.size > 1 { multiplicity_between(chain_of(repeated), low, high) } else { 0 })
+}
+
+// Whether these are all of the curve's real roots, in order and with the right multiplicities, and
+// each is within `error` of the true one.
+pub fn are_the_roots(curve: Curve, found: [Root], error: F64) -> Bool {
+  (chain, reach) = (chain_of(whole_coefficients(curve)), float_top(error))
+  for i, root in found {
+    if i > 0 and not (root.x - found[i - 1].x > 4.0 * error) { return false }
+    middle = float_top(root.x)
+    multiplicity = multiplicity_between(chain, middle.sub(reach), middle.add(reach))
+    if multiplicity == 0 or multiplicity != root.multiplicity { return false }
+  }
+
+  found.size == roots_before(chain, Integer.from_int(1000), Integer.from_int(1))
+}
+
+// The floats that are nearest to the true height and slope at x.
+pub fn true_tangent(curve: Curve, x: F64) -> (F64, F64) {
+  (terms, degree) = (whole_coefficients(curve), curve.pegs.size)
+  unit = float_bottom.mul_int(10)
+  height = value_at(terms, float_top(x), float_bottom).divide_to_float(unit.pow(degree))
+  slope =
+    value_at(derivative_of(terms), float_top(x), float_bottom).divide_to_float(unit.pow(degree - 1))
+  (height else panic("it's finite"), slope else panic("it's finite"))
+}
+
+// What a reader finds who checks a number such as "−2.0257": is it within 10 to the minus `digits`
+// of the root at `index`, and is f of it that near to zero? The very edge counts as within.
+pub fn passes_by_hand(curve: Curve, index: Size, digits: Size, number: Str) -> Bool {
+  (whole, some(decimals)) = number.replace("−", "-").cut('.') else panic("it has a point")
+  units = Integer.parse_decimal(whole + decimals) else panic("it's a number")
+  (chain, degree) = (chain_of(whole_coefficients(curve)), curve.pegs.size)
+  height = value_at(chain[0], units, ten_to(decimals.size - 1))
+  if height.abs().compare(ten_to(decimals.size * degree - digits)) > 0 { return false }
+
+  // Each end is moved out by 1 in a far later place, so that a root on the edge is between them.
+  (middle, bottom) = (units.mul(ten_to(20)), ten_to(decimals.size + 19))
+  reach = ten_to(decimals.size + 20 - digits).add_int(1)
+  roots_before(chain, middle.sub(reach), bottom)
+    <= index
+    < roots_before(chain, middle.add(reach), bottom)
+}
