@@ -63,6 +63,7 @@ pub fn guarded_step(guarded: GuardedRun, number: Size) -> Text {
     :tangent => "lands inside it, so it’s followed"
     :too_flat => "is flat and has no crossing, so the step goes to the middle"
     :too_far => "would leave it, so the step goes to the middle"
+    :on_wall => "would land right on a wall, so the step goes to the middle"
     :too_slow => "would go more than half as far as the last step, which is too slow, so the step goes to the middle"
   }
 

@@ -14,3 +14,25 @@ test "a leap, the crawl back and a bounce are each remarked on" {
   expect remark(quintic, leap, 2).contains("a fifth")
   expect remark(quintic, newton.follow(quintic, 0.2), 3).contains("two steps ago")
 }
+
+test "a tangent that lands right on a wall isn't said to leave the bracket" {
+  // The tangent of x² − 2 at 1 meets the axis at 1.5.
+  problem = Problem(Curve { pegs: [0, 0], lift: -20 })
+  reasons = [1.4999, 1.5, 1.5001].map(high => {
+    guarded_step(safeguard.follow_guarded(problem, Bracket { low: 0.5, high }, 1.0), 1)
+  })
+
+  expect reasons == [
+    "The bracket is 0.500 wide. The tangent at x₀ would leave it, so the step goes to the middle.",
+    "The bracket is 0.500 wide. The tangent at x₀ would land right on a wall, so the step goes to the middle.",
+    "The bracket is 0.500 wide. The tangent at x₀ lands inside it, so it’s followed.",
+  ]
+}
+
+test "a tangent that's too slow is explained" {
+  // On x³ the steps from 3 would be 1 and then 2/3.
+  problem = Problem(Curve { pegs: [0, 0, 0] })
+  expect guarded_step(safeguard.follow_guarded(problem, Bracket { low: -1.0, high: 3.0 }, 3.0), 2)
+    == "The bracket is 3.00 wide. The tangent at x₁ would go more than half as far as the last step, "
+      + "which is too slow, so the step goes to the middle."
+}

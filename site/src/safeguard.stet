@@ -35,8 +35,8 @@ pub fn refusal_of(problem: Problem, walls: Bracket) -> Refusal? {
   if walls.traps_root(problem.curve) { none } else { :same_side }
 }
 
-// A step follows the tangent, or else goes to the middle of the bracket for one of three reasons.
-pub type Move = tangent | too_flat | too_far | too_slow
+// A step follows the tangent, or else goes to the middle of the bracket for one of four reasons.
+pub type Move = tangent | too_flat | too_far | on_wall | too_slow
 
 // Step i goes from the run's point i to the next, and has to land in `bracket`.
 pub data Step { bracket: Bracket, move: Move }
@@ -62,7 +62,8 @@ fn choose_step(curve: Curve, bracket: Bracket, x: F64, last_length: F64) -> (F64
 
   middle = bracket.middle()
   next = landing(curve.tangent(x)) else return (middle, :too_flat)
-  if not (bracket.low < next < bracket.high) { return (middle, :too_far) }
+  if not bracket.holds(next) { return (middle, :too_far) }
+  if next == bracket.low or next == bracket.high { return (middle, :on_wall) }
   if (next - x).abs() > last_length / 2.0 { return (middle, :too_slow) }
   (next, :tangent)
 }
