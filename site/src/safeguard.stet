@@ -10,8 +10,15 @@ pub fn Bracket.holds(self, x: F64) -> Bool { @low <= x <= @high }
 // The clamp means that the rule doesn't depend on how the average rounds.
 fn Bracket.middle(self) -> F64 {
   claim @holds(result)
+  claim if @width() > 1e-14 { @low < result < @high }
 
   ((@low + @high) / 2.0).clamp(@low, @high)
+}
+
+spec fn Bracket.width(self) -> F64 { @high - @low }
+
+spec fn Bracket.is_halved_at(self, x: F64) -> Bool {
+  x - @low <= @width() / 2.0 + 1e-14 and @high - x <= @width() / 2.0 + 1e-14
 }
 
 pub spec fn Bracket.is_inside(self, outer: Bracket) -> Bool {
@@ -42,10 +49,48 @@ pub type Move = tangent | too_flat | too_far | on_wall | too_slow
 pub data Step { bracket: Bracket, move: Move }
 pub data GuardedRun { run: Run, steps: List<Step> } where steps.size == run.points.size - 1
 
+// What each move tells the reader about the tangent at x. The five cases don't overlap, so a good
+// tangent is never turned down.
+spec fn has_true_reason(step: Step, curve: Curve, x: F64, last_length: F64) -> Bool {
+  next = landing(curve.tangent(x)) else return step.move == :too_flat
+  is_inside = step.bracket.low < next < step.bracket.high
+  is_slow = (next - x).abs() > last_length / 2.0
+  match step.move {
+    :tangent => is_inside and not is_slow
+    :too_flat => false
+    :too_far => not step.bracket.holds(next)
+    :on_wall => next == step.bracket.low or next == step.bracket.high
+    :too_slow => is_inside and is_slow
+  }
+}
+
+// A step from x goes to the tangent's own landing, or else to the middle of its bracket.
+spec fn lands_as_told(step: Step, curve: Curve, x: F64, next: F64) -> Bool {
+  if step.move == :tangent {
+    identical(landing(curve.tangent(x)), some(next))
+  } else {
+    (low, high) = (step.bracket.low, step.bracket.high)
+    next == ((low + high) / 2.0).clamp(low, high)
+  }
+}
+
+// One wall of `before` has moved in to x, and the other has stayed.
+spec fn Bracket.is_cut_from(self, before: Bracket, x: F64) -> Bool {
+  (@low == x and @high == before.high) or (@low == before.low and @high == x)
+}
+
+// How long the step to point i was. Nothing limits the first step.
+spec fn length_before(points: [F64], i: Size) -> F64 {
+  require i < points.size
+
+  if i == 0 { F64.infinity() } else { (points[i] - points[i - 1]).abs() }
+}
+
 // Moves one wall in to x, keeping the root between the two.
 fn narrowed(bracket: Bracket, curve: Curve, x: F64) -> Bracket {
   proved require bracket.holds(x)
-  claim result.is_inside(bracket)
+  claim result.is_inside(bracket) and result.is_cut_from(bracket, x)
+  claim if bracket.is_halved_at(x) { result.width() <= bracket.width() / 2.0 + 1e-14 }
   claim if bracket.traps_root(curve) { result.traps_root(curve) }
 
   if (curve.height(x) < 0.0) == (curve.height(bracket.low) < 0.0) {
@@ -59,6 +104,10 @@ fn narrowed(bracket: Bracket, curve: Curve, x: F64) -> Bracket {
 // method could creep or bounce inside the bracket.
 fn choose_step(curve: Curve, bracket: Bracket, x: F64, last_length: F64) -> (F64, Move) {
   claim bracket.holds(result.0)
+  claim if bracket.width() > 1e-14 { bracket.low < result.0 < bracket.high }
+  claim if result.1 != :tangent { bracket.is_halved_at(result.0) }
+  claim has_true_reason(Step { bracket, move: result.1 }, curve, x, last_length)
+  claim lands_as_told(Step { bracket, move: result.1 }, curve, x, result.0)
 
   middle = bracket.middle()
   next = landing(curve.tangent(x)) else return (middle, :too_flat)
@@ -73,6 +122,8 @@ pub fn follow_guarded(problem: Problem, walls: Bracket, start: F64) -> GuardedRu
   claim terminates
   claim every x in result.run.points { walls.holds(x) }
   claim if walls.holds(start) { result.run.points[0] == start }
+  claim if start < walls.low { result.run.points[0] == walls.low }
+  claim if start > walls.high { result.run.points[0] == walls.high }
   claim every i, step in result.steps {
     step.bracket.holds(result.run.points[i + 1])
       and step.bracket.is_inside(if i == 0 { walls } else { result.steps[i - 1].bracket })
@@ -81,6 +132,38 @@ pub fn follow_guarded(problem: Problem, walls: Bracket, start: F64) -> GuardedRu
   claim if walls.traps_root(problem.curve) {
     every step in result.steps { step.bracket.traps_root(problem.curve) }
   }
+
+  // Each step is just what the page says it is.
+  claim every i, step in result.steps {
+    step.bracket.is_cut_from(
+      if i == 0 { walls } else { result.steps[i - 1].bracket },
+      result.run.points[i],
+    )
+  }
+
+  claim every i, step in result.steps {
+    lands_as_told(step, problem.curve, result.run.points[i], result.run.points[i + 1])
+  }
+
+  claim every i, step in result.steps {
+    has_true_reason(step, problem.curve, result.run.points[i], length_before(result.run.points, i))
+  }
+
+  // It never stands still while there's room to move, and going to the middle does halve the
+  // bracket.
+  claim every i, step in result.steps {
+    if step.bracket.width() > 1e-14 { result.run.points[i + 1] != result.run.points[i] }
+  }
+
+  claim every i in 1..result.steps.size {
+    if result.steps[i - 1].move != :tangent {
+      result.steps[i].bracket.width() <= result.steps[i - 1].bracket.width() / 2.0 + 1e-14
+    }
+  }
+
+  // A success is never missed, or stepped past.
+  claim every i in 0..result.steps.size { problem.root_reached(result.run.points[i]) is none }
+  claim (result.run.outcome is :root(_)) == (problem.root_reached(result.run.end()) is not none)
 
   claim newton.is_justified(problem, result.run) and result.run.outcome is :root(_) | :undecided
   claim result.steps.size <= problem.stopping.step_limit
@@ -97,6 +180,11 @@ pub fn follow_guarded(problem: Problem, walls: Bracket, start: F64) -> GuardedRu
   var bracket = walls, last_length = F64.infinity()
   loop {
     invariant points.size == steps.size + 1 and identical(points[steps.size], x)
+    invariant identical(last_length, length_before(points, steps.size))
+    invariant if steps.size > 0 and steps[steps.size - 1].move != :tangent {
+      bracket.is_halved_at(x)
+    }
+
     invariant bracket.holds(x) and bracket.is_inside(walls)
     invariant identical(
       bracket,
