@@ -34,6 +34,12 @@ pub fn Bracket.traps_root(self, curve: Curve) -> Bool {
 pub type Refusal = wall_on_root(index: Size) | same_side
 
 pub fn refusal_of(problem: Problem, walls: Bracket) -> Refusal? {
+  spec on_root = problem.root_reached(walls.low) else problem.root_reached(walls.high)
+  claim if on_root is some(index) { result == :wall_on_root(index) }
+  claim if on_root is none {
+    result == (if walls.traps_root(problem.curve) { none } else { :same_side })
+  }
+
   claim if result is none { walls.traps_root(problem.curve) }
 
   // On a root, the sign of the height is only a matter of rounding.
@@ -117,6 +123,18 @@ fn choose_step(curve: Curve, bracket: Bracket, x: F64, last_length: F64) -> (F64
   (next, :tangent)
 }
 
+// The root that x has reached, unless that's beyond a wall. Only a wall that's refused for standing
+// on a root lets x so near to one outside, but the rule shouldn't rest on that.
+fn root_reached_within(problem: Problem, walls: Bracket, x: F64) -> Size? {
+  claim if result is not none { result == problem.root_reached(x) }
+  claim if problem.root_reached(x) is some(index) {
+    (result is not none) == walls.holds(problem.roots[index].x)
+  }
+
+  index = try problem.root_reached(x)
+  if walls.holds(problem.roots[index].x) { index } else { none }
+}
+
 // A start that's outside the walls is moved to the nearer one.
 pub fn follow_guarded(problem: Problem, walls: Bracket, start: F64) -> GuardedRun {
   claim terminates
@@ -161,9 +179,14 @@ pub fn follow_guarded(problem: Problem, walls: Bracket, start: F64) -> GuardedRu
     }
   }
 
-  // A success is never missed, or stepped past.
-  claim every i in 0..result.steps.size { problem.root_reached(result.run.points[i]) is none }
-  claim (result.run.outcome is :root(_)) == (problem.root_reached(result.run.end()) is not none)
+  // It only reports a root that's between the walls, and never misses one or steps past it.
+  claim if result.run.outcome is :root(index) { walls.holds(problem.roots[index].x) }
+  claim every i in 0..result.steps.size {
+    root_reached_within(problem, walls, result.run.points[i]) is none
+  }
+
+  claim (result.run.outcome is :root(_))
+    == (root_reached_within(problem, walls, result.run.end()) is not none)
 
   claim newton.is_justified(problem, result.run) and result.run.outcome is :root(_) | :undecided
   claim result.steps.size <= problem.stopping.step_limit
@@ -191,7 +214,7 @@ pub fn follow_guarded(problem: Problem, walls: Bracket, start: F64) -> GuardedRu
       if steps.is_empty() { walls } else { steps[steps.size - 1].bracket },
     )
 
-    if problem.root_reached(x) is some(index) {
+    if root_reached_within(problem, walls, x) is some(index) {
       return GuardedRun { run: Run { points, outcome: :root(index) }, steps }
     }
 

@@ -1,4 +1,7 @@
-import ./problem { Stopping }
+import ./curve { Peg }
+import ./problem { Stopping, ToleranceDigits }
+import ./start
+import ./walls { Walls }
 
 const square_minus_two = Curve { pegs: [0, 0], lift: -20 }
 const quintic = Curve { pegs: [-19, -8, -8, 10, 20], lift: 23 }
@@ -71,5 +74,73 @@ test "given 100 steps, every start finds a root between the walls" (
     :root(index) =
       follow_guarded(problem, walls, F64(tenths) / 10.0).run.outcome else panic("it was undecided")
     expect walls.holds(problem.roots[index].x)
+  }
+}
+
+test "a root just beyond a wall isn't reported, though the wall passes for it" {
+  // √2 is 0.0002 to the left of this bracket, whose walls the page would refuse.
+  problem = Problem(square_minus_two, Stopping { digits: 3 })
+  walls = Bracket { low: 1.4144, high: 2.0 }
+  expect refusal_of(problem, walls) == :wall_on_root(1)
+  expect follow_guarded(problem, walls, 1.4144).run.outcome == :undecided
+}
+
+// Tries both walls, the starts next to them, and 20 more that `offset` spreads between them.
+fn check_arrivals(curve: Curve, digits: ToleranceDigits, standing: Walls, offset: Size) {
+  (problem, bracket) = (Problem(curve, Stopping { digits, step_limit: 100 }), standing.bracket())
+  if refusal_of(problem, bracket) is not none { return }
+
+  (first, last) = (standing.strip().first, standing.strip().last())
+  gap = (last - first) / 20
+  guesses =
+    List.filled_by(20, i => first + i * gap + offset % gap) + [first, first + 1, last - 1, last]
+  for guess in guesses {
+    run = follow_guarded(problem, bracket, start.x_of(guess)).run
+    expect run.outcome is :root(_)
+
+    // No earlier point passed, even for a root beyond the walls.
+    expect run.points[..run.steps()].all(x => problem.root_reached(x) is none)
+  }
+}
+
+test "it arrives within 100 steps from any guess, at any tolerance" (
+  curve: Curve,
+  digits: ToleranceDigits,
+  standing: Walls,
+  offset: u16,
+) {
+  check_arrivals(curve, digits, standing, offset)
+  if walls.suggested(Problem(curve, Stopping { digits })) is some(suggested) {
+    check_arrivals(curve, digits, suggested, offset)
+  }
+}
+
+// These take the most steps, and few drawn curves have one.
+test "so it does at a multiple root, or with one in its way" (a: Peg, b: Peg, c: Peg, offset: u16) {
+  stacks: List<List<Peg>> = [
+    [a, a, a],
+    [a, a, a, a, a],
+    [a, a, a, b, b],
+    [a, a, a, b, c],
+    [a, a, a, a, b],
+    [a, a, b, b, c],
+  ]
+  for pegs in stacks {
+    check_arrivals(Curve { pegs }, 12, Walls { left: -30, right: 30 }, offset)
+  }
+}
+
+test "so it does between any walls, on a curve whose roots nearly touch" {
+  for left in -30..30 {
+    for right in left + 1..=30 by 7 {
+      for digits in [3, 12] {
+        check_arrivals(
+          Curve { pegs: [-19, -17, -4, 7, 18], lift: 18 },
+          digits,
+          Walls { left, right },
+          777,
+        )
+      }
+    }
   }
 }
