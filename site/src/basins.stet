@@ -14,12 +14,18 @@ pub type Method = plain | guarded(walls: Bracket)
 
 pub data Sample { outcome: Outcome, steps: Size }
 
+// A sample's color is its outcome, and its height is its count of steps.
+spec fn Sample.sums_up(self, run: Run) -> Bool {
+  @outcome == run.outcome and @steps == run.points.size - 1
+}
+
 fn sample(problem: Problem, method: Method, x: F64) -> Sample {
-  claim if method is :plain { result.outcome == newton.follow(problem, x).outcome }
+  claim if method is :plain { result.sums_up(newton.follow(problem, x)) }
   claim if method is :guarded(walls) {
-    result.outcome == safeguard.follow_guarded(problem, walls, x).run.outcome
+    result.sums_up(safeguard.follow_guarded(problem, walls, x).run)
   }
 
+  claim result.steps <= problem.stopping.step_limit
   claim if result.outcome is :root(index) { index < problem.roots.size }
   claim if result.outcome is :undecided { result.steps == problem.stopping.step_limit }
 
@@ -33,7 +39,12 @@ fn sample(problem: Problem, method: Method, x: F64) -> Sample {
 
 pub fn survey(problem: Problem, strip: Strip, method: Method = :plain) -> List<Sample> {
   claim result.size == strip.count
-  claim every i, each in result { each == sample(problem, method, start.x_of(strip.start(i))) }
+  claim every i, each in result {
+    each == sample(problem, method, start.x_of(strip.first + i * strip.spacing))
+  }
+
+  // The key has a row for every start.
+  claim every each in result { fates(problem).has(fate_of(each.outcome)) }
 
   List.filled_by(strip.count, i => sample(problem, method, start.x_of(strip.start(i))))
 }
@@ -50,6 +61,14 @@ pub table fate_of(outcome: Outcome) -> Fate {
 
 // Every fate that a start could have on this curve.
 pub fn fates(problem: Problem) -> List<Fate> {
+  claim every fate: Fate {
+    result.has(fate) == (if fate is :root(index) { index < problem.roots.size } else { true })
+  }
+
+  claim every later in 0..result.size {
+    every earlier in 0..later { result[earlier] != result[later] }
+  }
+
   List.filled_by(problem.roots.size, index => Fate.root(index)) + [Fate.cycle, :flat, :undecided]
 }
 
@@ -78,6 +97,9 @@ pub fn bands(samples: [Sample]) -> List<Band> {
   claim every band in result {
     every at in band.from..band.to { fate_of(samples[at].outcome) == band.fate }
   }
+
+  // So each border between two bands is a real one.
+  claim every i in 1..result.size { result[i - 1].fate != result[i].fate }
 
   var found = List<Band>()
   for at, each in samples {

@@ -27,6 +27,15 @@ test "a bracket rescues the flat start" {
   expect bands(samples) == [Band { fate: :root(1), from: 0, to: 3 }]
 }
 
+test "a guarded sample counts the guarded run's steps" {
+  // From 0 the plain method stalls at once, and the guarded one goes to the middle, which is the
+  // root.
+  strip = Strip { first: 0, spacing: 100_000, count: 2 }
+  samples =
+    survey(Problem(Curve { pegs: [-10, 10] }), strip, :guarded(Bracket { low: 0.0, high: 2.0 }))
+  expect samples.map(each => each.steps) == [1, 0]
+}
+
 test "the list of fates accounts for every start" (curve: Curve, stopping: Stopping) {
   problem = Problem(curve, stopping)
   counts = tally(survey(problem, Strip { first: -300_000, spacing: 10_000, count: 61 }))
