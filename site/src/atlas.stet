@@ -35,7 +35,7 @@ pub view Atlas() {
         <div>
           for level in 0..lenses.levels {
             if level > 0 {
-              <Beam outer={lab.ladder[level - 1]} inner={lab.ladder[level]}/>
+              <Beam outer={lab.ladder.strips[level - 1]} inner={lab.ladder.strips[level]}/>
             }
             <Rung level={level}/>
           }
@@ -75,7 +75,7 @@ view Beam(outer: Strip, inner: Strip) {
 }
 
 view Rung(level: Level) {
-  live strip = lab.ladder[level]
+  live strip = lab.ladder.strips[level]
   live scale = scale_of(@strip)
 
   <div class="rung" id="rung-{level}">
@@ -90,7 +90,7 @@ view Rung(level: Level) {
       is_surface={true}
       on.change={lab.place(start.limited(value), level: level)}
     >
-      if lab.ladder.get(level + 1) is some(inner) {
+      if lab.ladder.strips.get(level + 1) is some(inner) {
         <span class="lens" style.left="{@scale.percent(inner.first)}%"></span>
       }
       <span class="knob needle" style.left="{@scale.percent(lab.guess)}%"></span>

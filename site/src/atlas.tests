@@ -77,3 +77,15 @@ test "the strip lines up with the plot, and its lens is around the guess" {
   expect x_middle(tab, css("#rung-0 .needle"), plot) == 1.55
   expect x_range(tab, css("#rung-0 .lens"), plot) == (1.25, 1.85)
 }
+
+test "a guess that's pushed past a strip's end stops there, and stays on every strip" {
+  tab = open_tab("/")
+  hundredfold = slider(chapter, "Guess, magnified 100×")
+  tab.press_in(hundredfold, "end")
+  tab.press_in(hundredfold, "shift+right")
+  expect reading(tab, hundredfold) == "0.07"
+  expect ends(tab) == ["−0.26", "0.34", "0.01", "0.07", "0.064", "0.07"]
+
+  tab.press_in(slider(chapter, "Guess, magnified 1×"), "home")
+  expect ends(tab) == ["−3.00", "−2.40", "−3.00", "−2.94", "−3.00", "−2.994"]
+}

@@ -13,6 +13,9 @@ pub var guess: Start = Shape.four_roots.guess
 pub var stopping = Stopping {}
 pub var ladder = lenses.ladder_around(Shape.four_roots.guess)
 
+// A strip's slider stops at its ends, so the needle is on every strip.
+tested claim @ladder.strips.all(strip => strip.first <= @guess <= strip.last())
+
 pub live problem = Problem(@curve, @stopping)
 pub live run = newton.follow(@problem, start.x_of(@guess))
 pub live frame = shapes.frame_for(@curve)

@@ -12,21 +12,79 @@ const power = 10
 
 pub const whole_range = Strip { first: -start.limit, spacing: start.hundredth, count: 2 * half + 1 }
 
+pub spec fn covers(strip: Strip, guess: Int) -> Bool {
+  strip.first <= guess <= strip.first + (strip.count - 1) * strip.spacing
+}
+
+// A strip has 601 starts, which are multiples of its spacing, so a guess can be exactly on one.
+spec fn is_rung(strip: Strip) -> Bool {
+  strip.count == 601
+    and strip.spacing is 1 | 10 | 100 | 1000
+    and strip.first % strip.spacing == 0
+    and -start.limit <= strip.first
+    and strip.first + 600 * strip.spacing <= start.limit
+}
+
+// `inner` is a tenth as long as `outer`, and lies inside it.
+spec fn magnifies(inner: Strip, outer: Strip) -> Bool {
+  inner.count == outer.count
+    and inner.spacing * 10 == outer.spacing
+    and covers(outer, inner.first)
+    and covers(outer, inner.first + (inner.count - 1) * inner.spacing)
+}
+
+// The top of a ladder, or all of one.
+spec fn are_nested(strips: [Strip]) -> Bool {
+  1 <= strips.size <= levels
+    and strips[0] == whole_range
+    and (every strip in strips { is_rung(strip) })
+    and (every i in 1..strips.size { magnifies(strips[i], strips[i - 1]) })
+}
+
+// Only this file can make a ladder, so no handler can put a strip outside the one above it.
+pub type Ladder { pub readonly strips: List<Strip> }
+  claim @strips.size == levels and are_nested(@strips)
+
 // The strip that magnifies `outer` around a start, or as near to it as will fit.
 fn closer(outer: Strip, around: Start) -> Strip {
+  proved require is_rung(outer) and outer.spacing > 1
+  claim is_rung(result) and magnifies(result, outer)
+  claim if covers(outer, around) { covers(result, around) }
+
   spacing = outer.spacing / power
   first = start.snapped(around, spacing) - half * spacing
   Strip { ..outer, first: first.clamp(outer.first, outer.last() - 2 * half * spacing), spacing }
 }
 
-// Aims the strips below `level` at a start, and leaves the others where they are.
-pub fn aimed(ladder: [Strip], level: Level, around: Start) -> List<Strip> {
-  var strips: List<Strip> = ladder[..level + 1]
+// Fills in the strips below `top`.
+fn extended(top: [Strip], around: Start) -> List<Strip> {
+  proved require are_nested(top)
+  claim result.size == levels and are_nested(result)
+  claim every i, strip in top { result[i] == strip }
+  claim if covers(top[top.size - 1], around) {
+    every strip in result { covers(strip, around) }
+  }
+
+  var strips: List<Strip> = top
   while strips.size < levels { strips.push(closer(strips[strips.size - 1], around)) }
   strips
 }
 
-pub fn ladder_around(around: Start) -> List<Strip> { aimed([whole_range], 0, around) }
+pub fn ladder_around(around: Start) -> Ladder {
+  claim every strip in result.strips { covers(strip, around) }
+
+  Ladder { strips: extended([whole_range], around) }
+}
+
+// Aims the strips below `level` at a start, and leaves the others where they are.
+pub fn aimed(ladder: Ladder, level: Level, around: Start) -> Ladder {
+  claim every i in 0..=level { result.strips[i] == ladder.strips[i] }
+  claim if covers(ladder.strips[level], around) {
+    every strip in result.strips { covers(strip, around) }
+  }
+
+  Ladder { strips: extended(ladder.strips[..level + 1], around) }
+}
 
 // The border that has the most others near enough to share the next strip with it.
 fn busiest_border(samples: [Sample]) -> Size? {
