@@ -38,6 +38,8 @@ fn period_of(points: [F64]) -> Int? {
     0 < period < points.size and points[points.size - 1 - period] == points[points.size - 1]
   }
 
+  claim if result is none { not points[..points.size - 1].has(points[points.size - 1]) }
+
   last = points.size - 1
   last - (try points[..last].find(points[last]))
 }
@@ -63,6 +65,14 @@ pub fn follow(problem: Problem, start: F64) -> Run {
   // A success is never missed, or stepped past.
   claim every i in 0..result.steps() { problem.root_reached(result.points[i]) is none }
   claim (result.outcome is :root(_)) == (problem.root_reached(result.end()) is not none)
+
+  // Nor is a repeat or a flat tangent, so a run is undecided only if nothing else happened.
+  claim every i in 0..result.steps() { not result.points[..i].has(result.points[i]) }
+  claim if result.outcome is :flat | :undecided {
+    not result.points[..result.steps()].has(result.end())
+  }
+
+  claim if result.outcome is :undecided { landing(problem.curve.tangent(result.end())) is not none }
 
   var points: List<F64> = [start]
   loop {

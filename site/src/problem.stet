@@ -28,6 +28,9 @@ pub type Problem {
 }
 
 pub fn Problem.new(take curve: Curve, stopping: Stopping = Stopping {}) -> Problem {
+  claim identical(result.curve, curve) and result.stopping == stopping
+  claim identical(result.roots, find_roots(curve))
+
   Problem { roots: find_roots(curve), curve, stopping }
 }
 
@@ -35,6 +38,9 @@ pub fn Problem.new(take curve: Curve, stopping: Stopping = Stopping {}) -> Probl
 pub fn Problem.nearest_root(self, x: F64) -> Size? {
   claim (result is none) == @roots.is_empty()
   claim if result is some(index) { index < @roots.size }
+  claim if result is some(index) {
+    not any root in @roots { (x - root.x).abs() < (x - @roots[index].x).abs() }
+  }
 
   if @roots.is_empty() { return none }
   var nearest: Size = 0
@@ -67,6 +73,12 @@ fn Problem.can_be_printed(self, x: F64, height: F64, index: Size) -> Bool {
 pub fn Problem.root_reached(self, x: F64) -> Size? {
   claim if result is some(index) { @passes(x, index) }
   claim if @nearest_root(x) is some(index) and @passes(x, index) { result == index }
+
+  // The check of its roundings can only turn a point down at the very edge.
+  claim if @nearest_root(x) is some(index) {
+    clear = @stopping.tolerance() - 1e-15
+    if (x - @roots[index].x).abs() <= clear and @curve.height(x).abs() <= clear { result == index }
+  }
 
   index = try @nearest_root(x)
   tolerance = @stopping.tolerance()

@@ -32,6 +32,7 @@ pub fn Walls.confine(self, guess: Start) -> Start {
 // The widest walls that trap a root, out of those that stand well clear of the roots.
 pub fn suggested(problem: Problem) -> Walls? {
   claim if result is some(walls) { walls.bracket().traps_root(problem.curve) }
+  claim if result is some(walls) { safeguard.refusal_of(problem, walls.bracket()) is none }
 
   roots = problem.roots
   outer: Wall = if roots.all(root => root.x.abs() < 2.4) { 25 } else { wall_limit }
