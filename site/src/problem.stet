@@ -63,9 +63,12 @@ pub spec fn Problem.passes(self, x: F64, index: Size) -> Bool {
 // does. A point that's clear of the edge always has one, and the strips have no time to look for
 // it.
 fn Problem.can_be_printed(self, x: F64, height: F64, index: Size) -> Bool {
-  root = @roots[index]
-  max((x - root.x).abs(), height.abs()) <= @stopping.tolerance() - printed.blur
-    or printed.passing_text(@curve, root, @stopping.digits, x) is not none
+  @is_clear_of_edge(x, height, index)
+    or printed.passing_text(@curve, @roots[index], @stopping.digits, x) is not none
+}
+
+fn Problem.is_clear_of_edge(self, x: F64, height: F64, index: Size) -> Bool {
+  max((x - @roots[index].x).abs(), height.abs()) <= @stopping.tolerance() - printed.blur
 }
 
 // The root that x has reached, if it passes the tolerance. Every success on the page comes from

@@ -1,3 +1,6 @@
+import ./notation { fixed, most_places }
+import ./sturm { passes_by_hand }
+
 test "n correct digits means within 10⁻ⁿ of the nearest root, on either side" {
   problem = Problem(Curve { pegs: [-20, 0] })
   for n in 1..=most_digits {
@@ -11,4 +14,54 @@ test "n correct digits means within 10⁻ⁿ of the nearest root, on either side
 test "a curve with no root has no correct digits, and no success" {
   problem = Problem(Curve { pegs: [0, 0], lift: 1 }, Stopping { digits: 3 })
   expect problem.correct_digits(0.0) == 0 and problem.root_reached(0.0) is none
+}
+
+// The last float on the way from `inside` to `outside` that's accepted.
+fn furthest(inside: F64, outside: F64, is_accepted: fn(F64) -> Bool) -> F64 {
+  var good = inside, bad = outside
+  for _ in 0..64 {
+    middle = (good + bad) / 2.0
+    if is_accepted(middle) { good = middle } else { bad = middle }
+  }
+
+  good
+}
+
+// The success sentence panics if it finds no rounding that passes, and nothing looks for one ahead
+// of it where a point is clear of the edge. So this tries the very last points that count as clear.
+fn check_shortcut(curve: Curve, digits: ToleranceDigits) {
+  problem = Problem(curve, Stopping { digits })
+  for index, root in problem.roots {
+    expect problem.root_reached(root.x) == index
+    for side in [-2.0, 2.0] {
+      last = furthest(root.x, root.x + side * problem.stopping.tolerance(), x => {
+        problem.is_clear_of_edge(x, curve.height(x), index)
+      })
+
+      expect passes_by_hand(curve, index, digits, fixed(last, most_places))
+      expect printed.passing_text(curve, root, digits, last) is not none
+    }
+  }
+}
+
+test "a point that's only just clear of the edge passes exactly, and can be printed" (
+  curve: Curve,
+  digits: ToleranceDigits,
+) {
+  check_shortcut(curve, digits)
+}
+
+// It's the distance that counts at a shallow root, and a root's float is least exact beyond 2.
+test "so does one beside a shallow or a multiple root, at every tolerance" {
+  for digits in 3..=12 {
+    for peg in [-20, -19, -18, 0, 7, 18, 19, 20] {
+      for lift in -2..=0 {
+        check_shortcut(Curve { pegs: [peg, peg], lift }, digits)
+        check_shortcut(Curve { pegs: [peg, peg, peg], lift }, digits)
+      }
+    }
+
+    check_shortcut(Curve { pegs: [-18, -10, 7, 15], lift: 10 }, digits)
+    check_shortcut(Curve { pegs: [-19, -17, -4, 7, 18], lift: 18 }, digits)
+  }
 }

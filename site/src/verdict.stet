@@ -52,6 +52,12 @@ pub fn guarded_verdict(problem: Problem, run: Run) -> Verdict {
 }
 
 fn success_text(problem: Problem, run: Run, index: Size) -> Text {
+  // The x that the reader is given is the very text that was checked.
+  spec root = problem.roots[index]
+  claim printed.passing_text(problem.curve, root, problem.stopping.digits, run.end())
+      is some(passing)
+    and result.ends_with("x = {passing} passes the tolerance of {tolerance_text(problem)}.")
+
   x = printed.passing_text(problem.curve, problem.roots[index], problem.stopping.digits, run.end())
     else panic("a success has a rounding that passes")
   "After {run.steps().with_noun("step", "steps")}, x = {x} "
