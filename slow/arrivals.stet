@@ -1,0 +1,71 @@
+// Looks for a guarded run that doesn't arrive within 100 steps, or that steps past a point which
+// passes. It tries over ten million, mostly at multiple roots, and takes a minute of CPU time:
+//
+//     stet build slow/arrivals.stet -o tmp/arrivals && tmp/arrivals
+import parallel
+import random
+import /site/src/curve { Curve, Peg, lift_limit, peg_limit }
+import /site/src/problem { Problem, Stopping }
+import /site/src/safeguard
+import /site/src/setup { Setup }
+import /site/src/start
+import /site/src/walls { Walls, wall_limit }
+
+const seeds = 120
+const curves_per_seed = 1000
+const guesses_per_curve = 300
+
+data Findings { runs: Int = 0, most_steps: Int = 0, faults: List<Text> = [] }
+
+fn within(edit rng: random.Rng, limit: Int) -> Int { rng.below(2 * limit + 1) - limit }
+
+// Each peg is as likely as not to be stacked on the last, and most curves have no lift.
+fn draw_curve(edit rng: random.Rng) -> Curve {
+  var pegs: List<Peg> = [within(edit rng, peg_limit)]
+  for i in 1..2 + rng.below(4) {
+    pegs.push(if rng.below(2) == 0 { pegs[i - 1] } else { within(edit rng, peg_limit) })
+  }
+
+  Curve { pegs, lift: if rng.below(4) == 0 { within(edit rng, lift_limit) } else { 0 } }
+}
+
+fn search(seed: Int) -> Findings {
+  var rng = random.new(u64(seed)), findings = Findings {}
+  for _ in 0..curves_per_seed {
+    // The steps don't depend on the tolerance, so the finest takes the most.
+    stopping = Stopping { digits: 12, step_limit: 100 }
+    problem = Problem(draw_curve(edit rng), stopping)
+    (one, other) = (within(edit rng, wall_limit), within(edit rng, wall_limit))
+    if one == other { continue }
+    standing = Walls { left: min(one, other), right: max(one, other) }
+    if safeguard.refusal_of(problem, standing.bracket()) is not none { continue }
+
+    (first, last) = (standing.strip().first, standing.strip().last())
+    for _ in 0..guesses_per_curve {
+      guess = first + rng.below(last - first + 1)
+      run = safeguard.follow_guarded(problem, standing.bracket(), start.x_of(guess)).run
+      findings.runs += 1
+      findings.most_steps = max(findings.most_steps, run.steps())
+      first_pass = run.points.find_where(x => problem.root_reached(x) is not none)
+      if run.outcome is :undecided or first_pass != run.steps() {
+        code = Setup { curve: copy problem.curve, guess, stopping }.code()
+        findings.faults.push(
+          "?setup={code}, with walls at {standing.left} and {standing.right} tenths"
+        )
+      }
+    }
+  }
+
+  findings
+}
+
+fn main() -> u8 {
+  found = parallel.filled_by(seeds, seed => search(seed))
+  faults = found.flat_map(each => each.faults)
+  for fault in faults { Console.print(fault) }
+  longest = found.map(each => each.most_steps).max() else 0
+  Log.line(
+    "{found.sum(each => each.runs)} runs, {faults.size} wrong. The longest took {longest} steps."
+  )
+  if faults.is_empty() { 0 } else { 1 }
+}
