@@ -62,6 +62,7 @@ test "so does one beside a shallow or a multiple root, at every tolerance" {
     }
 
     check_shortcut(Curve { pegs: [-18, -10, 7, 15], lift: 10 }, digits)
+    check_shortcut(Curve { pegs: [-20, -12, -3, 5, 19], lift: -8 }, digits)
     check_shortcut(Curve { pegs: [-19, -17, -4, 7, 18], lift: 18 }, digits)
   }
 }

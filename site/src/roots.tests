@@ -56,6 +56,14 @@ test "nor on any curve whose pegs are all near one end" {
   }
 }
 
+// A search of every curve found these. The first two come within 2×10⁻⁷, and none comes nearer.
+test "a flat spot that all but touches the axis isn't taken for a double root" {
+  check_roots(Curve { pegs: [-20, -11, -11, -5, 17], lift: -1 })
+  check_roots(Curve { pegs: [-20, 2, 8, 8, 17], lift: 1 })
+  check_roots(Curve { pegs: [-20, -11, -5, 2, 9], lift: 6 })
+  check_roots(Curve { pegs: [-20, -12, -3, 5, 19], lift: -8 })
+}
+
 fn check_roots(curve: Curve) {
   roots = find_roots(curve)
   expect are_the_roots(curve, roots, 4.5e-16)
