@@ -76,3 +76,9 @@ test "a small error in x isn't enough where the curve is steep" {
   problem = Problem(Curve { pegs: [-20, -20, -20, -20, 20] }, Stopping { digits: 3 })
   expect problem.root_reached(2.0001) is none and problem.root_reached(2.000_001) == 1
 }
+
+// The claims take this limit from the code.
+test "a tangent is flat if it wouldn't meet the axis within a billion units" {
+  expect landing(Tangent { x: 0.0, height: 999_999_999.0, slope: -1.0 }) == 999_999_999.0
+  expect landing(Tangent { x: 0.0, height: 1_000_000_001.0, slope: -1.0 }) is none
+}
