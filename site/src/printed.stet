@@ -9,7 +9,7 @@ import ./roots { Root }
 
 // A root's float is at most 4.5e-16 from the true root, and a number's at most 2.3e-16 from that
 // number, so a gap that's wider than this is real. No other root or flat spot is nearly so close.
-// slow/every_curve.stet checks that for every curve.
+// slow/every_curve.stet holds the roots of every curve to that bound.
 pub const blur = 1e-15
 
 // The number `units` / 10 to the power of `places`.

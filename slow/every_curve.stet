@@ -1,0 +1,51 @@
+// Checks the roots of every curve that a reader can make, with its pegs in order, in exact
+// arithmetic. There are 83,613,432, which take four cores about half an hour:
+//
+//     stet build slow/every_curve.stet -o tmp/every_curve && tmp/every_curve
+import parallel
+import /site/src/curve { Curve, Peg, fewest_pegs, lift_limit, most_pegs, peg_limit }
+import /site/src/notation
+import /site/src/roots
+import /site/src/sturm
+
+data Findings { curves: Int = 0, faults: List<Curve> = [] }
+
+fn Findings.add(edit self, more: Findings) {
+  @curves += more.curves
+  @faults.extend(more.faults)
+}
+
+fn has_true_roots(curve: Curve) -> Bool {
+  found = roots.find_roots(curve)
+
+  // The check of a printed x needs the slope to keep its sign around a simple root. It changes by
+  // under 10⁴ for each unit of x, so this one keeps it for 10⁻¹⁰ each way.
+  sturm.are_the_roots(curve, found, 4.5e-16)
+    and found.all(root => root.multiplicity > 1 or curve.tangent(root.x).slope.abs() > 1e-6)
+}
+
+// Checks each curve whose pegs begin with these.
+fn check_from(pegs: [Peg]) -> Findings {
+  var findings = Findings {}
+  for lift in -lift_limit..=lift_limit {
+    curve = Curve { pegs: copy pegs, lift }
+    findings.curves += 1
+    if not has_true_roots(curve) { findings.faults.push(curve) }
+  }
+
+  if pegs.size == most_pegs { return findings }
+  for next in pegs[pegs.size - 1]..=peg_limit { findings.add(check_from(copy pegs + [next])) }
+  findings
+}
+
+fn main() -> u8 {
+  var total = Findings {}
+  for first in -peg_limit..=peg_limit {
+    pairs: List<List<Peg>> = List.filled_by(peg_limit - first + 1, i => [first, first + i])
+    for findings in parallel.map(pairs, pair => check_from(pair)) { total.add(findings) }
+    Log.line("Up to a first peg of {first}: {total.curves} curves, {total.faults.size} wrong")
+  }
+
+  for curve in total.faults { Console.print(notation.formula(curve)) }
+  if total.faults.is_empty() { 0 } else { 1 }
+}
