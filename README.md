@@ -28,27 +28,39 @@ The brief leaves these words open, so the page defines them:
 
 ### Proved
 
-These hold for every curve, start, tolerance and step limit. They take the curve's heights, slopes and roots as the code computes them, and likewise its check of whether a point has a rounding that passes.
+These hold for every curve, start, tolerance and step limit, in any call that doesn't panic. They take the curve's heights, slopes and roots as the code computes them, and likewise its check of whether a point has a rounding that passes. They stop at the values that the views are given.
 
 | Rule | Where |
 |-|-|
-| Every sampled start gets exactly one outcome, that of its own run. The counts add up to the number of starts, and the colored bands cover a strip with no gap or overlap. | basins.stet |
-| Every run ends within the step limit, and is called undecided only if it has used all its steps. | newton.stet, safeguard.stet |
-| Success is claimed only when the last point passes the tolerance. The plain method stops at the first point that passes for the root that the code takes to be nearest. | problem.stet, newton.stet, safeguard.stet |
-| The rounding that's chosen for a result is the shortest that the check of its printed digits accepts, with at least the tolerance's places. That check itself is only tested. | printed.stet |
-| Each plain step is x − f(x)/f′(x), and a cycle is reported only when a point has come back exactly. | newton.stet |
+| Every sampled start gets exactly one outcome and one count of steps, those of its own run. The counts add up to the number of starts, and the key's list has each start's fate just once. The colored bands cover a strip with no gap or overlap, and neighbors differ. | basins.stet |
+| Each magnified strip is a tenth of the one above, and lies inside it. Aiming at a guess on one strip leaves that strip and those above alone, and the guess is then on all four. | lenses.stet |
+| Every run ends within the step limit, and is called undecided only if it has used all its steps. A plain run is then neither flat nor repeating. | newton.stet, safeguard.stet |
+| Success is claimed only when the last point passes the tolerance. The plain method stops at the first point that passes for its nearest root. A point that's 10⁻¹⁵ or more inside the tolerance, in both distance and height, always passes. | problem.stet, newton.stet, safeguard.stet |
+| The rounding that's chosen for a result is the shortest that the check of its printed digits accepts, with at least the tolerance's places, and the success sentence ends with that very text. That check itself is only tested. | printed.stet, verdict.stet |
+| Each plain step is x − f(x)/f′(x). A cycle is reported only when a point has come back exactly, and no run goes on past a repeat. | newton.stet |
 | A step never divides by a slope of zero, and a run is called flat only when its last tangent is. | newton.stet |
-| The safeguarded method never steps outside its walls. Each bracket lies inside the one before, and if the curve changes sign between the walls, it does so in every bracket. | safeguard.stet |
+| The safeguarded method never steps outside its walls. Each bracket is the one before with one wall moved in to the current point, and if the curve changes sign between the walls, it does so in every bracket. | safeguard.stet |
+| A guarded step that's called a tangent is that tangent's landing, strictly inside the bracket and at most half as long as the step before. Any other goes to the middle, and its reason is true: the tangent is flat, lands outside, lands on a wall, or goes more than half as far as the step before. | safeguard.stet |
+| The safeguarded method never stands still while its bracket is over 10⁻¹⁴ wide, and a step to the middle halves the bracket, to within 10⁻¹⁴. | safeguard.stet |
+| The root that it reports lies between the walls. It stops at the first point that passes for its nearest root, if that root is between them. | safeguard.stet |
+| Walls are refused just when one passes for a root, or the curve is on the same side at both. Suggested walls are never refused. | safeguard.stet, walls.stet |
+
+### Checked on every call
+
+Before the page writes a success sentence, it finds a rounding of x that passes in exact arithmetic. If there were none it would panic, and leave the caption blank. The strips don't make this check, except within 10⁻¹⁵ of the tolerance's edge.
 
 ### Only tested
 
-- Heights and slopes are right. They're worked out to about 32 digits, so that rounding doesn't hide a double root.
-- The roots are all found, and none is invented. Their number is compared with Sturm's exact count.
+- Heights and slopes are right. They're worked out to about 32 digits, so that rounding doesn't hide a double root, and tests compare them with exact fractions to the last digit or two.
+- The roots are all found, none is invented, each has the right multiplicity, and each is within 4.5×10⁻¹⁶ of the true root. Tests check that by Sturm's exact count, on drawn curves and on the hardest ones. slow/every_curve.stet checks all 83,613,432 curves that a reader can make, each with its pegs in one order.
 - The check of a printed x is right, and each sentence gives its own run's x. Tests copy the number out of the sentence, and check it again in whole numbers, with Sturm's count for its distance from the root.
-- Every success has a rounding that passes. The code looks for one before it accepts a point within 10⁻¹⁵ of the edge, and takes it that any other has one.
-- The safeguarded method does arrive at a root, given 100 steps.
-- The tolerance's ten values, the choice of the nearest root, and the count of correct digits.
-- All that the page draws and says, including the explanation of a flat tangent, and all its dragging, scrolling and keys. Page tests read the figures back, and compare them with answers worked out by hand or in exact fractions.
+- Every success has a rounding that passes, so that panic never happens. The code looks for one before it accepts a point within 10⁻¹⁵ of the edge. Any other point has one because heights and roots are as exact as the lines above say, and tests try the last such point on each side of each root.
+- The safeguarded method does arrive at a root, given 100 steps, and between walls that aren't refused no point passes for a root outside them. Tests draw the curve, walls, guess and tolerance. slow/arrivals.stet tries ten million more runs, of which the longest takes 74 steps. So at a triple root the usual limit of 60 can leave it undecided.
+- A guess that's moved along a strip stays on that strip. Page tests check after every event that it's on all four.
+- The tolerance's ten values, the billion units of a flat tangent, and the count of correct digits.
+- All that the page draws and says, including the words for a flat tangent and for each guarded step, and all its dragging, scrolling and keys. Page tests read the figures back, and compare them with answers worked out by hand or in exact fractions.
+
+`stet test` doesn't run the two programs in slow/, and each says at its top how to. Run every_curve after a change to wide, curve or roots, and arrivals after one to safeguard.
 
 ## The code
 
@@ -58,6 +70,7 @@ It's all in site/src, with each view's styles and tests beside it.
 |-|-|
 | The mathematics | wide, curve, roots, printed, problem, newton, safeguard, basins |
 | Other plain functions | start, shapes, lenses, walls, setup, frame, film, notation, verdict, narration |
+| Exact answers, for tests alone | sturm |
 | State | quiz (chapter 1), lab (chapters 2 to 4), fence (chapter 4) |
 | The essay | app, hero, predict, reshape, atlas, bracket, ending |
 | Its parts | plot, trail, slider, guess, pegs, funnel, ribbon, caption, digits, progress, controls |
