@@ -31,6 +31,12 @@ test "a flat tangent is explained" {
     .starts_with("At x₀ = 0.00 the tangent runs level, 1.00 below the axis")
 }
 
+test "a flat spot between two hundredths is given in full" {
+  // The slope of x³(x − 0.5) is zero at 0.375. From 0.38 the method goes on to a root.
+  expect verdict_from(Curve { pegs: [0, 0, 0, 5] }, 0.375).detail
+    .starts_with("At x₀ = 0.375 the tangent runs level")
+}
+
 test "an undecided run says when there was no root to find" {
   expect verdict_from(Curve { pegs: [0, 0], lift: 10 }, 0.5) == Verdict {
     headline: "Undecided after 60 steps",
