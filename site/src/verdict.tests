@@ -1,5 +1,6 @@
 import ./curve { Curve }
 import ./problem { Stopping }
+import ./roots
 import ./safeguard { Bracket }
 import ./shapes { Shape }
 import ./start { Start }
@@ -135,4 +136,23 @@ test "so does one beside a shallow root, at every tolerance" {
       }
     }
   }
+}
+
+// Starts on each flat spot, and checks the x in the words with its true height and slope.
+fn check_stalls(curve: Curve) {
+  problem = Problem(curve)
+  for spot in roots.flat_spots(curve) {
+    run = newton.follow(problem, spot)
+    if run.outcome is :root(_) { continue }
+    (_, some(rest)) = verdict_of(problem, run).detail.cut_text("At x₀ = ") else panic("it stalls")
+    (number, _) = rest.cut_text(" the tangent runs level")
+    x = number.replace("−", "-").to_float() else panic("it's a number")
+    (height, slope) = sturm.true_tangent(curve, x)
+    expect height.abs() >= slope.abs() * 1e9
+    expect number == fixed(spot, (number.cut('.').1 else "").size)
+  }
+}
+
+test "any x where the tangent is said to run level is flat just as it's printed" (curve: Curve) {
+  check_stalls(curve)
 }
