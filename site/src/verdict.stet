@@ -1,6 +1,7 @@
 // Says in words how a run ended.
+import ./curve { Curve }
 import ./newton { Run }
-import ./notation { fixed, root_letter, rough, x_name }
+import ./notation { fixed, most_places, root_letter, rough, x_name }
 import ./printed
 import ./problem { Problem }
 
@@ -87,12 +88,23 @@ fn arrival(problem: Problem, run: Run, index: Size) -> Verdict {
   }
 }
 
+// x rounded to the fewest places at which its tangent is still flat, and no fewer than two.
+fn flat_text(curve: Curve, x: F64) -> Text {
+  for places in 2..most_places {
+    rounded = x.to_fixed(places).to_float() else panic("it's printed in digits")
+    if newton.landing(curve.tangent(rounded)) is none { return fixed(x, places) }
+  }
+
+  fixed(x, most_places)
+}
+
 fn stall(problem: Problem, run: Run) -> Verdict {
   height = problem.curve.height(run.end())
   side = if height < 0.0 { "below" } else { "above" }
+  x = flat_text(problem.curve, run.end())
   Verdict {
     headline: "Stalls on a flat tangent",
-    detail: "At {x_name(run.steps())} = {fixed(run.end(), 2)} the tangent runs level, {rough(height.abs())} "
+    detail: "At {x_name(run.steps())} = {x} the tangent runs level, {rough(height.abs())} "
       + "{side} the axis, so there’s no crossing to follow. The method stops rather than divide by a "
       + "slope of zero.",
   }
