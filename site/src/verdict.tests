@@ -38,6 +38,12 @@ test "a flat spot between two hundredths is given in full" {
     .starts_with("At x₀ = 0.375 the tangent runs level")
 }
 
+test "a cycle's points are counted once, though rounding takes two laps to repeat them" {
+  // The points are −2.519, −1.741 and −0.543, whose last digit differs from one lap to the next.
+  expect verdict_from(Curve { pegs: [10, -13, -13], lift: -26 }, -1.74).detail
+    .starts_with("x₅₆ is exactly x₅₀ again, so it goes round the same 3 points without end.")
+}
+
 test "an undecided run says when there was no root to find" {
   expect verdict_from(Curve { pegs: [0, 0], lift: 10 }, 0.5) == Verdict {
     headline: "Undecided after 60 steps",
