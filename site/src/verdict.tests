@@ -162,3 +162,37 @@ fn check_stalls(curve: Curve) {
 test "any x where the tangent is said to run level is flat just as it's printed" (curve: Curve) {
   check_stalls(curve)
 }
+
+// Counts each cycle's points as a reader would, by their first few places in the table. Returns how
+// many cycles there were.
+fn check_cycles(curve: Curve) -> Int {
+  problem = Problem(curve, Stopping { step_limit: 100 })
+  var cycles = 0
+  for guess in -start.limit..=start.limit by 5000 {
+    run = newton.follow(problem, start.x_of(guess))
+    :cycle(period) = run.outcome else continue
+    seen = Set.of(run.points[run.steps() - period..].map(x => fixed(x, 7)))
+    expect verdict_of(problem, run).detail.contains("the same {seen.size} points")
+    cycles += 1
+  }
+
+  cycles
+}
+
+test "any cycle is said to have as many points as a reader can tell apart" (curve: Curve) {
+  _ = check_cycles(curve)
+}
+
+// Few drawn curves have a cycle. The first three here take several laps to repeat, and the last two
+// have true points that are less than a hundredth apart.
+test "so is one that's slow to repeat, and one whose points are close together" {
+  for curve in [
+    Curve { pegs: [15, 8, -18, -8, -9], lift: 12 },
+    Curve { pegs: [-2, 10, 14, -15], lift: -12 },
+    Curve { pegs: [20, 20, -2, -1, 17], lift: 24 },
+    Curve { pegs: [16, 17, -6, -19, 3], lift: -29 },
+    Curve { pegs: [10, -5, -6, -7, -9], lift: 13 },
+  ] {
+    expect check_cycles(curve) > 0
+  }
+}
