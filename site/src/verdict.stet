@@ -10,6 +10,10 @@ pub data Verdict { headline: Text, detail: Text }
 // A run has strayed if it went this much further from its root than it began.
 const straying = 1.5
 
+// Points of a cycle that are nearer than this are one point. On drawn curves, rounding parts them
+// by less than 1e-13, and true points are at least 1e-4 apart.
+const same_point = 1e-9
+
 pub fn tolerance_text(problem: Problem) -> Text { notation.power_of_ten(-problem.stopping.digits) }
 
 pub table multiplicity_word(multiplicity: Int) -> Str {
@@ -29,11 +33,7 @@ pub fn root_name(problem: Problem, index: Size) -> Text {
 pub fn verdict_of(problem: Problem, run: Run) -> Verdict {
   match run.outcome {
     :root(index) => arrival(problem, run, index)
-    :cycle(period) => Verdict {
-      headline: "Bounces forever",
-      detail: "{x_name(run.steps())} is exactly {x_name(run.steps() - period)} again, so it goes round "
-        + "the same {period.with_noun("point", "points")} without end.",
-    }
+    :cycle(period) => bounce(run, period)
     :flat => stall(problem, run)
     :undecided => Verdict {
       headline: "Undecided after {run.steps().with_noun("step", "steps")}",
@@ -85,6 +85,19 @@ fn arrival(problem: Problem, run: Run, index: Size) -> Verdict {
   Verdict {
     headline: if has_strayed { "Strays, then returns to {name}" } else { "Homes in on {name}" },
     detail,
+  }
+}
+
+// Rounding can take several laps to bring x back exactly, so the period may be a multiple of the
+// lap.
+fn bounce(run: Run, period: Int) -> Verdict {
+  var lap = 1
+  while lap < period and (run.points[run.steps() - lap] - run.end()).abs() > same_point { lap += 1 }
+  Verdict {
+    headline: "Bounces forever",
+    detail: "{x_name(run.steps())} is exactly {x_name(run.steps() - period)} again, so it goes round "
+      + "the same {lap.with_noun("point", "points")} without end."
+      + (if lap < period { " Only rounding tells one lap from the next." } else { "" }),
   }
 }
 
