@@ -91,6 +91,16 @@ test "a curve that only touches the axis, or misses it, has no bracket" {
   expect tab.has_text(css(".refusal"), "touches the axis without crossing it")
 }
 
+test "the reader isn't told to drag a wall when no place for it would do" {
+  // The roots of the first are 0.5 and 0.6, and the second's only one is −3.14.
+  for setup in ["0_12_60_0_5_6", "0_12_60_15_-20_-20_-20"] {
+    tab = open_tab("/?setup={setup}")
+    expect tab.has_text(css(".refusal"), "Moving them won’t help.")
+    expect not tab.has_text(css(".refusal"), "Drag a wall")
+    tab.close()
+  }
+}
+
 test "the guarded method can run out of steps too" {
   tab = open_tab("/")
   tab.type(field(chapter, "Step limit"), "4")
