@@ -1,4 +1,6 @@
-import ./curve { Curve }
+import ./curve { Curve, Lift, Peg }
+import ./problem { Stopping, ToleranceDigits }
+import ./walls { Walls, wall_limit }
 
 const quintic = Problem(Curve { pegs: [-20, -9, 4, 10, 18], lift: -23 })
 
@@ -35,4 +37,34 @@ test "a tangent that's too slow is explained" {
   expect guarded_step(safeguard.follow_guarded(problem, Bracket { low: -1.0, high: 3.0 }, 3.0), 2)
     == "The bracket is 3.00 wide. The tangent at x₁ would go more than half as far as the last step, "
       + "which is too slow, so the step goes to the middle."
+}
+
+// Tries every pair of walls, as a reader who takes the advice might.
+fn check_advice(curve: Curve, digits: ToleranceDigits) {
+  problem = Problem(curve, Stopping { digits })
+  var can_trap = false, refused: Bracket? = none
+  for left in -wall_limit..wall_limit {
+    for right in left + 1..=wall_limit {
+      bracket = Walls { left, right }.bracket()
+      refusal = safeguard.refusal_of(problem, bracket)
+      if refusal is none { can_trap = true }
+      if refusal == :same_side { refused = bracket }
+    }
+  }
+
+  words = refusal_text(problem, refused else panic("some walls trap nothing"), :same_side)
+  expect words.contains("Drag a wall") == can_trap
+}
+
+test "the reader is told to drag a wall just when some walls would be accepted" (
+  curve: Curve,
+  digits: ToleranceDigits,
+) {
+  check_advice(curve, digits)
+}
+
+// Few drawn curves cross the axis only where no walls can trap it.
+test "so she is with roots that are close together, or far out" (peg: Peg, lift: Lift) {
+  check_advice(Curve { pegs: [peg, min(peg + 1, 20)] }, 12)
+  check_advice(Curve { pegs: [20, 20, 20], lift }, 12)
 }

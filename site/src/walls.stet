@@ -33,6 +33,9 @@ pub fn Walls.confine(self, guess: Start) -> Start {
 pub fn suggested(problem: Problem) -> Walls? {
   claim if result is some(walls) { walls.bracket().traps_root(problem.curve) }
   claim if result is some(walls) { safeguard.refusal_of(problem, walls.bracket()) is none }
+  claim if result is none {
+    every walls: Walls { safeguard.refusal_of(problem, walls.bracket()) is not none }
+  }
 
   roots = problem.roots
   outer: Wall = if roots.all(root => root.x.abs() < 2.4) { 25 } else { wall_limit }
