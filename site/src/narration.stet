@@ -3,6 +3,7 @@ import ./newton { Run }
 import ./notation { root_letter, rough, x_name }
 import ./problem { Problem, most_digits }
 import ./safeguard { Bracket, GuardedRun, Refusal }
+import ./walls { suggested }
 
 // The numbers that make up one step.
 pub fn arithmetic(problem: Problem, run: Run, step: Size) -> Text {
@@ -80,6 +81,9 @@ pub fn refusal_text(problem: Problem, walls: Bracket, refusal: Refusal) -> Text 
     "This curve has no root to trap."
   } else if problem.roots.all(root => root.multiplicity % 2 == 0) {
     "This curve touches the axis without crossing it, and no bracket can catch that."
+  } else if suggested(problem) is none {
+    "Moving them won’t help. Walls stand on tenths from −3 to 3, and this curve’s crossings are too "
+      + "close together or too far out for them."
   } else {
     "Drag a wall past a place where the curve crosses."
   }

@@ -29,12 +29,16 @@ pub fn Walls.confine(self, guess: Start) -> Start {
   guess.clamp(@left * start_per_tenth, @right * start_per_tenth)
 }
 
-// The widest walls that trap a root, out of those that stand well clear of the roots.
+const every_place: List<Wall> = List.filled_by(2 * wall_limit + 1, i => i - wall_limit)
+
+// The widest walls that trap a root, out of those that stand well clear of the roots if any do.
 pub fn suggested(problem: Problem) -> Walls? {
   claim if result is some(walls) { walls.bracket().traps_root(problem.curve) }
   claim if result is some(walls) { safeguard.refusal_of(problem, walls.bracket()) is none }
   claim if result is none {
-    every walls: Walls { safeguard.refusal_of(problem, walls.bracket()) is not none }
+    every left: Wall {
+      every right: Wall { is_refused(problem, left, right) }
+    }
   }
 
   roots = problem.roots
@@ -46,9 +50,36 @@ pub fn suggested(problem: Problem) -> Walls? {
     )
   }
 
+  prove every wall: Wall { every_place.has(wall) }
+  widest_among(problem, places) else widest_among(problem, every_place)
+}
+
+spec fn is_refused(problem: Problem, left: Wall, right: Wall) -> Bool {
+  left >= right or safeguard.refusal_of(problem, Walls { left, right }.bracket()) is not none
+}
+
+fn widest_among(problem: Problem, places: [Wall]) -> Walls? {
+  claim if result is some(walls) { walls.bracket().traps_root(problem.curve) }
+  claim if result is some(walls) { safeguard.refusal_of(problem, walls.bracket()) is none }
+  claim if result is none {
+    every left in places {
+      every right in places { is_refused(problem, left, right) }
+    }
+  }
+
   var widest: Walls? = none
-  for left in places {
-    for right in places {
+  for i, left in places {
+    invariant if widest is none {
+      every earlier in places[..i] {
+        every right in places { is_refused(problem, earlier, right) }
+      }
+    }
+
+    for j, right in places {
+      invariant if widest is none {
+        every earlier in places[..j] { is_refused(problem, left, earlier) }
+      }
+
       if right - left <= (widest.map(best => best.right - best.left) else 0) { continue }
       walls = Walls { left, right }
       if safeguard.refusal_of(problem, walls.bracket()) is none { widest = walls }
