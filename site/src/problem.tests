@@ -11,6 +11,11 @@ test "n correct digits means within 10⁻ⁿ of the nearest root, on either side
   expect [0.0, -1.995, -1.0, 1e9].map(x => problem.correct_digits(x)) == [most_digits, 2, 0, 0]
 }
 
+test "a guess that's exactly a hundredth or a tenth from a root has its digits" {
+  problem = Problem(Curve { pegs: [-18, -7, 5, 17] })
+  expect [0.51, 1.6, 1.8].map(x => problem.correct_digits(x)) == [2, 1, 1]
+}
+
 test "a curve with no root has no correct digits, and no success" {
   problem = Problem(Curve { pegs: [0, 0], lift: 1 }, Stopping { digits: 3 })
   expect problem.correct_digits(0.0) == 0 and problem.root_reached(0.0) is none

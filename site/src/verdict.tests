@@ -72,6 +72,11 @@ test "a point whose rounding is exactly on the edge is still a success" {
     == "After 0 steps, x = 0.001 passes the tolerance of 10⁻³."
 }
 
+test "a guess that's exactly on the edge passes where it stands" {
+  expect verdict_from(Curve { pegs: [5, 5, 5] }, 0.501, Stopping { digits: 3 }).detail
+    == "After 0 steps, x = 0.501 passes the tolerance of 10⁻³."
+}
+
 // Copies the x out of a success's words, and checks it as a reader would.
 fn check_words(problem: Problem, run: Run, words: Verdict) {
   :root(index) = run.outcome else {
