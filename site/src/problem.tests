@@ -1,4 +1,5 @@
 import ./notation { fixed, most_places }
+import ./start
 import ./sturm { passes_by_hand }
 
 test "n correct digits means within 10⁻ⁿ of the nearest root, on either side" {
@@ -69,5 +70,38 @@ test "so does one beside a shallow or a multiple root, at every tolerance" {
     check_shortcut(Curve { pegs: [-18, -10, 7, 15], lift: 10 }, digits)
     check_shortcut(Curve { pegs: [-20, -12, -3, 5, 19], lift: -8 }, digits)
     check_shortcut(Curve { pegs: [-19, -17, -4, 7, 18], lift: 18 }, digits)
+  }
+}
+
+// Judges the guesses at and beside each edge of these roots, which are in tenths, in whole numbers.
+fn check_guesses(curve: Curve, true_roots: [Int]) {
+  places = true_roots.map(tenths => tenths * 10_000)
+  for digits in 3..=5 {
+    problem = Problem(curve, Stopping { digits })
+    for place in places {
+      for gap in [1, 2, 9, 10, 11, 99, 100, 101, 999, 1000, 1001, 9999, 10_000, 10_001] {
+        for guess in [place - gap, place + gap] {
+          x = start.x_of(guess)
+          error = places.map(other => (guess - other).abs()).min() else panic("there's a root")
+          if error == 0 { continue }
+          expect problem.correct_digits(x)
+            == [10_000, 1000, 100, 10, 1].count(edge => error <= edge)
+          index = problem.nearest_root(x) else panic("there's a root")
+          expect (problem.root_reached(x) == index)
+            == passes_by_hand(curve, index, digits, fixed(x, 5))
+        }
+      }
+    }
+  }
+}
+
+test "any guess has the digits and the success that its own decimals give it" (curve: Curve) {
+  check_guesses(Curve { pegs: curve.pegs }, curve.pegs.map(peg => Int(peg)))
+}
+
+test "so it does on a lifted curve whose roots are tenths" {
+  for peg in -10..=10 {
+    check_guesses(Curve { pegs: [peg, peg], lift: -10 }, [peg - 10, peg + 10])
+    check_guesses(Curve { pegs: [peg - 10, peg + 10], lift: 10 }, [peg])
   }
 }
