@@ -24,7 +24,7 @@ The brief leaves these words open, so the page defines them:
 - **An x that's said to pass** does so just as it's printed. It's the run's last point, rounded to the fewest decimal places at which it passes, and never fewer than the tolerance has (three for 10⁻³). A number that's exactly on the edge passes, as 0.501 does for the triple root 0.5.
 - **Bounces forever** means that x has repeated exactly. A run that only looks like a cycle is undecided. When a cycle's points are counted, those within 10⁻⁹ of each other are one.
 - **A flat tangent** is one that wouldn't meet the axis within a billion units. Its x is printed to the fewest places at which it's still flat, and at least two.
-- **n correct digits** means within 10⁻ⁿ of the nearest root. So 0.2999 has about four for the root 0.3.
+- **n correct digits** means within 10⁻ⁿ of the nearest root. So 0.2999 has four for the root 0.3.
 
 ### Proved
 

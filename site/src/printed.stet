@@ -60,6 +60,17 @@ pub fn passes_as_printed(curve: Curve, root: Root, digits: Size, text: Str) -> B
     and side_of_root(curve, root, Numeral { ..x, units: x.units.add(tolerance) }) >= 0
 }
 
+// Whether x is the float of a number that's exactly 10 to the power of minus `digits` from a true
+// root, as 0.51 is from 0.5. The floats themselves may be a hair further apart.
+pub fn is_on_edge(curve: Curve, digits: Size, x: F64) -> Bool {
+  if x.to_fixed(digits).to_float() != x { return false }
+  number = read_numeral(fixed(x, digits))
+  [-1, 1].any(side => {
+    (height, _) = exact_tangent(curve, Numeral { ..number, units: number.units.add_int(side) })
+    height.units.is_zero()
+  })
+}
+
 // x rounded to the fewest places at which it passes, and no fewer than the tolerance has.
 pub fn passing_text(curve: Curve, root: Root, digits: Size, x: F64) -> Text? {
   claim if result is some(text) { passes_as_printed(curve, root, digits, text) }

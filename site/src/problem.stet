@@ -51,10 +51,18 @@ pub fn Problem.nearest_root(self, x: F64) -> Size? {
   nearest
 }
 
+// Whether x is within 10 to the power of minus `digits` of a root. The very edge is within.
+fn Problem.is_within(self, x: F64, index: Size, digits: Size) -> Bool {
+  (error, edge) = ((x - @roots[index].x).abs(), negative_powers[digits])
+  error <= edge or (error <= edge + printed.blur and printed.is_on_edge(@curve, digits, x))
+}
+
 // The stated tolerance. A small height alone isn't enough, since a valley can skim the axis.
 pub spec fn Problem.passes(self, x: F64, index: Size) -> Bool {
   index < @roots.size
-    and (x - @roots[index].x).abs() <= @stopping.tolerance()
+    and ((x - @roots[index].x).abs() <= @stopping.tolerance()
+      or ((x - @roots[index].x).abs() <= @stopping.tolerance() + 1e-15
+        and printed.is_on_edge(@curve, @stopping.digits, x)))
     and @curve.height(x).abs() <= @stopping.tolerance()
     and @can_be_printed(x, @curve.height(x), index)
 }
@@ -84,15 +92,19 @@ pub fn Problem.root_reached(self, x: F64) -> Size? {
   }
 
   index = try @nearest_root(x)
-  tolerance = @stopping.tolerance()
-  if not ((x - @roots[index].x).abs() <= tolerance) { return none }
+  if not @is_within(x, index, @stopping.digits) { return none }
   height = @curve.height(x)
-  if height.abs() <= tolerance and @can_be_printed(x, height, index) { index } else { none }
+  if height.abs() <= @stopping.tolerance() and @can_be_printed(x, height, index) {
+    index
+  } else {
+    none
+  }
 }
 
 // x has n correct digits when it's within 10 to the power of minus n of the nearest root.
 pub fn Problem.correct_digits(self, x: F64) -> Size {
   index = @nearest_root(x) else return 0
-  error = (x - @roots[index].x).abs()
-  negative_powers[1..].count(power => error <= power)
+  var digits: Size = 0
+  while digits < most_digits and @is_within(x, index, digits + 1) { digits += 1 }
+  digits
 }
