@@ -107,6 +107,16 @@ test "the guarded method can run out of steps too" {
   expect headlines(tab, chapter) == ["Undecided after 4 steps"]
 }
 
+test "a triple root that outlasts the step limit is explained, and more steps reach it" {
+  tab = open_tab("/")
+  tab.click(button(chapter, "Triple root"))
+  expect tab.has_text(css("#bracket hgroup"), "Given enough steps, that promises a root")
+  expect headlines(tab, chapter) == ["Undecided after 60 steps"]
+  expect tab.has_text(css("#bracket .caption"), "A root is still trapped, so raise the step limit.")
+  tab.type(field(chapter, "Step limit"), "100")
+  expect headlines(tab, chapter) == ["Reaches triple root A"]
+}
+
 test "the strips span the walls, and only the unguarded one has the colors of failure" {
   tab = open_tab("/")
   plot = css("#bracket .plot")
