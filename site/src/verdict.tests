@@ -5,6 +5,7 @@ import ./safeguard { Bracket }
 import ./shapes { Shape }
 import ./start { Start }
 import ./sturm { passes_by_hand }
+import ./walls
 
 const quintic = Curve { pegs: [-19, -8, -8, 10, 20], lift: 23 }
 
@@ -200,4 +201,19 @@ test "so is one that's slow to repeat, and one whose points are close together" 
   ] {
     expect check_cycles(curve) > 0
   }
+}
+
+test "between walls, any undecided run says to raise the step limit, and that does settle it" (
+  curve: Curve,
+  stopping: Stopping,
+  guess: Start,
+) {
+  problem = Problem(curve, stopping)
+  bracket = (walls.suggested(problem) else return).bracket()
+  run = safeguard.follow_guarded(problem, bracket, start.x_of(guess)).run
+  is_advised = guarded_verdict(problem, run).detail.contains("raise the step limit")
+  expect is_advised == (run.outcome is :undecided)
+
+  patient = Problem(curve, Stopping { ..stopping, step_limit: 100 })
+  expect safeguard.follow_guarded(patient, bracket, start.x_of(guess)).run.outcome is :root(_)
 }
