@@ -24,7 +24,8 @@ pub view SafeBracket() {
         "If the curve is below the axis at one wall and above it at the other, a root is trapped. Follow the "
         "tangent while it behaves. When it’s flat, slow or heading out, "
         <strong>"go to the middle instead"</strong>
-        ". Either way, a wall moves in to where you stand. That promises a root, though not the nearest."
+        ". Either way, a wall moves in to where you stand. Given enough steps, that promises a root, "
+        "though not the nearest."
       </p>
     </hgroup>
     <ShapePicker/>

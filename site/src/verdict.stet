@@ -43,9 +43,16 @@ pub fn verdict_of(problem: Problem, run: Run) -> Verdict {
   }
 }
 
-// Between walls a run can't be said to leap or stray.
+// Between walls a run can't be said to leap or stray, and it only fails by running out of steps.
 pub fn guarded_verdict(problem: Problem, run: Run) -> Verdict {
-  :root(index) = run.outcome else return verdict_of(problem, run)
+  :root(index) = run.outcome else {
+    words = verdict_of(problem, run)
+    return Verdict {
+      ..words,
+      detail: "{words.detail} A root is still trapped, so raise the step limit.",
+    }
+  }
+
   Verdict {
     headline: "Reaches {root_name(problem, index)}",
     detail: success_text(problem, run, index),
