@@ -38,6 +38,16 @@ test "dragging one peg onto another makes a double root, and is one step to undo
   expect reading(tab, peg) == "−0.7" and tab.is_disabled("Undo")
 }
 
+test "a peg that's a tenth from another is the one that moves when it's dragged" {
+  tab = open_tab("/?setup=200000_12_60_0_4_5")
+  peg = slider(chapter, "Peg 1")
+  point_in(tab, peg, share_of(0.4), 0.5)
+  tab.pointer_down()
+  point_in(tab, peg, share_of(0.5), 0.5)
+  tab.pointer_up()
+  expect formula(tab) == "f(x) = (x − 0.5)²"
+}
+
 test "lifting the rail turns a double root into a flat spot" {
   tab = open_tab("/")
   tab.click(button(chapter, "Double root"))
