@@ -26,13 +26,15 @@
 
 .grip {
   bottom: 0.75rem;
-  padding: 0.3rem 0.35rem;
-  translate: -50%;
+  width: 26px;
+  margin-left: -13px;
+  padding-block: 0.3rem;
   border: 1.5px solid #6b4a00;
   border-radius: 5px;
   background: var(--brass);
   color: #26221d;
   font-weight: 700;
+  text-align: center;
 }
 
 .funnel { height: 5.5rem }

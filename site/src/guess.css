@@ -8,7 +8,7 @@
 .bead {
   width: 20px;
   height: 20px;
-  translate: -50% -50%;
+  margin: -10px;
   border: 3px solid var(--sheet);
   border-radius: 50%;
   background: var(--ink);

@@ -6,7 +6,12 @@
 }
 
 .peg, .lift {
+  display: grid;
+  place-items: center;
+  height: 26px;
+  margin-top: -13px;
   border: 1.5px solid #6b4a00;
+  border-radius: 5px;
   background: var(--brass);
   box-shadow: 0 1px 4px rgb(0 0 0 / 0.3);
   color: #26221d;
@@ -14,19 +19,13 @@
 }
 
 .peg {
-  display: grid;
-  place-items: center;
   width: 16px;
-  height: 26px;
-  translate: -50% -50%;
-  border-radius: 5px;
+  margin-left: -8px;
 }
 
 .lift {
   left: 0;
-  padding: 0.15rem 0.45rem;
-  translate: 0 -50%;
-  border-radius: 5px;
+  padding-inline: 0.45rem;
   white-space: nowrap;
 }
 

@@ -26,6 +26,15 @@
   inset: -10px;
 }
 
+/* Its face lies above its neighbors' margins. So center a knob that has neighbors with `margin`:
+   `translate` would keep this layer inside it. */
+.slider :global(.knob::after) {
+  content: "";
+  position: absolute;
+  inset: -1px;
+  z-index: 1;
+}
+
 .slider.held, .slider.held :global(.knob) { cursor: grabbing }
 
 .slider:focus-visible :global(.knob) {

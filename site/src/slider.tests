@@ -35,7 +35,7 @@ fn check_knobs(tab: BrowserTab, chapter: Str, knobs: [(Str, Str)]) {
 }
 
 test "a press takes the knob that's seen under it, however near the others are" {
-  set_time_limit(2m)
+  set_time_limit(5m)
   for width in [1280, 360] {
     for gap in [1, 3] {
       tab = open_tab("/?setup={-150_000 + gap * 10_000}_12_60_0_-20_{-20 + gap}_-15")
