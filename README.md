@@ -7,7 +7,7 @@ An essay on Newton's method that you can push around. Drag a starting guess alon
 3. **Try every start at once.** A colored strip maps 601 starts, and three more magnify its borders up to 1000 times.
 4. **Build two walls.** A bracket tames the same starts, and each of its choices is explained.
 
-Chapters 2 to 4 share one curve, guess, tolerance and step limit, and a button at the end copies a link to them. Everything that can be dragged also takes the arrow keys, with Shift for larger moves.
+Chapters 2 to 4 share one curve, guess, tolerance and step limit, and a button at the end copies a link to them. Everything that can be dragged also takes the arrow keys, and on a plot or a strip, Shift makes larger moves.
 
     stet run --watch    # serves it at http://127.0.0.1:8080
     stet test           # most of the page tests need Chromium
@@ -15,6 +15,13 @@ Chapters 2 to 4 share one curve, guess, tolerance and step limit, and a button a
     stet release        # writes site/dist, which works in any folder of a site
 
 It's written in Stet, whose pages are experimental. It has been tried only in Chromium.
+
+## Questions for the owner
+
+- **Should the step limit start above 60?** On the ready-made triple root, the guarded method is undecided from 407 of its 501 starts, and the caption says to raise the limit. At 75 they'd all arrive, but so would the run in chapter 2 that now shows what "undecided" means.
+- **Should the walls go further, or move in finer steps?** They stand on tenths from −3 to 3. So they can't trap a root beyond that, or part two roots that have no tenth between them. Where that leaves no bracket, the page says so.
+- **Should Undo bring back the guess?** It restores only the curve, so a guess that was hunted down on the strips is lost to a click on a ready-made curve.
+- **Should the reader's work outlast a reload?** Only a copied link keeps it, and that leaves out the walls.
 
 ## The rules that it keeps
 
@@ -28,22 +35,25 @@ The brief leaves these words open, so the page defines them:
 
 ### Proved
 
-These hold for every curve, start, tolerance and step limit, in any call that doesn't panic. They take the curve's heights, slopes and roots as the code computes them, and likewise its check of whether a point has a rounding that passes. They stop at the values that the views are given.
+These hold for every curve, start, tolerance and step limit, unless the code panics. They're about the numbers that the page works out, and not how it draws them. They take some things on trust, which are only tested: the curve's heights, slopes and roots, the exact checks of a printed number, where a start or a wall stands, and which color an outcome gets.
 
 | Rule | Where |
 |-|-|
-| Every sampled start gets exactly one outcome and one count of steps, those of its own run. The counts add up to the number of starts, and the key's list has each start's fate just once. The colored bands cover a strip with no gap or overlap, and neighbors differ. | basins.stet |
-| Each magnified strip is a tenth of the one above, and lies inside it. Aiming at a guess on one strip leaves that strip and those above alone, and the guess is then on all four. | lenses.stet |
-| Every run ends within the step limit, and is called undecided only if it has used all its steps. A plain run is then neither flat nor repeating. | newton.stet, safeguard.stet |
-| Success is claimed only when the last point passes the tolerance. The plain method stops at the first point that passes for its nearest root. A point that's 10⁻¹⁵ or more inside the tolerance, in both distance and height, always passes. | problem.stet, newton.stet, safeguard.stet |
-| The rounding that's chosen for a result is the shortest that the check of its printed digits accepts, with at least the tolerance's places, and the success sentence ends with that very text. That check itself is only tested. | printed.stet, verdict.stet |
-| Each plain step is x − f(x)/f′(x). A cycle is reported only when a point has come back exactly, and no run goes on past a repeat. | newton.stet |
-| A step never divides by a slope of zero, and a run is called flat only when its last tangent is. | newton.stet |
-| The safeguarded method never steps outside its walls. Each bracket is the one before with one wall moved in to the current point, and if the curve changes sign between the walls, it does so in every bracket. | safeguard.stet |
-| A guarded step that's called a tangent is that tangent's landing, strictly inside the bracket and at most half as long as the step before. Any other goes to the middle, and its reason is true: the tangent is flat, lands outside, lands on a wall, or goes more than half as far as the step before. | safeguard.stet |
-| The safeguarded method never stands still while its bracket is over 10⁻¹⁴ wide, and a step to the middle halves the bracket, to within 10⁻¹⁴. | safeguard.stet |
-| The root that it reports lies between the walls. It stops at the first point that passes for its nearest root, if that root is between them. | safeguard.stet |
-| Walls are refused just when one passes for a root, or the curve is on the same side at both. Suggested walls are never refused. | safeguard.stet, walls.stet |
+| Every sampled start gets exactly one outcome and one count of steps, from its own run. The key counts each start once. | basins.stet |
+| The colored bands cover a strip with no gap or overlap, and neighbors differ. | basins.stet |
+| Each magnified strip is a tenth of the one above, and lies inside it. Aiming at a guess on one strip moves only the strips below, and puts the guess on all four. | lenses.stet |
+| Every run ends within the step limit, and is undecided only if it has used all its steps. | newton.stet, safeguard.stet |
+| Success is claimed only when the last point passes the tolerance. A point that's 10⁻¹⁵ or more inside the tolerance, in both distance and height, always passes. | problem.stet, newton.stet, safeguard.stet |
+| The x in a success sentence is the shortest rounding that passes, with at least the tolerance's places. | printed.stet, verdict.stet |
+| Each plain step is x − f(x)/f′(x), and never divides by a slope of zero. | newton.stet |
+| A plain run stops as soon as it passes for its nearest root, repeats a point exactly, or meets a flat tangent. It's given those outcomes only then. | newton.stet |
+| The safeguarded method never steps outside its bracket. Each bracket is the one before, with one wall moved in to the current point. | safeguard.stet |
+| If the curve is on opposite sides of the axis at the two walls, it is so in every bracket. | safeguard.stet |
+| A guarded step follows the tangent just when that lands strictly inside the bracket, and goes at most half as far as the step before. Otherwise it goes to the middle, and the reason that's recorded is true. | safeguard.stet |
+| A step to the middle halves the bracket, and no guarded step stands still, down to a width of 10⁻¹⁴. | safeguard.stet |
+| A guarded run stops as soon as it passes for its nearest root, if that's between the walls. It reports no root outside them. | safeguard.stet |
+| Walls are refused just when one stands on a root, to within the tolerance, or the curve is on the same side at both. | safeguard.stet |
+| Walls are suggested whenever any would be accepted, and those that are suggested are never refused. | walls.stet |
 
 ### Checked on every call
 
@@ -55,8 +65,10 @@ Before the page writes a success sentence, it finds a rounding of x that passes 
 - The roots are all found, none is invented, each has the right multiplicity, and each is within 4.5×10⁻¹⁶ of the true root. Tests check that by Sturm's exact count, on drawn curves and on the hardest ones. slow/every_curve.stet checks all 83,613,432 curves that a reader can make, each with its pegs in one order.
 - The check of a printed x is right, and each sentence gives its own run's x. Tests copy the number out of the sentence, and check it again in whole numbers, with Sturm's count for its distance from the root.
 - Every success has a rounding that passes, so that panic never happens. The code looks for one before it accepts a point within 10⁻¹⁵ of the edge. Any other point has one because heights and roots are as exact as the lines above say, and tests try the last such point on each side of each root.
-- The safeguarded method does arrive at a root, given 100 steps, and between walls that aren't refused no point passes for a root outside them. Tests draw the curve, walls, guess and tolerance. slow/arrivals.stet tries ten million more runs, of which the longest takes 74 steps. So at a triple root the usual limit of 60 can leave it undecided.
+- The safeguarded method does arrive at a root, given 100 steps, and between walls that aren't refused no point passes for a root outside them. Tests draw the curve, walls, guess and tolerance. slow/arrivals.stet tries ten million more runs, of which the longest takes 74 steps.
 - A guess that's moved along a strip stays on that strip. Page tests check after every event that it's on all four.
+- A guess that's exactly on the edge of the tolerance passes. Its float may be up to 10⁻¹⁵ outside, so it's checked in whole numbers. Tests try the guesses on and beside each edge.
+- The x in a stall's sentence is flat as it's printed, a cycle's points are counted rightly, and the advice about walls and the step limit can be followed.
 - The tolerance's ten values, the billion units of a flat tangent, and the count of correct digits.
 - All that the page draws and says, including the words for a flat tangent and for each guarded step, and all its dragging, scrolling and keys. Page tests read the figures back, and compare them with answers worked out by hand or in exact fractions.
 
