@@ -16,12 +16,27 @@ Chapters 2 to 4 share one curve, guess, tolerance and step limit, and a button a
 
 It's written in Stet, whose pages are experimental. It has been tried only in Chromium.
 
-## Questions for the owner
+## Typing a curve or a guess
 
-- **Should the step limit start above 60?** On the ready-made triple root, the guarded method is undecided from 407 of its 501 starts, and the caption says to raise the limit. At 75 they'd all arrive, but so would the run in chapter 2 that now shows what "undecided" means.
-- **Should the walls go further, or move in finer steps?** They stand on tenths from −3 to 3. So they can't trap a root beyond that, or part two roots that have no tenth between them. Where that leaves no bracket, the page says so.
-- **Should Undo bring back the guess?** It restores only the curve, so a guess that was hunted down on the strips is lost to a click on a ready-made curve.
-- **Should the reader's work outlast a reload?** Only a copied link keeps it, and that leaves out the walls.
+Each of chapters 2 to 4 has a field for the curve and one for the guess. Enter, or the button beside it, applies a field.
+
+**The curve** is a sum of terms, such as `x^3 - 2x + 2` or `0.5*x² − 1`, in any order. A term is a number, a power of x, or a number and then a power of x, with or without `*`. A power is a whole number, written as `x^2` or `x²`. One sign goes between two terms, so `x + -2` isn't read. A minus may be `-`, `−` or `–`, and x may be a capital. Spaces may go anywhere but inside a number. There are no brackets or fractions, and decimals mean exactly what they say.
+
+Like terms are added, and then these limits are checked in order:
+
+1. The degree is 1 to 5.
+2. Each coefficient is from −100 to 100, with at most five decimal places.
+3. Every real root is from −10 to 10.
+4. The slope at each root is from −1,000 to 1,000, so that the finest tolerance can be met.
+5. Different real roots are at least a millionth apart.
+
+**The guess** is from −3 to 3, with at most five decimal places. Zeros at the end of a decimal don't count as places, in either field. The guess is used exactly, and the magnified strips move to it. Outside chapter 4's walls the run starts from the nearer wall, and the field still shows the shared guess.
+
+- **Anything else is refused.** A sentence under the field says what couldn't be read, or gives the first limit that's broken. The text stays, and nothing else changes.
+- **The fields follow the page.** When the curve or the guess changes, its three fields show it, in place of any text that was refused or not yet applied. A curve is shown multiplied out, and entering the one that's in use changes nothing, so its pegs stay.
+- **A typed curve** keeps the guess, tolerance and step limit, and its walls are suggested afresh. It has no pegs or rail until a ready-made curve or Undo brings them back. A link carries it, and a link to a curve that would be refused counts as damaged.
+- **The list of roots** uses the fewest places, three or more, that tell them all apart.
+- **The plots** in these chapters run from −3 to 3, and have a labelled vertical scale. A typed curve's scale keeps the axis and every turning point in that range in view. A root that's beyond the plot is marked at that edge.
 
 ## The rules that it keeps
 
@@ -32,6 +47,8 @@ The brief leaves these words open, so the page defines them:
 - **Bounces forever** means that x has repeated exactly. A run that only looks like a cycle is undecided. When a cycle's points are counted, those within 10⁻⁹ of each other are one.
 - **A flat tangent** is one that wouldn't meet the axis within a billion units. Its x is printed to the fewest places at which it's still flat, and at least two.
 - **n correct digits** means within 10⁻ⁿ of the nearest root. So 0.2999 has four for the root 0.3.
+
+The step limit starts at 60. Walls stand on tenths from −3 to 3. Undo restores only the curve. Only the link outlasts a reload, and it leaves out the walls.
 
 ### Proved
 
