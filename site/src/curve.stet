@@ -2,6 +2,7 @@
 //
 // The curve is threaded through its pegs, which sit on a rail at the height of the lift. Pegs and
 // lift are whole numbers of tenths, so that a double root is exactly one, and not a near miss.
+import ./polynomial { Coefficient, Polynomial }
 import ./wide { Wide }
 
 pub const peg_limit = 20
@@ -36,6 +37,18 @@ pub fn Curve.tangent(self, x: F64) -> Tangent {
 }
 
 pub fn Curve.height(self, x: F64) -> F64 { @tangent(x).height }
+
+// Five pegs in tenths give five decimal places at most, so no division here leaves a remainder.
+pub fn Curve.multiplied_out(self) -> Polynomial {
+  var product: List<Int> = [polynomial.per_unit]
+  for peg in @pegs {
+    product.insert(0, 0)
+    for power in 0..product.size - 1 { product[power] -= product[power + 1] * peg / 10 }
+  }
+
+  product[0] += @lift * polynomial.per_unit / 10
+  Polynomial { coefficients: product.map(each => Coefficient(each)) }
+}
 
 // The places that have a peg, from left to right, and how many pegs each one has.
 pub fn Curve.stacks(self) -> List<(Peg, Int)> {

@@ -46,4 +46,23 @@ test "the height and slope are right to the last digit or two, even beside a roo
   }
 }
 
+// Two polynomials of degree five that agree at six places are the same.
+test "multiplied out, it's exactly the same curve" (curve: Curve) {
+  for x in -2..=3 {
+    var product = 10.pow(5 - curve.pegs.size), sum = 0
+    for peg in curve.pegs { product *= 10 * x - peg }
+    for power, coefficient in curve.multiplied_out().coefficients {
+      sum += coefficient * x.pow(power)
+    }
+
+    expect sum == product + curve.lift * 10_000
+  }
+}
+
+test "the largest and the finest coefficients that pegs can make are in range" {
+  expect Curve { pegs: [20, 20, 20, 20, 20], lift: -30 }.multiplied_out().coefficients
+    == [-35, 80, -80, 40, -10, 1].map(whole => Coefficient(whole * 100_000))
+  expect Curve { pegs: [1, 1, 1, 1, 1] }.multiplied_out().coefficients[0] == -1
+}
+
 expect Curve { pegs: [5, -3, 5] }.stacks() == [(-3, 1), (5, 2)]

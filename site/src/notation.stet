@@ -1,5 +1,6 @@
 // How numbers and formulas are written on the page.
 import ./curve { Curve, from_tenths }
+import ./polynomial { Polynomial }
 import ./start
 
 const subscripts: List<Text> = ["₀", "₁", "₂", "₃", "₄", "₅", "₆", "₇", "₈", "₉"]
@@ -61,6 +62,28 @@ fn signed_term(tenths: Int) -> Text {
   " {if tenths < 0 { "−" } else { "+" }} {tenths_text(tenths.abs())}"
 }
 
+// With the highest power first.
+pub fn sum_text(sum: Polynomial) -> Text {
+  var text = ""
+  for power, coefficient in reverse sum.coefficients {
+    if coefficient == 0 { continue }
+    if not text.is_empty() {
+      text += if coefficient < 0 { " − " } else { " + " }
+    } else if coefficient < 0 {
+      text += "−"
+    }
+
+    if power == 0 or coefficient.abs() != polynomial.per_unit {
+      text += F64.from_decimal(coefficient.abs(), -polynomial.places).without_exponent()
+    }
+
+    if power > 0 { text += "x" }
+    if power > 1 { text += superscript(power) }
+  }
+
+  text
+}
+
 pub fn formula(curve: Curve) -> Text {
   var factors = ""
   for (peg, count) in curve.stacks() {
@@ -72,6 +95,11 @@ pub fn formula(curve: Curve) -> Text {
 }
 
 expect formula(Curve { pegs: [20, -8, 0, -8], lift: -23 }) == "f(x) = (x + 0.8)²x(x − 2) − 2.3"
+expect sum_text(Curve { pegs: [-15, 8, 8] }.multiplied_out()) == "x³ − 0.1x² − 1.76x + 0.96"
+
+expect sum_text(Polynomial { coefficients: [-100_000, 1, 0, 10_000_000, -100_000] })
+  == "−x⁴ + 100x³ + 0.00001x − 1"
+
 expect [fixed(-1.256, 2), fixed(-0.004, 2)] == ["−1.26", "0.00"]
 
 expect [0.0, -250.79, 0.012345, 0.99999, 1.5e-9, -9.9999e7].map(x => rough(x))
