@@ -4,7 +4,7 @@
 //     stet build slow/arrivals.stet -o tmp/arrivals && tmp/arrivals
 import parallel
 import random
-import /site/src/curve { Curve, Peg, lift_limit, peg_limit }
+import /site/src/curve { Curve, Peg, lift_limit, peg_limit, pegged }
 import /site/src/problem { Problem, Stopping }
 import /site/src/safeguard
 import /site/src/setup { Setup }
@@ -26,7 +26,7 @@ fn draw_curve(edit rng: random.Rng) -> Curve {
     pegs.push(if rng.below(2) == 0 { pegs[i - 1] } else { within(edit rng, peg_limit) })
   }
 
-  Curve { pegs, lift: if rng.below(4) == 0 { within(edit rng, lift_limit) } else { 0 } }
+  pegged(pegs, lift: if rng.below(4) == 0 { within(edit rng, lift_limit) } else { 0 })
 }
 
 fn search(seed: Int) -> Findings {

@@ -3,7 +3,7 @@
 //
 //     stet build slow/every_curve.stet -o tmp/every_curve && tmp/every_curve
 import parallel
-import /site/src/curve { Curve, Peg, fewest_pegs, lift_limit, most_pegs, peg_limit }
+import /site/src/curve { Curve, Peg, fewest_pegs, lift_limit, most_pegs, peg_limit, pegged }
 import /site/src/notation
 import /site/src/roots
 import /site/src/sturm
@@ -28,7 +28,7 @@ fn has_true_roots(curve: Curve) -> Bool {
 fn check_from(pegs: [Peg]) -> Findings {
   var findings = Findings {}
   for lift in -lift_limit..=lift_limit {
-    curve = Curve { pegs: copy pegs, lift }
+    curve = pegged(copy pegs, lift: lift)
     findings.curves += 1
     if not has_true_roots(curve) { findings.faults.push(curve) }
   }

@@ -12,7 +12,11 @@ pub const most_pegs = 5
 
 pub type Peg = Int where -peg_limit <= it <= peg_limit
 pub type Lift = Int where -lift_limit <= it <= lift_limit
-pub data Curve { pegs: List<Peg>, lift: Lift = 0 } where fewest_pegs <= pegs.size <= most_pegs
+pub data Pegged { pegs: List<Peg>, lift: Lift = 0 } where fewest_pegs <= pegs.size <= most_pegs
+
+pub type Curve = pegged(Pegged)
+
+pub fn pegged(take pegs: List<Peg>, lift: Lift = 0) -> Curve { :pegged(Pegged { pegs, lift }) }
 
 // A point of the curve, and the slope there.
 pub data Tangent { x: F64, height: F64, slope: F64 }
@@ -20,6 +24,22 @@ pub data Tangent { x: F64, height: F64, slope: F64 }
 pub fn from_tenths(tenths: Int) -> F64 { F64(tenths) / 10.0 }
 
 pub fn Curve.tangent(self, x: F64) -> Tangent {
+  claim identical(result.x, x)
+
+  match self {
+    :pegged(shape) => shape.tangent(x)
+  }
+}
+
+pub fn Curve.height(self, x: F64) -> F64 { @tangent(x).height }
+
+pub fn Curve.multiplied_out(self) -> Polynomial {
+  match self {
+    :pegged(shape) => shape.multiplied_out()
+  }
+}
+
+pub fn Pegged.tangent(self, x: F64) -> Tangent {
   claim identical(result.x, x)
 
   // Each factor is 10x − peg, since a peg is exact in tenths. `scale` takes the tens out again.
@@ -36,10 +56,8 @@ pub fn Curve.tangent(self, x: F64) -> Tangent {
   Tangent { x, height: lifted.head / scale, slope: derivative.head * 10.0 / scale }
 }
 
-pub fn Curve.height(self, x: F64) -> F64 { @tangent(x).height }
-
 // Five pegs in tenths give five decimal places at most, so no division here leaves a remainder.
-pub fn Curve.multiplied_out(self) -> Polynomial {
+fn Pegged.multiplied_out(self) -> Polynomial {
   var product: List<Int> = [polynomial.per_unit]
   for peg in @pegs {
     product.insert(0, 0)
@@ -51,7 +69,7 @@ pub fn Curve.multiplied_out(self) -> Polynomial {
 }
 
 // The places that have a peg, from left to right, and how many pegs each one has.
-pub fn Curve.stacks(self) -> List<(Peg, Int)> {
+pub fn Pegged.stacks(self) -> List<(Peg, Int)> {
   var counts = Map<Peg, Int>()
   for peg in @pegs.sorted() { counts.get_or_insert(peg, 0) += 1 }
   counts.map((peg, count) => (peg, count))

@@ -1,6 +1,7 @@
+import ./curve { pegged }
 import ./problem { Problem }
 
-const quintic = Curve { pegs: [-20, -9, 4, 10, 18], lift: -23 }
+const quintic = pegged([-20, -9, 4, 10, 18], lift: -23)
 const whole_curve = frame.overview(-6.0, 4.0)
 
 fn film_from(start: F64) -> List<Scene> {

@@ -1,6 +1,6 @@
 // The opening figure, where one curve shows all the ways that a run can go.
 import ./caption { Caption }
-import ./curve { Curve }
+import ./curve { pegged }
 import ./frame
 import ./guess { Guess }
 import ./newton
@@ -10,7 +10,7 @@ import ./problem { Problem }
 import ./start { Start }
 import ./trail { Trail }
 
-const showpiece = Problem(Curve { pegs: [-19, -8, -8, 10, 20], lift: 23 })
+const showpiece = Problem(pegged([-19, -8, -8, 10, 20], lift: 23))
 const whole_curve = frame.overview(-3.5, 6.5)
 
 table Example | label: Str | guess: Start {

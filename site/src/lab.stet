@@ -1,6 +1,6 @@
 // The curve, the guess and the stopping rule that the last three chapters share.
 import extra/undo
-import ./curve { Curve, Lift, Peg, fewest_pegs, most_pegs }
+import ./curve { Curve, Lift, Peg, Pegged, fewest_pegs, most_pegs }
 import ./lenses { Level }
 import ./newton
 import ./problem { Problem, StepLimit, Stopping, ToleranceDigits }
@@ -48,26 +48,36 @@ pub fn choose(shape: Shape) {
   settle()
 }
 
-pub fn move_peg(index: Size, place: Peg) {
-  var pegs = copy @curve.pegs
-  pegs[index] = place
-  @curve = Curve { ..@curve, pegs }
+pub live pegged: Pegged? = match @curve {
+  :pegged(shape) => shape
 }
 
-pub fn set_lift(lift: Lift) { @curve = Curve { ..@curve, lift } }
+pub fn move_peg(index: Size, place: Peg) {
+  shape = @pegged else return
+  var pegs = copy shape.pegs
+  pegs[index] = place
+  @curve = :pegged(Pegged { ..shape, pegs })
+}
 
-pub live can_add_peg = @curve.pegs.size < most_pegs
-pub live can_remove_peg = @curve.pegs.size > fewest_pegs
+pub fn set_lift(lift: Lift) {
+  shape = @pegged else return
+  @curve = :pegged(Pegged { ..shape, lift })
+}
+
+pub live can_add_peg = @pegged is some(shape) and shape.pegs.size < most_pegs
+pub live can_remove_peg = @pegged is some(shape) and shape.pegs.size > fewest_pegs
 
 pub fn add_peg() {
+  shape = @pegged else return
   if not @can_add_peg { return }
-  @curve = Curve { ..@curve, pegs: @curve.pegs + [shapes.roomiest_place(@curve)] }
+  @curve = :pegged(Pegged { ..shape, pegs: shape.pegs + [shapes.roomiest_place(shape)] })
   settle()
 }
 
 pub fn remove_peg() {
+  shape = @pegged else return
   if not @can_remove_peg { return }
-  @curve = Curve { ..@curve, pegs: @curve.pegs[..@curve.pegs.size - 1] }
+  @curve = :pegged(Pegged { ..shape, pegs: shape.pegs[..shape.pegs.size - 1] })
   settle()
 }
 

@@ -1,4 +1,4 @@
-import ./curve { Curve }
+import ./curve { pegged }
 
 test "each strip is a tenth of the one above, and lies inside it" (
   around: Start,
@@ -18,7 +18,7 @@ test "the guess is on every strip, even at the edge" (around: Start) {
 }
 
 test "a tangled start has several colors on every strip" {
-  problem = Problem(Curve { pegs: [-18, -7, 5, 17] })
+  problem = Problem(pegged([-18, -7, 5, 17]))
   around = tangled_start(problem) else panic("this curve has borders")
   for strip in ladder_around(around).strips {
     expect basins.tally(basins.survey(problem, strip)).size >= 3

@@ -1,11 +1,11 @@
-import ./curve { Curve, Lift, Peg }
+import ./curve { Curve, Lift, Peg, Pegged, pegged }
 import ./problem { Stopping, ToleranceDigits }
 import ./walls { Walls, wall_limit }
 
-const quintic = Problem(Curve { pegs: [-20, -9, 4, 10, 18], lift: -23 })
+const quintic = Problem(pegged([-20, -9, 4, 10, 18], lift: -23))
 
 test "a step's arithmetic is told from the point that it left" {
-  problem = Problem(Curve { pegs: [0, 0], lift: -20 })
+  problem = Problem(pegged([0, 0], lift: -20))
   expect arithmetic(problem, newton.follow(problem, 1.0), 2)
     == "At x₁ the height is 0.250 and the slope is 3.00, so the tangent meets the axis 0.0833 to the left."
 }
@@ -19,7 +19,7 @@ test "a leap, the crawl back and a bounce are each remarked on" {
 
 test "a tangent that lands right on a wall isn't said to leave the bracket" {
   // The tangent of x² − 2 at 1 meets the axis at 1.5.
-  problem = Problem(Curve { pegs: [0, 0], lift: -20 })
+  problem = Problem(pegged([0, 0], lift: -20))
   reasons = [1.4999, 1.5, 1.5001].map(high => {
     guarded_step(safeguard.follow_guarded(problem, Bracket { low: 0.5, high }, 1.0), 1)
   })
@@ -33,7 +33,7 @@ test "a tangent that lands right on a wall isn't said to leave the bracket" {
 
 test "a tangent that's too slow is explained" {
   // On x³ the steps from 3 would be 1 and then 2/3.
-  problem = Problem(Curve { pegs: [0, 0, 0] })
+  problem = Problem(pegged([0, 0, 0]))
   expect guarded_step(safeguard.follow_guarded(problem, Bracket { low: -1.0, high: 3.0 }, 3.0), 2)
     == "The bracket is 3.00 wide. The tangent at x₁ would go more than half as far as the last step, "
       + "which is too slow, so the step goes to the middle."
@@ -57,14 +57,14 @@ fn check_advice(curve: Curve, digits: ToleranceDigits) {
 }
 
 test "the reader is told to drag a wall just when some walls would be accepted" (
-  curve: Curve,
+  shape: Pegged,
   digits: ToleranceDigits,
 ) {
-  check_advice(curve, digits)
+  check_advice(:pegged(shape), digits)
 }
 
 // Few drawn curves cross the axis only where no walls can trap it.
 test "so she is with roots that are close together, or far out" (peg: Peg, lift: Lift) {
-  check_advice(Curve { pegs: [peg, min(peg + 1, 20)] }, 12)
-  check_advice(Curve { pegs: [20, 20, 20], lift }, 12)
+  check_advice(pegged([peg, min(peg + 1, 20)]), 12)
+  check_advice(pegged([20, 20, 20], lift: lift), 12)
 }

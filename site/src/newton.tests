@@ -1,10 +1,10 @@
-import ./curve { Curve }
+import ./curve { Curve, Pegged, pegged }
 import ./problem { Stopping }
 
-const square_minus_two = Curve { pegs: [0, 0], lift: -20 }
+const square_minus_two = pegged([0, 0], lift: -20)
 
 // The expected runs on this curve were worked out separately, in exact fractions.
-const quintic = Curve { pegs: [-19, -8, -8, 10, 20], lift: 23 }
+const quintic = pegged([-19, -8, -8, 10, 20], lift: 23)
 
 test "from 1, the steps toward the square root of 2 are Heron's, and the digits double" {
   problem = Problem(square_minus_two)
@@ -36,16 +36,16 @@ test "one curve has starts that home in, leap, bounce and stall" {
 }
 
 test "a tangent can turn flat after a step" {
-  run = follow(Problem(Curve { pegs: [0, 0], lift: 10 }), 1.0)
+  run = follow(Problem(pegged([0, 0], lift: 10)), 1.0)
   expect run == Run { points: [1.0, 0.0], outcome: :flat }
 }
 
 test "a start on a double root is a success, though the tangent is flat there" {
-  expect follow(Problem(Curve { pegs: [3, 3] }), 0.3) == Run { points: [0.3], outcome: :root(0) }
+  expect follow(Problem(pegged([3, 3])), 0.3) == Run { points: [0.3], outcome: :root(0) }
 }
 
 test "at a double root each step halves the error, however the root was made" {
-  for curve in [Curve { pegs: [0, 0] }, Curve { pegs: [-10, 10], lift: 10 }] {
+  for curve in [pegged([0, 0]), pegged([-10, 10], lift: 10)] {
     // 2⁻⁴⁰ is the first power of a half that's under 10⁻¹².
     run = follow(Problem(curve), 1.0)
     expect run.outcome == :root(0) and run.steps() == 40
@@ -54,16 +54,17 @@ test "at a double root each step halves the error, however the root was made" {
 
 test "a valley that skims the axis isn't taken for a root" {
   // The floor of this valley is 0.0007 above the axis, which is within the tolerance.
-  problem = Problem(Curve { pegs: [-20, 9, 16], lift: 4 }, Stopping { digits: 3 })
+  problem = Problem(pegged([-20, 9, 16], lift: 4), Stopping { digits: 3 })
   expect 0.0 < problem.curve.height(1.2687) < 0.001
   expect problem.root_reached(1.2687) is none
 }
 
 test "every run stays finite, and a success really is at a zero" (
-  curve: Curve,
+  shape: Pegged,
   stopping: Stopping,
   thousandths: i16,
 ) {
+  curve = Curve.pegged(shape)
   run = follow(Problem(curve, stopping), F64(thousandths % 3001) / 1000.0)
   expect run.points.all(x => x.is_finite() and curve.height(x).is_finite())
   if run.outcome is :root(_) {
@@ -73,7 +74,7 @@ test "every run stays finite, and a success really is at a zero" (
 
 test "a small error in x isn't enough where the curve is steep" {
   // The slope at 2 is 256, so this x is within the tolerance and its height isn't.
-  problem = Problem(Curve { pegs: [-20, -20, -20, -20, 20] }, Stopping { digits: 3 })
+  problem = Problem(pegged([-20, -20, -20, -20, 20]), Stopping { digits: 3 })
   expect problem.root_reached(2.0001) is none and problem.root_reached(2.000_001) == 1
 }
 

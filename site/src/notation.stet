@@ -1,5 +1,5 @@
 // How numbers and formulas are written on the page.
-import ./curve { Curve, from_tenths }
+import ./curve { Curve, Pegged, from_tenths, pegged }
 import ./polynomial { Polynomial }
 import ./start
 
@@ -84,18 +84,24 @@ pub fn sum_text(sum: Polynomial) -> Text {
   text
 }
 
-pub fn formula(curve: Curve) -> Text {
+fn product_text(curve: Pegged) -> Text {
   var factors = ""
   for (peg, count) in curve.stacks() {
     factors += if peg == 0 { "x" } else { "(x{signed_term(-peg)})" }
     if count > 1 { factors += superscript(count) }
   }
 
-  "f(x) = {factors}{signed_term(curve.lift)}"
+  "{factors}{signed_term(curve.lift)}"
 }
 
-expect formula(Curve { pegs: [20, -8, 0, -8], lift: -23 }) == "f(x) = (x + 0.8)²x(x − 2) − 2.3"
-expect sum_text(Curve { pegs: [-15, 8, 8] }.multiplied_out()) == "x³ − 0.1x² − 1.76x + 0.96"
+pub fn formula(curve: Curve) -> Text {
+  match curve {
+    :pegged(shape) => "f(x) = {product_text(shape)}"
+  }
+}
+
+expect formula(pegged([20, -8, 0, -8], lift: -23)) == "f(x) = (x + 0.8)²x(x − 2) − 2.3"
+expect sum_text(pegged([-15, 8, 8]).multiplied_out()) == "x³ − 0.1x² − 1.76x + 0.96"
 
 expect sum_text(Polynomial { coefficients: [-100_000, 1, 0, 10_000_000, -100_000] })
   == "−x⁴ + 100x³ + 0.00001x − 1"

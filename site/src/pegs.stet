@@ -1,19 +1,19 @@
 // The handles that reshape the curve: its pegs, and the rail that they sit on.
-import ./curve { from_tenths, lift_limit, peg_limit }
+import ./curve { Pegged, from_tenths, lift_limit, peg_limit }
 import ./lab
 import ./notation { tenths_text }
 import ./roots
 import ./shapes
 import ./slider { Scale, Slider, tenths_across }
 
-pub view Pegs() {
-  live reach = shapes.reach(lab.curve)
-  live rail = lab.frame.down(from_tenths(lab.curve.lift))
+pub view Pegs(shape: Pegged) {
+  live reach = shapes.reach(shape)
+  live rail = lab.frame.down(from_tenths(shape.lift))
 
   <Slider
     label="Lift"
-    value={lab.curve.lift}
-    value_text={tenths_text(lab.curve.lift)}
+    value={shape.lift}
+    value_text={tenths_text(shape.lift)}
     low={-lift_limit}
     high={lift_limit}
     scale={Scale { from: @reach, to: -@reach, step: 1 }}
@@ -24,8 +24,8 @@ pub view Pegs() {
     <span class="rail" style.top="{@rail}%"></span>
     <span class="knob lift" style.top="{@rail}%">"↕ lift"</span>
   </Slider>
-  for i, peg in lab.curve.pegs key i {
-    stacked = lab.curve.pegs.count(other => other == peg)
+  for i, peg in shape.pegs key i {
+    stacked = shape.pegs.count(other => other == peg)
     <Slider
       label="Peg {i + 1}"
       value={peg}

@@ -5,6 +5,7 @@
 import big { Integer }
 import ./curve { Curve }
 import ./notation { fixed, most_places }
+import ./polynomial
 import ./roots { Root }
 
 // A root's float is at most 4.5e-16 from the true root, and a number's at most 2.3e-16 from that
@@ -25,16 +26,16 @@ fn read_numeral(text: Str) -> Numeral {
 
 // The height at x, and a positive multiple of the slope there.
 fn exact_tangent(curve: Curve, x: Numeral) -> (Numeral, Integer) {
-  tenth = ten_to(x.places - 1)
-  var product = Integer.from_int(1), derivative = Integer.from_int(0)
-  for peg in curve.pegs {
-    factor = x.units.sub(tenth.mul_int(peg))
-    derivative = derivative.mul(factor).add(product)
-    product = product.mul(factor)
+  sum = curve.multiplied_out()
+  var height = Integer.from_int(0), derivative = Integer.from_int(0), scale = Integer.from_int(1)
+  unit = ten_to(x.places)
+  for _, coefficient in reverse sum.coefficients {
+    derivative = derivative.mul(x.units).add(height)
+    height = height.mul(x.units).add(scale.mul_int(coefficient))
+    scale = scale.mul(unit)
   }
 
-  places = x.places * curve.pegs.size
-  (Numeral { units: product.add(ten_to(places - 1).mul_int(curve.lift)), places }, derivative)
+  (Numeral { units: height, places: x.places * sum.degree() + polynomial.places }, derivative)
 }
 
 // −1 to the left of the true root, 1 to its right, and 0 on it.

@@ -1,3 +1,4 @@
+import ./curve { Pegged, pegged }
 import ./problem { ToleranceDigits }
 import ./sturm { passes_by_hand }
 
@@ -16,25 +17,24 @@ fn check_edges(curve: Curve, digits: Size) {
 }
 
 test "a number at the edge of the tolerance is judged as it is by hand" (
-  curve: Curve,
+  shape: Pegged,
   digits: ToleranceDigits,
 ) {
-  check_edges(curve, digits)
+  check_edges(:pegged(shape), digits)
 }
 
 test "so is one beside a multiple root, or between two roots that nearly touch" {
   for curve in [
-    Curve { pegs: [5, 5, 5] },
-    Curve { pegs: [-3, -3, -3, -3, 20] },
-    Curve { pegs: [-10, 10], lift: 10 },
-    Curve { pegs: [-18, -10, 7, 15], lift: 10 },
-    Curve { pegs: [-19, -17, -4, 7, 18], lift: 18 },
+    pegged([5, 5, 5]),
+    pegged([-3, -3, -3, -3, 20]),
+    pegged([-10, 10], lift: 10),
+    pegged([-18, -10, 7, 15], lift: 10),
+    pegged([-19, -17, -4, 7, 18], lift: 18),
   ] {
     for digits in 3..=12 { check_edges(curve, digits) }
   }
 }
 
 test "a number that rounds to zero has no sign" {
-  expect passing_text(Curve { pegs: [0, 0] }, Root { x: 0.0, multiplicity: 2 }, 3, -0.0004)
-    == "0.000"
+  expect passing_text(pegged([0, 0]), Root { x: 0.0, multiplicity: 2 }, 3, -0.0004) == "0.000"
 }

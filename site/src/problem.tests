@@ -1,9 +1,10 @@
+import ./curve { Pegged, pegged }
 import ./notation { fixed, most_places }
 import ./start
 import ./sturm { passes_by_hand }
 
 test "n correct digits means within 10⁻ⁿ of the nearest root, on either side" {
-  problem = Problem(Curve { pegs: [-20, 0] })
+  problem = Problem(pegged([-20, 0]))
   for n in 1..=most_digits {
     edge = "1e-{n}".to_float() else panic("it's a number")
     expect [edge, -edge, edge * 1.01].map(x => problem.correct_digits(x)) == [n, n, n - 1]
@@ -13,12 +14,12 @@ test "n correct digits means within 10⁻ⁿ of the nearest root, on either side
 }
 
 test "a guess that's exactly a hundredth or a tenth from a root has its digits" {
-  problem = Problem(Curve { pegs: [-18, -7, 5, 17] })
+  problem = Problem(pegged([-18, -7, 5, 17]))
   expect [0.51, 1.6, 1.8].map(x => problem.correct_digits(x)) == [2, 1, 1]
 }
 
 test "a curve with no root has no correct digits, and no success" {
-  problem = Problem(Curve { pegs: [0, 0], lift: 1 }, Stopping { digits: 3 })
+  problem = Problem(pegged([0, 0], lift: 1), Stopping { digits: 3 })
   expect problem.correct_digits(0.0) == 0 and problem.root_reached(0.0) is none
 }
 
@@ -51,10 +52,10 @@ fn check_shortcut(curve: Curve, digits: ToleranceDigits) {
 }
 
 test "a point that's only just clear of the edge passes exactly, and can be printed" (
-  curve: Curve,
+  shape: Pegged,
   digits: ToleranceDigits,
 ) {
-  check_shortcut(curve, digits)
+  check_shortcut(:pegged(shape), digits)
 }
 
 // It's the distance that counts at a shallow root, and a root's float is least exact beyond 2.
@@ -62,14 +63,14 @@ test "so does one beside a shallow or a multiple root, at every tolerance" {
   for digits in 3..=12 {
     for peg in [-20, -19, -18, 0, 7, 18, 19, 20] {
       for lift in -2..=0 {
-        check_shortcut(Curve { pegs: [peg, peg], lift }, digits)
-        check_shortcut(Curve { pegs: [peg, peg, peg], lift }, digits)
+        check_shortcut(pegged([peg, peg], lift: lift), digits)
+        check_shortcut(pegged([peg, peg, peg], lift: lift), digits)
       }
     }
 
-    check_shortcut(Curve { pegs: [-18, -10, 7, 15], lift: 10 }, digits)
-    check_shortcut(Curve { pegs: [-20, -12, -3, 5, 19], lift: -8 }, digits)
-    check_shortcut(Curve { pegs: [-19, -17, -4, 7, 18], lift: 18 }, digits)
+    check_shortcut(pegged([-18, -10, 7, 15], lift: 10), digits)
+    check_shortcut(pegged([-20, -12, -3, 5, 19], lift: -8), digits)
+    check_shortcut(pegged([-19, -17, -4, 7, 18], lift: 18), digits)
   }
 }
 
@@ -95,13 +96,13 @@ fn check_guesses(curve: Curve, true_roots: [Int]) {
   }
 }
 
-test "any guess has the digits and the success that its own decimals give it" (curve: Curve) {
-  check_guesses(Curve { pegs: curve.pegs }, curve.pegs.map(peg => Int(peg)))
+test "any guess has the digits and the success that its own decimals give it" (shape: Pegged) {
+  check_guesses(pegged(shape.pegs), shape.pegs.map(peg => Int(peg)))
 }
 
 test "so it does on a lifted curve whose roots are tenths" {
   for peg in -10..=10 {
-    check_guesses(Curve { pegs: [peg, peg], lift: -10 }, [peg - 10, peg + 10])
-    check_guesses(Curve { pegs: [peg - 10, peg + 10], lift: 10 }, [peg])
+    check_guesses(pegged([peg, peg], lift: -10), [peg - 10, peg + 10])
+    check_guesses(pegged([peg - 10, peg + 10], lift: 10), [peg])
   }
 }

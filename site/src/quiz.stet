@@ -1,12 +1,12 @@
 // The state of the chapter in which the reader predicts where a guess will end up.
-import ./curve { Curve }
+import ./curve { pegged }
 import ./film
 import ./frame
 import ./newton { Outcome }
 import ./problem { Problem }
 import ./start { Start }
 
-pub const puzzle = Problem(Curve { pegs: [-20, -9, 4, 10, 18], lift: -23 })
+pub const puzzle = Problem(pegged([-20, -9, 4, 10, 18], lift: -23))
 const whole_curve = frame.overview(-6.0, 4.0)
 
 pub table Challenge | label: Str | guess: Start {

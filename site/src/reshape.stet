@@ -29,7 +29,7 @@ pub view Reshape() {
         <Plot problem={lab.problem} frame={lab.frame}>
           <FlatSpots/>
           <PlainRun/>
-          <Pegs/>
+          if lab.pegged is some(shape) { <Pegs shape={shape}/> }
         </Plot>
         <div class="choices">
           <button class="small" disabled={not lab.can_add_peg} on.click={lab.add_peg()}>

@@ -1,8 +1,22 @@
 // Finds a curve's flat spots and roots by halving, so that Newton's method never marks its own
 // work.
-import ./curve { Curve, from_tenths }
+import ./curve { Curve, Pegged, from_tenths }
 
 pub data Root { x: F64, multiplicity: Int = 1 }
+
+// The real roots, from left to right.
+pub fn find_roots(curve: Curve) -> List<Root> {
+  match curve {
+    :pegged(shape) => pegged_roots(shape)
+  }
+}
+
+// Every x where the slope is zero, from left to right.
+pub fn flat_spots(curve: Curve) -> List<F64> {
+  match curve {
+    :pegged(shape) => pegged_flat_spots(shape)
+  }
+}
 
 // No root is as far as this from zero, wherever the pegs and the lift are.
 const beyond_every_root = 4.0
@@ -21,9 +35,9 @@ fn find_change(from: F64, to: F64, is_before: fn(F64) -> Bool) -> F64 {
   high
 }
 
-// Every x where the slope is zero, from left to right. By Rolle's theorem there's one between each
-// two neighboring pegs, and the others are where pegs are stacked.
-pub fn flat_spots(curve: Curve) -> List<F64> {
+// By Rolle's theorem there's one between each two neighboring pegs, and the others are where pegs
+// are stacked.
+fn pegged_flat_spots(curve: Pegged) -> List<F64> {
   stacks = curve.stacks()
   var spots = List<F64>()
   for i, (peg, count) in stacks {
@@ -40,21 +54,22 @@ pub fn flat_spots(curve: Curve) -> List<F64> {
   spots
 }
 
-// The real roots, from left to right.
-pub fn find_roots(curve: Curve) -> List<Root> {
+fn pegged_roots(curve: Pegged) -> List<Root> {
   if curve.lift == 0 {
     return curve.stacks().map(((peg, count)) => Root { x: from_tenths(peg), multiplicity: count })
   }
 
   // The curve only rises or only falls from one post to the next, so it crosses at most once.
-  posts = [-beyond_every_root] + flat_spots(curve) + [beyond_every_root]
+  posts = [-beyond_every_root] + pegged_flat_spots(curve) + [beyond_every_root]
   var roots = List<Root>()
   for i in 1..posts.size {
     (left, right) = (side_of_axis(curve, posts[i - 1]), side_of_axis(curve, posts[i]))
     if right == 0.0 {
       roots.push(Root { x: posts[i], multiplicity: 2 })
     } else if left == -right {
-      roots.push(Root { x: find_change(posts[i - 1], posts[i], x => curve.height(x) * left > 0.0) })
+      roots.push(Root {
+        x: find_change(posts[i - 1], posts[i], x => curve.tangent(x).height * left > 0.0),
+      })
     }
   }
 
@@ -62,7 +77,7 @@ pub fn find_roots(curve: Curve) -> List<Root> {
 }
 
 // 1 above the axis, −1 below it, and 0 on it.
-fn side_of_axis(curve: Curve, x: F64) -> F64 {
-  height = curve.height(x)
+fn side_of_axis(curve: Pegged, x: F64) -> F64 {
+  height = curve.tangent(x).height
   if height.abs() < touching { 0.0 } else { height.sign() }
 }

@@ -1,10 +1,10 @@
-import ./curve { Peg }
+import ./curve { Peg, Pegged, pegged }
 import ./problem { Stopping, ToleranceDigits }
 import ./start
 import ./walls { Walls }
 
-const square_minus_two = Curve { pegs: [0, 0], lift: -20 }
-const quintic = Curve { pegs: [-19, -8, -8, 10, 20], lift: 23 }
+const square_minus_two = pegged([0, 0], lift: -20)
+const quintic = pegged([-19, -8, -8, 10, 20], lift: 23)
 
 test "a good start is left to Newton's method" {
   problem = Problem(square_minus_two)
@@ -28,8 +28,7 @@ test "a flat tangent, and one that leaves the bracket, give way to halving" {
 
 test "a tangent that creeps toward a triple root gives way too" {
   // On x³ each step is two thirds of the one before: 3, 2, and then 4/3 if it were allowed.
-  guarded =
-    follow_guarded(Problem(Curve { pegs: [0, 0, 0] }), Bracket { low: -1.0, high: 3.0 }, 3.0)
+  guarded = follow_guarded(Problem(pegged([0, 0, 0])), Bracket { low: -1.0, high: 3.0 }, 3.0)
   expect guarded.run.points[..3] == [3.0, 2.0, 0.5]
   expect guarded.steps[1].move == :too_slow
 }
@@ -52,7 +51,7 @@ test "the step limit leaves it undecided" {
 }
 
 test "walls are refused unless the curve changes sign between them" {
-  problem = Problem(Curve { pegs: [-10, 3, 3] })
+  problem = Problem(pegged([-10, 3, 3]))
   expect refusal_of(problem, Bracket { low: -2.0, high: 0.0 }) is none
   expect refusal_of(problem, Bracket { low: 0.0, high: 1.0 }) == :same_side
   expect refusal_of(problem, Bracket { low: 0.5, high: 0.5 }) == :same_side
@@ -63,10 +62,11 @@ test "walls are refused unless the curve changes sign between them" {
 type Tenths = Int where -30 <= it <= 30
 
 test "given 100 steps, every start finds a root between the walls" (
-  curve: Curve,
+  shape: Pegged,
   one: Tenths,
   other: Tenths,
 ) {
+  curve = Curve.pegged(shape)
   problem = Problem(curve, Stopping { step_limit: 100 })
   walls = Bracket { low: F64(min(one, other)) / 10.0, high: F64(max(one, other)) / 10.0 }
   if refusal_of(problem, walls) is not none { return }
@@ -104,11 +104,12 @@ fn check_arrivals(curve: Curve, digits: ToleranceDigits, standing: Walls, offset
 }
 
 test "it arrives within 100 steps from any guess, at any tolerance" (
-  curve: Curve,
+  shape: Pegged,
   digits: ToleranceDigits,
   standing: Walls,
   offset: u16,
 ) {
+  curve = Curve.pegged(shape)
   check_arrivals(curve, digits, standing, offset)
   if walls.suggested(Problem(curve, Stopping { digits })) is some(suggested) {
     check_arrivals(curve, digits, suggested, offset)
@@ -126,7 +127,7 @@ test "so it does at a multiple root, or with one in its way" (a: Peg, b: Peg, c:
     [a, a, b, b, c],
   ]
   for pegs in stacks {
-    check_arrivals(Curve { pegs }, 12, Walls { left: -30, right: 30 }, offset)
+    check_arrivals(pegged(pegs), 12, Walls { left: -30, right: 30 }, offset)
   }
 }
 
@@ -134,12 +135,7 @@ test "so it does between any walls, on a curve whose roots nearly touch" {
   for left in -30..30 {
     for right in left + 1..=30 by 7 {
       for digits in [3, 12] {
-        check_arrivals(
-          Curve { pegs: [-19, -17, -4, 7, 18], lift: 18 },
-          digits,
-          Walls { left, right },
-          777,
-        )
+        check_arrivals(pegged([-19, -17, -4, 7, 18], lift: 18), digits, Walls { left, right }, 777)
       }
     }
   }

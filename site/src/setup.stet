@@ -1,5 +1,5 @@
 // A curve, a guess and a stopping rule, written short enough to go in a link.
-import ./curve { Curve, Lift, Peg, fewest_pegs, most_pegs }
+import ./curve { Curve, Lift, Peg, fewest_pegs, most_pegs, pegged }
 import ./problem { StepLimit, Stopping, ToleranceDigits }
 import ./start { Start }
 
@@ -7,9 +7,13 @@ pub data Setup { curve: Curve, guess: Start, stopping: Stopping }
 
 // The guess, the tolerance's digits, the step limit, the lift, and then the pegs.
 pub fn Setup.code(self) -> Text {
-  var numbers: List<Int> = [@guess, @stopping.digits, @stopping.step_limit, @curve.lift]
-  for peg in @curve.pegs { numbers.push(peg) }
-  numbers.map(number => "{number}").join("_")
+  match @curve {
+    :pegged(shape) => {
+      var numbers: List<Int> = [@guess, @stopping.digits, @stopping.step_limit, shape.lift]
+      for peg in shape.pegs { numbers.push(peg) }
+      numbers.map(number => "{number}").join("_")
+    }
+  }
 }
 
 pub fn parse(code: Str) -> Setup? {
@@ -22,7 +26,7 @@ pub fn parse(code: Str) -> Setup? {
   if not (fewest_pegs <= pegs.size <= most_pegs) { return none }
 
   Setup {
-    curve: Curve { pegs, lift: try Lift.of(lift) },
+    curve: pegged(pegs, lift: try Lift.of(lift)),
     guess: try Start.of(guess),
     stopping: Stopping {
       digits: try ToleranceDigits.of(digits),

@@ -1,36 +1,40 @@
 // Ready-made curves, each with a guess that shows what's special about it.
-import ./curve { Curve }
+import ./curve { Curve, Pegged, pegged }
 import ./frame { Frame }
 import ./roots
 import ./start { Start }
 
-pub table Shape | label: Str    | curve: Curve                                    | guess: Start {
-  four_roots    | "Four roots"  | Curve { pegs: [-18, -7, 5, 17] }                | 4_000
-  five_roots    | "Five roots"  | Curve { pegs: [-20, -10, 0, 10, 20] }           | 155_000
-  double_root   | "Double root" | Curve { pegs: [-15, 8, 8] }                     | 175_000
-  triple_root   | "Triple root" | Curve { pegs: [5, 5, 5] }                       | 200_000
-  flat_spot     | "Flat spot"   | Curve { pegs: [-15, 8, 8], lift: 10 }           | 80_000
-  trap          | "A trap"      | Curve { pegs: [-19, -8, -8, 10, 20], lift: 23 } | -40_000
-  no_roots      | "No roots"    | Curve { pegs: [0, 0], lift: 10 }                | 150_000
+pub table Shape | label: Str    | curve: Curve                            | guess: Start {
+  four_roots    | "Four roots"  | pegged([-18, -7, 5, 17])                | 4_000
+  five_roots    | "Five roots"  | pegged([-20, -10, 0, 10, 20])           | 155_000
+  double_root   | "Double root" | pegged([-15, 8, 8])                     | 175_000
+  triple_root   | "Triple root" | pegged([5, 5, 5])                       | 200_000
+  flat_spot     | "Flat spot"   | pegged([-15, 8, 8], lift: 10)           | 80_000
+  trap          | "A trap"      | pegged([-19, -8, -8, 10, 20], lift: 23) | -40_000
+  no_roots      | "No roots"    | pegged([0, 0], lift: 10)                | 150_000
 }
 
 // How far above and below the axis a plot of this curve goes, in tenths. It doesn't depend on the
 // lift, so the scale holds still while the rail is dragged.
-pub fn reach(curve: Curve) -> Int {
+pub fn reach(shape: Pegged) -> Int {
   claim result >= 40
 
-  on_axis = Curve { pegs: curve.pegs }
+  on_axis = pegged(shape.pegs)
   tallest = roots.flat_spots(on_axis).map(x => on_axis.height(x).abs()).max() else 0.0
   (11.0 * tallest + 20.0).to_int_clamped(40, 2000)
 }
 
-pub fn frame_for(shape: Curve) -> Frame {
-  top = curve.from_tenths(reach(shape))
-  frame.overview(-top, top)
+pub fn frame_for(shown: Curve) -> Frame {
+  match shown {
+    :pegged(shape) => {
+      top = curve.from_tenths(reach(shape))
+      frame.overview(-top, top)
+    }
+  }
 }
 
 // A place for one more peg, as far from the others as it can be.
-pub fn roomiest_place(shape: Curve) -> curve.Peg {
+pub fn roomiest_place(shape: Pegged) -> curve.Peg {
   var best: curve.Peg = 0, most_room = 0
   for place in -curve.peg_limit..=curve.peg_limit {
     room = shape.pegs.map(peg => (peg - place).abs()).min() else 0
@@ -40,4 +44,4 @@ pub fn roomiest_place(shape: Curve) -> curve.Peg {
   best
 }
 
-expect roomiest_place(Curve { pegs: [-20, 20, -10] }) == 5
+expect roomiest_place(Pegged { pegs: [-20, 20, -10] }) == 5

@@ -6,13 +6,14 @@ import ./roots { Root }
 
 // The curve's coefficients as a polynomial in 10x, scaled to be whole, with the highest first.
 fn whole_coefficients(curve: Curve) -> List<Integer> {
+  :pegged(shape) = curve
   var terms: List<Int> = [1]
-  for peg in curve.pegs {
+  for peg in shape.pegs {
     terms.push(0)
     for i in reverse 1..terms.size { terms[i] -= peg * terms[i - 1] }
   }
 
-  terms[terms.size - 1] += curve.lift * 10.pow(curve.pegs.size - 1)
+  terms[terms.size - 1] += shape.lift * 10.pow(shape.pegs.size - 1)
   terms.map(term => Integer.from_int(term))
 }
 
@@ -104,7 +105,8 @@ pub fn are_the_roots(curve: Curve, found: [Root], error: F64) -> Bool {
 
 // The floats that are nearest to the true height and slope at x.
 pub fn true_tangent(curve: Curve, x: F64) -> (F64, F64) {
-  (terms, degree) = (whole_coefficients(curve), curve.pegs.size)
+  terms = whole_coefficients(curve)
+  degree = terms.size - 1
   unit = float_bottom.mul_int(10)
   height = value_at(terms, float_top(x), float_bottom).divide_to_float(unit.pow(degree))
   slope =
@@ -117,7 +119,8 @@ pub fn true_tangent(curve: Curve, x: F64) -> (F64, F64) {
 pub fn passes_by_hand(curve: Curve, index: Size, digits: Size, number: Str) -> Bool {
   (whole, some(decimals)) = number.replace("−", "-").cut('.') else panic("it has a point")
   units = Integer.parse_decimal(whole + decimals) else panic("it's a number")
-  (chain, degree) = (chain_of(whole_coefficients(curve)), curve.pegs.size)
+  chain = chain_of(whole_coefficients(curve))
+  degree = chain[0].size - 1
   height = value_at(chain[0], units, ten_to(decimals.size - 1))
   if height.abs().compare(ten_to(decimals.size * degree - digits)) > 0 { return false }
 

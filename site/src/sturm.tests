@@ -1,17 +1,19 @@
+import ./curve { pegged }
+
 test "a number is checked for both its distance and its height, up to the very edge" {
-  cube = Curve { pegs: [-5, -5, -5] }
+  cube = pegged([-5, -5, -5])
   expect ["−0.5011", "−0.501", "−0.499", "−0.4989"].map(x => passes_by_hand(cube, 0, 3, x))
     == [false, true, true, false]
 
   // x² − 2 is −0.00117 at 1.4138, and −0.00089 at 1.4139.
-  square = Curve { pegs: [0, 0], lift: -20 }
+  square = pegged([0, 0], lift: -20)
   expect ["1.4138", "1.4139", "−1.4139"].map(x => passes_by_hand(square, 1, 3, x))
     == [false, true, false]
 }
 
 test "a list of roots is refused if one is off, missing, invented, repeated or miscounted" {
   // x²(x − 1)
-  curve = Curve { pegs: [0, 0, 10] }
+  curve = pegged([0, 0, 10])
   (double, simple) = (Root { x: 0.0, multiplicity: 2 }, Root { x: 1.0 })
   expect are_the_roots(curve, [double, simple], 4.5e-16)
   expect are_the_roots(curve, [Root { ..double, x: -4.4e-16 }, simple], 4.5e-16)
@@ -30,5 +32,5 @@ test "a list of roots is refused if one is off, missing, invented, repeated or m
 }
 
 test "the true height and slope of (x + 1)(x − 2) + 0.5 at 3" {
-  expect true_tangent(Curve { pegs: [-10, 20], lift: 5 }, 3.0) == (4.5, 5.0)
+  expect true_tangent(pegged([-10, 20], lift: 5), 3.0) == (4.5, 5.0)
 }

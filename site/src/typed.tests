@@ -1,4 +1,4 @@
-import ./curve { Curve }
+import ./curve { Curve, Pegged }
 import ./polynomial { Coefficient }
 import ./roots
 
@@ -65,8 +65,9 @@ test "the height and slope keep their digits beside a triple root" {
   }
 }
 
-test "any pegged curve is accepted when it's typed, and has the same roots" (pegged: Curve) {
-  (mine, theirs) = (Typed(pegged.multiplied_out()).roots, roots.find_roots(pegged))
+test "any pegged curve is accepted when it's typed, and has the same roots" (shape: Pegged) {
+  curve = Curve.pegged(shape)
+  (mine, theirs) = (Typed(curve.multiplied_out()).roots, roots.find_roots(curve))
   expect mine.map(root => root.multiplicity) == theirs.map(root => root.multiplicity)
   for i, root in mine { expect root.x.is_near(theirs[i].x, 4.5e-16) }
 }

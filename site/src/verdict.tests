@@ -1,4 +1,4 @@
-import ./curve { Curve }
+import ./curve { Curve, Pegged, pegged }
 import ./problem { Stopping }
 import ./roots
 import ./safeguard { Bracket }
@@ -7,7 +7,7 @@ import ./start { Start }
 import ./sturm { passes_by_hand }
 import ./walls
 
-const quintic = Curve { pegs: [-19, -8, -8, 10, 20], lift: 23 }
+const quintic = pegged([-19, -8, -8, 10, 20], lift: 23)
 
 fn verdict_from(curve: Curve, start: F64, stopping: Stopping = Stopping {}) -> Verdict {
   problem = Problem(curve, stopping)
@@ -15,7 +15,7 @@ fn verdict_from(curve: Curve, start: F64, stopping: Stopping = Stopping {}) -> V
 }
 
 test "a success gives its steps, its result and the tolerance" {
-  expect verdict_from(Curve { pegs: [0, 0], lift: -20 }, 1.0, Stopping { digits: 9 }) == Verdict {
+  expect verdict_from(pegged([0, 0], lift: -20), 1.0, Stopping { digits: 9 }) == Verdict {
     headline: "Homes in on root B",
     detail: "After 4 steps, x = 1.4142135624 passes the tolerance of 10⁻⁹.",
   }
@@ -25,28 +25,28 @@ test "the headline tells a leap from a detour" {
   expect verdict_from(quintic, -1.5).headline == "Leaps to root B"
   expect verdict_from(quintic, -1.5).detail.starts_with("It began nearer to root A.")
   expect verdict_from(quintic, -1.6).headline == "Strays, then returns to root A"
-  expect verdict_from(Curve { pegs: [3, 3] }, 0.3).headline == "Starts on double root A"
+  expect verdict_from(pegged([3, 3]), 0.3).headline == "Starts on double root A"
 }
 
 test "a flat tangent is explained" {
-  expect verdict_from(Curve { pegs: [-10, 10] }, 0.0).detail
+  expect verdict_from(pegged([-10, 10]), 0.0).detail
     .starts_with("At x₀ = 0.00 the tangent runs level, 1.00 below the axis")
 }
 
 test "a flat spot between two hundredths is given in full" {
   // The slope of x³(x − 0.5) is zero at 0.375. From 0.38 the method goes on to a root.
-  expect verdict_from(Curve { pegs: [0, 0, 0, 5] }, 0.375).detail
+  expect verdict_from(pegged([0, 0, 0, 5]), 0.375).detail
     .starts_with("At x₀ = 0.375 the tangent runs level")
 }
 
 test "a cycle's points are counted once, though rounding takes two laps to repeat them" {
   // The points are −2.519, −1.741 and −0.543, whose last digit differs from one lap to the next.
-  expect verdict_from(Curve { pegs: [10, -13, -13], lift: -26 }, -1.74).detail
+  expect verdict_from(pegged([10, -13, -13], lift: -26), -1.74).detail
     .starts_with("x₅₆ is exactly x₅₀ again, so it goes round the same 3 points without end.")
 }
 
 test "an undecided run says when there was no root to find" {
-  expect verdict_from(Curve { pegs: [0, 0], lift: 10 }, 0.5) == Verdict {
+  expect verdict_from(pegged([0, 0], lift: 10), 0.5) == Verdict {
     headline: "Undecided after 60 steps",
     detail: "The step limit ran out before x passed the tolerance of 10⁻¹². This curve has no real root to find.",
   }
@@ -54,27 +54,27 @@ test "an undecided run says when there was no root to find" {
 
 test "it's the printed digits that have to pass, and not the float that's nearest to them" {
   // The float for −2.5630728185228 passes, but that number's own height is −1.0012×10⁻¹².
-  expect verdict_from(Curve { pegs: [-18, -17, -14, -11, -6], lift: 22 }, 1.2).detail
+  expect verdict_from(pegged([-18, -17, -14, -11, -6], lift: 22), 1.2).detail
     .ends_with("After 8 steps, x = −2.56307281852275 passes the tolerance of 10⁻¹².")
 }
 
 test "a point that's a hair outside the tolerance isn't a success, so the run goes on" {
   // Each run's last point but one is within 10⁻¹² of the root's float, and not of the true root.
   // Nor is any rounding of it.
-  expect verdict_from(Curve { pegs: [-18, -10, 7, 15], lift: 10 }, 0.1341).detail
+  expect verdict_from(pegged([-18, -10, 7, 15], lift: 10), 0.1341).detail
     .ends_with("After 41 steps, x = 1.162440474841 passes the tolerance of 10⁻¹².")
-  expect verdict_from(Curve { pegs: [-15, -15], lift: -2 }, 0.61206).detail
+  expect verdict_from(pegged([-15, -15], lift: -2), 0.61206).detail
     .ends_with("After 7 steps, x = −1.052786404500 passes the tolerance of 10⁻¹².")
 }
 
 test "a point whose rounding is exactly on the edge is still a success" {
   // The float for 0.001 is a little more than a thousandth.
-  expect verdict_from(Curve { pegs: [0, 0] }, 0.001, Stopping { digits: 3 }).detail
+  expect verdict_from(pegged([0, 0]), 0.001, Stopping { digits: 3 }).detail
     == "After 0 steps, x = 0.001 passes the tolerance of 10⁻³."
 }
 
 test "a guess that's exactly on the edge passes where it stands" {
-  expect verdict_from(Curve { pegs: [5, 5, 5] }, 0.501, Stopping { digits: 3 }).detail
+  expect verdict_from(pegged([5, 5, 5]), 0.501, Stopping { digits: 3 }).detail
     == "After 0 steps, x = 0.501 passes the tolerance of 10⁻³."
 }
 
@@ -104,11 +104,11 @@ fn check_both_methods(problem: Problem, x: F64) {
 }
 
 test "any x that's said to pass is the shortest rounding of the last point that does" (
-  curve: Curve,
+  shape: Pegged,
   stopping: Stopping,
   guess: Start,
 ) {
-  check_both_methods(Problem(curve, stopping), start.x_of(guess))
+  check_both_methods(Problem(:pegged(shape), stopping), start.x_of(guess))
 }
 
 test "so is each one on the ready-made curves, at every tolerance" {
@@ -133,10 +133,10 @@ fn check_edges(problem: Problem) {
 }
 
 test "a success at the very edge of the tolerance has an x that passes" (
-  curve: Curve,
+  shape: Pegged,
   stopping: Stopping,
 ) {
-  check_edges(Problem(curve, stopping))
+  check_edges(Problem(:pegged(shape), stopping))
 }
 
 // Distance is what counts where the slope is under 1, and few drawn curves have such a root.
@@ -144,7 +144,7 @@ test "so does one beside a shallow root, at every tolerance" {
   for peg in -20..=20 by 5 {
     for lift in -2..=0 {
       for digits in 3..=12 {
-        check_edges(Problem(Curve { pegs: [peg, peg], lift }, Stopping { digits }))
+        check_edges(Problem(pegged([peg, peg], lift: lift), Stopping { digits }))
       }
     }
   }
@@ -165,8 +165,8 @@ fn check_stalls(curve: Curve) {
   }
 }
 
-test "any x where the tangent is said to run level is flat just as it's printed" (curve: Curve) {
-  check_stalls(curve)
+test "any x where the tangent is said to run level is flat just as it's printed" (shape: Pegged) {
+  check_stalls(:pegged(shape))
 }
 
 // Counts each cycle's points as a reader would, by their first few places in the table. Returns how
@@ -185,7 +185,8 @@ fn check_cycles(curve: Curve) -> Int {
   cycles
 }
 
-test "any cycle is said to have as many points as a reader can tell apart" (curve: Curve) {
+test "any cycle is said to have as many points as a reader can tell apart" (shape: Pegged) {
+  curve = Curve.pegged(shape)
   _ = check_cycles(curve)
 }
 
@@ -193,21 +194,22 @@ test "any cycle is said to have as many points as a reader can tell apart" (curv
 // have true points that are less than a hundredth apart.
 test "so is one that's slow to repeat, and one whose points are close together" {
   for curve in [
-    Curve { pegs: [15, 8, -18, -8, -9], lift: 12 },
-    Curve { pegs: [-2, 10, 14, -15], lift: -12 },
-    Curve { pegs: [20, 20, -2, -1, 17], lift: 24 },
-    Curve { pegs: [16, 17, -6, -19, 3], lift: -29 },
-    Curve { pegs: [10, -5, -6, -7, -9], lift: 13 },
+    pegged([15, 8, -18, -8, -9], lift: 12),
+    pegged([-2, 10, 14, -15], lift: -12),
+    pegged([20, 20, -2, -1, 17], lift: 24),
+    pegged([16, 17, -6, -19, 3], lift: -29),
+    pegged([10, -5, -6, -7, -9], lift: 13),
   ] {
     expect check_cycles(curve) > 0
   }
 }
 
 test "between walls, any undecided run says to raise the step limit, and that does settle it" (
-  curve: Curve,
+  shape: Pegged,
   stopping: Stopping,
   guess: Start,
 ) {
+  curve = Curve.pegged(shape)
   problem = Problem(curve, stopping)
   bracket = (walls.suggested(problem) else return).bracket()
   run = safeguard.follow_guarded(problem, bracket, start.x_of(guess)).run

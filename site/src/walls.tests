@@ -1,10 +1,10 @@
-import ./curve { Curve }
+import ./curve { pegged }
 
 test "walls are suggested between the roots, and not where the curve never crosses" {
-  expect suggested(Problem(Curve { pegs: [-10, 14] })) == Walls { left: -25, right: 2 }
-  expect suggested(Problem(Curve { pegs: [5, 5, 5] })) == Walls { left: -25, right: 25 }
-  expect suggested(Problem(Curve { pegs: [5, 5] })) is none
-  expect suggested(Problem(Curve { pegs: [0, 0], lift: 10 })) is none
+  expect suggested(Problem(pegged([-10, 14]))) == Walls { left: -25, right: 2 }
+  expect suggested(Problem(pegged([5, 5, 5]))) == Walls { left: -25, right: 25 }
+  expect suggested(Problem(pegged([5, 5]))) is none
+  expect suggested(Problem(pegged([0, 0], lift: 10))) is none
 }
 
 test "every start on the strip is between the walls, to the last bit" (walls: Walls, guess: Start) {
@@ -14,7 +14,7 @@ test "every start on the strip is between the walls, to the last bit" (walls: Wa
 }
 
 test "the worst start is one that never arrives, or else the slowest" {
-  problem = Problem(Curve { pegs: [-10, 10] })
+  problem = Problem(pegged([-10, 10]))
   expect worst_start(problem, Walls { left: -5, right: 20 }) == 0
   expect worst_start(problem, Walls { left: 1, right: 20 }) < 20_000
 }
