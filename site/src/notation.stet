@@ -4,7 +4,7 @@ import ./polynomial { Polynomial }
 import ./start
 
 const subscripts: List<Text> = ["₀", "₁", "₂", "₃", "₄", "₅", "₆", "₇", "₈", "₉"]
-const superscripts: List<Text> = ["⁰", "¹", "²", "³", "⁴", "⁵", "⁶", "⁷", "⁸", "⁹"]
+pub const superscripts: List<Text> = ["⁰", "¹", "²", "³", "⁴", "⁵", "⁶", "⁷", "⁸", "⁹"]
 
 fn small_digits(n: Int, digits: [Text]) -> Text {
   "{n.abs()}".bytes.map(digit => digits[Int(digit - '0')]).join("")

@@ -1,0 +1,166 @@
+// Reads the curve or the guess that the reader has typed, and says why if it's refused.
+import big { Integer }
+import unicode
+import ./notation { superscripts }
+import ./polynomial { Coefficient, Polynomial, most_degree }
+import ./start { Start }
+import ./typed { Limit }
+
+// `unreadable` has the text from the term that went wrong to the end.
+pub type CurveRefusal = empty | unreadable(rest: Text) | broken(Limit)
+pub type GuessRefusal = unreadable | too_far | too_fine
+
+// The number `units` / 10 to the power of `places`. Terms may cancel, so it can be of any size.
+data Number { units: Integer, places: Size = 0 }
+
+fn ten_to(power: Size) -> Integer { Integer.from_int(10).pow(power) }
+
+fn Number.plus(self, other: Number) -> Number {
+  if @places < other.places { return other.plus(self) }
+  Number { units: @units.add(other.units.mul(ten_to(@places - other.places))), places: @places }
+}
+
+// It's none if there's a sixth decimal place, or if no Int is so large.
+fn Number.hundred_thousandths(self) -> Int? {
+  division = try @units.mul_int(polynomial.per_unit).div_rem_floor(ten_to(@places))
+  if division.remainder.is_zero() { division.quotient.to_int() } else { none }
+}
+
+// What's still to be read, which never begins with a space.
+type Reader { rest: Str }
+
+fn Reader.new(text: Str) -> Reader { Reader { rest: unicode.trim(text) } }
+
+fn Reader.advance(edit self, bytes: Size) { @rest = unicode.trim(@rest[bytes..]) }
+
+fn Reader.accept(edit self, spellings: [Str]) -> Bool {
+  found = spellings.first_where(each => @rest.starts_with(each)) else return false
+  @advance(found.size)
+  true
+}
+
+fn Reader.sign(edit self) -> Int? {
+  if @accept(["-", "−", "–"]) { return -1 }
+  if @accept(["+"]) { 1 } else { none }
+}
+
+const digits = ascii_set("0123456789")
+
+fn whole_number(text: Str) -> Integer? { Integer.parse_decimal(text, max_digits: text.size) }
+
+fn Reader.number(edit self) -> Number? {
+  point = @rest.bytes.skip(0, digits)
+  after_point = if @rest[point..].starts_with(".") { point + 1 } else { point }
+  end = @rest.bytes.skip(after_point, digits)
+  units = try whole_number(@rest[..point] + @rest[after_point..end])
+  @advance(end)
+  Number { units, places: end - after_point }
+}
+
+// The power that follows an x, which is 1 if none is written.
+fn Reader.power(edit self) -> Integer? {
+  var written = "", end: Size = 0
+  if @accept(["^"]) {
+    end = @rest.bytes.skip(0, digits)
+    written = @rest[..end]
+  } else {
+    while superscripts.find_where(small => @rest[end..].starts_with(small)) is some(digit) {
+      written += "{digit}"
+      end += superscripts[digit].size
+    }
+
+    if end == 0 { written = "1" }
+  }
+
+  @advance(end)
+  whole_number(written)
+}
+
+data Term { coefficient: Number, power: Integer }
+
+// A term has to run up to the next one's sign, so "x2" and "1 2x" aren't taken for anything.
+fn Reader.term(edit self) -> Term? {
+  sign = @sign() else 1
+  number = @number()
+  has_star = number is not none and @accept(["*"])
+  has_x = @accept(["x", "X"])
+  if not has_x and (number is none or has_star) { return none }
+  power = if has_x { try @power() } else { Integer.from_int(0) }
+
+  var ahead = Reader { rest: @rest }
+  if not @rest.is_empty() and ahead.sign() is none { return none }
+  size = number else Number { units: Integer.from_int(1) }
+  Term { coefficient: Number { ..size, units: size.units.mul_int(sign) }, power }
+}
+
+// Adds like terms, and then checks the limits on the degree and the coefficients.
+pub fn read_polynomial(text: Str) -> Polynomial fails CurveRefusal {
+  var reader = Reader(text), sums = Map<Integer, Number>()
+  if reader.rest.is_empty() { fail CurveRefusal.empty }
+  while not reader.rest.is_empty() {
+    before = reader.rest
+    term = reader.term() else fail CurveRefusal.unreadable(before)
+    edit sum = sums.get_or_insert(term.power, Number { units: Integer.from_int(0) })
+    sum = sum.plus(term.coefficient)
+  }
+
+  var degree = 0
+  for power, sum in sums {
+    if not sum.units.is_zero() {
+      degree = max(degree, power.to_int() else fail CurveRefusal.broken(:degree))
+    }
+  }
+
+  if not (1 <= degree <= most_degree) { fail CurveRefusal.broken(:degree) }
+  var coefficients = List.filled(degree + 1, Coefficient(0))
+  for power, edit coefficient in coefficients {
+    sum = sums.get(Integer.from_int(power)) else continue
+    units = sum.hundred_thousandths() else fail CurveRefusal.broken(:coefficient)
+    coefficient = Coefficient.of(units) else fail CurveRefusal.broken(:coefficient)
+  }
+
+  Polynomial { coefficients }
+}
+
+pub fn read_guess(text: Str) -> Start fails GuessRefusal {
+  var reader = Reader(text)
+  sign = reader.sign() else 1
+  number = reader.number() else fail GuessRefusal.unreadable
+  if not reader.rest.is_empty() { fail GuessRefusal.unreadable }
+  if number.units.mul_int(start.per_unit).compare(ten_to(number.places).mul_int(start.limit)) > 0 {
+    fail GuessRefusal.too_far
+  }
+
+  sign * (number.hundred_thousandths() else fail GuessRefusal.too_fine)
+}
+
+// Enough of a long text to find the place.
+fn excerpt(text: Str) -> Text {
+  start_of_text = text.first_bytes(20)
+  if start_of_text == text { text } else { "{start_of_text.trim()}…" }
+}
+
+pub fn CurveRefusal.sentence(self) -> Text {
+  match self {
+    :empty => "There’s nothing to read. Type a sum of terms, such as x^3 - 2x + 2."
+    :unreadable(rest) => "“{excerpt(rest)}” couldn’t be read. Type a sum of terms, such as "
+      + "x^3 - 2x + 2, with no brackets or fractions."
+    :broken(limit) => limit_sentence(limit)
+  }
+}
+
+table limit_sentence(limit: Limit) -> Str {
+  :degree      => "The degree must be 1 to 5, once like terms are added."
+  :coefficient => "Each coefficient must be from −100 to 100, with at most five decimal places."
+  :far_root    => "Every real root must be from −10 to 10."
+  :steep_root  => "The slope at each root must be from −1,000 to 1,000."
+  :close_roots => "Different real roots must be at least a millionth apart."
+}
+
+pub fn GuessRefusal.sentence(self) -> Str {
+  match self {
+    :unreadable => "That couldn’t be read. Type a number, such as -1.25."
+    :too_far => "The guess must be from −3 to 3."
+    :too_fine => "The guess can have at most five decimal places."
+  }
+}
