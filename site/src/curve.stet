@@ -1,8 +1,10 @@
-// The polynomials that a reader can make: f(x) = (x − p₁)(x − p₂)…(x − pₙ) + lift.
+// The polynomials that a reader can make, by typing one or with pegs.
 //
-// The curve is threaded through its pegs, which sit on a rail at the height of the lift. Pegs and
-// lift are whole numbers of tenths, so that a double root is exactly one, and not a near miss.
+// A pegged curve is f(x) = (x − p₁)(x − p₂)…(x − pₙ) + lift. It's threaded through its pegs, which
+// sit on a rail at the height of the lift. Pegs and lift are whole numbers of tenths, so that a
+// double root is exactly one, and not a near miss.
 import ./polynomial { Coefficient, Polynomial }
+import ./typed { Typed }
 import ./wide { Wide }
 
 pub const peg_limit = 20
@@ -14,7 +16,7 @@ pub type Peg = Int where -peg_limit <= it <= peg_limit
 pub type Lift = Int where -lift_limit <= it <= lift_limit
 pub data Pegged { pegs: List<Peg>, lift: Lift = 0 } where fewest_pegs <= pegs.size <= most_pegs
 
-pub type Curve = pegged(Pegged)
+pub type Curve = pegged(Pegged) | typed(Typed)
 
 pub fn pegged(take pegs: List<Peg>, lift: Lift = 0) -> Curve { :pegged(Pegged { pegs, lift }) }
 
@@ -28,6 +30,7 @@ pub fn Curve.tangent(self, x: F64) -> Tangent {
 
   match self {
     :pegged(shape) => shape.tangent(x)
+    :typed(own) => own.tangent(x)
   }
 }
 
@@ -36,6 +39,7 @@ pub fn Curve.height(self, x: F64) -> F64 { @tangent(x).height }
 pub fn Curve.multiplied_out(self) -> Polynomial {
   match self {
     :pegged(shape) => shape.multiplied_out()
+    :typed(own) => own.polynomial
   }
 }
 

@@ -48,9 +48,7 @@ pub fn choose(shape: Shape) {
   settle()
 }
 
-pub live pegged: Pegged? = match @curve {
-  :pegged(shape) => shape
-}
+pub live pegged: Pegged? = if @curve is :pegged(shape) { shape } else { none }
 
 pub fn move_peg(index: Size, place: Peg) {
   shape = @pegged else return

@@ -97,6 +97,7 @@ fn product_text(curve: Pegged) -> Text {
 pub fn formula(curve: Curve) -> Text {
   match curve {
     :pegged(shape) => "f(x) = {product_text(shape)}"
+    :typed(own) => "f(x) = {sum_text(own.polynomial)}"
   }
 }
 

@@ -8,6 +8,7 @@ pub data Root { x: F64, multiplicity: Int = 1 }
 pub fn find_roots(curve: Curve) -> List<Root> {
   match curve {
     :pegged(shape) => pegged_roots(shape)
+    :typed(own) => own.roots
   }
 }
 
@@ -15,10 +16,11 @@ pub fn find_roots(curve: Curve) -> List<Root> {
 pub fn flat_spots(curve: Curve) -> List<F64> {
   match curve {
     :pegged(shape) => pegged_flat_spots(shape)
+    :typed(own) => own.flat_spots
   }
 }
 
-// No root is as far as this from zero, wherever the pegs and the lift are.
+// No root of a pegged curve is as far as this from zero.
 const beyond_every_root = 4.0
 
 // A flat spot that's nearer to the axis than this touches it. Rounding leaves about 1e-30.

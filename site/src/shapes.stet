@@ -25,12 +25,9 @@ pub fn reach(shape: Pegged) -> Int {
 }
 
 pub fn frame_for(shown: Curve) -> Frame {
-  match shown {
-    :pegged(shape) => {
-      top = curve.from_tenths(reach(shape))
-      frame.overview(-top, top)
-    }
-  }
+  :pegged(shape) = shown else return frame.overview(-4.0, 4.0)
+  top = curve.from_tenths(reach(shape))
+  frame.overview(-top, top)
 }
 
 // A place for one more peg, as far from the others as it can be.

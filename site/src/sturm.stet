@@ -4,16 +4,28 @@ import big { Integer }
 import ./curve { Curve }
 import ./roots { Root }
 
-// The curve's coefficients as a polynomial in 10x, scaled to be whole, with the highest first.
+// A typed coefficient has five decimal places.
+const scale = 100_000
+
+// The curve as a polynomial in 10x, with the highest coefficient first. To be whole, it's
+// multiplied by `scale`, and by 10 to the power of its degree.
 fn whole_coefficients(curve: Curve) -> List<Integer> {
-  :pegged(shape) = curve
-  var terms: List<Int> = [1]
-  for peg in shape.pegs {
-    terms.push(0)
-    for i in reverse 1..terms.size { terms[i] -= peg * terms[i - 1] }
+  var terms: List<Int> = [scale]
+  match curve {
+    :pegged(shape) => {
+      for peg in shape.pegs {
+        terms.push(0)
+        for i in reverse 1..terms.size { terms[i] -= peg * terms[i - 1] }
+      }
+
+      terms[terms.size - 1] += shape.lift * scale * 10.pow(shape.pegs.size - 1)
+    }
+    :typed(own) => {
+      highest_first = own.polynomial.coefficients.reversed()
+      terms = List.filled_by(highest_first.size, i => highest_first[i] * 10.pow(i))
+    }
   }
 
-  terms[terms.size - 1] += shape.lift * 10.pow(shape.pegs.size - 1)
   terms.map(term => Integer.from_int(term))
 }
 
@@ -108,9 +120,10 @@ pub fn true_tangent(curve: Curve, x: F64) -> (F64, F64) {
   terms = whole_coefficients(curve)
   degree = terms.size - 1
   unit = float_bottom.mul_int(10)
-  height = value_at(terms, float_top(x), float_bottom).divide_to_float(unit.pow(degree))
-  slope =
-    value_at(derivative_of(terms), float_top(x), float_bottom).divide_to_float(unit.pow(degree - 1))
+  height =
+    value_at(terms, float_top(x), float_bottom).divide_to_float(unit.pow(degree).mul_int(scale))
+  slope = value_at(derivative_of(terms), float_top(x), float_bottom)
+    .divide_to_float(unit.pow(degree - 1).mul_int(scale))
   (height else panic("it's finite"), slope else panic("it's finite"))
 }
 
@@ -122,7 +135,9 @@ pub fn passes_by_hand(curve: Curve, index: Size, digits: Size, number: Str) -> B
   chain = chain_of(whole_coefficients(curve))
   degree = chain[0].size - 1
   height = value_at(chain[0], units, ten_to(decimals.size - 1))
-  if height.abs().compare(ten_to(decimals.size * degree - digits)) > 0 { return false }
+  if height.abs().compare(ten_to(decimals.size * degree - digits).mul_int(scale)) > 0 {
+    return false
+  }
 
   // Each end is moved out by 1 in a far later place, so that a root on the edge is between them.
   (middle, bottom) = (units.mul(ten_to(20)), ten_to(decimals.size + 19))

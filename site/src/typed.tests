@@ -1,6 +1,9 @@
 import ./curve { Curve, Pegged }
 import ./polynomial { Coefficient }
 import ./roots
+import ./samples { Sketch, hard_curves }
+import ./start { Start }
+import ./sturm
 
 // With the highest power first, as it's written.
 fn sum_of(coefficients: [F64]) -> Polynomial {
@@ -70,4 +73,46 @@ test "any pegged curve is accepted when it's typed, and has the same roots" (sha
   (mine, theirs) = (Typed(curve.multiplied_out()).roots, roots.find_roots(curve))
   expect mine.map(root => root.multiplicity) == theirs.map(root => root.multiplicity)
   for i, root in mine { expect root.x.is_near(theirs[i].x, 4.5e-16) }
+}
+
+fn check_roots(curve: Curve) {
+  found = roots.find_roots(curve)
+  expect sturm.are_the_roots(curve, found, 8.9e-16)
+
+  // Each is the nearest float, so it's within half the gap to the next.
+  furthest = found.map(root => root.x.abs()).max() else return
+  if furthest > 0.0 {
+    expect sturm.are_the_roots(curve, found, (furthest.nextafter(11.0) - furthest) / 2.0)
+  }
+}
+
+fn check_tangent(curve: Curve, x: F64) {
+  (height, slope) = sturm.true_tangent(curve, x)
+  expect curve.height(x).is_near(height, height.abs() * 2.3e-16)
+  expect curve.tangent(x).slope.is_near(slope, slope.abs() * 2.3e-16)
+}
+
+fn check_tangents(curve: Curve) {
+  for spot in roots.find_roots(curve).map(root => root.x) + roots.flat_spots(curve) {
+    for gap in [0.0, 1e-15, -1e-12, 1e-9, -1e-6, 1e-3, -1.0, 1e9] {
+      check_tangent(curve, spot + gap)
+    }
+  }
+}
+
+test "no root is missed, invented or misplaced, and heights and slopes are right to the last digit" (
+  sketch: Sketch,
+  guess: Start,
+) {
+  curve = sketch.curve() else return
+  check_roots(curve)
+  check_tangents(curve)
+  check_tangent(curve, start.x_of(guess))
+}
+
+test "so it is on the hardest curves" {
+  for curve in hard_curves() {
+    check_roots(curve)
+    check_tangents(curve)
+  }
 }
