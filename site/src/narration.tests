@@ -1,5 +1,6 @@
 import ./curve { Curve, Lift, Peg, Pegged, pegged }
 import ./problem { Stopping, ToleranceDigits }
+import ./samples { Sketch }
 import ./walls { Walls, wall_limit }
 
 const quintic = Problem(pegged([-20, -9, 4, 10, 18], lift: -23))
@@ -67,4 +68,8 @@ test "the reader is told to drag a wall just when some walls would be accepted" 
 test "so she is with roots that are close together, or far out" (peg: Peg, lift: Lift) {
   check_advice(pegged([peg, min(peg + 1, 20)]), 12)
   check_advice(pegged([20, 20, 20], lift: lift), 12)
+}
+
+test "so she is on a typed curve" (sketch: Sketch, digits: ToleranceDigits) {
+  check_advice(sketch.curve() else return, digits)
 }

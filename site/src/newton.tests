@@ -1,5 +1,6 @@
 import ./curve { Curve, Pegged, pegged }
 import ./problem { Stopping }
+import ./samples { Sketch, typed_curve }
 
 const square_minus_two = pegged([0, 0], lift: -20)
 
@@ -82,4 +83,24 @@ test "a small error in x isn't enough where the curve is steep" {
 test "a tangent is flat if it wouldn't meet the axis within a billion units" {
   expect landing(Tangent { x: 0.0, height: 999_999_999.0, slope: -1.0 }) == 999_999_999.0
   expect landing(Tangent { x: 0.0, height: 1_000_000_001.0, slope: -1.0 }) is none
+}
+
+test "on a typed curve, every run stays finite, and a success really is at a zero" (
+  sketch: Sketch,
+  stopping: Stopping,
+  thousandths: i16,
+) {
+  curve = sketch.curve() else return
+  run = follow(Problem(curve, stopping), F64(thousandths % 3001) / 1000.0)
+  expect run.points.all(x => x.is_finite() and curve.height(x).is_finite())
+  if run.outcome is :root(_) {
+    expect curve.height(run.end()).abs() <= 10.0.powi(-stopping.digits)
+  }
+}
+
+test "three guesses that are all but the same reach three roots" {
+  problem = Problem(typed_curve("x^3 - 2x^2 - 11x + 12"))
+  runs = [2.35287, 2.35284, 2.35283].map(start => follow(problem, start))
+  expect runs.map(run => (run.outcome, run.steps()))
+    == [(:root(2), 15), (:root(0), 14), (:root(1), 10)]
 }

@@ -9,9 +9,9 @@ import ./polynomial
 import ./roots { Root }
 
 // A gap between a root's float and a number's that's wider than this is real. On a pegged curve the
-// first is at most 4.5e-16 from the true root, as slow/every_curve.stet checks, and the second is at
-// most 2.3e-16 from that number. On a typed one each is the nearest float, at most 8.9e-16 off, so
-// they can't be in the wrong order. No other root or flat spot is nearly so close.
+// first is at most 4.5e-16 from the true root, as slow/every_curve.stet checks, and the second is
+// at most 2.3e-16 from that number. On a typed one each is the nearest float, at most 8.9e-16 off,
+// so they can't be in the wrong order. No other root or flat spot is nearly so close.
 pub const blur = 1e-15
 
 // The number `units` / 10 to the power of `places`.

@@ -1,5 +1,6 @@
 import ./curve { Pegged, pegged }
 import ./problem { ToleranceDigits }
+import ./samples { Sketch, hard_curves }
 import ./sturm { passes_by_hand }
 
 // Runs seldom end this near to an edge, so these numbers are put there.
@@ -31,6 +32,16 @@ test "so is one beside a multiple root, or between two roots that nearly touch" 
     pegged([-18, -10, 7, 15], lift: 10),
     pegged([-19, -17, -4, 7, 18], lift: 18),
   ] {
+    for digits in 3..=12 { check_edges(curve, digits) }
+  }
+}
+
+test "so is one on any typed curve" (sketch: Sketch, digits: ToleranceDigits) {
+  check_edges(sketch.curve() else return, digits)
+}
+
+test "so is one on the hardest typed curves" {
+  for curve in hard_curves() {
     for digits in 3..=12 { check_edges(curve, digits) }
   }
 }

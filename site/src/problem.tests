@@ -1,5 +1,6 @@
 import ./curve { Pegged, pegged }
 import ./notation { fixed, most_places }
+import ./samples { Sketch, hard_curves }
 import ./start
 import ./sturm { passes_by_hand }
 
@@ -71,6 +72,17 @@ test "so does one beside a shallow or a multiple root, at every tolerance" {
     check_shortcut(pegged([-18, -10, 7, 15], lift: 10), digits)
     check_shortcut(pegged([-20, -12, -3, 5, 19], lift: -8), digits)
     check_shortcut(pegged([-19, -17, -4, 7, 18], lift: 18), digits)
+  }
+}
+
+// This also finds that each root's own float passes, however steep and far out it is.
+test "so does one on any typed curve" (sketch: Sketch, digits: ToleranceDigits) {
+  check_shortcut(sketch.curve() else return, digits)
+}
+
+test "so does one on the hardest typed curves, at every tolerance" {
+  for curve in hard_curves() {
+    for digits in 3..=12 { check_shortcut(curve, digits) }
   }
 }
 

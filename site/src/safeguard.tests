@@ -1,5 +1,6 @@
 import ./curve { Peg, Pegged, pegged }
 import ./problem { Stopping, ToleranceDigits }
+import ./samples { Sketch, hard_curves }
 import ./start
 import ./walls { Walls }
 
@@ -139,4 +140,25 @@ test "so it does between any walls, on a curve whose roots nearly touch" {
       }
     }
   }
+}
+
+test "so it does on any typed curve" (
+  sketch: Sketch,
+  digits: ToleranceDigits,
+  standing: Walls,
+  offset: u16,
+) {
+  curve = sketch.curve() else return
+  check_arrivals(curve, digits, standing, offset)
+  if walls.suggested(Problem(curve, Stopping { digits })) is some(suggested) {
+    check_arrivals(curve, digits, suggested, offset)
+  }
+}
+
+test "so it does on the hardest typed curves" (
+  digits: ToleranceDigits,
+  standing: Walls,
+  offset: u16,
+) {
+  for curve in hard_curves() { check_arrivals(curve, digits, standing, offset) }
 }

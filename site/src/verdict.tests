@@ -2,6 +2,7 @@ import ./curve { Curve, Pegged, pegged }
 import ./problem { Stopping }
 import ./roots
 import ./safeguard { Bracket }
+import ./samples { Sketch, hard_curves, typed_curve }
 import ./shapes { Shape }
 import ./start { Start }
 import ./sturm { passes_by_hand }
@@ -218,4 +219,37 @@ test "between walls, any undecided run says to raise the step limit, and that do
 
   patient = Problem(curve, Stopping { ..stopping, step_limit: 100 })
   expect safeguard.follow_guarded(patient, bracket, start.x_of(guess)).run.outcome is :root(_)
+}
+
+test "on a typed curve too, any x that's said to pass does so as it's printed" (
+  sketch: Sketch,
+  stopping: Stopping,
+  guess: Start,
+) {
+  problem = Problem(sketch.curve() else return, stopping)
+  check_both_methods(problem, start.x_of(guess))
+  check_edges(problem)
+}
+
+test "so it does on the hardest typed curves, at every tolerance" {
+  for curve in hard_curves() {
+    for digits in 3..=12 {
+      problem = Problem(curve, Stopping { digits, step_limit: 100 })
+      check_edges(problem)
+      for x in [-3.0, -0.00001, 0.0, 0.001, 1.0, 3.0] { check_both_methods(problem, x) }
+    }
+  }
+}
+
+test "typed curves give the textbook's runs" {
+  for (text, guess, step_limit, words) in [
+    ("x^3 - 2x + 2", 0.0, 60, "x₂ is exactly x₀ again, so it goes round the same 2 points"),
+    ("x^3 - 2x - 5", 2.0, 60, "After 4 steps, x = 2.0945514815423 passes"),
+    ("27x^3 - 27x^2 + 9x - 1", 1.0, 60, "The step limit ran out"),
+    ("27x^3 - 27x^2 + 9x - 1", 1.0, 100, "After 68 steps, x = 0.333333333334 passes"),
+    ("x^4 - 4x^2 + 4", 0.0, 60, "At x₀ = 0.00 the tangent runs level, 4.00 above the axis"),
+    ("x^4 - 4x^2 + 4", 2.0, 60, "After 40 steps, x = 1.414213562374 passes"),
+  ] {
+    expect verdict_from(typed_curve(text), guess, Stopping { step_limit }).detail.starts_with(words)
+  }
 }
