@@ -2,6 +2,7 @@
 import ./basins { Strip }
 import ./caption { Caption }
 import ./controls { PlainRun, ShapePicker, StoppingControls }
+import ./inputs { Inputs }
 import ./lab
 import ./lenses { Level }
 import ./notation { guess_text }
@@ -28,6 +29,7 @@ pub view Atlas() {
       </p>
     </hgroup>
     <ShapePicker/>
+    <Inputs chapter="atlas"/>
     <div class="bench">
       <figure class="sheet ladder">
         <p class="formula">{notation.formula(lab.curve)}</p>

@@ -5,6 +5,7 @@ import ./controls { ShapePicker, StoppingControls }
 import ./fence
 import ./funnel { Funnel, Gap, WallHandles }
 import ./guess { Guess }
+import ./inputs { Inputs }
 import ./lab
 import ./narration
 import ./notation
@@ -29,6 +30,7 @@ pub view SafeBracket() {
       </p>
     </hgroup>
     <ShapePicker/>
+    <Inputs chapter="bracket"/>
     <div class="bench">
       <Figure/>
       <div class="side">

@@ -1,10 +1,11 @@
 // Reads the curve or the guess that the reader has typed, and says why if it's refused.
 import big { Integer }
 import unicode
+import ./curve { Curve }
 import ./notation { superscripts }
 import ./polynomial { Coefficient, Polynomial, most_degree }
 import ./start { Start }
-import ./typed { Limit }
+import ./typed { Limit, Typed }
 
 // `unreadable` has the text from the term that went wrong to the end.
 pub type CurveRefusal = empty | unreadable(rest: Text) | broken(Limit)
@@ -122,6 +123,19 @@ pub fn read_polynomial(text: Str) -> Polynomial fails CurveRefusal {
   Polynomial { coefficients }
 }
 
+// The curve in use is kept if it's the same polynomial, so that it doesn't lose its pegs.
+fn curve_for(sum: Polynomial, current: Curve) -> Curve fails Limit {
+  claim if succeeds { result.multiplied_out() == sum }
+  claim if sum == current.multiplied_out() { succeeds and identical(result, current) }
+
+  if sum == current.multiplied_out() { current } else { :typed(Typed(sum)) }
+}
+
+pub fn read_curve(text: Str, current: Curve) -> Curve fails CurveRefusal {
+  sum = read_polynomial(text)
+  curve_for(sum, current) catch limit { fail CurveRefusal.broken(limit) }
+}
+
 pub fn read_guess(text: Str) -> Start fails GuessRefusal {
   var reader = Reader(text)
   sign = reader.sign() else 1
@@ -136,15 +150,15 @@ pub fn read_guess(text: Str) -> Start fails GuessRefusal {
 
 // Enough of a long text to find the place.
 fn excerpt(text: Str) -> Text {
-  start_of_text = text.first_bytes(20)
+  start_of_text = text.first_bytes(14)
   if start_of_text == text { text } else { "{start_of_text.trim()}…" }
 }
 
 pub fn CurveRefusal.sentence(self) -> Text {
   match self {
     :empty => "There’s nothing to read. Type a sum of terms, such as x^3 - 2x + 2."
-    :unreadable(rest) => "“{excerpt(rest)}” couldn’t be read. Type a sum of terms, such as "
-      + "x^3 - 2x + 2, with no brackets or fractions."
+    :unreadable(rest) =>
+      "“{excerpt(rest)}” couldn’t be read. Type a sum of terms, with no brackets or fractions."
     :broken(limit) => limit_sentence(limit)
   }
 }

@@ -96,7 +96,7 @@ test "any text is either read or refused" (text: Text) {
 test "a long text is quoted only in part" {
   expect CurveRefusal.unreadable("+ 1/3 x⁴ − 2x³ + 17x² − 4")
     .sentence()
-    .starts_with("“+ 1/3 x⁴ − 2x³…” couldn’t be read.")
+    .starts_with("“+ 1/3 x⁴ −…” couldn’t be read.")
 }
 
 test "a guess is read exactly" {

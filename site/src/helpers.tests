@@ -36,3 +36,9 @@ pub fn x_middle(tab: BrowserTab, target: Str, within: Str) -> F64 {
   (box, whole) = (tab.bounding_box(target), tab.bounding_box(within))
   ((box.x + box.width / 2.0 - whole.x) / whole.width * 6.0 - 3.0).round_to(2)
 }
+
+// Types in one of a chapter's two fields, and presses Enter.
+pub fn enter(tab: BrowserTab, chapter: Str, label: Str, text: Str) {
+  tab.type(field(chapter, label), text)
+  tab.press_in(field(chapter, label), "enter")
+}

@@ -42,10 +42,14 @@ pub fn place(moved: Start, level: Level = 0) {
   @ladder = lenses.aimed(@ladder, level, moved)
 }
 
-pub fn choose(shape: Shape) {
-  @curve = shape.curve
-  place(shape.guess)
+pub fn replace_curve(take next: Curve) {
+  @curve = next
   settle()
+}
+
+pub fn choose(shape: Shape) {
+  replace_curve(shape.curve)
+  place(shape.guess)
 }
 
 pub live pegged: Pegged? = if @curve is :pegged(shape) { shape } else { none }

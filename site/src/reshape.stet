@@ -1,6 +1,7 @@
 // Chapter 2. The reader bends the curve, and sees what that does to the method.
 import ./caption { Caption }
 import ./controls { PlainRun, ShapePicker, StoppingControls }
+import ./inputs { Inputs }
 import ./lab
 import ./notation { fixed, root_letter }
 import ./pegs { FlatSpots, Pegs }
@@ -23,6 +24,7 @@ pub view Reshape() {
       </p>
     </hgroup>
     <ShapePicker/>
+    <Inputs chapter="reshape"/>
     <div class="bench">
       <figure class="sheet">
         <p class="formula">{notation.formula(lab.curve)}</p>
@@ -42,6 +44,9 @@ pub view Reshape() {
             "Undo"
           </button>
         </div>
+        if lab.pegged is none {
+          <p class="hint">"A typed curve has no pegs or rail. A ready-made curve brings them back."</p>
+        }
       </figure>
       <div class="side">
         <Caption problem={lab.problem} run={lab.run}/>

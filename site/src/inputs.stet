@@ -1,0 +1,79 @@
+// The fields in which the reader types the curve and the guess that chapters 2 to 4 share.
+import ./curve { Curve }
+import ./entry
+import ./fence
+import ./lab
+import ./notation
+
+table Subject | label: Str | prefix: Str | hint: Str {
+  curve       | "Curve"    | "f(x) ="    | "Type your own sum of terms, such as x^3 - 2x + 2."
+  guess       | "Guess"    | "x₀ ="      | "From −3 to 3, with up to five decimal places."
+}
+
+// Returns why the text is refused, if it is. Nothing changes until it has passed every check.
+fn enter(subject: Subject, text: Str) -> Text? {
+  match subject {
+    :curve => {
+      entered = entry.read_curve(text, lab.curve) catch refusal { return refusal.sentence() }
+      if entered != lab.curve {
+        lab.replace_curve(entered)
+        fence.take_suggestion()
+      }
+    }
+    :guess => lab.place(entry.read_guess(text) catch refusal { return refusal.sentence() })
+  }
+
+  none
+}
+
+pub view Inputs(chapter: Literal) {
+  <div class="inputs">
+    <Field id="{chapter}-curve" subject={:curve}/>
+    <Field id="{chapter}-guess" subject={:guess}/>
+  </div>
+}
+
+view Field(id: HtmlName, subject: Subject) {
+  // What she has typed, until it's applied or the page moves on.
+  var draft: Text? = none
+  var refusal: Text? = none
+
+  // Two curves can have the same terms, if just one has pegs.
+  live watched_curve: Curve? = if subject == :curve { lab.curve } else { none }
+  live shown = match subject {
+    :curve => notation.sum_text(lab.curve.multiplied_out())
+    :guess => notation.guess_text(lab.guess)
+  }
+
+  task follow_page {
+    restart on @shown, @watched_curve
+
+    (@draft, @refusal) = (none, none)
+  }
+
+  fn apply() {
+    @refusal = enter(subject, @draft else @shown)
+    if @refusal is none { @draft = none }
+  }
+
+  <form class="entry entry-{subject.name}" on.submit={apply()}>
+    <div class="input">
+      <label for={id}>{subject.prefix}</label>
+      <input
+        id={id}
+        aria-label={subject.label}
+        aria-describedby="{id}-note"
+        aria-invalid={@refusal is not none}
+        autocomplete="off"
+        autocapitalize="off"
+        spellcheck="false"
+        value={@draft else @shown}
+        on.input={@draft = value}
+      />
+    </div>
+    <button aria-label="Use this {subject.name}">"Use"</button>
+    <p id="{id}-note" class="hint" class.refused={@refusal is not none} aria-live="polite">
+      {@refusal else subject.hint}
+    </p>
+  </form>
+}
