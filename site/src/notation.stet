@@ -30,6 +30,29 @@ pub fn fixed(x: F64, places: Int) -> Text {
   if x < 0.0 and digits.to_float() != 0.0 { "−" + digits } else { digits }
 }
 
+spec fn are_told_apart(numbers: [F64], places: Int) -> Bool {
+  require 0 <= places <= most_places
+
+  every i in 1..numbers.size { fixed(numbers[i - 1], places) != fixed(numbers[i], places) }
+}
+
+// The fewest places, three or more, at which no two of these look alike. They're in order.
+pub fn telling_places(numbers: [F64]) -> Int {
+  claim 3 <= result <= most_places and are_told_apart(numbers, result)
+  claim every fewer in 3..result { not are_told_apart(numbers, fewer) }
+
+  for places in 3..=most_places {
+    var has_twins = false
+    for i in 1..numbers.size {
+      if fixed(numbers[i - 1], places) == fixed(numbers[i], places) { has_twins = true }
+    }
+
+    if not has_twins { return places }
+  }
+
+  panic("different roots are at least a millionth apart")
+}
+
 // About three significant digits, for a number of any size.
 pub fn rough(x: F64) -> Text {
   if x == 0.0 { return "0" }
@@ -114,5 +137,8 @@ expect [0.0, -250.79, 0.012345, 0.99999, 1.5e-9, -9.9999e7].map(x => rough(x))
 
 expect [-150_000, 12_300, 12_340, 1].map(guess => guess_text(guess))
   == ["−1.50", "0.123", "0.1234", "0.00001"]
+
+expect telling_places([]) == 3 and telling_places([-1.0, 0.0004, 0.0006]) == 3
+expect telling_places([-0.00004, 0.00004, 2.0]) == 5 and telling_places([-1.0, 0.0, 1e-6]) == 6
 
 expect x_name(12) == "x₁₂" and power_of_ten(-12) == "10⁻¹²"

@@ -45,7 +45,9 @@ pub view Reshape() {
           </button>
         </div>
         if lab.pegged is none {
-          <p class="hint">"A typed curve has no pegs or rail. A ready-made curve brings them back."</p>
+          <p class="hint">
+            "A typed curve has no pegs or rail. A ready-made curve brings them back."
+          </p>
         }
       </figure>
       <div class="side">
@@ -60,11 +62,13 @@ pub view Reshape() {
 }
 
 view RootList() {
+  live places = notation.telling_places(lab.problem.roots.map(root => root.x))
+
   <ul class="root-list" aria-label="Roots">
     for index, root in lab.problem.roots key index {
       <li class={tone(:root(index))}>
         <b>{root_letter(index)}</b>
-        " {fixed(root.x, 3)}"
+        " {fixed(root.x, @places)}"
         if root.multiplicity > 1 { ", {verdict.multiplicity_word(root.multiplicity)}" }
       </li>
     }

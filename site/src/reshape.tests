@@ -85,3 +85,11 @@ test "more steps or a looser tolerance settle an undecided run" {
   expect tab.texts(css("#reshape .caption p"))
     == ["After 19 steps, x = 0.501 passes the tolerance of 10⁻³."]
 }
+
+test "the list of roots has as many places as it takes to tell them apart" {
+  tab = open_tab("/")
+  helpers.enter(tab, chapter, "Curve", "x^2 - 100")
+  expect root_list(tab) == ["A −10.000", "B 10.000"]
+  helpers.enter(tab, chapter, "Curve", "x^2 - 0.00001x")
+  expect root_list(tab) == ["A 0.00000", "B 0.00001"]
+}
