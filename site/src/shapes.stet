@@ -25,9 +25,37 @@ pub fn reach(shape: Pegged) -> Int {
 }
 
 pub fn frame_for(shown: Curve) -> Frame {
-  :pegged(shape) = shown else return frame.overview(-4.0, 4.0)
+  :pegged(shape) = shown else return fitted_frame(shown)
   top = curve.from_tenths(reach(shape))
   frame.overview(-top, top)
+}
+
+// A typed curve may be of any size, so its frame is fitted to its heights at each tenth.
+fn fitted_frame(shown: Curve) -> Frame {
+  heights = List.filled_by(61, i => shown.height(curve.from_tenths(i - 30)))
+  turns = roots.flat_spots(shown).filter(x => x.abs() <= 3.0).map(x => shown.height(x))
+  limit = clearest_limit(heights, turns.map(height => height.abs()).max() else 0.0)
+
+  var low = 0.0, high = 0.0
+  for height in heights.map(each => each.clamp(-limit, limit)) + turns {
+    (low, high) = (min(low, height), max(high, height))
+  }
+
+  // The axis needs more room than the curve, for the labels on each side of it.
+  span = high - low
+  frame.overview(min(low - 0.12 * span, -0.3 * span), max(high + 0.12 * span, 0.3 * span))
+}
+
+// How far from the axis a curve is followed. Its steep ends would flatten the hills and valleys
+// between them, of which the furthest from the axis is at `relief`.
+fn clearest_limit(heights: [F64], relief: F64) -> F64 {
+  sizes = heights.map(height => height.abs()).sorted()
+  (least, most, whole) = (sizes[sizes.size / 20], sizes[sizes.size * 2 / 3], sizes[sizes.size - 1])
+
+  // Small hills get a close scale, unless that would leave in view only a sliver of the curve.
+  close = 4.0 * relief
+  limit = max(relief, if least < close < most { close } else { most })
+  if whole <= 2.0 * limit { max(whole, limit) } else { limit }
 }
 
 // A place for one more peg, as far from the others as it can be.
