@@ -52,6 +52,11 @@ main {
   box-shadow: 0 10px 30px -18px rgb(60 40 10 / 0.3);
 }
 
+/* The vertical scale stands in a margin that a plot shares with its strips, so they still line up.
+   Only a typed curve has long labels, so the margin holds still while a peg is dragged. */
+.sheet:has(.gridline) > div:not(.choices) { margin-left: 1.2rem }
+.sheet:has(.gridline.long) > div:not(.choices) { margin-left: 3rem }
+
 .formula {
   margin: 0;
   font: italic clamp(0.9rem, 3.4vw, 1.1rem) / 1.3 var(--serif);

@@ -33,7 +33,7 @@ pub view Atlas() {
     <div class="bench">
       <figure class="sheet ladder">
         <p class="formula">{notation.formula(lab.curve)}</p>
-        <Plot problem={lab.problem} frame={lab.frame}><PlainRun/></Plot>
+        <Plot problem={lab.problem} frame={lab.frame} is_labeled={true}><PlainRun/></Plot>
         <div>
           for level in 0..lenses.levels {
             if level > 0 {

@@ -48,7 +48,7 @@ view Figure() {
 
   <figure class="sheet fenced">
     <p class="formula">{notation.formula(lab.curve)}</p>
-    <Plot problem={lab.problem} frame={lab.frame}>
+    <Plot problem={lab.problem} frame={lab.frame} is_labeled={true}>
       if fence.refusal is none {
         if fence.shown > 0 {
           <Gap bracket={@guarded.steps[fence.shown - 1].bracket} frame={lab.frame}/>

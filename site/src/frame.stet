@@ -66,19 +66,38 @@ pub fn Frame.curve_path(self, curve: Curve) -> Text {
   "M" + spots.map(spot => spot.text()).join("L")
 }
 
+// The least gap of 1, 2 or 5 times a power of ten that's wide enough: that digit, and the exponent.
+fn round_gap(least: F64) -> (Int, Int) {
+  exponent = least.log10().floor().to_int_clamped(-20, 20)
+  digit =
+    [1, 2, 5].first_where(n => F64.from_decimal(n, exponent) >= least) else return (1, exponent + 1)
+  (digit, exponent)
+}
+
 pub data Tick { across: F64, label: Text }
 
 // Round values of x to label. There are fewer in a close-up, where each has many digits.
 pub fn Frame.ticks(self) -> List<Tick> {
-  least_gap = @width() / (if @width() < 0.001 { 3.0 } else { 7.0 })
-  exponent = least_gap.log10().floor().to_int_clamped(-20, 20)
-  gaps = [1, 2, 5, 10].map(n => F64.from_decimal(n, exponent))
-  gap = gaps.first_where(each => each >= least_gap) else gaps[3]
-  places = max(0, if gap == gaps[3] { -exponent - 1 } else { -exponent })
-
+  (digit, exponent) = round_gap(@width() / (if @width() < 0.001 { 3.0 } else { 7.0 }))
+  gap = F64.from_decimal(digit, exponent)
   first = (@left / gap).ceil()
   List
     .filled_by(8, i => (first + F64(i)) * gap)
     .filter(x => 4.0 < @across(x) < 96.0)
-    .map(x => Tick { across: @across(x), label: notation.fixed(x, places) })
+    .map(x => Tick { across: @across(x), label: notation.fixed(x, max(0, -exponent)) })
+}
+
+pub data Level { down: F64, label: Text }
+
+// Round heights to label, from the top down.
+pub fn Frame.levels(self) -> List<Level> {
+  (digit, exponent) = round_gap((@top - @bottom) / 8.5)
+  first = (@top / F64.from_decimal(digit, exponent)).floor().to_int_clamped()
+  List
+    .filled_by(9, i => (first - i) * digit)
+    .map(units => Level {
+      down: @down(F64.from_decimal(units, exponent)),
+      label: notation.round_text(units, exponent),
+    })
+    .filter(level => 2.0 < level.down < 98.0)
 }

@@ -6,7 +6,7 @@ import ./lab
 import ./notation
 
 table Subject | label: Str | prefix: Str | hint: Str {
-  curve       | "Curve"    | "f(x) ="    | "Type your own sum of terms, such as x^3 - 2x + 2."
+  curve       | "Curve"    | "f(x) ="    | "Type your own curve as a sum of terms, such as x^3 - 2x + 2."
   guess       | "Guess"    | "x₀ ="      | "From −3 to 3, with up to five decimal places."
 }
 

@@ -61,6 +61,13 @@ pub fn rough(x: F64) -> Text {
   "{fixed(x / F64.from_decimal(1, exponent), 2)}×{power_of_ten(exponent)}"
 }
 
+// `units` times a power of ten, which is written out unless that takes a long row of zeros.
+pub fn round_text(units: Int, exponent: Int) -> Text {
+  if units == 0 { return "0" }
+  if exponent < -3 { return "{fixed(F64(units), 0)}×{power_of_ten(exponent)}" }
+  fixed(F64.from_decimal(units, exponent), max(0, -exponent))
+}
+
 // Two decimal places, or as many more as it takes to be exact.
 pub fn guess_text(guess: Int) -> Text {
   places = if guess % 1000 == 0 {

@@ -36,6 +36,22 @@
   font-variant-numeric: tabular-nums;
 }
 
+.gridline {
+  position: absolute;
+  inset-inline: 0;
+  border-top: 1px solid color-mix(in srgb, var(--rule) 70%, transparent);
+}
+
+.gridline span {
+  position: absolute;
+  right: calc(100% + 0.5rem);
+  translate: 0 -50%;
+  color: var(--soft-ink);
+  font-size: 0.7rem;
+  font-variant-numeric: tabular-nums;
+  white-space: nowrap;
+}
+
 .dot {
   position: absolute;
   width: var(--dot-size, 7px);
@@ -78,4 +94,24 @@
   color: var(--sheet);
   font-weight: 700;
   line-height: 1;
+}
+
+/* A root that's out of view has a signpost, which points the way to it. */
+.beyond {
+  position: absolute;
+  top: 0;
+  left: -0.3rem;
+  z-index: 1;
+  width: 1.9rem;
+  padding-left: 0.5rem;
+  border-radius: 0 0.7rem 0.7rem 0;
+  clip-path: polygon(0 50%, 0.7rem 0, 100% 0, 100% 100%, 0.7rem 100%);
+  pointer-events: none;
+}
+
+.beyond.right {
+  inset-inline: auto -0.3rem;
+  padding-inline: 0 0.5rem;
+  border-radius: 0.7rem 0 0 0.7rem;
+  clip-path: polygon(100% 50%, 1.2rem 0, 0 0, 0 100%, 1.2rem 100%);
 }

@@ -17,10 +17,13 @@ pub table tone(fate: Fate) -> Literal {
   :undecided => "tone-undecided"
 }
 
-pub view Plot(problem: Problem, frame: Frame, children: view(), ...div) {
+// The reader's own curve may be of any size, and have roots that are out of view. So its plot
+// `is_labeled` with a vertical scale, and marks those roots at its edges.
+pub view Plot(problem: Problem, frame: Frame, is_labeled: Bool = false, children: view(), ...div) {
   live axis = frame.down(0.0)
 
   <div class="plot" ...>
+    if is_labeled { <Levels frame={frame}/> }
     for i, tick in frame.ticks() key i {
       <div class="tick" aria-hidden="true" style.left="{tick.across}%">
         <span>{tick.label}</span>
@@ -36,7 +39,7 @@ pub view Plot(problem: Problem, frame: Frame, children: view(), ...div) {
       <line class="axis" x1="0" x2="100" y1={@axis} y2={@axis}/>
       <path class="curve" d={frame.curve_path(problem.curve)}/>
     </svg>
-    <RootPins problem={problem} frame={frame}/>
+    <RootPins problem={problem} frame={frame} marks_edges={is_labeled}/>
     children()
   </div>
 }
@@ -53,21 +56,50 @@ pub view Dot(spot: Spot, ...span) {
   }
 }
 
-view RootPins(problem: Problem, frame: Frame) {
+view Levels(frame: Frame) {
+  for i, level in frame.levels() key i {
+    <div
+      class="gridline"
+      class.long={level.label.char_count() > 4}
+      aria-hidden="true"
+      style.top="{level.down}%"
+    >
+      <span>{level.label}</span>
+    </div>
+  }
+}
+
+view RootPins(problem: Problem, frame: Frame, marks_edges: Bool) {
+  live places = problem.roots.map(root => {
+    if marks_edges { frame.across(root.x).clamp(0.0, 100.0) } else { frame.across(root.x) }
+  })
+
   for index, root in problem.roots key index {
-    across = frame.across(root.x)
-    if not (0.0 <= across <= 100.0) { continue }
+    (across, letter) = (@places[index], notation.root_letter(index))
+    is_beyond = not (frame.left <= root.x <= frame.right)
+    if is_beyond and not marks_edges { continue }
 
     // A pin hangs lower for each root that's close on its left, so their letters don't overlap.
-    crowd = problem.roots[..index].count(other => across - frame.across(other.x) < 6.0)
-    <div
-      class="root-pin {tone(:root(index))}"
-      style.left="{across}%"
-      style.height="{frame.down(0.0)}%"
-    >
-      <span class="letter" style.margin-top="{F64(crowd) * 1.5}rem">
-        {notation.root_letter(index)}
+    crowd = @places[..index].count(other => across - other < 6.0)
+    if is_beyond {
+      side = if root.x < frame.left { "left" } else { "right" }
+      <span
+        class="letter beyond {tone(:root(index))}"
+        class.right={root.x > frame.right}
+        role="img"
+        aria-label="Root {letter} is beyond the {side} edge"
+        style.margin-top="{F64(crowd) * 1.5}rem"
+      >
+        {letter}
       </span>
-    </div>
+    } else {
+      <div
+        class="root-pin {tone(:root(index))}"
+        style.left="{across}%"
+        style.height="{frame.down(0.0)}%"
+      >
+        <span class="letter" style.margin-top="{F64(crowd) * 1.5}rem">{letter}</span>
+      </div>
+    }
   }
 }

@@ -28,7 +28,7 @@ pub view Reshape() {
     <div class="bench">
       <figure class="sheet">
         <p class="formula">{notation.formula(lab.curve)}</p>
-        <Plot problem={lab.problem} frame={lab.frame}>
+        <Plot problem={lab.problem} frame={lab.frame} is_labeled={true}>
           <FlatSpots/>
           <PlainRun/>
           if lab.pegged is some(shape) { <Pegs shape={shape}/> }

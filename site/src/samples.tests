@@ -61,7 +61,9 @@ pub fn Sketch.curve(self) -> Curve? {
   scale = if @is_large { max(1, 9_999_990 / largest) } else { 1 }
   var coefficients = List<Coefficient>()
   for power, each in product {
-    coefficients.push(try Coefficient.of(each * scale + (if power == 0 { @nudge else 0 } else { 0 })))
+    coefficients.push(
+      try Coefficient.of(each * scale + (if power == 0 { @nudge else 0 } else { 0 }))
+    )
   }
 
   :typed(Typed(Polynomial { coefficients }) catch _ { return none })
