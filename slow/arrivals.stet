@@ -1,14 +1,17 @@
 // Looks for a guarded run that doesn't arrive within 100 steps, or that steps past a point which
-// passes. It tries over ten million, mostly at multiple roots, and takes a minute of CPU time:
+// passes. It tries over ten million on pegged curves, mostly at multiple roots, and then millions
+// on typed ones. That takes a few minutes of CPU time:
 //
 //     stet build slow/arrivals.stet -o tmp/arrivals && tmp/arrivals
 import parallel
 import random
 import /site/src/curve { Curve, Peg, lift_limit, peg_limit, pegged }
+import /site/src/polynomial { Coefficient, Polynomial }
 import /site/src/problem { Problem, Stopping }
 import /site/src/safeguard
 import /site/src/setup { Setup }
 import /site/src/start
+import /site/src/typed { Typed }
 import /site/src/walls { Walls, wall_limit }
 
 const seeds = 120
@@ -29,12 +32,33 @@ fn draw_curve(edit rng: random.Rng) -> Curve {
   pegged(pegs, lift: if rng.below(4) == 0 { within(edit rng, lift_limit) } else { 0 })
 }
 
+// A product of factors such as 3x − 7, each as likely as not to be the last one again. It's scaled
+// by a drawn amount, and sometimes nudged, which splits a multiple root or leaves a flat spot.
+fn draw_typed(edit rng: random.Rng) -> Curve? {
+  var product: List<Int> = [1], top = 0, bottom = 1
+  for i in 0..1 + rng.below(5) {
+    if i == 0 or rng.below(2) == 0 { (top, bottom) = (within(edit rng, 20), 1 + rng.below(9)) }
+    product.insert(0, 0)
+    for power in 0..product.size {
+      product[power] = bottom * product[power] - top * (product.get(power + 1) else 0)
+    }
+  }
+
+  scale = 10.pow(rng.below(6))
+  product = product.map(each => each * scale)
+  if rng.below(3) == 0 { product[0] += within(edit rng, 3) }
+  var coefficients = List<Coefficient>()
+  for each in product { coefficients.push(try Coefficient.of(each)) }
+  :typed(Typed(Polynomial { coefficients }) catch _ { return none })
+}
+
 fn search(seed: Int) -> Findings {
   var rng = random.new(u64(seed)), findings = Findings {}
   for _ in 0..curves_per_seed {
     // The steps don't depend on the tolerance, so the finest takes the most.
     stopping = Stopping { digits: 12, step_limit: 100 }
-    problem = Problem(draw_curve(edit rng), stopping)
+    drawn = if seed < seeds { some(draw_curve(edit rng)) } else { draw_typed(edit rng) }
+    problem = Problem(drawn else continue, stopping)
     (one, other) = (within(edit rng, wall_limit), within(edit rng, wall_limit))
     if one == other { continue }
     standing = Walls { left: min(one, other), right: max(one, other) }
@@ -60,7 +84,7 @@ fn search(seed: Int) -> Findings {
 }
 
 fn main() -> u8 {
-  found = parallel.filled_by(seeds, seed => search(seed))
+  found = parallel.filled_by(2 * seeds, seed => search(seed))
   faults = found.flat_map(each => each.faults)
   for fault in faults { Console.print(fault) }
   longest = found.map(each => each.most_steps).max() else 0
