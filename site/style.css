@@ -54,8 +54,8 @@ main {
 
 /* The vertical scale stands in a margin that a plot shares with its strips, so they still line up.
    Only a typed curve has long labels, so the margin holds still while a peg is dragged. */
-.sheet:has(.gridline) > div:not(.choices) { margin-left: 1.2rem }
-.sheet:has(.gridline.long) > div:not(.choices) { margin-left: 3rem }
+.labeled, .labeled ~ div:not(.choices) { margin-left: 1.2rem }
+.long-labels, .long-labels ~ div:not(.choices) { margin-left: 3rem }
 
 .formula {
   margin: 0;

@@ -1,7 +1,7 @@
 // A curve on its axes. Lines are SVG stretched to fit, and text and dots are HTML laid over it, so
 // that a plot can take any shape and stay sharp.
 import ./basins { Fate }
-import ./frame { Frame, Spot }
+import ./frame { Frame, Level, Spot }
 import ./notation
 import ./problem { Problem }
 
@@ -21,9 +21,15 @@ pub table tone(fate: Fate) -> Literal {
 // `is_labeled` with a vertical scale, and marks those roots at its edges.
 pub view Plot(problem: Problem, frame: Frame, is_labeled: Bool = false, children: view(), ...div) {
   live axis = frame.down(0.0)
+  live levels: List<Level> = if is_labeled { frame.levels() } else { [] }
+  live has_long_labels = @levels.any(level => level.label.char_count() > 4)
 
-  <div class="plot" ...>
-    if is_labeled { <Levels frame={frame}/> }
+  <div class="plot" class.labeled={is_labeled} class.long-labels={@has_long_labels} ...>
+    for i, level in @levels key i {
+      <div class="gridline" aria-hidden="true" style.top="{level.down}%">
+        <span>{level.label}</span>
+      </div>
+    }
     for i, tick in frame.ticks() key i {
       <div class="tick" aria-hidden="true" style.left="{tick.across}%">
         <span>{tick.label}</span>
@@ -53,19 +59,6 @@ pub view Layer(children: view()) {
 pub view Dot(spot: Spot, ...span) {
   if spot.is_in_view() {
     <span class="dot" style.left="{spot.across}%" style.top="{spot.down}%" ...></span>
-  }
-}
-
-view Levels(frame: Frame) {
-  for i, level in frame.levels() key i {
-    <div
-      class="gridline"
-      class.long={level.label.char_count() > 4}
-      aria-hidden="true"
-      style.top="{level.down}%"
-    >
-      <span>{level.label}</span>
-    </div>
   }
 }
 
