@@ -108,11 +108,16 @@ fn bounce(run: Run, period: Int) -> Verdict {
   }
 }
 
-// x rounded to the fewest places at which its tangent is still flat, and no fewer than two.
+// x rounded to the fewest places at which its tangent is still flat, and no fewer than two. A typed
+// curve's flat spots can be very close, so a rounding that's at another height is on the wrong one.
 fn flat_text(curve: Curve, x: F64) -> Text {
+  height = curve.height(x)
   for places in 2..most_places {
     rounded = x.to_fixed(places).to_float() else panic("it's printed in digits")
-    if newton.landing(curve.tangent(rounded)) is none { return fixed(x, places) }
+    tangent = curve.tangent(rounded)
+    if newton.landing(tangent) is none and tangent.height.is_near(height, height.abs() * 1e-6) {
+      return fixed(x, places)
+    }
   }
 
   fixed(x, most_places)

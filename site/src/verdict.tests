@@ -40,6 +40,14 @@ test "a flat spot between two hundredths is given in full" {
     .starts_with("At x₀ = 0.375 the tangent runs level")
 }
 
+test "a flat spot isn't rounded onto another one, or onto a double root" {
+  // Each of these is flat at 0 too, where the first has a root and the second is 10⁻⁵ high.
+  expect verdict_from(typed_curve("x^3 - 0.0015x^2"), 0.001).detail
+    .starts_with("At x₀ = 0.001 the tangent runs level, 5.00×10⁻¹⁰ below the axis")
+  expect verdict_from(typed_curve("100x^3 - 0.6x^2 + 0.00001"), 0.004).detail
+    .starts_with("At x₀ = 0.004 the tangent runs level, 6.80×10⁻⁶ above the axis")
+}
+
 test "a cycle's points are counted once, though rounding takes two laps to repeat them" {
   // The points are −2.519, −1.741 and −0.543, whose last digit differs from one lap to the next.
   expect verdict_from(pegged([10, -13, -13], lift: -26), -1.74).detail
