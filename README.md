@@ -3,7 +3,7 @@
 An essay on Newton's method that you can push around. Drag a starting guess along a curve, and watch the method home in, bounce forever, stall, or leap to a distant root. Then:
 
 1. **Call your shot.** Predict where a guess ends up, and scroll through its steps. The plot zooms in as the correct digits multiply.
-2. **Bend the curve.** Slide its pegs together for a double root, and lift their rail for a flat spot.
+2. **Bend the curve.** Slide its pegs together for a double root, and lift their rail for a flat spot. Or type a polynomial of your own.
 3. **Try every start at once.** A colored strip maps 601 starts, and three more magnify its borders up to 1000 times.
 4. **Build two walls.** A bracket tames the same starts, and each of its choices is explained.
 
@@ -20,7 +20,7 @@ It's written in Stet, whose pages are experimental. It has been tried only in Ch
 
 Each of chapters 2 to 4 has a field for the curve and one for the guess. Enter, or the button beside it, applies a field.
 
-**The curve** is a sum of terms, such as `x^3 - 2x + 2` or `0.5*x² − 1`, in any order. A term is a number, a power of x, or a number and then a power of x, with or without `*`. A power is a whole number, written as `x^2` or `x²`. One sign goes between two terms, so `x + -2` isn't read. A minus may be `-`, `−` or `–`, and x may be a capital. Spaces may go anywhere but inside a number. There are no brackets or fractions, and decimals mean exactly what they say.
+**The curve** is a sum of terms, such as `x^3 - 2x + 2` or `0.5*x² − 1`, in any order. A term is a number, a power of x, or a number and then a power of x, with or without `*`. A power is a whole number, written as `x^2` or `x²`. One sign goes between two terms, so `x + -2` is refused. A minus may be `-`, `−` or `–`, and x may be a capital. Spaces may go anywhere but inside a number. There are no brackets or fractions, and decimals mean exactly what they say.
 
 Like terms are added, and then these limits are checked in order:
 
@@ -52,7 +52,7 @@ The step limit starts at 60. Walls stand on tenths from −3 to 3. Undo restores
 
 ### Proved
 
-These hold for every curve, start, tolerance and step limit, unless the code panics. They're about the numbers that the page works out, and not how it draws them. They take some things on trust, which are only tested: the curve's heights, slopes and roots, the exact checks of a printed number, where a start or a wall stands, and which color an outcome gets.
+These hold for every curve, pegged or typed, and every start, tolerance and step limit, unless the code panics. They're about the numbers that the page works out, and not how it draws them. They take some things on trust, which are only tested: the reading of typed text, the multiplying out of pegs, the curve's heights, slopes and roots, the exact checks of a printed number, where a start or a wall stands, and which color an outcome gets.
 
 | Rule | Where |
 |-|-|
@@ -71,6 +71,8 @@ These hold for every curve, start, tolerance and step limit, unless the code pan
 | A guarded run stops as soon as it passes for its nearest root, if that's between the walls. It reports no root outside them. | safeguard.stet |
 | Walls are refused just when one stands on a root, to within the tolerance, or the curve is on the same side at both. | safeguard.stet |
 | Walls are suggested whenever any would be accepted, and those that are suggested are never refused. | walls.stet |
+| Once the text is read as a polynomial, a curve that's accepted has exactly those coefficients. If they're those of the curve in use, it's always accepted, and is that same curve, pegs and all. | entry.stet, typed.stet |
+| The roots are listed to the fewest places, three or more, at which no two neighbors look alike. | notation.stet |
 
 ### Checked on every call
 
@@ -78,18 +80,22 @@ Before the page writes a success sentence, it finds a rounding of x that passes 
 
 ### Only tested
 
-- Heights and slopes are right. They're worked out to about 32 digits, so that rounding doesn't hide a double root, and tests compare them with exact fractions to the last digit or two.
-- The roots are all found, none is invented, each has the right multiplicity, and each is within 4.5×10⁻¹⁶ of the true root. Tests check that by Sturm's exact count, on drawn curves and on the hardest ones. slow/every_curve.stet checks all 83,613,432 curves that a reader can make, each with its pegs in one order.
+- Typed text is read as just the polynomial or the guess that it says, or is refused with nothing changed. Tests build text from drawn terms, and add those up separately.
+- What a field shows is accepted, and means the same. Tests read back drawn polynomials and guesses, and slow/every_curve.stet does so for every pegged curve, and checks that it's well inside the limits.
+- The limits on a typed curve's roots. They're decided in whole numbers, so a root at exactly 10 or a slope of exactly 1,000 is accepted, even at an irrational root. The gap between two roots is measured to 10⁻⁴⁰. Tests try both sides of each limit.
+- Heights and slopes are right. They're worked out to about 32 digits, and on a typed curve from the nearest root or flat spot, so that rounding doesn't hide a multiple root. Tests compare them with exact fractions to the last digit or two.
+- The roots are all found, none is invented, each has the right multiplicity, and each is within 4.5×10⁻¹⁶ of the true root. On a typed curve each is the nearest float, which beyond ±8 may be 8.9×10⁻¹⁶ off. Tests check that by Sturm's exact count, on drawn curves and on the hardest ones. slow/every_curve.stet checks all 83,613,432 pegged curves, each with its pegs in one order.
 - The check of a printed x is right, and each sentence gives its own run's x. Tests copy the number out of the sentence, and check it again in whole numbers, with Sturm's count for its distance from the root.
 - Every success has a rounding that passes, so that panic never happens. The code looks for one before it accepts a point within 10⁻¹⁵ of the edge. Any other point has one because heights and roots are as exact as the lines above say, and tests try the last such point on each side of each root.
-- The safeguarded method does arrive at a root, given 100 steps, and between walls that aren't refused no point passes for a root outside them. Tests draw the curve, walls, guess and tolerance. slow/arrivals.stet tries ten million more runs, of which the longest takes 74 steps.
+- The safeguarded method does arrive at a root, given 100 steps, and between walls that aren't refused no point passes for a root outside them. Tests draw the curve, walls, guess and tolerance. slow/arrivals.stet tries 16 million more runs, on pegged and typed curves, of which the longest takes 74 steps.
 - A guess that's moved along a strip stays on that strip. Page tests check after every event that it's on all four.
 - A guess that's exactly on the edge of the tolerance passes. Its float may be up to 10⁻¹⁵ outside, so it's checked in whole numbers. Tests try the guesses on and beside each edge.
 - The x in a stall's sentence is flat as it's printed, a cycle's points are counted rightly, and the advice about walls and the step limit can be followed.
+- A typed curve's plot has the axis and every turning point from −3 to 3 in view.
 - The tolerance's ten values, the billion units of a flat tangent, and the count of correct digits.
 - All that the page draws and says, including the words for a flat tangent and for each guarded step, and all its dragging, scrolling and keys. Page tests read the figures back, and compare them with answers worked out by hand or in exact fractions.
 
-`stet test` doesn't run the two programs in slow/, and each says at its top how to. Run every_curve after a change to wide, curve or roots, and arrivals after one to safeguard.
+`stet test` doesn't run the two programs in slow/, and each says at its top how to. Run every_curve after a change to wide, curve, roots or entry, and arrivals after one to safeguard or typed.
 
 ## The code
 
@@ -97,12 +103,12 @@ It's all in site/src, with each view's styles and tests beside it.
 
 | | Files |
 |-|-|
-| The mathematics | wide, curve, roots, printed, problem, newton, safeguard, basins |
-| Other plain functions | start, shapes, lenses, walls, setup, frame, film, notation, verdict, narration |
+| The mathematics | wide, polynomial, exact, typed, curve, roots, printed, problem, newton, safeguard, basins |
+| Other plain functions | start, shapes, lenses, walls, setup, entry, frame, film, notation, verdict, narration |
 | Exact answers, for tests alone | sturm |
 | State | quiz (chapter 1), lab (chapters 2 to 4), fence (chapter 4) |
 | The essay | app, hero, predict, reshape, atlas, bracket, ending |
-| Its parts | plot, trail, slider, guess, pegs, funnel, ribbon, caption, digits, progress, controls |
+| Its parts | plot, trail, slider, guess, pegs, funnel, ribbon, caption, digits, progress, controls, inputs |
 
 It uses Stet's look, data_table, undo and toasts. Two parts that might have fitted were left:
 
