@@ -7,7 +7,7 @@ An essay on Newton's method that you can push around. Drag a starting guess alon
 3. **Try every start at once.** A colored strip maps 601 starts, and three more magnify its borders up to 1000 times.
 4. **Build two walls.** A bracket tames the same starts, and each of its choices is explained.
 
-Chapters 2 to 4 share one curve, guess, tolerance and step limit, and a button at the end copies a link to them. Everything that can be dragged also takes the arrow keys, and on a plot or a strip, Shift makes larger moves.
+Chapters 2 to 4 share one curve, guess, tolerance, step limit and step multiplier, and a button at the end copies a link to them. Everything that can be dragged also takes the arrow keys, and on a plot or a strip, Shift makes larger moves.
 
     stet run --watch    # serves it at http://127.0.0.1:8080
     stet test           # most of the page tests need Chromium
@@ -34,9 +34,19 @@ Like terms are added, and then these limits are checked in order:
 
 - **Anything else is refused.** A sentence under the field says what couldn't be read, or gives the first limit that's broken. The text stays, and nothing else changes.
 - **The fields follow the page.** When the curve or the guess changes, its three fields show it, in place of any text that was refused or not yet applied. A curve is shown multiplied out, and entering the one that's in use changes nothing, so its pegs stay.
-- **A typed curve** keeps the guess, tolerance and step limit, and its walls are suggested afresh. It has no pegs or rail until a ready-made curve or Undo brings them back. A link carries it, and a link to a curve that would be refused counts as damaged.
+- **A typed curve** keeps the guess, tolerance, step limit and multiplier, and its walls are suggested afresh. It has no pegs or rail until a ready-made curve or Undo brings them back. A link carries it, and a link to a curve that would be refused counts as damaged.
 - **The list of roots** uses the fewest places, three or more, that tell them all apart.
 - **The plots** in these chapters run from −3 to 3, and have a labelled vertical scale. A typed curve's scale keeps the axis and every turning point in that range in view. A root that's beyond the plot is marked at that edge.
+
+## Stretching the step
+
+The step multiplier m is a whole number from 1 to 5, and starts at 1. In chapters 2 to 4, every step that follows a tangent lands at x − m·f(x)/f′(x). With m at 1 that's Newton's own step, which the opening figure and chapter 1 always take.
+
+- **Between walls** it's the stretched step that has to land inside the bracket, and go at most half as far as the step before. A step to the middle isn't stretched.
+- **The plots** draw the true tangent to its crossing, and then mark the stretch along the axis. A stretch that the walls turned down is dashed, like its tangent.
+- **The digit chart** speaks of the root that's nearest to where the run stops. If that has multiplicity k, digits about double when m is k. When m is 2k or more, each step overshoots by about the whole error or more. Otherwise the chart gives the share of the error that a step leaves, |k − m|/k in lowest terms, and the steps that a digit costs. If the run stops with no correct digit, the chart says so, and adds only the overshoot, where that applies.
+- **Changing the curve, or Undo,** keeps m.
+- **A link** carries m at the front of its setup, as in `?setup=m2_175000_12_60_0_-15_8_8`. One without it means 1, and one with m outside 1 to 5 is damaged.
 
 ## The rules that it keeps
 
@@ -45,7 +55,8 @@ The brief leaves these words open, so the page defines them:
 - **Success** means that x is within the tolerance of a root *and* f(x) is within it of zero. The tolerance is from 10⁻³ to 10⁻¹². Very rarely a point is so near the edge that it passes in the computer's numbers, though no rounding of it passes exactly. That isn't a success, and the run goes on.
 - **An x that's said to pass** does so just as it's printed. It's the run's last point, rounded to the fewest decimal places at which it passes, and never fewer than the tolerance has (three for 10⁻³). A number that's exactly on the edge passes, as 0.501 does for the triple root 0.5.
 - **Bounces forever** means that x has repeated exactly. A run that only looks like a cycle is undecided. When a cycle's points are counted, those within 10⁻⁹ of each other are one.
-- **A flat tangent** is one that wouldn't meet the axis within a billion units. Its x is printed to the fewest places at which it's still flat and at the same height, and at least two.
+- **A flat tangent** is one that wouldn't meet the axis within a billion units, whatever m is. Its x is printed to the fewest places at which it's still flat and at the same height, and at least two.
+- **Runs away** means that the billion-unit rule stopped a plain run more than a million from zero. It has its own color and count, and isn't called a flat tangent. A run that's still on its way out at the step limit is undecided.
 - **n correct digits** means within 10⁻ⁿ of the nearest root. So 0.2999 has four for the root 0.3.
 
 The step limit starts at 60. Walls stand on tenths from −3 to 3. Undo restores only the curve. Only the link outlasts a reload, and it leaves out the walls.
