@@ -1,6 +1,6 @@
 // Newton's method: follow the tangent to the axis, and start again from there.
 import ./curve { Tangent }
-import ./problem { Problem }
+import ./problem { Multiplier, Problem }
 
 // A tangent that wouldn't meet the axis within this distance counts as flat. A start such as 0.3
 // isn't exact as a float, so the slope at a flat spot there is tiny and not quite zero.
@@ -20,14 +20,28 @@ fn divide(dividend: F64, divisor: F64) -> F64 {
   dividend / divisor
 }
 
-// Where a tangent meets the axis, or none if it's flat. Nothing else divides by a slope.
-pub fn landing(tangent: Tangent) -> F64? {
+// Where a step along a tangent lands, or none if it's flat. Nothing else divides by a slope.
+pub fn landing(tangent: Tangent, multiplier: Multiplier) -> F64? {
   claim if tangent.slope == 0.0 { result is none }
   claim (result is not none) == (tangent.height.abs() < tangent.slope.abs() * horizon)
-  claim if result is some(x) { identical(x, tangent.x - tangent.height / tangent.slope) }
+  claim if result is some(x) {
+    identical(x, tangent.x - F64(multiplier) * (tangent.height / tangent.slope))
+  }
 
   if not (tangent.height.abs() < tangent.slope.abs() * horizon) { return none }
-  tangent.x - divide(tangent.height, tangent.slope)
+  tangent.x - F64(multiplier) * divide(tangent.height, tangent.slope)
+}
+
+// Where a tangent meets the axis, or none if it's flat.
+pub fn crossing(tangent: Tangent) -> F64? {
+  // A multiplier of 1 gives Newton's own step, to the last bit.
+  claim identical(result, landing(tangent, 1))
+  claim if result is some(x) { identical(x, tangent.x - tangent.height / tangent.slope) }
+
+  // No multiplier makes a tangent flat, or stops it from being so.
+  claim every multiplier: Multiplier { (landing(tangent, multiplier) is none) == (result is none) }
+
+  landing(tangent, 1)
 }
 
 // How many steps ago the last point was visited before. Only an exact repeat counts, since that
@@ -49,7 +63,7 @@ pub spec fn is_justified(problem: Problem, run: Run) -> Bool {
   match run.outcome {
     :root(index) => problem.passes(run.end(), index)
     :cycle(period) => 0 < period <= run.steps() and run.points[run.steps() - period] == run.end()
-    :flat => landing(problem.curve.tangent(run.end())) is none
+    :flat => crossing(problem.curve.tangent(run.end())) is none
     :undecided => run.steps() == problem.stopping.step_limit
   }
 }
@@ -59,7 +73,10 @@ pub fn follow(problem: Problem, start: F64) -> Run {
   claim is_justified(problem, result)
   claim identical(result.points[0], start) and result.steps() <= problem.stopping.step_limit
   claim every i in 0..result.steps() {
-    identical(landing(problem.curve.tangent(result.points[i])), some(result.points[i + 1]))
+    identical(
+      landing(problem.curve.tangent(result.points[i]), problem.multiplier),
+      some(result.points[i + 1]),
+    )
   }
 
   // A success is never missed, or stepped past.
@@ -72,14 +89,17 @@ pub fn follow(problem: Problem, start: F64) -> Run {
     not result.points[..result.steps()].has(result.end())
   }
 
-  claim if result.outcome is :undecided { landing(problem.curve.tangent(result.end())) is not none }
+  claim if result.outcome is :undecided {
+    crossing(problem.curve.tangent(result.end())) is not none
+  }
 
   var points: List<F64> = [start]
   loop {
     x = points[points.size - 1]
     if problem.root_reached(x) is some(index) { return Run { points, outcome: :root(index) } }
     if period_of(points) is some(period) { return Run { points, outcome: :cycle(period) } }
-    next = landing(problem.curve.tangent(x)) else return Run { points, outcome: :flat }
+    next = landing(problem.curve.tangent(x), problem.multiplier)
+      else return Run { points, outcome: :flat }
     if points.size > problem.stopping.step_limit { return Run { points, outcome: :undecided } }
     points.push(next)
   }

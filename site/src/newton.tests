@@ -63,10 +63,11 @@ test "a valley that skims the axis isn't taken for a root" {
 test "every run stays finite, and a success really is at a zero" (
   shape: Pegged,
   stopping: Stopping,
+  multiplier: Multiplier,
   thousandths: i16,
 ) {
   curve = Curve.pegged(shape)
-  run = follow(Problem(curve, stopping), F64(thousandths % 3001) / 1000.0)
+  run = follow(Problem(curve, stopping, multiplier), F64(thousandths % 3001) / 1000.0)
   expect run.points.all(x => x.is_finite() and curve.height(x).is_finite())
   if run.outcome is :root(_) {
     expect curve.height(run.end()).abs() <= 10.0.powi(-stopping.digits)
@@ -81,17 +82,18 @@ test "a small error in x isn't enough where the curve is steep" {
 
 // The claims take this limit from the code.
 test "a tangent is flat if it wouldn't meet the axis within a billion units" {
-  expect landing(Tangent { x: 0.0, height: 999_999_999.0, slope: -1.0 }) == 999_999_999.0
-  expect landing(Tangent { x: 0.0, height: 1_000_000_001.0, slope: -1.0 }) is none
+  expect crossing(Tangent { x: 0.0, height: 999_999_999.0, slope: -1.0 }) == 999_999_999.0
+  expect crossing(Tangent { x: 0.0, height: 1_000_000_001.0, slope: -1.0 }) is none
 }
 
 test "on a typed curve, every run stays finite, and a success really is at a zero" (
   sketch: Sketch,
   stopping: Stopping,
+  multiplier: Multiplier,
   thousandths: i16,
 ) {
   curve = sketch.curve() else return
-  run = follow(Problem(curve, stopping), F64(thousandths % 3001) / 1000.0)
+  run = follow(Problem(curve, stopping, multiplier), F64(thousandths % 3001) / 1000.0)
   expect run.points.all(x => x.is_finite() and curve.height(x).is_finite())
   if run.outcome is :root(_) {
     expect curve.height(run.end()).abs() <= 10.0.powi(-stopping.digits)
@@ -103,4 +105,32 @@ test "three guesses that are all but the same reach three roots" {
   runs = [2.35287, 2.35284, 2.35283].map(start => follow(problem, start))
   expect runs.map(run => (run.outcome, run.steps()))
     == [(:root(2), 15), (:root(0), 14), (:root(1), 10)]
+}
+
+test "a multiplier of 2 ends the crawl at a double root" {
+  curve = pegged([-15, 8, 8])
+  expect follow(Problem(curve), 1.75).steps() == 41
+  run = follow(Problem(curve, multiplier: 2), 1.75)
+  expect run.outcome == :root(1) and run.steps() == 4 and run.points[1].is_near(0.92114, 5e-6)
+}
+
+test "at a triple root, a step falls short, hits or overshoots as the multiplier grows" {
+  runs = List.filled_by(5, i => follow(Problem(pegged([5, 5, 5]), multiplier: i + 1), 2.0))
+  expect runs.map(run => (run.points[1], run.steps(), run.outcome)) == [
+    (1.5, 60, :undecided),
+    (1.0, 26, :root(0)),
+    (0.5, 1, :root(0)),
+    (0.0, 26, :root(0)),
+    (-0.5, 60, :undecided),
+  ]
+}
+
+test "a doubled step bounces across a simple root" {
+  expect follow(Problem(square_minus_two, multiplier: 2), 1.0)
+    == Run { points: [1.0, 2.0, 1.0], outcome: :cycle(2) }
+}
+
+test "the billion units are measured to the crossing, and not to the end of the stretch" {
+  expect landing(Tangent { x: 0.0, height: 999_999_999.0, slope: -1.0 }, 5) == 4_999_999_995.0
+  expect landing(Tangent { x: 0.0, height: 1_000_000_001.0, slope: -1.0 }, 5) is none
 }

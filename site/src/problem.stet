@@ -1,4 +1,4 @@
-// A curve, its roots, and the test that a result has to pass to be called a success.
+// A curve, its roots, how far a step goes, and the test that a success has to pass.
 import ./curve { Curve }
 import ./printed
 import ./roots { Root, find_roots }
@@ -10,6 +10,9 @@ const negative_powers: List<F64> = List.filled_by(most_digits + 1, n => F64.from
 
 pub type ToleranceDigits = Int where 3 <= it <= 12
 pub type StepLimit = Int where 1 <= it <= 100
+
+// A step that follows a tangent goes this many times as far as the tangent's crossing.
+pub type Multiplier = Int where 1 <= it <= 5
 
 // When to stop. The tolerance is 10 to the power of minus `digits`.
 pub data Stopping { digits: ToleranceDigits = 12, step_limit: StepLimit = 60 }
@@ -25,13 +28,18 @@ pub type Problem {
   pub readonly curve: Curve,
   pub readonly roots: List<Root>,
   pub readonly stopping: Stopping,
+  pub readonly multiplier: Multiplier,
 }
 
-pub fn Problem.new(take curve: Curve, stopping: Stopping = Stopping {}) -> Problem {
+pub fn Problem.new(
+  take curve: Curve,
+  stopping: Stopping = Stopping {},
+  multiplier: Multiplier = 1,
+) -> Problem {
   claim identical(result.curve, curve) and result.stopping == stopping
-  claim identical(result.roots, find_roots(curve))
+  claim identical(result.roots, find_roots(curve)) and result.multiplier == multiplier
 
-  Problem { roots: find_roots(curve), curve, stopping }
+  Problem { roots: find_roots(curve), curve, stopping, multiplier }
 }
 
 // The position in `roots` of the one that's nearest to x.

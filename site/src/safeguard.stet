@@ -57,8 +57,8 @@ pub data GuardedRun { run: Run, steps: List<Step> } where steps.size == run.poin
 
 // What each move tells the reader about the tangent at x. The five cases don't overlap, so a good
 // tangent is never turned down.
-spec fn has_true_reason(step: Step, curve: Curve, x: F64, last_length: F64) -> Bool {
-  next = landing(curve.tangent(x)) else return step.move == :too_flat
+spec fn has_true_reason(step: Step, problem: Problem, x: F64, last_length: F64) -> Bool {
+  next = landing(problem.curve.tangent(x), problem.multiplier) else return step.move == :too_flat
   is_inside = step.bracket.low < next < step.bracket.high
   is_slow = (next - x).abs() > last_length / 2.0
   match step.move {
@@ -70,10 +70,10 @@ spec fn has_true_reason(step: Step, curve: Curve, x: F64, last_length: F64) -> B
   }
 }
 
-// A step from x goes to the tangent's own landing, or else to the middle of its bracket.
-spec fn lands_as_told(step: Step, curve: Curve, x: F64, next: F64) -> Bool {
+// A step from x goes to the tangent's landing, stretch and all, or else to its bracket's middle.
+spec fn lands_as_told(step: Step, problem: Problem, x: F64, next: F64) -> Bool {
   if step.move == :tangent {
-    identical(landing(curve.tangent(x)), some(next))
+    identical(landing(problem.curve.tangent(x), problem.multiplier), some(next))
   } else {
     (low, high) = (step.bracket.low, step.bracket.high)
     next == ((low + high) / 2.0).clamp(low, high)
@@ -108,15 +108,15 @@ fn narrowed(bracket: Bracket, curve: Curve, x: F64) -> Bracket {
 
 // Chooses the step from x. A tangent's step may be at most half as long as the step before, or the
 // method could creep or bounce inside the bracket.
-fn choose_step(curve: Curve, bracket: Bracket, x: F64, last_length: F64) -> (F64, Move) {
+fn choose_step(problem: Problem, bracket: Bracket, x: F64, last_length: F64) -> (F64, Move) {
   claim bracket.holds(result.0)
   claim if bracket.width() > 1e-14 { bracket.low < result.0 < bracket.high }
   claim if result.1 != :tangent { bracket.is_halved_at(result.0) }
-  claim has_true_reason(Step { bracket, move: result.1 }, curve, x, last_length)
-  claim lands_as_told(Step { bracket, move: result.1 }, curve, x, result.0)
+  claim has_true_reason(Step { bracket, move: result.1 }, problem, x, last_length)
+  claim lands_as_told(Step { bracket, move: result.1 }, problem, x, result.0)
 
   middle = bracket.middle()
-  next = landing(curve.tangent(x)) else return (middle, :too_flat)
+  next = landing(problem.curve.tangent(x), problem.multiplier) else return (middle, :too_flat)
   if not bracket.holds(next) { return (middle, :too_far) }
   if next == bracket.low or next == bracket.high { return (middle, :on_wall) }
   if (next - x).abs() > last_length / 2.0 { return (middle, :too_slow) }
@@ -160,11 +160,11 @@ pub fn follow_guarded(problem: Problem, walls: Bracket, start: F64) -> GuardedRu
   }
 
   claim every i, step in result.steps {
-    lands_as_told(step, problem.curve, result.run.points[i], result.run.points[i + 1])
+    lands_as_told(step, problem, result.run.points[i], result.run.points[i + 1])
   }
 
   claim every i, step in result.steps {
-    has_true_reason(step, problem.curve, result.run.points[i], length_before(result.run.points, i))
+    has_true_reason(step, problem, result.run.points[i], length_before(result.run.points, i))
   }
 
   // It never stands still while there's room to move, and going to the middle does halve the
@@ -223,7 +223,7 @@ pub fn follow_guarded(problem: Problem, walls: Bracket, start: F64) -> GuardedRu
     }
 
     bracket = narrowed(bracket, problem.curve, x)
-    (next, move) = choose_step(problem.curve, bracket, x, last_length)
+    (next, move) = choose_step(problem, bracket, x, last_length)
     steps.push(Step { bracket, move })
     points.push(next)
     last_length = (next - x).abs()

@@ -1,6 +1,6 @@
 import ./curve { Peg, Pegged, pegged }
 import ./problem { Stopping, ToleranceDigits }
-import ./samples { Sketch, hard_curves }
+import ./samples { Sketch, hard_curves, typed_curve }
 import ./start
 import ./walls { Walls }
 
@@ -161,4 +161,28 @@ test "so it does on the hardest typed curves" (
   offset: u16,
 ) {
   for curve in hard_curves() { check_arrivals(curve, digits, standing, offset) }
+}
+
+test "a step along a tangent is stretched, and a step to the middle isn't" {
+  problem = Problem(typed_curve("6x^5 - 15x^4 + 10x^3"), multiplier: 3)
+  guarded = follow_guarded(problem, Bracket { low: -3.0, high: 3.0 }, 1.0)
+  expect guarded.steps[..2].map(step => step.move) == [:too_flat, :tangent]
+  expect guarded.run.points[1] == -1.0 and guarded.run.points[2].is_near(-0.225, 1e-15)
+  expect guarded.run.outcome == :root(0) and guarded.run.steps() == 6
+}
+
+test "it's the stretched step that has to land inside the bracket" {
+  // The tangent at 1 crosses at 1.5, and twice that step ends at 2.
+  problem = Problem(square_minus_two, multiplier: 2)
+  moves = [1.9, 2.0, 2.1].map(
+    high => follow_guarded(problem, Bracket { low: 0.0, high }, 1.0).steps[0].move
+  )
+  expect moves == [:too_far, :on_wall, :tangent]
+}
+
+test "it's the stretched step that may be too slow" {
+  // On x⁵ the doubled steps from 2.5 would be 1 and then 0.6, though that crossing is 0.3 away.
+  problem = Problem(pegged([0, 0, 0, 0, 0]), multiplier: 2)
+  guarded = follow_guarded(problem, Bracket { low: -1.0, high: 3.0 }, 2.5)
+  expect guarded.run.points[..3] == [2.5, 1.5, 0.25] and guarded.steps[1].move == :too_slow
 }

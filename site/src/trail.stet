@@ -70,7 +70,7 @@ view StepLines(curve: Curve, frame: Frame, from: F64, to: F64, share: F64) {
 view Halving(curve: Curve, frame: Frame, from: F64, to: F64) {
   live tangent = curve.tangent(from)
   live touch = frame.spot(from, @tangent.height)
-  live aim = if newton.landing(@tangent) is some(x) {
+  live aim = if newton.crossing(@tangent) is some(x) {
     frame.spot(x, 0.0)
   } else {
     frame.spot(frame.right, @tangent.height)

@@ -115,7 +115,7 @@ fn flat_text(curve: Curve, x: F64) -> Text {
   for places in 2..most_places {
     rounded = x.to_fixed(places).to_float() else panic("it's printed in digits")
     tangent = curve.tangent(rounded)
-    if newton.landing(tangent) is none and tangent.height.is_near(height, height.abs() * 1e-6) {
+    if newton.crossing(tangent) is none and tangent.height.is_near(height, height.abs() * 1e-6) {
       return fixed(x, places)
     }
   }
