@@ -18,6 +18,7 @@ test "the key counts every start once" {
     "root C 196",
     "bounces forever 102",
     "flat tangent 1",
+    "runs away 0",
     "undecided 0",
   ]
 }
@@ -28,6 +29,7 @@ test "with one step allowed, nearly every start is undecided" {
   tab.type(field(chapter, "Step limit"), "1")
   expect census(tab) == [
     "root A 1", "root B 1", "root C 2", "root D 1", "bounces forever 0", "flat tangent 0",
+    "runs away 0",
     "undecided 596",
   ]
 }

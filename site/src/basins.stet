@@ -50,12 +50,13 @@ pub fn survey(problem: Problem, strip: Strip, method: Method = :plain) -> List<S
 }
 
 // What a start is colored and counted by. That's its outcome, except that all cycles are alike.
-pub type Fate = root(index: Size) | cycle | flat | undecided
+pub type Fate = root(index: Size) | cycle | flat | runaway | undecided
 
 pub table fate_of(outcome: Outcome) -> Fate {
   :root(index) => :root(index)
   :cycle(_)    => :cycle
   :flat        => :flat
+  :runaway     => :runaway
   :undecided   => :undecided
 }
 
@@ -69,7 +70,8 @@ pub fn fates(problem: Problem) -> List<Fate> {
     every earlier in 0..later { result[earlier] != result[later] }
   }
 
-  List.filled_by(problem.roots.size, index => Fate.root(index)) + [Fate.cycle, :flat, :undecided]
+  List.filled_by(problem.roots.size, index => Fate.root(index))
+    + [Fate.cycle, :flat, :runaway, :undecided]
 }
 
 // How many starts have each fate. A fate that none has is left out.

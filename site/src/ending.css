@@ -2,7 +2,7 @@ footer { padding-bottom: 4rem }
 
 dl {
   display: grid;
-  grid-template-columns: repeat(auto-fit, minmax(14rem, 1fr));
+  grid-template-columns: repeat(auto-fit, minmax(12.5rem, 1fr));
   gap: 1.5rem 2rem;
   margin: 3.5rem 0 0;
 }

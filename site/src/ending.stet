@@ -37,7 +37,7 @@ pub view Ending() {
       </p>
     </hgroup>
     <button on.click={copy_link()}>"Copy a link to my curve and guess"</button>
-    <dl aria-label="What the four outcomes mean">
+    <dl aria-label="What the five outcomes mean">
       <div class="tone-a">
         <dt>"Reaches a root"</dt>
         <dd>
@@ -56,6 +56,13 @@ pub view Ending() {
         <dd>
           "The slope is zero, or so near it that the tangent wouldn’t meet the axis within a billion units. "
           "That’s checked before any division."
+        </dd>
+      </div>
+      <div class="tone-runaway">
+        <dt>"Runs away"</dt>
+        <dd>
+          "The same rule stops a run more than a million from zero. There’s no flat spot there: stretched "
+          "steps have thrown x ever further out."
         </dd>
       </div>
       <div class="tone-undecided">

@@ -6,7 +6,11 @@ import ./problem { Multiplier, Problem }
 // isn't exact as a float, so the slope at a flat spot there is tiny and not quite zero.
 pub const horizon = 1e9
 
-pub type Outcome = root(index: Size) | cycle(period: Int) | flat | undecided
+// No curve has a flat spot this far from zero. If the horizon stops a run out here, it has run
+// away.
+const far_out = 1e6
+
+pub type Outcome = root(index: Size) | cycle(period: Int) | flat | runaway | undecided
 
 // `points` has the start, and then where each step landed.
 pub data Run { points: List<F64>, outcome: Outcome } where points.size > 0
@@ -63,7 +67,8 @@ pub spec fn is_justified(problem: Problem, run: Run) -> Bool {
   match run.outcome {
     :root(index) => problem.passes(run.end(), index)
     :cycle(period) => 0 < period <= run.steps() and run.points[run.steps() - period] == run.end()
-    :flat => crossing(problem.curve.tangent(run.end())) is none
+    :flat => crossing(problem.curve.tangent(run.end())) is none and not (run.end().abs() > 1e6)
+    :runaway => crossing(problem.curve.tangent(run.end())) is none and run.end().abs() > 1e6
     :undecided => run.steps() == problem.stopping.step_limit
   }
 }
@@ -85,7 +90,7 @@ pub fn follow(problem: Problem, start: F64) -> Run {
 
   // Nor is a repeat or a flat tangent, so a run is undecided only if nothing else happened.
   claim every i in 0..result.steps() { not result.points[..i].has(result.points[i]) }
-  claim if result.outcome is :flat | :undecided {
+  claim if result.outcome is :flat | :runaway | :undecided {
     not result.points[..result.steps()].has(result.end())
   }
 
@@ -99,7 +104,7 @@ pub fn follow(problem: Problem, start: F64) -> Run {
     if problem.root_reached(x) is some(index) { return Run { points, outcome: :root(index) } }
     if period_of(points) is some(period) { return Run { points, outcome: :cycle(period) } }
     next = landing(problem.curve.tangent(x), problem.multiplier)
-      else return Run { points, outcome: :flat }
+      else return Run { points, outcome: if x.abs() > far_out { :runaway } else { :flat } }
     if points.size > problem.stopping.step_limit { return Run { points, outcome: :undecided } }
     points.push(next)
   }

@@ -1,6 +1,6 @@
 import ./curve { Curve, Pegged, pegged }
 import ./problem { Stopping }
-import ./samples { Sketch, typed_curve }
+import ./samples { Sketch, hard_curves, typed_curve }
 
 const square_minus_two = pegged([0, 0], lift: -20)
 
@@ -133,4 +133,40 @@ test "a doubled step bounces across a simple root" {
 test "the billion units are measured to the crossing, and not to the end of the stretch" {
   expect landing(Tangent { x: 0.0, height: 999_999_999.0, slope: -1.0 }, 5) == 4_999_999_995.0
   expect landing(Tangent { x: 0.0, height: 1_000_000_001.0, slope: -1.0 }, 5) is none
+}
+
+test "a tripled step doubles a line's error until the run has run away" {
+  run = follow(Problem(typed_curve("2x - 1"), multiplier: 3), 2.0)
+  expect run.points[..4] == [2.0, -2.5, 6.5, -11.5]
+  expect run.outcome == :runaway and run.steps() == 30 and run.end() == 1_610_612_736.5
+
+  mirrored = follow(Problem(typed_curve("2x - 1"), multiplier: 3), -1.0)
+  expect mirrored.outcome == :runaway and mirrored.end() == -1_610_612_735.5
+}
+
+test "a run that's still on its way out at the step limit is undecided" {
+  outcomes = [29, 30].map(step_limit => {
+    follow(Problem(typed_curve("2x - 1"), Stopping { step_limit }, 3), 2.0).outcome
+  })
+
+  expect outcomes == [:undecided, :runaway]
+}
+
+// Newton's own step goes at most a billion units, and from out there the next one heads back.
+fn check_way_back(curve: Curve) {
+  // A line's first step lands on its root, so it's never thrown out.
+  if curve.multiplied_out().degree() == 1 { return }
+  for x in [-1.001e9, -1.001e6, 1.001e6, 1.001e9] {
+    run = follow(Problem(curve), x)
+    expect run.outcome != :runaway and run.points[1].abs() < x.abs()
+  }
+}
+
+test "with a multiplier of 1, nothing runs away" (shape: Pegged, sketch: Sketch) {
+  check_way_back(:pegged(shape))
+  check_way_back(sketch.curve() else return)
+}
+
+test "nor does it on the hardest typed curves" {
+  for curve in hard_curves() { check_way_back(curve) }
 }

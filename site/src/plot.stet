@@ -14,6 +14,7 @@ pub table tone(fate: Fate) -> Literal {
   :root(_)   => "tone-e"
   :cycle     => "tone-cycle"
   :flat      => "tone-flat"
+  :runaway   => "tone-runaway"
   :undecided => "tone-undecided"
 }
 

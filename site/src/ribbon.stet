@@ -55,6 +55,7 @@ fn name_of(problem: Problem, fate: Fate) -> Text {
     :root(index) => verdict.root_name(problem, index)
     :cycle => "bounces forever"
     :flat => "flat tangent"
+    :runaway => "runs away"
     :undecided => "undecided"
   }
 }

@@ -35,6 +35,11 @@ pub fn verdict_of(problem: Problem, run: Run) -> Verdict {
     :root(index) => arrival(problem, run, index)
     :cycle(period) => bounce(run, period)
     :flat => stall(problem, run)
+    :runaway => Verdict {
+      headline: "Runs away",
+      detail: "After {run.steps().with_noun("step", "steps")}, x is out at about {rough(run.end())}. "
+        + "From there the tangent wouldn’t meet the axis within a billion units, so the method stops.",
+    }
     :undecided => Verdict {
       headline: "Undecided after {run.steps().with_noun("step", "steps")}",
       detail: "The step limit ran out before x passed the tolerance of {tolerance_text(problem)}."

@@ -261,3 +261,16 @@ test "typed curves give the textbook's runs" {
     expect verdict_from(typed_curve(text), guess, Stopping { step_limit }).detail.starts_with(words)
   }
 }
+
+test "a run that runs away gives its steps, and roughly where it is" {
+  problem = Problem(typed_curve("2x - 1"), multiplier: 3)
+  words = verdict_of(problem, newton.follow(problem, 2.0))
+  expect words.headline == "Runs away"
+  expect words.detail.starts_with("After 30 steps, x is out at about 1.61×10⁹.")
+}
+
+test "a flat tangent is the same stall at every multiplier" {
+  problem = Problem(typed_curve("6x^5 - 15x^4 + 10x^3"), multiplier: each(1, 2, 3, 4, 5))
+  expect verdict_of(problem, newton.follow(problem, 1.0)).detail
+    .starts_with("At x₀ = 1.00 the tangent runs level, 1.00 above the axis")
+}
