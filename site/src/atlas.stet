@@ -1,7 +1,7 @@
 // Chapter 3. Strips map where every start ends up, each closer in than the last.
 import ./basins { Strip }
 import ./caption { Caption }
-import ./controls { PlainRun, ShapePicker, StoppingControls }
+import ./controls { PlainRun, ShapePicker, MethodControls }
 import ./inputs { Inputs }
 import ./lab
 import ./lenses { Level }
@@ -53,7 +53,7 @@ pub view Atlas() {
           <Key problem={lab.problem} samples={@top_samples} shows_all={true}/>
           <p class="hint">"The taller the deep color stands, the more steps that start took."</p>
         </div>
-        <StoppingControls/>
+        <MethodControls/>
       </div>
     </div>
   </section>

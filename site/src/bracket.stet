@@ -1,7 +1,7 @@
 // Chapter 4. Two walls keep the method from leaping, bouncing or stalling.
 import ./basins
 import ./caption { Caption }
-import ./controls { ShapePicker, StoppingControls }
+import ./controls { ShapePicker, MethodControls }
 import ./fence
 import ./funnel { Funnel, Gap, WallHandles }
 import ./guess { Guess }
@@ -35,7 +35,7 @@ pub view SafeBracket() {
       <Figure/>
       <div class="side">
         if fence.refusal is some(refusal) { <NoBracket refusal={refusal}/> } else { <Readings/> }
-        <StoppingControls/>
+        <MethodControls/>
       </div>
     </div>
   </section>

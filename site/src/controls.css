@@ -4,6 +4,7 @@
   gap: 0.4rem 1rem;
 }
 
+.tolerance { grid-column: 1 / -1 }
 .stopping .hint { grid-column: 1 / -1; font-size: 0.8rem }
 
 label { gap: 0.1rem; font-weight: 400 }

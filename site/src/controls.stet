@@ -15,9 +15,9 @@ pub view ShapePicker() {
   </div>
 }
 
-pub view StoppingControls() {
+pub view MethodControls() {
   <div class="stopping">
-    <label>
+    <label class="tolerance">
       <span>"Tolerance " <b>{notation.power_of_ten(-lab.stopping.digits)}</b></span>
       <input
         type="range"
@@ -28,6 +28,7 @@ pub view StoppingControls() {
         on.input={lab.set_tolerance(value)}
       />
     </label>
+    <p class="hint">"Success needs x that close to a root, and f(x) that close to zero."</p>
     <label>
       <span>"Step limit " <b>"{lab.stopping.step_limit}"</b></span>
       <input
@@ -39,7 +40,20 @@ pub view StoppingControls() {
         on.input={lab.set_step_limit(value)}
       />
     </label>
-    <p class="hint">"Success needs x that close to a root, and f(x) that close to zero."</p>
+    <label>
+      <span>"Step multiplier " <b>"{lab.multiplier}"</b></span>
+      <input
+        type="range"
+        aria-label="Step multiplier"
+        min="1"
+        max="5"
+        value={lab.multiplier}
+        on.input={lab.set_multiplier(value)}
+      />
+    </label>
+    <p class="hint">
+      "The multiplier stretches each tangent’s step. To end the crawl, try 2 at a double root, or 3 at a triple."
+    </p>
   </div>
 }
 

@@ -42,7 +42,7 @@ pub view Ending() {
         <dt>"Reaches a root"</dt>
         <dd>
           "x is within the tolerance of a root, and f(x) is within it of zero. The roots are found separately, "
-          "without Newton’s method. The first two figures use 10⁻¹² and 60 steps."
+          "without Newton’s method. The first two figures use 10⁻¹², 60 steps and no multiplier."
         </dd>
       </div>
       <div class="tone-cycle">

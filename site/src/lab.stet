@@ -1,9 +1,9 @@
-// The curve, the guess and the stopping rule that the last three chapters share.
+// The curve, the guess, the stopping rule and the multiplier that the last three chapters share.
 import extra/undo
 import ./curve { Curve, Lift, Peg, Pegged, fewest_pegs, most_pegs }
 import ./lenses { Level }
 import ./newton
-import ./problem { Problem, StepLimit, Stopping, ToleranceDigits }
+import ./problem { Multiplier, Problem, StepLimit, Stopping, ToleranceDigits }
 import ./setup { Setup }
 import ./shapes { Shape }
 import ./start { Start }
@@ -11,12 +11,13 @@ import ./start { Start }
 pub var curve = Shape.four_roots.curve
 pub var guess: Start = Shape.four_roots.guess
 pub var stopping = Stopping {}
+pub var multiplier: Multiplier = 1
 pub var ladder = lenses.ladder_around(Shape.four_roots.guess)
 
 // A strip's slider stops at its ends, so the needle is on every strip.
 tested claim @ladder.strips.all(strip => strip.first <= @guess <= strip.last())
 
-pub live problem = Problem(@curve, @stopping)
+pub live problem = Problem(@curve, @stopping, @multiplier)
 pub live run = newton.follow(@problem, start.x_of(@guess))
 pub live frame = shapes.frame_for(@curve)
 
@@ -85,10 +86,17 @@ pub fn remove_peg() {
 
 pub fn set_tolerance(digits: ToleranceDigits) { @stopping.digits = digits }
 pub fn set_step_limit(limit: StepLimit) { @stopping.step_limit = limit }
+pub fn set_multiplier(chosen: Multiplier) { @multiplier = chosen }
 
-pub live current_setup = Setup { curve: @curve, guess: @guess, stopping: @stopping }
+pub live current_setup = Setup {
+  curve: @curve,
+  guess: @guess,
+  stopping: @stopping,
+  multiplier: @multiplier,
+}
 
 pub fn load(shared: Setup) {
   (@curve, @settled, @stopping) = (shared.curve, shared.curve, shared.stopping)
+  @multiplier = shared.multiplier
   place(shared.guess)
 }

@@ -1,6 +1,6 @@
 // Chapter 2. The reader bends the curve, and sees what that does to the method.
 import ./caption { Caption }
-import ./controls { PlainRun, ShapePicker, StoppingControls }
+import ./controls { PlainRun, ShapePicker, MethodControls }
 import ./inputs { Inputs }
 import ./lab
 import ./notation { fixed, root_letter }
@@ -53,7 +53,7 @@ pub view Reshape() {
       <div class="side">
         <Caption problem={lab.problem} run={lab.run}/>
         <DigitChart problem={lab.problem} run={lab.run}/>
-        <StoppingControls/>
+        <MethodControls/>
         <RootList/>
       </div>
     </div>

@@ -1,24 +1,33 @@
-// A curve, a guess and a stopping rule, written short enough to go in a link.
+// A curve, a guess, a stopping rule and a multiplier, written short enough to go in a link.
 import ./curve { Curve, Lift, Peg, Pegged, fewest_pegs, most_pegs, pegged }
 import ./polynomial { Coefficient, Polynomial, most_degree }
-import ./problem { StepLimit, Stopping, ToleranceDigits }
+import ./problem { Multiplier, StepLimit, Stopping, ToleranceDigits }
 import ./start { Start }
 import ./typed { Typed }
 
-pub data Setup { curve: Curve, guess: Start, stopping: Stopping }
+pub data Setup { curve: Curve, guess: Start, stopping: Stopping, multiplier: Multiplier = 1 }
 
 // The guess, the tolerance's digits and the step limit. Then come the lift and the pegs, or else a
-// "t" and a typed curve's coefficients, from the constant up.
+// "t" and a typed curve's coefficients, from the constant up. A multiplier other than 1 goes in
+// front, as in "m2_".
 pub fn Setup.code(self) -> Text {
   parts = match @curve {
     :pegged(shape) => ["{shape.lift}"] + shape.pegs.map(peg => "{peg}")
     :typed(own) => ["t"] + own.polynomial.coefficients.map(each => "{each}")
   }
 
-  "{@guess}_{@stopping.digits}_{@stopping.step_limit}_{parts.join("_")}"
+  front = if @multiplier == 1 { "" } else { "m{@multiplier}_" }
+  "{front}{@guess}_{@stopping.digits}_{@stopping.step_limit}_{parts.join("_")}"
 }
 
 pub fn parse(code: Str) -> Setup? {
+  marked = code.strip_prefix("m") else return parse_unstretched(code)
+  (multiplier, rest) = marked.cut('_')
+  unstretched = try parse_unstretched(try rest)
+  Setup { ..unstretched, multiplier: try Multiplier.of(try multiplier.to_int()) }
+}
+
+fn parse_unstretched(code: Str) -> Setup? {
   parts = code.split('_').list()
   [guess, digits, step_limit, lift, ..] = parts else return none
 
@@ -46,10 +55,15 @@ fn parse_typed(parts: [Str]) -> Curve? {
   :typed(Typed(Polynomial { coefficients }) catch _ { return none })
 }
 
-test "a setup reads back from its code" (shape: Pegged, guess: Start, stopping: Stopping) {
+test "a setup reads back from its code" (
+  shape: Pegged,
+  guess: Start,
+  stopping: Stopping,
+  multiplier: Multiplier,
+) {
   curve = Curve.pegged(shape)
   for each in [curve, :typed(Typed(curve.multiplied_out()))] {
-    setup = Setup { curve: each, guess, stopping }
+    setup = Setup { curve: each, guess, stopping, multiplier }
     expect parse(setup.code()) == setup
   }
 }
@@ -71,4 +85,13 @@ test "so is a code for a curve that couldn't be typed" {
   ] {
     expect parse("0_12_60_t_{coefficients}") is none
   }
+}
+
+test "so is a multiplier outside 1 to 5, and a code without one means 1" {
+  expect ["", "m1_", "m5_"].map(front => parse("{front}0_12_60_0_5_5")?.multiplier) == [1, 1, 5]
+  for front in ["m0_", "m6_", "m-1_", "m2.5_", "m_", "m", "m2_m2_", "m99999999999999999999_"] {
+    expect parse("{front}0_12_60_0_5_5") is none
+  }
+
+  expect parse("m2") is none
 }
