@@ -4,7 +4,7 @@ import extra/data_table
 import ./digits { Digits }
 import ./newton { Run }
 import ./notation { rough }
-import ./problem { Problem, most_digits }
+import ./problem { Multiplier, Problem, most_digits }
 import ./trail
 import ./verdict
 
@@ -40,17 +40,30 @@ pub view DigitChart(problem: Problem, run: Run) {
   </figure>
 }
 
-// At a root of multiplicity m, a step leaves (m − 1)/m of the error.
+// A run that overshoots seldom has a correct digit, and that's when the reader needs to know why.
 fn pace(problem: Problem, run: Run) -> Text {
-  if problem.correct_digits(run.end()) == 0 { return "No digit is correct where this run stops." }
-  index = problem.nearest_root(run.end()) else panic("correct digits are those of a root")
-  m = problem.roots[index].multiplicity
-  if m == 1 {
-    return "Close to a simple root, each step about doubles the correct digits."
+  no_digit = "No digit is correct where this run stops."
+  index = problem.nearest_root(run.end()) else return no_digit
+  (k, m) = (problem.roots[index].multiplicity, problem.multiplier)
+  if problem.correct_digits(run.end()) > 0 { return pace_at_root(k, m) }
+  if m >= 2 * k { "{no_digit} {pace_at_root(k, m)}" } else { no_digit }
+}
+
+// At a root of multiplicity k, a step with the multiplier m leaves |k − m|/k of the error.
+fn pace_at_root(k: Int, m: Multiplier) -> Text {
+  root = "a {verdict.multiplicity_word(k)} root"
+  if m == k {
+    return "Close to {root}, each step about doubles the correct digits."
   }
 
-  steps_a_digit = 1.0 / (F64(m) / F64(m - 1)).log10()
-  "At a {verdict.multiplicity_word(m)} root each step leaves {m - 1}/{m} of the error, so every digit "
+  if m >= 2 * k {
+    return "At {root} each step overshoots by about the whole error or more."
+  }
+
+  left = (k - m).abs()
+  common = left.gcd(k)
+  steps_a_digit = 1.0 / (F64(k) / F64(left)).log10()
+  "At {root} each step leaves {left / common}/{k / common} of the error, so every digit "
     + "costs {steps_a_digit.to_fixed(1)} steps."
 }
 

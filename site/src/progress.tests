@@ -1,5 +1,5 @@
 import test_tabs { css, open_tab }
-import ./helpers { button, field, slider }
+import ./helpers { button, enter, field, slider }
 
 with test_tabs
 
@@ -46,4 +46,62 @@ test "no digit in the table is cut off, even on a phone" {
   expect not tab.overflows_horizontally(css(".numbers td"))
   tab.resize(360, 740)
   expect not tab.overflows_horizontally(css(".numbers td"))
+}
+
+test "the chart's words follow the multiplier" {
+  tab = open_tab("/")
+  for (shape, multiplier, words) in [
+    ("Double root", 2, "Close to a double root, each step about doubles the correct digits."),
+    (
+      "Triple root",
+      2,
+      "At a triple root each step leaves 1/3 of the error, so every digit costs 2.1 steps.",
+    ),
+    ("Triple root", 3, "Close to a triple root, each step about doubles the correct digits."),
+    (
+      "Triple root",
+      4,
+      "At a triple root each step leaves 1/3 of the error, so every digit costs 2.1 steps.",
+    ),
+    (
+      "Triple root",
+      5,
+      "At a triple root each step leaves 2/3 of the error, so every digit costs 5.7 steps.",
+    ),
+  ] {
+    tab.click(button("#reshape", shape))
+    tab.type(field("#reshape", "Step multiplier"), "{multiplier}")
+    expect tab.texts(css(".chart .hint")) == [words]
+  }
+
+  expect tab.count(css(".bar")) == 61 and tab.texts(css(".bar b")) == ["10"]
+}
+
+test "an overshoot is explained whether or not a digit is correct" {
+  tab = open_tab("/?setup=m2_100000_12_60_-20_0_0")
+  overshoot = "At a simple root each step overshoots by about the whole error or more."
+  expect tab.texts(css(".chart .hint")) == ["No digit is correct where this run stops. {overshoot}"]
+  enter(tab, "#reshape", "Guess", "1.41")
+  expect tab.texts(css(".chart .hint")) == [overshoot]
+}
+
+// Each row is a multiplicity and each column a multiplier, from 1 to 5. They were worked by hand.
+test "every multiplicity has its pace at every multiplier" {
+  rows: List<Text> = [
+    "doubles, overshoots, overshoots, overshoots, overshoots",
+    "1/2 3.3, doubles,    1/2 3.3,    overshoots, overshoots",
+    "2/3 5.7, 1/3 2.1,    doubles,    1/3 2.1,    2/3 5.7",
+    "3/4 8.0, 1/2 3.3,    1/4 1.7,    doubles,    1/4 1.7",
+    "4/5 10.3, 3/5 4.5,   2/5 2.5,    1/5 1.4,    doubles",
+  ]
+  for i, row in rows {
+    for j, cell in row.split(',').list() {
+      words = match cell.trim().cut(' ') {
+        (share, some(steps)) => "leaves {share} of the error, so every digit costs {steps} steps."
+        (word, none) => " {word} "
+      }
+
+      expect pace_at_root(i + 1, j + 1).contains(words)
+    }
+  }
 }
