@@ -124,7 +124,9 @@ view Readings() {
           on.input={fence.show_step(value)}
         />
       </label>
-      <p class="hint" role="status">{narration.guarded_step(fence.guarded, fence.shown)}</p>
+      <p class="hint" role="status">
+        {narration.guarded_step(lab.problem, fence.guarded, fence.shown)}
+      </p>
     </div>
   }
 }

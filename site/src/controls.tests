@@ -70,6 +70,9 @@ test "a flat tangent still stalls, and the walls' step to the middle isn't stret
   expect detail(tab, "#bracket").starts_with("After 6 steps, x = 0.000000000000 passes")
   expect x_middle(tab, css(".tier:first-child .mark"), css(".funnel")) == -1.0
   expect x_middle(tab, css(".tier:nth-child(2) .mark"), css(".funnel")).is_near(-0.225, 0.006)
+  tab.type("Guarded step", "2")
+  expect words(tab, ".walk .hint")
+    == "The bracket is 2.00 wide. Stretched 3×, the step from the tangent at x₁ lands inside it, so it’s followed."
 }
 
 test "a run that runs away has its own caption, color and count" {

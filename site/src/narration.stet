@@ -55,7 +55,7 @@ pub fn remark(problem: Problem, run: Run, step: Size) -> Str {
 }
 
 // Why the guarded method took a step. Step 0 is the start.
-pub fn guarded_step(guarded: GuardedRun, number: Size) -> Text {
+pub fn guarded_step(problem: Problem, guarded: GuardedRun, number: Size) -> Text {
   require number <= guarded.steps.size
 
   if number == 0 { return "This is the start. Slide on to see each choice." }
@@ -68,7 +68,15 @@ pub fn guarded_step(guarded: GuardedRun, number: Size) -> Text {
     :too_slow => "would go more than half as far as the last step, which is too slow, so the step goes to the middle"
   }
 
-  "The bracket is {rough(step.bracket.high - step.bracket.low)} wide. The tangent at {x_name(number - 1)} {reason}."
+  // The walls judge the stretched step, and its tangent may cross somewhere else.
+  tangent = "tangent at {x_name(number - 1)}"
+  subject = if problem.multiplier == 1 or step.move == :too_flat {
+    "The {tangent}"
+  } else {
+    "Stretched {problem.multiplier}×, the step from the {tangent}"
+  }
+
+  "The bracket is {rough(step.bracket.high - step.bracket.low)} wide. {subject} {reason}."
 }
 
 pub fn refusal_text(problem: Problem, walls: Bracket, refusal: Refusal) -> Text {

@@ -22,7 +22,7 @@ test "a tangent that lands right on a wall isn't said to leave the bracket" {
   // The tangent of x² − 2 at 1 meets the axis at 1.5.
   problem = Problem(pegged([0, 0], lift: -20))
   reasons = [1.4999, 1.5, 1.5001].map(high => {
-    guarded_step(safeguard.follow_guarded(problem, Bracket { low: 0.5, high }, 1.0), 1)
+    guarded_step(problem, safeguard.follow_guarded(problem, Bracket { low: 0.5, high }, 1.0), 1)
   })
 
   expect reasons == [
@@ -35,7 +35,11 @@ test "a tangent that lands right on a wall isn't said to leave the bracket" {
 test "a tangent that's too slow is explained" {
   // On x³ the steps from 3 would be 1 and then 2/3.
   problem = Problem(pegged([0, 0, 0]))
-  expect guarded_step(safeguard.follow_guarded(problem, Bracket { low: -1.0, high: 3.0 }, 3.0), 2)
+  expect guarded_step(
+    problem,
+    safeguard.follow_guarded(problem, Bracket { low: -1.0, high: 3.0 }, 3.0),
+    2,
+  )
     == "The bracket is 3.00 wide. The tangent at x₁ would go more than half as far as the last step, "
       + "which is too slow, so the step goes to the middle."
 }
@@ -72,4 +76,16 @@ test "so she is with roots that are close together, or far out" (peg: Peg, lift:
 
 test "so she is on a typed curve" (sketch: Sketch, digits: ToleranceDigits) {
   check_advice(sketch.curve() else return, digits)
+}
+
+test "a stretched step is said to leave the bracket, and not its tangent, which crosses inside" {
+  problem = Problem(pegged([0, 0], lift: -20), multiplier: 2)
+  reasons = [1.0, 0.0].map(x => {
+    guarded_step(problem, safeguard.follow_guarded(problem, Bracket { low: 0.0, high: 1.9 }, x), 1)
+  })
+
+  expect reasons == [
+    "The bracket is 0.900 wide. Stretched 2×, the step from the tangent at x₀ would leave it, so the step goes to the middle.",
+    "The bracket is 1.90 wide. The tangent at x₀ is flat and has no crossing, so the step goes to the middle.",
+  ]
 }
