@@ -60,6 +60,7 @@ view Figure() {
           frame={lab.frame}
           progress={F64(fence.shown)}
           halvings={@halvings}
+          multiplier={lab.multiplier}
         />
         <Guess
           curve={lab.curve}

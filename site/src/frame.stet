@@ -47,6 +47,10 @@ pub fn line_path(from: Spot, to: Spot) -> Text {
   "M{from.toward(to, enters).text()}L{from.toward(to, leaves).text()}"
 }
 
+pub fn Frame.axis_path(self, from: F64, to: F64) -> Text {
+  line_path(@spot(from, 0.0), @spot(to, 0.0))
+}
+
 // An arch from one place on the axis to another.
 pub fn Frame.hop_path(self, from: F64, to: F64) -> Text {
   (begin, end) = (@spot(from, 0.0), @spot(to, 0.0))

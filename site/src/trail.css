@@ -4,7 +4,12 @@
 .tangent { stroke: var(--tone); stroke-width: var(--tangent-width, 1.75); opacity: 0.9 }
 .tangent.level { stroke-width: 2.5; opacity: 1 }
 
+/* Many stretches can lie on one another, so they're pale and not see-through. */
+.stretch { stroke: color-mix(in srgb, var(--tone) 55%, var(--sheet)); stroke-width: 5; stroke-linecap: butt }
+.trail .crossing { width: 2px; height: 13px; border-radius: 0 }
+
 .refused { stroke: var(--tone); stroke-width: 1.5; stroke-dasharray: 7 6; opacity: 0.7 }
+.refused.stretch { stroke-width: 4 }
 .hop { stroke: light-dark(#d99a12, var(--brass)); stroke-width: 2.5 }
 
 .orbit { stroke: var(--tone); stroke-width: 5; stroke-dasharray: 0 16 }

@@ -1,10 +1,12 @@
 // Draws a run on a plot. Each step is a riser from the axis to the curve, and a tangent back down.
+// A stretched step then goes on along the axis.
 import ./basins
 import ./curve { Curve }
 import ./frame { Frame, Spot, line_path }
 import ./newton { Run }
 import ./notation { rough, x_name }
 import ./plot { Dot, Layer, tone }
+import ./problem { Multiplier }
 
 // The share of a step's time that goes to its riser.
 const rising = 0.35
@@ -13,13 +15,14 @@ const rising = 0.35
 const label_room = 3.2
 
 // `progress` is how many steps are drawn, and may stop partway through one. `halvings` are the
-// steps that went to the middle of a bracket.
+// steps that went to the middle of a bracket, and `multiplier` gives the steps that they replaced.
 pub view Trail(
   curve: Curve,
   run: Run,
   frame: Frame,
   progress: F64,
   halvings: List<Int> = [],
+  multiplier: Multiplier = 1,
   ...div,
 ) {
   live landed = progress.floor().to_int_clamped(0, run.steps())
@@ -38,11 +41,16 @@ pub view Trail(
             share={min(progress - F64(i), 1.0)}
           />
         } else if i < @landed {
-          <Halving curve={curve} frame={frame} from={from} to={to}/>
+          <Halving curve={curve} frame={frame} from={from} to={to} multiplier={multiplier}/>
         }
       }
       if @is_finished { <Ending curve={curve} run={run} frame={frame}/> }
     </Layer>
+    for i in 0..@landed {
+      if halvings.has(i) { continue }
+      crossing = crossing_from(curve, run.points[i])
+      if crossing != run.points[i + 1] { <Dot class="crossing" spot={frame.spot(crossing, 0.0)}/> }
+    }
     for i in 0..=@landed {
       if F64(i) + rising <= progress and i < run.steps() {
         <Dot class="touch" spot={frame.spot(run.points[i], curve.height(run.points[i]))}/>
@@ -55,19 +63,27 @@ pub view Trail(
 
 pub fn tone_of(run: Run) -> Literal { tone(basins.fate_of(run.outcome)) }
 
+fn crossing_from(curve: Curve, x: F64) -> F64 {
+  newton.crossing(curve.tangent(x)) else panic("a tangent that was followed isn't flat")
+}
+
 view StepLines(curve: Curve, frame: Frame, from: F64, to: F64, share: F64) {
   live foot = frame.spot(from, 0.0)
   live touch = frame.spot(from, curve.height(from))
+  live crossing = crossing_from(curve, from)
 
   <path class="riser" d={line_path(@foot, @foot.toward(@touch, min(share / rising, 1.0)))}/>
   if share > rising {
-    tip = @touch.toward(frame.spot(to, 0.0), (share - rising) / (1.0 - rising))
+    tip = @touch.toward(frame.spot(@crossing, 0.0), (share - rising) / (1.0 - rising))
     <path class="tangent" d={line_path(@touch, tip)}/>
+  }
+  if share >= 1.0 and to != @crossing {
+    <path class="stretch" d={frame.axis_path(@crossing, to)}/>
   }
 }
 
-// The tangent that was turned down, and a hop along the axis in its place.
-view Halving(curve: Curve, frame: Frame, from: F64, to: F64) {
+// The tangent that was turned down, with any stretch, and a hop along the axis in its place.
+view Halving(curve: Curve, frame: Frame, from: F64, to: F64, multiplier: Multiplier) {
   live tangent = curve.tangent(from)
   live touch = frame.spot(from, @tangent.height)
   live aim = if newton.crossing(@tangent) is some(x) {
@@ -78,6 +94,11 @@ view Halving(curve: Curve, frame: Frame, from: F64, to: F64) {
 
   <path class="riser" d={line_path(frame.spot(from, 0.0), @touch)}/>
   <path class="refused tone-flat" d={line_path(@touch, @aim)}/>
+  if multiplier > 1
+      and newton.crossing(@tangent) is some(crossing)
+      and newton.landing(@tangent, multiplier) is some(landing) {
+    <path class="refused stretch tone-flat" d={frame.axis_path(crossing, landing)}/>
+  }
   <path class="hop" d={frame.hop_path(from, to)}/>
 }
 
@@ -105,7 +126,9 @@ fn loop_path(curve: Curve, frame: Frame, points: [F64]) -> Text {
   for i in 1..points.size {
     touch = frame.spot(points[i - 1], curve.height(points[i - 1]))
     path += line_path(frame.spot(points[i - 1], 0.0), touch)
-    path += line_path(touch, frame.spot(points[i], 0.0))
+    crossing = crossing_from(curve, points[i - 1])
+    path += line_path(touch, frame.spot(crossing, 0.0))
+    if points[i] != crossing { path += frame.axis_path(crossing, points[i]) }
   }
 
   path
