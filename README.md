@@ -54,7 +54,7 @@ The brief leaves these words open, so the page defines them:
 
 - **Success** means that x is within the tolerance of a root *and* f(x) is within it of zero. The tolerance is from 10⁻³ to 10⁻¹². Very rarely a point is so near the edge that it passes in the computer's numbers, though no rounding of it passes exactly. That isn't a success, and the run goes on.
 - **An x that's said to pass** does so just as it's printed. It's the run's last point, rounded to the fewest decimal places at which it passes, and never fewer than the tolerance has (three for 10⁻³). A number that's exactly on the edge passes, as 0.501 does for the triple root 0.5.
-- **Bounces forever** means that x has repeated exactly. A run that only looks like a cycle is undecided. When a cycle's points are counted, those within 10⁻⁹ of each other are one.
+- **Bounces forever** means that x has repeated exactly. A run that only looks like a cycle is undecided. When a cycle's points are counted, a lap ends where x is within 10⁻⁹ of the run's last point. A stretched step can hop across a root by less than that, and those are still two points.
 - **A flat tangent** is one that wouldn't meet the axis within a billion units, whatever m is. Its x is printed to the fewest places at which it's still flat and at the same height, and at least two.
 - **Runs away** means that the billion-unit rule stopped a plain run more than a million from zero. It has its own color and count, and isn't called a flat tangent. A run that's still on its way out at the step limit is undecided.
 - **n correct digits** means within 10⁻ⁿ of the nearest root. So 0.2999 has four for the root 0.3.

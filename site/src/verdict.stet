@@ -10,8 +10,8 @@ pub data Verdict { headline: Text, detail: Text }
 // A run has strayed if it went this much further from its root than it began.
 const straying = 1.5
 
-// Points of a cycle that are nearer than this are one point. On drawn curves, rounding parts them
-// by less than 1e-13, and true points are at least 1e-4 apart.
+// Points of a cycle that are nearer than this are one point. On drawn curves with no stretch,
+// rounding parts them by less than 1e-13, and true points are at least 1e-4 apart.
 const same_point = 1e-9
 
 pub fn tolerance_text(problem: Problem) -> Text { notation.power_of_ten(-problem.stopping.digits) }
@@ -33,7 +33,7 @@ pub fn root_name(problem: Problem, index: Size) -> Text {
 pub fn verdict_of(problem: Problem, run: Run) -> Verdict {
   match run.outcome {
     :root(index) => arrival(problem, run, index)
-    :cycle(period) => bounce(run, period)
+    :cycle(period) => bounce(problem, run, period)
     :flat => stall(problem, run)
     :runaway => Verdict {
       headline: "Runs away",
@@ -102,8 +102,9 @@ fn arrival(problem: Problem, run: Run, index: Size) -> Verdict {
 
 // Rounding can take several laps to bring x back exactly, so the period may be a multiple of the
 // lap.
-fn bounce(run: Run, period: Int) -> Verdict {
-  var lap = 1
+fn bounce(problem: Problem, run: Run, period: Int) -> Verdict {
+  // A stretched step can hop across a root and back, between two points that are very close.
+  var lap = if problem.multiplier > 1 { min(2, period) } else { 1 }
   while lap < period and (run.points[run.steps() - lap] - run.end()).abs() > same_point { lap += 1 }
   Verdict {
     headline: "Bounces forever",

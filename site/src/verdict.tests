@@ -274,3 +274,17 @@ test "a flat tangent is the same stall at every multiplier" {
   expect verdict_of(problem, newton.follow(problem, 1.0)).detail
     .starts_with("At x₀ = 1.00 the tangent runs level, 1.00 above the axis")
 }
+
+test "a hop across a root and back has two points, however close they are" {
+  // The root is 5×10⁻¹¹ left of this guess.
+  problem = Problem(typed_curve("x^2 - 1.00002"), multiplier: 2)
+  expect verdict_of(problem, newton.follow(problem, 1.00001)).detail
+    == "x₂ is exactly x₀ again, so it goes round the same 2 points without end."
+}
+
+test "so has a bounce to far away, where rounding parts the laps by more" {
+  // In exact numbers this goes to 120,999.4 and back. In floats the far point wobbles by 0.2.
+  problem = Problem(pegged([5, -17]), multiplier: 2)
+  expect verdict_of(problem, newton.follow(problem, -0.59999)).detail
+    .ends_with("the same 2 points without end. Only rounding tells one lap from the next.")
+}
