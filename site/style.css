@@ -27,7 +27,7 @@
 .tone-pending { --tone: light-dark(#d97e00, #ffc53d) }
 .tone-cycle { --tone: light-dark(#7d3cb8, #c79bf5) }
 .tone-flat { --tone: light-dark(#c81a5b, #ff7aa8) }
-.tone-runaway { --tone: light-dark(#4a2511, #f5dcc3) }
+.tone-runaway { --tone: light-dark(#7d4630, #cfa48c); --fill: #8f5b43 }
 .tone-undecided { --tone: light-dark(#767069, #96928d) }
 
 html, body {

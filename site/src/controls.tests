@@ -142,3 +142,17 @@ test "the multiplier stands beside the step limit, even on a phone" {
     }
   }
 }
+
+test "the multiplier holds still under the pointer, though the words above it change" {
+  tab = open_tab("/?setup=200000_12_60_t_-100000_200000")
+  for width in [1280, 320] {
+    tab.resize(width, 740)
+    var places = List<List<F64>>()
+    for multiplier in 1..=3 {
+      set_multiplier(tab, "#reshape", multiplier)
+      places.push(chapters.map(chapter => tab.bounding_box(css("{chapter} .side")).height.round()))
+    }
+
+    expect places[1] == places[0] and places[2] == places[0]
+  }
+}

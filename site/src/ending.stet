@@ -62,7 +62,7 @@ pub view Ending() {
         <dt>"Runs away"</dt>
         <dd>
           "The same rule stops a run more than a million from zero. There’s no flat spot there: stretched "
-          "steps have thrown x ever further out."
+          "steps have thrown x too far out."
         </dd>
       </div>
       <div class="tone-undecided">

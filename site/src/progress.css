@@ -38,7 +38,9 @@ figcaption {
 
 .goal, .ends { color: var(--soft-ink); font-size: 0.75rem }
 .ends { display: flex; justify-content: space-between }
-.hint { min-height: 2.9em }
+
+/* There's room for the longest words, so that the controls below hold still during a drag. */
+.hint { min-height: 4.35em }
 
 .numbers { display: grid; grid-template-columns: minmax(0, 1fr); gap: 0.5rem; margin-top: 1rem }
 .numbers > button { justify-self: start }
