@@ -1,13 +1,13 @@
 // Looks for a guarded run that doesn't arrive within 100 steps, or that steps past a point which
 // passes. It tries over ten million on pegged curves, mostly at multiple roots, and then millions
-// on typed ones. That takes a few minutes of CPU time:
+// on typed ones, at each multiplier. That takes about ten minutes of CPU time:
 //
 //     stet build slow/arrivals.stet -o tmp/arrivals && tmp/arrivals
 import parallel
 import random
 import /site/src/curve { Curve, Peg, lift_limit, peg_limit, pegged }
 import /site/src/polynomial { Coefficient, Polynomial }
-import /site/src/problem { Problem, Stopping }
+import /site/src/problem { Multiplier, Problem, Stopping }
 import /site/src/safeguard
 import /site/src/setup { Setup }
 import /site/src/start
@@ -52,13 +52,13 @@ fn draw_typed(edit rng: random.Rng) -> Curve? {
   :typed(Typed(Polynomial { coefficients }) catch _ { return none })
 }
 
-fn search(seed: Int) -> Findings {
+fn search(seed: Int, multiplier: Multiplier) -> Findings {
   var rng = random.new(u64(seed)), findings = Findings {}
   for _ in 0..curves_per_seed {
     // The steps don't depend on the tolerance, so the finest takes the most.
     stopping = Stopping { digits: 12, step_limit: 100 }
     drawn = if seed < seeds { some(draw_curve(edit rng)) } else { draw_typed(edit rng) }
-    problem = Problem(drawn else continue, stopping)
+    problem = Problem(drawn else continue, stopping, multiplier)
     (one, other) = (within(edit rng, wall_limit), within(edit rng, wall_limit))
     if one == other { continue }
     standing = Walls { left: min(one, other), right: max(one, other) }
@@ -72,7 +72,7 @@ fn search(seed: Int) -> Findings {
       findings.most_steps = max(findings.most_steps, run.steps())
       first_pass = run.points.find_where(x => problem.root_reached(x) is not none)
       if run.outcome is :undecided or first_pass != run.steps() {
-        code = Setup { curve: copy problem.curve, guess, stopping }.code()
+        code = Setup { curve: copy problem.curve, guess, stopping, multiplier }.code()
         findings.faults.push(
           "?setup={code}, with walls at {standing.left} and {standing.right} tenths"
         )
@@ -84,7 +84,7 @@ fn search(seed: Int) -> Findings {
 }
 
 fn main() -> u8 {
-  found = parallel.filled_by(2 * seeds, seed => search(seed))
+  found = parallel.filled_by(2 * seeds * 5, i => search(i / 5, 1 + i % 5))
   faults = found.flat_map(each => each.faults)
   for fault in faults { Console.print(fault) }
   longest = found.map(each => each.most_steps).max() else 0

@@ -86,9 +86,16 @@ test "a root just beyond a wall isn't reported, though the wall passes for it" {
   expect follow_guarded(problem, walls, 1.4144).run.outcome == :undecided
 }
 
-// Tries both walls, the starts next to them, and 20 more that `offset` spreads between them.
+// Tries Newton's own step, and one other multiplier that `offset` picks.
 fn check_arrivals(curve: Curve, digits: ToleranceDigits, standing: Walls, offset: Size) {
-  (problem, bracket) = (Problem(curve, Stopping { digits, step_limit: 100 }), standing.bracket())
+  for multiplier in [1, 2 + offset % 4] {
+    check_starts(Problem(curve, Stopping { digits, step_limit: 100 }, multiplier), standing, offset)
+  }
+}
+
+// Tries both walls, the starts next to them, and 20 more that `offset` spreads between them.
+fn check_starts(problem: Problem, standing: Walls, offset: Size) {
+  bracket = standing.bracket()
   if refusal_of(problem, bracket) is not none { return }
 
   (first, last) = (standing.strip().first, standing.strip().last())

@@ -1,5 +1,5 @@
 import ./curve { Curve, Pegged, pegged }
-import ./problem { Stopping }
+import ./problem { Multiplier, Stopping }
 import ./roots
 import ./safeguard { Bracket }
 import ./samples { Sketch, hard_curves, typed_curve }
@@ -287,4 +287,15 @@ test "so has a bounce to far away, where rounding parts the laps by more" {
   problem = Problem(pegged([5, -17]), multiplier: 2)
   expect verdict_of(problem, newton.follow(problem, -0.59999)).detail
     .ends_with("the same 2 points without end. Only rounding tells one lap from the next.")
+}
+
+test "at any multiplier, an x that's said to pass does so as it's printed" (
+  shape: Pegged,
+  sketch: Sketch,
+  stopping: Stopping,
+  multiplier: Multiplier,
+  guess: Start,
+) {
+  check_both_methods(Problem(:pegged(shape), stopping, multiplier), start.x_of(guess))
+  check_both_methods(Problem(sketch.curve() else return, stopping, multiplier), start.x_of(guess))
 }
