@@ -45,7 +45,6 @@ pub fn crossing(tangent: Tangent) -> F64? {
   // No multiplier makes a tangent flat, or stops it from being so.
   claim every multiplier: Multiplier { (landing(tangent, multiplier) is none) == (result is none) }
 
-  prove identical(F64(1), 1.0)
   prove identical(1.0 * (tangent.height / tangent.slope), tangent.height / tangent.slope)
   landing(tangent, 1)
 }

@@ -208,6 +208,7 @@ pub fn follow_guarded(problem: Problem, walls: Bracket, start: F64) -> GuardedRu
       bracket.is_halved_at(x)
     }
 
+    // This is why no point is ever outside the walls.
     invariant bracket.holds(x) and bracket.is_inside(walls)
     invariant identical(
       bracket,
