@@ -1,7 +1,8 @@
 import ./curve { Peg, Pegged, pegged }
-import ./problem { Stopping, ToleranceDigits }
+import ./problem { Multiplier, Stopping, ToleranceDigits }
 import ./samples { Sketch, hard_curves, typed_curve }
-import ./start
+import ./start { Start }
+import ./sturm
 import ./walls { Walls }
 
 const square_minus_two = pegged([0, 0], lift: -20)
@@ -192,4 +193,32 @@ test "it's the stretched step that may be too slow" {
   problem = Problem(pegged([0, 0, 0, 0, 0]), multiplier: 2)
   guarded = follow_guarded(problem, Bracket { low: -1.0, high: 3.0 }, 2.5)
   expect guarded.run.points[..3] == [2.5, 1.5, 0.25] and guarded.steps[1].move == :too_slow
+}
+
+// The claims take heights and slopes on trust, and a stretched run goes much further out.
+fn check_step(problem: Problem, from: F64, to: F64) {
+  (height, slope) = sturm.true_tangent(problem.curve, from)
+  length = F64(problem.multiplier) * height / slope
+  expect to.is_near(from - length, 1e-14 * max(from.abs(), length.abs()))
+}
+
+fn check_steps(problem: Problem, x: F64) {
+  plain = newton.follow(problem, x)
+  for i in 0..plain.steps() { check_step(problem, plain.points[i], plain.points[i + 1]) }
+  guarded = follow_guarded(problem, Bracket { low: -3.0, high: 3.0 }, x)
+  for i, step in guarded.steps {
+    if step.move == :tangent {
+      check_step(problem, guarded.run.points[i], guarded.run.points[i + 1])
+    }
+  }
+}
+
+test "each step along a tangent, plain or guarded, is m times the true height over the true slope" (
+  shape: Pegged,
+  sketch: Sketch,
+  multiplier: Multiplier,
+  guess: Start,
+) {
+  check_steps(Problem(:pegged(shape), multiplier: multiplier), start.x_of(guess))
+  check_steps(Problem(sketch.curve() else return, multiplier: multiplier), start.x_of(guess))
 }
