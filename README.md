@@ -3,7 +3,7 @@
 An essay on Newton's method that you can push around. Drag a starting guess along a curve, and watch the method home in, bounce forever, stall, or leap to a distant root. Then:
 
 1. **Call your shot.** Predict where a guess ends up, and scroll through its steps. The plot zooms in as the correct digits multiply.
-2. **Bend the curve.** Slide its pegs together for a double root, and lift their rail for a flat spot. Or type a polynomial of your own.
+2. **Bend the curve.** Slide its pegs together for a double root, and lift their rail for a flat spot. Or type a polynomial of your own, and stretch the step to cure a multiple root's crawl.
 3. **Try every start at once.** A colored strip maps 601 starts, and three more magnify its borders up to 1000 times.
 4. **Build two walls.** A bracket tames the same starts, and each of its choices is explained.
 
@@ -63,7 +63,7 @@ The step limit starts at 60. Walls stand on tenths from −3 to 3. Undo restores
 
 ### Proved
 
-These hold for every curve, pegged or typed, and every start, tolerance and step limit, unless the code panics. They're about the numbers that the page works out, and not how it draws them. They take some things on trust, which are only tested: the reading of typed text, the multiplying out of pegs, the curve's heights, slopes and roots, the exact checks of a printed number, where a start or a wall stands, and which color an outcome gets.
+These hold for every curve, pegged or typed, and every start, tolerance, step limit and multiplier, unless the code panics. They're about the numbers that the page works out, and not how it draws them. They take some things on trust, which are only tested: the reading of typed text, the multiplying out of pegs, the curve's heights, slopes and roots, the exact checks of a printed number, where a start or a wall stands, that m is the one that's shown, and which color an outcome gets.
 
 | Rule | Where |
 |-|-|
@@ -73,11 +73,12 @@ These hold for every curve, pegged or typed, and every start, tolerance and step
 | Every run ends within the step limit, and is undecided only if it has used all its steps. | newton.stet, safeguard.stet |
 | Success is claimed only when the last point passes the tolerance. A point that's 10⁻¹⁵ or more inside the tolerance, in both distance and height, always passes. | problem.stet, newton.stet, safeguard.stet |
 | The x in a success sentence is the shortest rounding that passes, with at least the tolerance's places. | printed.stet, verdict.stet |
-| Each plain step is x − f(x)/f′(x), and never divides by a slope of zero. | newton.stet |
-| A plain run stops as soon as it passes for its nearest root, repeats a point exactly, or meets a flat tangent. It's given those outcomes only then. | newton.stet |
+| Each plain step is x − m·f(x)/f′(x), and never divides by a slope of zero. With m at 1 it's x − f(x)/f′(x), to the last bit. | newton.stet |
+| Whether a tangent is flat doesn't depend on m. | newton.stet |
+| A plain run stops as soon as it passes for its nearest root, repeats a point exactly, or is stopped by the billion-unit rule. It's given those outcomes only then. That last one is "Runs away" just when x is more than a million from zero, and otherwise a flat tangent. | newton.stet |
 | The safeguarded method never steps outside its bracket. Each bracket is the one before, with one wall moved in to the current point. | safeguard.stet |
 | If the curve is on opposite sides of the axis at the two walls, it is so in every bracket. | safeguard.stet |
-| A guarded step follows the tangent just when that lands strictly inside the bracket, and goes at most half as far as the step before. Otherwise it goes to the middle, and the reason that's recorded is true. | safeguard.stet |
+| A guarded step goes to x − m·f(x)/f′(x) just when the tangent isn't flat, and that step lands strictly inside the bracket and goes at most half as far as the step before. Otherwise it goes to the middle, and the reason that's recorded is true. | safeguard.stet |
 | A step to the middle halves the bracket, and no guarded step stands still, down to a width of 10⁻¹⁴. | safeguard.stet |
 | A guarded run stops as soon as it passes for its nearest root, if that's between the walls. It reports no root outside them. | safeguard.stet |
 | Walls are refused just when one stands on a root, to within the tolerance, or the curve is on the same side at both. | safeguard.stet |
@@ -98,7 +99,9 @@ Before the page writes a success sentence, it finds a rounding of x that passes 
 - The roots are all found, none is invented, each has the right multiplicity, and each is within 4.5×10⁻¹⁶ of the true root. On a typed curve each is the nearest float, which beyond ±8 may be 8.9×10⁻¹⁶ off. Tests check that by Sturm's exact count, on drawn curves and on the hardest ones. slow/every_curve.stet checks all 83,613,432 pegged curves, each with its pegs in one order.
 - The check of a printed x is right, and each sentence gives its own run's x. Tests copy the number out of the sentence, and check it again in whole numbers, with Sturm's count for its distance from the root.
 - Every success has a rounding that passes, so that panic never happens. The code looks for one before it accepts a point within 10⁻¹⁵ of the edge. Any other point has one because heights and roots are as exact as the lines above say, and tests try the last such point on each side of each root.
-- The safeguarded method does arrive at a root, given 100 steps, and between walls that aren't refused no point passes for a root outside them. Tests draw the curve, walls, guess and tolerance. slow/arrivals.stet tries 16 million more runs, on pegged and typed curves, of which the longest takes 74 steps.
+- The safeguarded method does arrive at a root, given 100 steps, and between walls that aren't refused no point passes for a root outside them. Tests draw the curve, walls, guess, tolerance and multiplier. slow/arrivals.stet tries 16 million more runs at each multiplier, on pegged and typed curves, of which the longest takes 74 steps.
+- With m at 1 nothing runs away. Tests start a million and a billion units out, and check that the step heads back.
+- The link carries m, Undo and a change of curve keep it, and the first two figures ignore it. The digit chart's words are tried for all 25 pairs of m and k.
 - A guess that's moved along a strip stays on that strip. Page tests check after every event that it's on all four.
 - A guess that's exactly on the edge of the tolerance passes. Its float may be up to 10⁻¹⁵ outside, so it's checked in whole numbers. Tests try the guesses on and beside each edge.
 - The x in a stall's sentence is flat as it's printed, a cycle's points are counted rightly, and the advice about walls and the step limit can be followed.
