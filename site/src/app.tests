@@ -40,6 +40,18 @@ test "it fits a phone, even with the guess and the walls at the edges" {
   expect not tab.overflows_horizontally(css("html"))
 }
 
+test "a reload that shortens the page doesn't hold it at its foot" {
+  tab = open_blank_tab()
+  tab.set_reduced_motion(true)
+  tab.visit("/")
+  tab.click("Root C")
+  tab.click("Copy a link to my curve and guess")
+  tab.reload()
+  expect tab.bounding_box(css("#bracket")).y < 0.0
+  tab.click("Root A")
+  expect tab.is_disabled("Root A")
+}
+
 test "a random session breaks nothing" {
   set_time_limit(3m)
   tab = open_blank_tab()
