@@ -41,6 +41,8 @@ main {
   padding: 0 clamp(0.9rem, 3.5vw, 2.5rem);
 }
 
+main.spare-room { padding-bottom: 2000vh }
+
 .sheet {
   display: grid;
   grid-template-columns: minmax(0, 1fr);

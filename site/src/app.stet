@@ -1,6 +1,4 @@
 // An essay on Newton's method, in an opening figure and four chapters.
-import browser
-import page
 import site
 import widgets/toasts
 import ./atlas { Atlas }
@@ -13,20 +11,17 @@ import ./reshape { Reshape }
 // A lecturer can put the built page in any folder.
 const config = site.Config { base: "./" }
 
-fn is_at_foot() -> Bool {
-  page.rect("main") is some(essay) and essay.y + essay.height <= F64(Window.size().1) + 1.0
-}
+// A reload drops chapter 1's cards, so the reader's old place may be past the end. The page would
+// keep trying to scroll there, and undo other scrolls. So it opens with room to get there once.
+var has_spare_room = true
 
-// A reload drops chapter 1's cards, so the reader's old place may be past the end. The page is then
-// pulled back to its foot until there's some input, which undoes any other scroll. An empty wheel
-// event ends that.
-task let_go_at_foot {
-  while not is_at_foot() { await Window.wait_for(["scroll"]) }
-  _ = await window.dispatch_event(Event("wheel"))
+task close_spare_room {
+  for _ in 0..3 { _ = await Window.next_frame() }
+  @has_spare_room = false
 }
 
 view Page() {
-  <main>
+  <main class.spare-room={@has_spare_room}>
     <Hero/>
     <Predict/>
     <Reshape/>

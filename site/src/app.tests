@@ -47,7 +47,8 @@ test "a reload that shortens the page doesn't hold it at its foot" {
   tab.click("Root C")
   tab.click("Copy a link to my curve and guess")
   tab.reload()
-  expect tab.bounding_box(css("#bracket")).y < 0.0
+  wait(100ms)
+  expect 0.0 < tab.bounding_box(css("footer")).y < 800.0
   tab.click("Root A")
   expect tab.is_disabled("Root A")
 }
