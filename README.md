@@ -63,7 +63,16 @@ The step limit starts at 60. Walls stand on tenths from −3 to 3. Undo restores
 
 ### Proved
 
-These hold for every curve, pegged or typed, and every start, tolerance, step limit and multiplier, unless the code panics. They're about the numbers that the page works out, and not how it draws them. They take some things on trust, which are only tested: the reading of typed text, the multiplying out of pegs, the curve's heights, slopes and roots, the exact checks of a printed number, where a start or a wall stands, that m is the one that's shown, and which color an outcome gets.
+These hold for every curve, pegged or typed, and every start, tolerance, step limit and multiplier, unless the code panics.
+
+They're about the computer's rounded numbers, and not exact arithmetic. A guess such as 1.0001 is held as the nearest float, and its height and slope are worked out there. So it isn't proved that a guess exactly on a flat spot stalls, or that one exactly on the tolerance's edge passes. On a typed curve both can fail, as [REVIEWS.md](REVIEWS.md) shows.
+
+The proofs also rely on these, which are only tested:
+
+- Reading typed text, and multiplying out pegs.
+- The curve's heights, slopes and roots, and the exact check of a printed number.
+- That the start, walls, tolerance and m in use are the ones that are shown.
+- How the answers are drawn and worded, including each outcome's color.
 
 | Rule | Where |
 |-|-|
@@ -75,15 +84,16 @@ These hold for every curve, pegged or typed, and every start, tolerance, step li
 | The x in a success sentence is the shortest rounding that passes, with at least the tolerance's places. | printed.stet, verdict.stet |
 | Each plain step is x − m·f(x)/f′(x), and never divides by a slope of zero. With m at 1 it's x − f(x)/f′(x), to the last bit. | newton.stet |
 | Whether a tangent is flat doesn't depend on m. | newton.stet |
-| A plain run stops as soon as it passes for its nearest root, repeats a point exactly, or is stopped by the billion-unit rule. It's given those outcomes only then. That last one is "Runs away" just when x is more than a million from zero, and otherwise a flat tangent. | newton.stet |
+| A plain run stops as soon as it passes for its nearest root, repeats a point exactly, or has a tangent that wouldn't meet the axis within a billion units. Its outcome says truly which happened. | newton.stet |
+| A run that such a tangent stops "Runs away" if x is more than a million from zero, and otherwise stalls on a flat tangent. | newton.stet |
 | The safeguarded method never steps outside its bracket. Each bracket is the one before, with one wall moved in to the current point. | safeguard.stet |
 | If the curve is on opposite sides of the axis at the two walls, it is so in every bracket. | safeguard.stet |
 | A guarded step goes to x − m·f(x)/f′(x) just when the tangent isn't flat, and that step lands strictly inside the bracket and goes at most half as far as the step before. Otherwise it goes to the middle, and the reason that's recorded is true. | safeguard.stet |
 | A step to the middle halves the bracket, and no guarded step stands still, down to a width of 10⁻¹⁴. | safeguard.stet |
 | A guarded run stops as soon as it passes for its nearest root, if that's between the walls. It reports no root outside them. | safeguard.stet |
-| Walls are refused just when one stands on a root, to within the tolerance, or the curve is on the same side at both. | safeguard.stet |
+| Walls are refused just when one of them already passes the tolerance for a root, or the curve is on the same side of the axis at both. | safeguard.stet |
 | Walls are suggested whenever any would be accepted, and those that are suggested are never refused. | walls.stet |
-| Once the text is read as a polynomial, a curve that's accepted has exactly those coefficients. If they're those of the curve in use, it's always accepted, and is that same curve, pegs and all. | entry.stet, typed.stet |
+| A typed curve that's accepted has exactly the coefficients that were read. Coefficients that match the curve in use are always accepted, and keep that curve, pegs and all. | entry.stet, typed.stet |
 | The roots are listed to the fewest places, three or more, at which no two neighbors look alike. | notation.stet |
 
 ### Checked on every call
@@ -103,7 +113,7 @@ Before the page writes a success sentence, it finds a rounding of x that passes 
 - With m at 1 nothing runs away. Tests start a million and a billion units out, and check that the step heads back.
 - The link carries m, Undo and a change of curve keep it, and the first two figures ignore it. The digit chart's words are tried for all 25 pairs of m and k.
 - A guess that's moved along a strip stays on that strip. Page tests check after every event that it's on all four.
-- A guess that's exactly on the edge of the tolerance passes. Its float may be up to 10⁻¹⁵ outside, so it's checked in whole numbers. Tests try the guesses on and beside each edge.
+- A guess that's exactly on the edge of the tolerance passes. Tests try the guesses on and beside each edge, on pegged curves whose roots are tenths. On a typed curve it can fail, as REVIEWS.md shows.
 - The x in a stall's sentence is flat as it's printed, a cycle's points are counted rightly, and the advice about walls and the step limit can be followed.
 - A typed curve's plot has the axis and every turning point from −3 to 3 in view.
 - The tolerance's ten values, the billion units of a flat tangent, and the count of correct digits.
