@@ -33,3 +33,154 @@ test "scrolling over chapter 4's plot keeps a guess that's outside its walls" {
   tab.click("Copy a link to my curve and guess")
   expect tab.copied()?.ends_with("/?setup=100000_12_60_t_-200000_0_100000#reshape") == true
 }
+
+// Nothing here could be rebuilt from a slider's own value. The guess is outside the walls and off
+// the middle of the strips, two fields hold text that isn't in use, and there's nothing to undo.
+fn open_untidy() -> BrowserTab {
+  tab = open_phone("/?setup=m2_-200000_9_50_0_-18_-7_5_17")
+  wait(5s)
+  tab.press_in(slider("#atlas", "Guess, magnified 1000×"), "shift+right")
+  enter(tab, "#atlas", "Curve", "sin(x)")
+  tab.type(field("#bracket", "Guess"), "1.2")
+  tab
+}
+
+// All that the page says, and the value of each slider, since a peg or a wall has no words.
+fn state_of(tab: BrowserTab) -> List<Text> {
+  tab.screen().lines().map(line => "{line}") + knobs.map(((target, _)) => reading(tab, target))
+}
+
+const surfaces: List<Text> = [
+  slider(".hero", "Starting guess"),
+  slider("#predict", "Starting guess"),
+  slider("#reshape", "Starting guess"),
+  slider("#atlas", "Starting guess"),
+  slider("#atlas", "Guess, magnified 1×"),
+  slider("#atlas", "Guess, magnified 10×"),
+  slider("#atlas", "Guess, magnified 100×"),
+  slider("#atlas", "Guess, magnified 1000×"),
+  slider("#bracket", "Starting guess"),
+]
+
+// Each slider that's only taken by its knob, and that knob.
+const knobs: List<(Text, Text)> = [
+  ("#reshape", "Lift"),
+  ("#reshape", "Peg 2"),
+  ("#bracket", "Left wall"),
+  ("#bracket", "Right wall"),
+].map(((chapter, label)) => {
+  (slider(chapter, label), css("{chapter} [aria-label='{label}'] .knob"))
+})
+
+const ranges: List<Text> = [
+  field("#reshape", "Digits of tolerance"),
+  field("#atlas", "Step limit"),
+  field("#bracket", "Step multiplier"),
+  field("#bracket", "Guarded step"),
+]
+
+// A real finger seldom starts straight up or down.
+fn scroll_from(tab: BrowserTab, target: Str) {
+  tab.finger_down(target, 12.0, 8.0)
+  tab.finger_move(target, 15.0, 9.0)
+  tab.finger_move(target, 17.0, 90.0)
+  tab.finger_up()
+}
+
+test "a scroll that starts on any plot, strip or setting leaves the whole page as it was" {
+  set_time_limit(3m)
+  tab = open_untidy()
+  before = state_of(tab)
+  for target in surfaces + ranges {
+    scroll_from(tab, target)
+    expect state_of(tab) == before
+  }
+}
+
+test "so does a drag that's canceled, on those or on any knob" {
+  set_time_limit(3m)
+  tab = open_untidy()
+  before = state_of(tab)
+  for target in surfaces + ranges + knobs.map(((_, knob)) => knob) {
+    tab.finger_down(target, 8.0, 8.0)
+    tab.finger_move(target, 50.0, 28.0)
+    expect state_of(tab) != before
+    tab.cancel_touch()
+    expect state_of(tab) == before
+  }
+}
+
+test "so do two fingers that are canceled together" {
+  set_time_limit(3m)
+  tab = open_untidy()
+  before = state_of(tab)
+  for (one, other) in [
+    (surfaces[4], surfaces[5]),
+    (knobs[0].1, knobs[1].1),
+    (knobs[2].1, knobs[3].1),
+  ] {
+    tab.finger_down(one, 8.0, 8.0)
+    tab.finger_move(one, 50.0, 28.0)
+    tab.finger_down(other, 8.0, 8.0, finger: 2)
+    tab.finger_move(other, -40.0, 8.0, finger: 2)
+    expect state_of(tab) != before
+    tab.cancel_touch()
+    expect state_of(tab) == before
+  }
+}
+
+test "a tap or a finished drag stays, through a later touch that's canceled" {
+  set_time_limit(3m)
+  tab = open_untidy()
+  for i, target in surfaces + ranges + knobs.map(((_, knob)) => knob) {
+    before = state_of(tab)
+    if surfaces.has(target) {
+      tab.finger_down(target, 100.0 + 15.0 * F64(i), 8.0)
+    } else {
+      tab.finger_down(target, 8.0, 8.0)
+      tab.finger_move(target, 20.0, 18.0)
+    }
+
+    tab.finger_up()
+    after = state_of(tab)
+    tab.finger_down(target, 8.0, 8.0)
+    tab.finger_move(target, 60.0, 28.0)
+    tab.cancel_touch()
+    expect after != before and state_of(tab) == after
+  }
+}
+
+test "a wall that's let go stays, though the other wall's finger is canceled" {
+  tab = open_phone("/")
+  (left, right) = (knobs[2], knobs[3])
+  tab.finger_down(left.1, 8.0, 8.0)
+  tab.finger_move(left.1, 30.0, 8.0)
+  tab.finger_down(right.1, 8.0, 8.0, finger: 2)
+  tab.finger_move(right.1, -14.0, 8.0, finger: 2)
+  tab.finger_up(finger: 2)
+  let_go = reading(tab, right.0)
+  tab.cancel_touch()
+  expect let_go != "2.5" and [left.0, right.0].map(wall => reading(tab, wall)) == ["−1.3", let_go]
+}
+
+test "suggested walls still follow the tolerance after a canceled drag" {
+  // At 10⁻³ a wall at −3 would stand on the root −2.9996.
+  tab = open_phone("/")
+  enter(tab, "#bracket", "Curve", "0.1x^3 - 0.89976x")
+  (wall, knob) = knobs[2]
+  tab.finger_down(knob, 8.0, 8.0)
+  tab.finger_move(knob, 40.0, 8.0)
+  tab.cancel_touch()
+  expect reading(tab, wall) == "−3"
+  tab.type(field("#bracket", "Digits of tolerance"), "3")
+  expect reading(tab, wall) == "−1.5"
+}
+
+test "a scroll doesn't cut short the opening figure's animation" {
+  tab = open_phone("/")
+  tab.click("Bounce")
+  scroll_from(tab, surfaces[0])
+  expect tab.count(css(".hero .orbit")) == 0
+  wait(10s)
+  expect tab.count(css(".hero .orbit")) == 1
+}
