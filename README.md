@@ -9,6 +9,8 @@ An essay on Newton's method that you can push around. Drag a starting guess alon
 
 Chapters 2 to 4 share one curve, guess, tolerance, step limit and step multiplier, and a button at the end copies a link to them. Everything that can be dragged also takes the arrow keys, and on a plot or a strip, Shift makes larger moves.
 
+A touch that turns into a scroll, or is canceled, leaves everything as it was, on every plot, strip, knob and setting. That includes the magnified strips, Undo, and any text in a field that wasn't in use. On a plot or a strip, a finger doesn't move the guess until it heads sideways or lifts.
+
     stet run --watch    # serves it at http://127.0.0.1:8080
     stet test           # most of the page tests need Chromium
     stet prove
@@ -117,6 +119,7 @@ Before the page writes a success sentence, it finds a rounding of x that passes 
 - The x in a stall's sentence is flat as it's printed, a cycle's points are counted rightly, and the advice about walls and the step limit can be followed.
 - A typed curve's plot has the axis and every turning point from −3 to 3 in view.
 - The tolerance's ten values, the billion units of a flat tangent, and the count of correct digits.
+- Scrolling never changes the guess, the curve or the walls. Page tests scroll from each plot, strip and setting, and cancel a drag on those and on each kind of knob, and compare the whole page before and after.
 - All that the page draws and says, including the words for a flat tangent and for each guarded step, and all its dragging, scrolling and keys. Page tests read the figures back, and compare them with answers worked out by hand or in exact fractions.
 
 `stet test` doesn't run the two programs in slow/, and each says at its top how to. Run every_curve after a change to wide, curve, roots or entry, and arrivals after one to safeguard or typed.
@@ -132,7 +135,7 @@ It's all in site/src, with each view's styles and tests beside it.
 | Exact answers, for tests alone | sturm |
 | State | quiz (chapter 1), lab (chapters 2 to 4), fence (chapter 4) |
 | The essay | app, hero, predict, reshape, atlas, bracket, ending |
-| Its parts | plot, trail, slider, guess, pegs, funnel, ribbon, caption, digits, progress, controls, inputs |
+| Its parts | plot, trail, slider, guess, pegs, funnel, ribbon, caption, digits, progress, range, controls, inputs |
 
 It uses Stet's look, data_table, undo and toasts. Two parts that might have fitted were left:
 

@@ -90,7 +90,9 @@ view Rung(level: Level) {
       high={@strip.last()}
       scale={@scale}
       is_surface={true}
-      on.change={lab.place(start.limited(value), level: level)}
+      on.change={lab.drag_guess(start.limited(value), level: level)}
+      on.settle={lab.settle_guess()}
+      on.cancel={lab.put_back_guess()}
     >
       if lab.ladder.strips.get(level + 1) is some(inner) {
         <span class="lens" style.left="{@scale.percent(inner.first)}%"></span>

@@ -22,7 +22,6 @@
 }
 
 .walk label { gap: 0.1rem; font-weight: 400 }
-.walk input { width: 100% }
 .walk .hint { min-height: 7.25em; margin-top: 0.4rem }
 
 .refusal { display: grid; gap: 0.75rem }

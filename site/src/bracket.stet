@@ -10,6 +10,7 @@ import ./lab
 import ./narration
 import ./notation
 import ./plot { Plot }
+import ./range { Range }
 import ./ribbon { Key, Ribbon }
 import ./safeguard { Refusal }
 import ./slider { tenths_across }
@@ -66,7 +67,9 @@ view Figure() {
           curve={lab.curve}
           frame={lab.frame}
           guess={fence.guess}
-          on.change={lab.place(fence.current.confine(value))}
+          on.change={lab.drag_guess(fence.current.confine(value))}
+          on.settle={lab.settle_guess()}
+          on.cancel={lab.put_back_guess()}
         />
       }
       <WallHandles/>
@@ -116,13 +119,12 @@ view Readings() {
     <div class="walk">
       <label>
         <span>"Step " <b>"{fence.shown}"</b> " of {@steps}"</span>
-        <input
-          type="range"
-          aria-label="Guarded step"
-          min="0"
-          max={@steps}
-          value={fence.shown}
-          on.input={fence.show_step(value)}
+        <Range
+          label="Guarded step"
+          setting={fence.shown}
+          low={0}
+          high={@steps}
+          on.change={fence.show_step(value)}
         />
       </label>
       <p class="hint" role="status">

@@ -8,4 +8,4 @@
 .stopping .hint { grid-column: 1 / -1; font-size: 0.8rem }
 
 label { gap: 0.1rem; font-weight: 400 }
-input { width: 100%; accent-color: var(--ink) }
+.stopping :global(input) { accent-color: var(--ink) }

@@ -2,6 +2,7 @@
 import ./guess { Guess }
 import ./lab
 import ./notation
+import ./range { Range }
 import ./shapes { Shape }
 import ./trail { Trail }
 
@@ -19,36 +20,33 @@ pub view MethodControls() {
   <div class="stopping">
     <label class="tolerance">
       <span>"Tolerance " <b>{notation.power_of_ten(-lab.stopping.digits)}</b></span>
-      <input
-        type="range"
-        aria-label="Digits of tolerance"
-        min="3"
-        max="12"
-        value={lab.stopping.digits}
-        on.input={lab.set_tolerance(value)}
+      <Range
+        label="Digits of tolerance"
+        setting={lab.stopping.digits}
+        low={3}
+        high={12}
+        on.change={lab.set_tolerance(value)}
       />
     </label>
     <p class="hint">"Success needs x that close to a root, and f(x) that close to zero."</p>
     <label>
       <span>"Step limit " <b>"{lab.stopping.step_limit}"</b></span>
-      <input
-        type="range"
-        aria-label="Step limit"
-        min="1"
-        max="100"
-        value={lab.stopping.step_limit}
-        on.input={lab.set_step_limit(value)}
+      <Range
+        label="Step limit"
+        setting={lab.stopping.step_limit}
+        low={1}
+        high={100}
+        on.change={lab.set_step_limit(value)}
       />
     </label>
     <label>
       <span>"Step multiplier " <b>"{lab.multiplier}"</b></span>
-      <input
-        type="range"
-        aria-label="Step multiplier"
-        min="1"
-        max="5"
-        value={lab.multiplier}
-        on.input={lab.set_multiplier(value)}
+      <Range
+        label="Step multiplier"
+        setting={lab.multiplier}
+        low={1}
+        high={5}
+        on.change={lab.set_multiplier(value)}
       />
     </label>
     <p class="hint">
@@ -66,5 +64,12 @@ pub view PlainRun() {
     frame={lab.frame}
     progress={F64(lab.run.steps())}
   />
-  <Guess curve={lab.curve} frame={lab.frame} guess={lab.guess} on.change={lab.place(value)}/>
+  <Guess
+    curve={lab.curve}
+    frame={lab.frame}
+    guess={lab.guess}
+    on.change={lab.drag_guess(value)}
+    on.settle={lab.settle_guess()}
+    on.cancel={lab.put_back_guess()}
+  />
 }

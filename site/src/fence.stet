@@ -10,6 +10,9 @@ import ./walls { Wall, Walls }
 var moved: (Curve, Walls)? = none
 var paused: (newton.Run, Size)? = none
 
+// `moved` as it was when the last drag ended.
+var settled: (Curve, Walls)? = none
+
 pub live suggestion = walls.suggested(lab.problem)
 
 pub live current = if @moved is some((shape, own)) and shape == lab.curve {
@@ -43,6 +46,22 @@ pub fn move_right(to: Wall) {
   @moved = (lab.curve, Walls { ..@current, right: max(to, @current.left + 1) })
 }
 
-pub fn take_suggestion() { @moved = none }
+pub fn settle() { @settled = @moved }
+
+// A wall whose drag is canceled goes back to where it `stood`, even if another finger has since let
+// go of the other wall, and settled both.
+pub fn put_back_left(stood: Wall) {
+  @moved = @settled
+  if @current.left != stood { move_left(stood) }
+  settle()
+}
+
+pub fn put_back_right(stood: Wall) {
+  @moved = @settled
+  if @current.right != stood { move_right(stood) }
+  settle()
+}
+
+pub fn take_suggestion() { (@moved, @settled) = (none, none) }
 
 pub fn pick_worst_start() { lab.place(walls.worst_start(lab.problem, @current)) }

@@ -17,6 +17,7 @@ pub view WallHandles() {
     low={-wall_limit}
     high={@right - 1}
     on.change={fence.move_left(value)}
+    on.cancel={fence.put_back_left(value)}
   />
   <WallHandle
     label="Right wall"
@@ -24,10 +25,11 @@ pub view WallHandles() {
     low={@left + 1}
     high={wall_limit}
     on.change={fence.move_right(value)}
+    on.cancel={fence.put_back_right(value)}
   />
 }
 
-view WallHandle(label: Str, at: Wall, low: Int, high: Int, on.change: Wall) {
+view WallHandle(label: Str, at: Wall, low: Int, high: Int, on.change: Wall, on.cancel: Wall) {
   <Slider
     label={label}
     value={at}
@@ -36,6 +38,8 @@ view WallHandle(label: Str, at: Wall, low: Int, high: Int, on.change: Wall) {
     high={high}
     scale={tenths_across}
     on.change={on.change(value)}
+    on.settle={fence.settle()}
+    on.cancel={on.cancel(value)}
   >
     <span class="wall" style.left="{tenths_across.percent(at)}%"></span>
     <span class="knob grip" style.left="{tenths_across.percent(at)}%">"↔"</span>

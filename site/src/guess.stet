@@ -7,13 +7,15 @@ import ./start { Start }
 
 const scale = Scale { from: -start.limit, to: start.limit, step: start.hundredth }
 
-// If it `is_surface`, a press anywhere on the plot moves the guess.
+// If it `is_surface`, a press anywhere on the plot moves the guess. Its handlers are a Slider's.
 pub view Guess(
   curve: Curve,
   frame: Frame,
   guess: Start,
   is_surface: Bool = true,
   on.change: Start,
+  on.settle,
+  on.cancel,
 ) {
   live bead = frame.spot(start.x_of(guess), curve.height(start.x_of(guess)))
 
@@ -26,6 +28,8 @@ pub view Guess(
     scale={scale}
     is_surface={is_surface}
     on.change={on.change(start.limited(value))}
+    on.settle={on.settle()}
+    on.cancel={on.cancel()}
   >
     <span class="thread" style.left="{@bead.across}%" style.top="{frame.down(0.0)}%"></span>
     if @bead.is_in_view() {

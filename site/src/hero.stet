@@ -21,10 +21,21 @@ table Example | label: Str | guess: Start {
 }
 
 var guess: Start = Example.home.guess
+
+// The guess as it was when the last drag ended.
+var settled: Start = Example.home.guess
+
 live run = newton.follow(showpiece, start.x_of(@guess))
 
 // How many steps are drawn while the run is being played. Otherwise all of them are.
 var playhead: F64? = none
+
+// A run that's being dragged is drawn whole, but the play goes on in case the drag is canceled.
+live progress = if @guess == @settled and @playhead is some(steps) {
+  steps
+} else {
+  F64(@run.steps())
+}
 
 // Each step is drawn a little faster than the last, so that a long run doesn't drag.
 action play() {
@@ -46,7 +57,7 @@ task opening { play() }
 fn place(moved: Start) {
   play.stop()
   @playhead = none
-  @guess = moved
+  (@guess, @settled) = (moved, moved)
 }
 
 pub view Hero() {
@@ -66,9 +77,16 @@ pub view Hero() {
           curve={showpiece.curve}
           run={@run}
           frame={whole_curve}
-          progress={@playhead else F64(@run.steps())}
+          progress={@progress}
         />
-        <Guess curve={showpiece.curve} frame={whole_curve} guess={@guess} on.change={place(value)}/>
+        <Guess
+          curve={showpiece.curve}
+          frame={whole_curve}
+          guess={@guess}
+          on.change={@guess = value}
+          on.settle={place(@guess)}
+          on.cancel={@guess = @settled}
+        />
       </Plot>
       <figcaption>
         <Caption problem={showpiece} run={@run}/>

@@ -4,6 +4,7 @@ import ./entry
 import ./fence
 import ./lab
 import ./notation
+import ./start { Start }
 
 table Subject | label: Str | prefix: Str | hint: Str {
   curve       | "Curve"    | "f(x) ="    | "Type your own curve as a sum of terms, such as x^3 - 2x + 2."
@@ -33,27 +34,32 @@ pub view Inputs(chapter: Literal) {
   </div>
 }
 
-view Field(id: HtmlName, subject: Subject) {
-  // What she has typed, until it's applied or the page moves on.
-  var draft: Text? = none
-  var refusal: Text? = none
+// What the reader has typed `over` the page's own text, until it's applied or the page moves on.
+data Draft { text: Text, over: Text, refusal: Text? }
 
-  // Two curves can have the same terms, if just one has pegs.
-  live watched_curve: Curve? = if subject == :curve { lab.curve } else { none }
+view Field(id: HtmlName, subject: Subject) {
+  var typed: Draft? = none
+
   live shown = match subject {
     :curve => notation.sum_text(lab.curve.multiplied_out())
     :guess => notation.guess_text(lab.guess)
   }
 
-  task follow_page {
-    restart on @shown, @watched_curve
+  // A drag may yet be canceled, so it only hides her text until it has settled.
+  live draft: Draft? = if @typed is some(own) and own.over == @shown { own } else { none }
+  live settled_curve: Curve? = if subject == :curve { lab.settled } else { none }
+  live settled_guess: Start? = if subject == :guess { lab.settled_guess } else { none }
+  live refusal = @draft?.refusal
 
-    (@draft, @refusal) = (none, none)
+  task follow_page {
+    restart on @settled_curve, @settled_guess
+
+    @typed = none
   }
 
   fn apply() {
-    @refusal = enter(subject, @draft else @shown)
-    if @refusal is none { @draft = none }
+    text = @draft?.text else @shown
+    @typed = enter(subject, text).map(why => Draft { text, over: @shown, refusal: why })
   }
 
   <form class="entry entry-{subject.name}" on.submit={apply()}>
@@ -67,8 +73,8 @@ view Field(id: HtmlName, subject: Subject) {
         autocomplete="off"
         autocapitalize="off"
         spellcheck="false"
-        value={@draft else @shown}
-        on.input={@draft = value}
+        value={@draft?.text else @shown}
+        on.input={@typed = Draft { text: value, over: @shown, refusal: @refusal }}
       />
     </div>
     <button aria-label="Use this {subject.name}">"Use"</button>

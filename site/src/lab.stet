@@ -22,7 +22,7 @@ pub live run = newton.follow(@problem, start.x_of(@guess))
 pub live frame = shapes.frame_for(@curve)
 
 // The curve as it was when the last drag ended. A whole drag is one step to undo.
-var settled = Shape.four_roots.curve
+pub var settled = Shape.four_roots.curve
 var history = undo.History<Curve>.new()
 pub live can_undo = @history.can_undo()
 
@@ -37,10 +37,23 @@ pub fn undo_change() {
   @settled = @curve
 }
 
+// The guess and its strips as they were when the last drag ended. A canceled drag goes back to
+// them.
+pub var settled_guess: Start = Shape.four_roots.guess
+var settled_ladder = lenses.ladder_around(Shape.four_roots.guess)
+
 // A guess that's moved along a strip leaves that strip, and those above it, where they are.
-pub fn place(moved: Start, level: Level = 0) {
+pub fn drag_guess(moved: Start, level: Level = 0) {
   @guess = moved
   @ladder = lenses.aimed(@ladder, level, moved)
+}
+
+pub fn settle_guess() { (@settled_guess, @settled_ladder) = (@guess, @ladder) }
+pub fn put_back_guess() { (@guess, @ladder) = (@settled_guess, @settled_ladder) }
+
+pub fn place(moved: Start) {
+  drag_guess(moved)
+  settle_guess()
 }
 
 pub fn replace_curve(take next: Curve) {

@@ -20,6 +20,7 @@ pub view Pegs(shape: Pegged) {
     is_vertical={true}
     on.change={lab.set_lift(value)}
     on.settle={lab.settle()}
+    on.cancel={lab.set_lift(value)}
   >
     <span class="rail" style.top="{@rail}%"></span>
     <span class="knob lift" style.top="{@rail}%">"↕ lift"</span>
@@ -35,6 +36,7 @@ pub view Pegs(shape: Pegged) {
       scale={tenths_across}
       on.change={lab.move_peg(i, value)}
       on.settle={lab.settle()}
+      on.cancel={lab.move_peg(i, value)}
     >
       <span class="knob peg" style.left="{tenths_across.percent(peg)}%" style.top="{@rail}%">
         if stacked > 1 { "{stacked}" }

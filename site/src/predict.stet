@@ -90,7 +90,9 @@ view Stage() {
           curve={puzzle.curve}
           frame={@shot.frame}
           guess={quiz.guess}
-          on.change={quiz.place(value)}
+          on.change={quiz.drag_guess(value)}
+          on.settle={quiz.settle()}
+          on.cancel={quiz.put_back()}
         />
       }
     </Plot>

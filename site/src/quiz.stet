@@ -24,6 +24,9 @@ fn right_answer(outcome: Outcome) -> Prediction {
 pub var guess: Start = Challenge.gentle.guess
 pub var prediction: Prediction? = none
 
+// The guess as it was when the last drag ended.
+var settled: Start = Challenge.gentle.guess
+
 // Whether each prediction so far was right.
 pub var marks = List<Bool>()
 
@@ -38,12 +41,21 @@ pub live is_revealed = @scene_number == @scenes.size - 1
 pub live magnification = whole_curve.width() / @shot.frame.width()
 
 // A prediction is about one guess, so that stays put until the next round.
-pub fn place(moved: Start) {
+pub fn drag_guess(moved: Start) {
   if @prediction is none { @guess = moved }
+}
+
+pub fn settle() { @settled = @guess }
+pub fn put_back() { drag_guess(@settled) }
+
+pub fn place(moved: Start) {
+  drag_guess(moved)
+  settle()
 }
 
 pub fn predict(choice: Prediction) {
   if @prediction is not none { return }
+  settle()
   @prediction = choice
   @marks.push(choice == right_answer(@run.outcome))
 }
@@ -58,5 +70,5 @@ pub fn next_round() {
   @prediction = none
   @position = 0.0
   played = Challenge.all.find_where(challenge => challenge.guess == @guess) else return
-  if Challenge.all.get(played + 1) is some(next) { @guess = next.guess }
+  if Challenge.all.get(played + 1) is some(next) { place(next.guess) }
 }

@@ -8,10 +8,14 @@ pub fn Scale.percent(self, value: Int) -> F64 { F64(value - @from) / F64(@to - @
 // A plot's width, in tenths.
 pub const tenths_across = Scale { from: -30, to: 30, step: 1 }
 
-data Grip { pointer: Int, value_before: Int, offset: F64 }
+// A finger on a surface may be about to scroll the page, so it's `waiting_at` the place in the
+// window where it came down, until it heads sideways.
+data Grip { pointer: Int, value_before: Int, offset: F64, waiting_at: (F64, F64)? }
 
 // It covers its parent, and its children are its knobs. If it `is_surface`, a press anywhere on it
-// moves the value there. `on.settle` follows the last change of a drag, or a key's change.
+// moves the value there. `on.settle` follows the last change of a drag, or a key's change. If the
+// browser cancels a drag, as it does to scroll, `on.cancel` follows instead, with the value before.
+// It has to put back all that `on.change` touched, which may be more than that value.
 pub view Slider(
   label: Str,
   value: Int,
@@ -24,6 +28,7 @@ pub view Slider(
   children: view(),
   on.change: Int,
   on.settle,
+  on.cancel: Int,
   ...div,
 ) {
   var grip: Grip? = none
@@ -39,15 +44,28 @@ pub view Slider(
 
     // A knob that's taken by its edge doesn't jump.
     offset = if event.target_is_self { 0.0 } else { F64(value) - value_under(event) }
-    @grip = Grip { pointer: event.id, value_before: value, offset }
+    waiting_at = if event.touch and event.target_is_self {
+      some((event.client_x, event.client_y))
+    } else {
+      none
+    }
 
-    // A finger may be about to scroll the page.
+    @grip = Grip { pointer: event.id, value_before: value, offset, waiting_at }
     if not event.touch { drag(event) }
   }
 
   fn drag(event: PointerEvent) {
     held = @grip else return
     if held.pointer != event.id { return }
+    if held.waiting_at is some((x, y)) {
+      if (event.client_x - x).abs() <= (event.client_y - y).abs() { return }
+      @grip = Grip { ..held, waiting_at: none }
+    }
+
+    move_to(event, held)
+  }
+
+  fn move_to(event: PointerEvent, held: Grip) {
     steps = ((value_under(event) + held.offset) / F64(scale.step)).round()
     on.change((steps * F64(scale.step)).to_int_clamped(low, high))
   }
@@ -55,14 +73,13 @@ pub view Slider(
   fn release(event: PointerEvent, is_canceled: Bool) {
     held = @grip else return
     if held.pointer != event.id { return }
-    if not is_canceled {
-      drag(event)
-    } else if value != held.value_before {
-      on.change(held.value_before)
-    }
-
     @grip = none
-    on.settle()
+    if is_canceled {
+      on.cancel(held.value_before)
+    } else {
+      move_to(event, held)
+      on.settle()
+    }
   }
 
   fn move_by_key(event: KeyEvent) {

@@ -11,6 +11,13 @@ fn open_phone(address: Str) -> BrowserTab {
   tab
 }
 
+// Brings the target to the middle of the screen first, so that the finger has room to move.
+fn touch(tab: BrowserTab, target: Str, x: F64) {
+  tab.hover(target)
+  tab.scroll_by(target, 0.0, tab.bounding_box(target).y - 300.0)
+  tab.finger_down(target, x, 8.0)
+}
+
 // The browser takes this for a scroll, once the page has heard the first move or two.
 fn swipe_up(tab: BrowserTab, target: Str) {
   tab.finger_down(target, 40.0, 30.0)
@@ -81,14 +88,14 @@ const ranges: List<Text> = [
 
 // A real finger seldom starts straight up or down.
 fn scroll_from(tab: BrowserTab, target: Str) {
-  tab.finger_down(target, 12.0, 8.0)
+  touch(tab, target, 12.0)
   tab.finger_move(target, 15.0, 9.0)
   tab.finger_move(target, 17.0, 90.0)
   tab.finger_up()
 }
 
 test "a scroll that starts on any plot, strip or setting leaves the whole page as it was" {
-  set_time_limit(3m)
+  set_time_limit(5m)
   tab = open_untidy()
   before = state_of(tab)
   for target in surfaces + ranges {
@@ -98,12 +105,12 @@ test "a scroll that starts on any plot, strip or setting leaves the whole page a
 }
 
 test "so does a drag that's canceled, on those or on any knob" {
-  set_time_limit(3m)
+  set_time_limit(5m)
   tab = open_untidy()
   before = state_of(tab)
   for target in surfaces + ranges + knobs.map(((_, knob)) => knob) {
-    tab.finger_down(target, 8.0, 8.0)
-    tab.finger_move(target, 50.0, 28.0)
+    touch(tab, target, 8.0)
+    tab.finger_move(target, if ranges.has(target) { 90.0 } else { 50.0 }, 28.0)
     expect state_of(tab) != before
     tab.cancel_touch()
     expect state_of(tab) == before
@@ -111,7 +118,7 @@ test "so does a drag that's canceled, on those or on any knob" {
 }
 
 test "so do two fingers that are canceled together" {
-  set_time_limit(3m)
+  set_time_limit(5m)
   tab = open_untidy()
   before = state_of(tab)
   for (one, other) in [
@@ -130,14 +137,14 @@ test "so do two fingers that are canceled together" {
 }
 
 test "a tap or a finished drag stays, through a later touch that's canceled" {
-  set_time_limit(3m)
+  set_time_limit(5m)
   tab = open_untidy()
   for i, target in surfaces + ranges + knobs.map(((_, knob)) => knob) {
     before = state_of(tab)
     if surfaces.has(target) {
-      tab.finger_down(target, 100.0 + 15.0 * F64(i), 8.0)
+      touch(tab, target, 100.0 + 15.0 * F64(i))
     } else {
-      tab.finger_down(target, 8.0, 8.0)
+      touch(tab, target, 8.0)
       tab.finger_move(target, 20.0, 18.0)
     }
 
@@ -183,4 +190,11 @@ test "a scroll doesn't cut short the opening figure's animation" {
   expect tab.count(css(".hero .orbit")) == 0
   wait(10s)
   expect tab.count(css(".hero .orbit")) == 1
+}
+
+test "a finger that heads down a plot doesn't move the guess even for a moment" {
+  tab = open_phone("/")
+  touch(tab, surfaces[2], 12.0)
+  tab.finger_move(surfaces[2], 13.0, 16.0)
+  expect reading(tab, surfaces[2]) == "0.04"
 }
