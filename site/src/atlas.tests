@@ -91,3 +91,14 @@ test "a guess that's pushed past a strip's end stops there, and stays on every s
   tab.press_in(slider(chapter, "Guess, magnified 1×"), "home")
   expect ends(tab) == ["−3.00", "−2.40", "−3.00", "−2.94", "−3.00", "−2.994"]
 }
+
+test "the key counts the two starts of an exact cycle as their captions do" {
+  tab = open_tab("/")
+  helpers.enter(tab, chapter, "Curve", "x^3 - 0.05x")
+  expect census(tab)[..4] == ["root A 290", "root B 19", "root C 290", "bounces forever 2"]
+  for guess in ["0.1", "-0.1"] {
+    helpers.enter(tab, chapter, "Guess", guess)
+    expect headlines(tab, chapter) == ["Bounces forever"]
+    expect tab.count(css("#atlas .stretch, #atlas .crossing")) == 0
+  }
+}

@@ -299,3 +299,28 @@ test "at any multiplier, an x that's said to pass does so as it's printed" (
   check_both_methods(Problem(:pegged(shape), stopping, multiplier), start.x_of(guess))
   check_both_methods(Problem(sketch.curve() else return, stopping, multiplier), start.x_of(guess))
 }
+
+fn typed_verdict(text: Str, guess: F64, multiplier: Multiplier = 1) -> Verdict {
+  problem = Problem(typed_curve(text), multiplier: multiplier)
+  verdict_of(problem, newton.follow(problem, guess))
+}
+
+test "a guess that two exact steps lead back to bounces forever, whatever rounding would do" {
+  for (text, guess, multiplier) in [
+    ("x^3 - 5x", 1.0, 1),
+    ("x^3 - 0.05x", 0.1, 1),
+    ("x^3 - 2.45x", 0.7, 1),
+    ("x^2 - 2", 0.3, 2),
+  ] {
+    expect typed_verdict(text, guess, multiplier) == Verdict {
+      headline: "Bounces forever",
+      detail: "x₂ is exactly x₀ again, so it goes round the same 2 points without end.",
+    }
+  }
+}
+
+test "the guesses on each side of that one still reach their roots" {
+  (inside, outside) = (typed_verdict("x^3 - 0.05x", 0.09999), typed_verdict("x^3 - 0.05x", 0.10001))
+  expect inside.headline.ends_with("root B") and inside.detail.contains("After 8 steps")
+  expect outside.headline.ends_with("root A") and outside.detail.contains("After 10 steps")
+}
