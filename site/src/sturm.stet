@@ -146,3 +146,17 @@ pub fn passes_by_hand(curve: Curve, index: Size, digits: Size, number: Str) -> B
     <= index
     < roots_before(chain, middle.add(reach), bottom)
 }
+
+// Whether two steps lead from a guess, in hundred-thousandths, to somewhere else and back. They do
+// if neither tangent is level, and the second step is the first one reversed.
+pub fn comes_back_by_hand(curve: Curve, multiplier: Int, guess: Int) -> Bool {
+  terms = whole_coefficients(curve)
+  (top, bottom) = (Integer.from_int(guess), Integer.from_int(scale / 10))
+  (rise, slope) = (value_at(terms, top, bottom), value_at(derivative_of(terms), top, bottom))
+  if rise.is_zero() or slope.is_zero() { return false }
+
+  (next_top, next_bottom) = (top.mul(slope).sub(rise.mul_int(multiplier)), bottom.mul(slope))
+  next_rise = value_at(terms, next_top, next_bottom)
+  next_slope = value_at(derivative_of(terms), next_top, next_bottom)
+  not next_slope.is_zero() and next_rise.add(rise.mul(next_slope)).is_zero()
+}

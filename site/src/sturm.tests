@@ -1,4 +1,5 @@
 import ./curve { pegged }
+import ./samples { typed_curve }
 
 test "a number is checked for both its distance and its height, up to the very edge" {
   cube = pegged([-5, -5, -5])
@@ -33,4 +34,11 @@ test "a list of roots is refused if one is off, missing, invented, repeated or m
 
 test "the true height and slope of (x + 1)(x − 2) + 0.5 at 3" {
   expect true_tangent(pegged([-10, 20], lift: 5), 3.0) == (4.5, 5.0)
+}
+
+test "x² + 0.03 sends 0.1 to −0.1 and back, and a doubled step on x² − 1 sends x to 1/x" {
+  expect [9999, 10_000, -10_000].map(x => comes_back_by_hand(typed_curve("x^2 + 0.03"), 1, x))
+    == [false, true, true]
+  expect [0, 30_000, 100_000].map(x => comes_back_by_hand(pegged([-10, 10]), 2, x))
+    == [false, true, false]
 }

@@ -1,0 +1,109 @@
+// Compares what the page says of a guess with what exact arithmetic says of its decimals.
+//
+// A drawn guess would hardly ever be a special one, so these curves are built around their guesses.
+import ./curve { Curve, Peg, Pegged, pegged }
+import ./newton
+import ./polynomial { Coefficient, Polynomial }
+import ./problem { Multiplier, Problem, Stopping }
+import ./samples { Sketch, typed_curve }
+import ./start { Start }
+import ./sturm
+import ./typed { Typed }
+
+type Small = Int where -2 <= it <= 2
+type Tenths = Int where -9 <= it <= 9
+
+// The curve with these coefficients, in hundred-thousandths, if the reader could type it.
+fn curve_of(take terms: List<Int>) -> Curve? {
+  while terms.last() == 0 { _ = terms.pop() }
+  if terms.size < 2 { return none }
+  var coefficients = List<Coefficient>()
+  for term in terms { coefficients.push(try Coefficient.of(term)) }
+  :typed(Typed(Polynomial { coefficients }) catch _ { return none })
+}
+
+// Returns whether the guess comes back.
+fn check_return(problem: Problem, guess: Int) -> Bool {
+  run = newton.follow(problem, start.x_of(guess))
+  if run.steps() < 2 { return false }
+  comes_back = sturm.comes_back_by_hand(problem.curve, problem.multiplier, guess)
+  expect (run.outcome is :cycle(2) and run.steps() == 2) == comes_back
+  comes_back
+}
+
+// A curve on which a step swaps `middle` − `reach` and `middle` + `reach`. In powers of the
+// distance from the middle, its terms from the second to the fifth are drawn, and the other two are
+// solved for.
+fn swapping_curve(middle: Tenths, reach: Tenths, drawn: [Small], m: Multiplier) -> Curve? {
+  var around = List.filled(6, 0)
+  for i, size in drawn {
+    (power, low) = (i + 2, i % 2)
+    around[power] = size * (m - 2 * low) * 100_000
+    around[low] -= size * (m - 2 * power) * reach.pow(power - low) * 10.pow(5 - power + low)
+  }
+
+  var terms = List.filled(6, 0)
+  for _, term in reverse around {
+    for power in reverse 1..6 { terms[power] = terms[power - 1] - terms[power] * middle / 10 }
+    terms[0] = term - terms[0] * middle / 10
+  }
+
+  curve_of(terms)
+}
+
+test "a run ends at x₂ as x₀ again just when two exact steps lead back" (
+  middle: Tenths,
+  reach: Tenths,
+  drawn: [Small; 4],
+  multiplier: Multiplier,
+) {
+  curve = swapping_curve(middle, reach, drawn, multiplier) else return
+  problem = Problem(curve, multiplier: multiplier)
+  for guess in [middle - reach, middle + reach].map(tenths => tenths * 10_000) {
+    expect check_return(problem, guess) or newton.follow(problem, start.x_of(guess)).steps() < 2
+    for gap in [-1, 1] { _ = check_return(problem, guess + gap) }
+  }
+}
+
+test "so it does on any curve, beside its roots too, where a doubled step all but comes back" (
+  shape: Pegged,
+  sketch: Sketch,
+  multiplier: Multiplier,
+  guess: Start,
+) {
+  for curve in [Curve.pegged(shape), sketch.curve() else pegged(shape.pegs)] {
+    _ = check_return(Problem(curve, multiplier: multiplier), guess)
+    problem = Problem(curve, multiplier: 2)
+    for root in problem.roots {
+      nearest = (root.x * 1e5).round().to_int_clamped(-start.limit + 1, start.limit - 1)
+      for gap in -1..=1 { _ = check_return(problem, nearest + gap) }
+    }
+  }
+}
+
+test "so it does on the curves where nearly every start comes back" (one: Peg, other: Peg) {
+  for (curve, multiplier) in [
+    (pegged([one, other], lift: 7), 2),
+    (pegged([one, one]), 4),
+    (pegged([one, one, other, other]), 4),
+  ] {
+    problem = Problem(curve, multiplier: multiplier)
+    expect List.filled_by(13, i => (i - 6) * 49_999).count(guess => check_return(problem, guess))
+      >= 10
+  }
+}
+
+test "a guess whose float comes back, though its decimals don't, isn't said to" {
+  expect not check_return(Problem(typed_curve("x^3 - 2x - 5"), multiplier: 2), 209_455)
+}
+
+test "an exact cycle doesn't outlast the step limit, or a success at x₁" {
+  curve = typed_curve("x^3 - 0.05x")
+  outcomes =
+    [1, 2].map(step_limit => newton.follow(Problem(curve, Stopping { step_limit }), 0.1).outcome)
+  expect outcomes == [:undecided, :cycle(2)]
+
+  // The doubled step goes from 0.0025 to 0.0004, which is 0.0006 from the root.
+  run = newton.follow(Problem(typed_curve("10x^2 - 0.00001"), Stopping { digits: 3 }, 2), 0.0025)
+  expect run.outcome == :root(1) and run.steps() == 1
+}
