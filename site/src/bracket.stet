@@ -56,12 +56,11 @@ view Figure() {
         }
         <Trail
           class={trail.tone_of(@guarded.run)}
-          curve={lab.curve}
+          problem={lab.problem}
           run={@guarded.run}
           frame={lab.frame}
           progress={F64(fence.shown)}
           halvings={@halvings}
-          multiplier={lab.multiplier}
         />
         <Guess
           curve={lab.curve}

@@ -59,7 +59,7 @@ pub view MethodControls() {
 pub view PlainRun() {
   <Trail
     class={trail.tone_of(lab.run)}
-    curve={lab.curve}
+    problem={lab.problem}
     run={lab.run}
     frame={lab.frame}
     progress={F64(lab.run.steps())}

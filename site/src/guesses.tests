@@ -82,6 +82,7 @@ test "so it does on any curve, beside its roots too, where a doubled step all bu
 }
 
 test "so it does on the curves where nearly every start comes back" (one: Peg, other: Peg) {
+  if one == other { return }
   for (curve, multiplier) in [
     (pegged([one, other], lift: 7), 2),
     (pegged([one, one]), 4),

@@ -74,7 +74,7 @@ pub view Hero() {
       <Plot problem={showpiece} frame={whole_curve}>
         <Trail
           class={trail.tone_of(@run)}
-          curve={showpiece.curve}
+          problem={showpiece}
           run={@run}
           frame={whole_curve}
           progress={@progress}

@@ -63,6 +63,11 @@ fn period_of(points: [F64]) -> Int? {
   last - (try points[..last].find(points[last]))
 }
 
+// Whether rounding alone has brought x₂ back to the guess. That isn't a repeat, so the run goes on.
+fn is_false_return(problem: Problem, points: [F64]) -> Bool {
+  points.size == 3 and points[2] == points[0] and problem.comes_back(points[0]) == false
+}
+
 // What each outcome tells the reader about a run.
 pub spec fn is_justified(problem: Problem, run: Run) -> Bool {
   match run.outcome {
@@ -74,15 +79,28 @@ pub spec fn is_justified(problem: Problem, run: Run) -> Bool {
   }
 }
 
+spec fn is_new(problem: Problem, points: [F64], i: Size) -> Bool {
+  require i < points.size
+
+  not points[..i].has(points[i])
+    or (i == 2 and points[2] == points[0] and problem.comes_back(points[0]) == false)
+}
+
 pub fn follow(problem: Problem, start: F64) -> Run {
   claim terminates
   claim is_justified(problem, result)
   claim identical(result.points[0], start) and result.steps() <= problem.stopping.step_limit
   claim every i in 0..result.steps() {
-    identical(
-      landing(problem.curve.tangent(result.points[i]), problem.multiplier),
-      some(result.points[i + 1]),
-    )
+    landing(problem.curve.tangent(result.points[i]), problem.multiplier) is some(next)
+      and identical(
+        result.points[i + 1],
+        if i == 1 and problem.comes_back(start) == true { start } else { next },
+      )
+  }
+
+  // A run that gets as far as x₂ ends there as a cycle just when exact steps from its guess would.
+  claim if result.steps() >= 2 and problem.comes_back(start) is some(comes_back) {
+    (result.outcome == :cycle(2) and result.steps() == 2) == comes_back
   }
 
   // A success is never missed, or stepped past.
@@ -90,9 +108,9 @@ pub fn follow(problem: Problem, start: F64) -> Run {
   claim (result.outcome is :root(_)) == (problem.root_reached(result.end()) is not none)
 
   // Nor is a repeat or a flat tangent, so a run is undecided only if nothing else happened.
-  claim every i in 0..result.steps() { not result.points[..i].has(result.points[i]) }
+  claim every i in 0..result.steps() { is_new(problem, result.points, i) }
   claim if result.outcome is :flat | :runaway | :undecided {
-    not result.points[..result.steps()].has(result.end())
+    is_new(problem, result.points, result.steps())
   }
 
   claim if result.outcome is :undecided {
@@ -103,10 +121,15 @@ pub fn follow(problem: Problem, start: F64) -> Run {
   loop {
     x = points[points.size - 1]
     if problem.root_reached(x) is some(index) { return Run { points, outcome: :root(index) } }
-    if period_of(points) is some(period) { return Run { points, outcome: :cycle(period) } }
+    if period_of(points) is some(period) and not is_false_return(problem, points) {
+      return Run { points, outcome: :cycle(period) }
+    }
+
     next = landing(problem.curve.tangent(x), problem.multiplier)
       else return Run { points, outcome: if x.abs() > far_out { :runaway } else { :flat } }
     if points.size > problem.stopping.step_limit { return Run { points, outcome: :undecided } }
-    points.push(next)
+
+    // A cycle can magnify the rounding of its guess, until the run leaves it.
+    points.push(if points.size == 2 and problem.comes_back(start) == true { start } else { next })
   }
 }

@@ -80,7 +80,7 @@ view Stage() {
         // The color of the destination would give it away.
         <Trail
           class={if quiz.is_revealed { trail.tone_of(quiz.run) } else { "tone-pending" }}
-          curve={puzzle.curve}
+          problem={puzzle}
           run={quiz.run}
           frame={@shot.frame}
           progress={@shot.progress}

@@ -1,7 +1,9 @@
 // A curve, its roots, how far a step goes, and the test that a success has to pass.
 import ./curve { Curve }
+import ./exact_steps { ExactSteps }
 import ./printed
 import ./roots { Root, find_roots }
+import ./start
 
 // A float has no more trustworthy decimal places than this, at the size of these roots.
 pub const most_digits = 15
@@ -29,6 +31,7 @@ pub type Problem {
   pub readonly roots: List<Root>,
   pub readonly stopping: Stopping,
   pub readonly multiplier: Multiplier,
+  exact_steps: ExactSteps,
 }
 
 pub fn Problem.new(
@@ -39,8 +42,12 @@ pub fn Problem.new(
   claim identical(result.curve, curve) and result.stopping == stopping
   claim identical(result.roots, find_roots(curve)) and result.multiplier == multiplier
 
-  Problem { roots: find_roots(curve), curve, stopping, multiplier }
+  exact_steps = ExactSteps(curve.multiplied_out(), multiplier)
+  Problem { roots: find_roots(curve), curve, stopping, multiplier, exact_steps }
 }
+
+// Whether two exact steps lead back to x, or none if x isn't a guess, and has no decimals to go by.
+pub fn Problem.comes_back(self, x: F64) -> Bool? { @exact_steps.come_back_to(try start.guess_at(x)) }
 
 // The position in `roots` of the one that's nearest to x.
 pub fn Problem.nearest_root(self, x: F64) -> Size? {

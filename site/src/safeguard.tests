@@ -202,9 +202,17 @@ fn check_step(problem: Problem, from: F64, to: F64) {
   expect to.is_near(from - length, 1e-14 * max(from.abs(), length.abs()))
 }
 
-fn check_steps(problem: Problem, x: F64) {
+fn check_steps(problem: Problem, guess: Start) {
+  x = start.x_of(guess)
   plain = newton.follow(problem, x)
-  for i in 0..plain.steps() { check_step(problem, plain.points[i], plain.points[i + 1]) }
+  for i in 0..plain.steps() {
+    if i == 1 and sturm.comes_back_by_hand(problem.curve, problem.multiplier, guess) {
+      expect plain.points[2] == x
+    } else {
+      check_step(problem, plain.points[i], plain.points[i + 1])
+    }
+  }
+
   guarded = follow_guarded(problem, Bracket { low: -3.0, high: 3.0 }, x)
   for i, step in guarded.steps {
     if step.move == :tangent {
@@ -219,6 +227,6 @@ test "each step along a tangent, plain or guarded, is m times the true height ov
   multiplier: Multiplier,
   guess: Start,
 ) {
-  check_steps(Problem(:pegged(shape), multiplier: multiplier), start.x_of(guess))
-  check_steps(Problem(sketch.curve() else return, multiplier: multiplier), start.x_of(guess))
+  check_steps(Problem(:pegged(shape), multiplier: multiplier), guess)
+  check_steps(Problem(sketch.curve() else return, multiplier: multiplier), guess)
 }

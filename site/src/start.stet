@@ -11,6 +11,12 @@ pub type Start = Int where -limit <= it <= limit
 
 pub fn x_of(start: Int) -> F64 { F64(start) / F64(per_unit) }
 
+// The guess that x stands for, if it's the float of one.
+pub fn guess_at(x: F64) -> Start? {
+  guess: Start = (x * F64(per_unit)).round().to_int_clamped(-limit, limit)
+  if x_of(guess) == x { guess } else { none }
+}
+
 // The nearest multiple of `spacing`.
 pub fn snapped(start: Int, spacing: Int) -> Int {
   require spacing > 0
@@ -27,3 +33,10 @@ pub fn near(x: F64) -> Start {
 
 expect [1499, 1500, -1499, -1501].map(start => snapped(start, 1000)) == [1000, 2000, -1000, -2000]
 expect [0.126, -0.124, 7.0, -1e300].map(x => near(x)) == [13_000, -12_000, limit, -limit]
+
+test "every guess is found again from its float, and no float beside that is taken for it" {
+  for guess in -limit..=limit {
+    x = x_of(guess)
+    expect guess_at(x) == guess and guess_at(x.nextafter(4.0)) is none
+  }
+}

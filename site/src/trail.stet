@@ -6,7 +6,7 @@ import ./frame { Frame, Spot, line_path }
 import ./newton { Run }
 import ./notation { rough, x_name }
 import ./plot { Dot, Layer, tone }
-import ./problem { Multiplier }
+import ./problem { Problem }
 
 // The share of a step's time that goes to its riser.
 const rising = 0.35
@@ -15,14 +15,13 @@ const rising = 0.35
 const label_room = 3.2
 
 // `progress` is how many steps are drawn, and may stop partway through one. `halvings` are the
-// steps that went to the middle of a bracket, and `multiplier` gives the steps that they replaced.
+// steps that went to the middle of a bracket.
 pub view Trail(
-  curve: Curve,
+  problem: Problem,
   run: Run,
   frame: Frame,
   progress: F64,
   halvings: List<Int> = [],
-  multiplier: Multiplier = 1,
   ...div,
 ) {
   live landed = progress.floor().to_int_clamped(0, run.steps())
@@ -34,43 +33,44 @@ pub view Trail(
         (from, to) = (run.points[i], run.points[i + 1])
         if not halvings.has(i) {
           <StepLines
-            curve={curve}
+            problem={problem}
             frame={frame}
             from={from}
             to={to}
             share={min(progress - F64(i), 1.0)}
           />
         } else if i < @landed {
-          <Halving curve={curve} frame={frame} from={from} to={to} multiplier={multiplier}/>
+          <Halving problem={problem} frame={frame} from={from} to={to}/>
         }
       }
-      if @is_finished { <Ending curve={curve} run={run} frame={frame}/> }
+      if @is_finished { <Ending problem={problem} run={run} frame={frame}/> }
     </Layer>
     for i in 0..@landed {
       if halvings.has(i) { continue }
-      crossing = crossing_from(curve, run.points[i])
+      crossing = crossing_on(problem, run.points[i], run.points[i + 1])
       if crossing != run.points[i + 1] { <Dot class="crossing" spot={frame.spot(crossing, 0.0)}/> }
     }
     for i in 0..=@landed {
       if F64(i) + rising <= progress and i < run.steps() {
-        <Dot class="touch" spot={frame.spot(run.points[i], curve.height(run.points[i]))}/>
+        <Dot class="touch" spot={frame.spot(run.points[i], problem.curve.height(run.points[i]))}/>
       }
       <Dot class="landing" spot={frame.spot(run.points[i], 0.0)}/>
     }
-    <Labels curve={curve} points={run.points[..@landed + 1]} frame={frame}/>
+    <Labels curve={problem.curve} points={run.points[..@landed + 1]} frame={frame}/>
   </div>
 }
 
 pub fn tone_of(run: Run) -> Literal { tone(basins.fate_of(run.outcome)) }
 
-fn crossing_from(curve: Curve, x: F64) -> F64 {
-  newton.crossing(curve.tangent(x)) else panic("a tangent that was followed isn't flat")
+// Where the tangent of a step that was taken meets the axis.
+fn crossing_on(problem: Problem, from: F64, to: F64) -> F64 {
+  if problem.multiplier == 1 { to } else { from + (to - from) / F64(problem.multiplier) }
 }
 
-view StepLines(curve: Curve, frame: Frame, from: F64, to: F64, share: F64) {
+view StepLines(problem: Problem, frame: Frame, from: F64, to: F64, share: F64) {
   live foot = frame.spot(from, 0.0)
-  live touch = frame.spot(from, curve.height(from))
-  live crossing = crossing_from(curve, from)
+  live touch = frame.spot(from, problem.curve.height(from))
+  live crossing = crossing_on(problem, from, to)
 
   <path class="riser" d={line_path(@foot, @foot.toward(@touch, min(share / rising, 1.0)))}/>
   if share > rising {
@@ -83,8 +83,8 @@ view StepLines(curve: Curve, frame: Frame, from: F64, to: F64, share: F64) {
 }
 
 // The tangent that was turned down, with any stretch, and a hop along the axis in its place.
-view Halving(curve: Curve, frame: Frame, from: F64, to: F64, multiplier: Multiplier) {
-  live tangent = curve.tangent(from)
+view Halving(problem: Problem, frame: Frame, from: F64, to: F64) {
+  live tangent = problem.curve.tangent(from)
   live touch = frame.spot(from, @tangent.height)
   live aim = if newton.crossing(@tangent) is some(x) {
     frame.spot(x, 0.0)
@@ -94,19 +94,19 @@ view Halving(curve: Curve, frame: Frame, from: F64, to: F64, multiplier: Multipl
 
   <path class="riser" d={line_path(frame.spot(from, 0.0), @touch)}/>
   <path class="refused tone-flat" d={line_path(@touch, @aim)}/>
-  if multiplier > 1
+  if problem.multiplier > 1
       and newton.crossing(@tangent) is some(crossing)
-      and newton.landing(@tangent, multiplier) is some(landing) {
+      and newton.landing(@tangent, problem.multiplier) is some(landing) {
     <path class="refused stretch tone-flat" d={frame.axis_path(crossing, landing)}/>
   }
   <path class="hop" d={frame.hop_path(from, to)}/>
 }
 
 // A flat tangent is drawn right across the plot, and a cycle's loop is set moving.
-view Ending(curve: Curve, run: Run, frame: Frame) {
+view Ending(problem: Problem, run: Run, frame: Frame) {
   match run.outcome {
     :flat => {
-      touch = frame.spot(run.end(), curve.height(run.end()))
+      touch = frame.spot(run.end(), problem.curve.height(run.end()))
       <path class="riser" d={line_path(frame.spot(run.end(), 0.0), touch)}/>
       <path
         class="tangent level"
@@ -115,18 +115,18 @@ view Ending(curve: Curve, run: Run, frame: Frame) {
     }
     :cycle(period) => <path
       class="orbit"
-      d={loop_path(curve, frame, run.points[run.steps() - period..])}
+      d={loop_path(problem, frame, run.points[run.steps() - period..])}
     />
     else => {}
   }
 }
 
-fn loop_path(curve: Curve, frame: Frame, points: [F64]) -> Text {
+fn loop_path(problem: Problem, frame: Frame, points: [F64]) -> Text {
   var path = ""
   for i in 1..points.size {
-    touch = frame.spot(points[i - 1], curve.height(points[i - 1]))
+    touch = frame.spot(points[i - 1], problem.curve.height(points[i - 1]))
     path += line_path(frame.spot(points[i - 1], 0.0), touch)
-    crossing = crossing_from(curve, points[i - 1])
+    crossing = crossing_on(problem, points[i - 1], points[i])
     path += line_path(touch, frame.spot(crossing, 0.0))
     if points[i] != crossing { path += frame.axis_path(crossing, points[i]) }
   }

@@ -283,9 +283,10 @@ test "a hop across a root and back has two points, however close they are" {
 }
 
 test "so has a bounce to far away, where rounding parts the laps by more" {
-  // In exact numbers this goes to 120,999.4 and back. In floats the far point wobbles by 0.2.
+  // In exact numbers this goes to −13,750.6 and back. It has too many places to be a guess, so
+  // it's left to floats, as a cycle that's joined later would be, and the far point wobbles.
   problem = Problem(pegged([5, -17]), multiplier: 2)
-  expect verdict_of(problem, newton.follow(problem, -0.59999)).detail
+  expect verdict_of(problem, newton.follow(problem, -0.600088)).detail
     .ends_with("the same 2 points without end. Only rounding tells one lap from the next.")
 }
 
