@@ -136,3 +136,16 @@ test "a halving is drawn as a hop from the guess to the middle" {
   // That's from 0.04 to −0.63, on a plot that's 6 wide with its axis halfway down.
   expect open_tab("/").attribute(css("#bracket .hop"), "d") == "M50.67 50Q45.08 27.67 39.5 50"
 }
+
+test "a guess that's exactly on a flat spot has a slope of 0, and its step goes to the middle" {
+  tab = open_tab("/")
+  helpers.enter(tab, chapter, "Curve", "x^3 + 0.94985x^2 - 4.90049x + 2.95064")
+  helpers.enter(tab, chapter, "Guess", "1.0001")
+  tab.press_in(left_wall, "home")
+  tab.press_in(right_wall, "end")
+  expect tab.texts(css(".unguarded")) == ["Stalls on a flat tangent"]
+  expect explain_step(tab, 1)
+    .ends_with("The tangent at x₀ is flat and has no crossing, so the step goes to the middle.")
+  tab.click("Show the numbers")
+  expect tab.texts(css(".numbers tbody tr")) == ["0 1.000100000000000 −3.95×10⁻⁸ 0 3"]
+}

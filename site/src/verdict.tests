@@ -325,3 +325,16 @@ test "the guesses on each side of that one still reach their roots" {
   expect inside.headline.ends_with("root B") and inside.detail.contains("After 8 steps")
   expect outside.headline.ends_with("root A") and outside.detail.contains("After 10 steps")
 }
+
+test "a guess that's exactly on a flat spot stalls there, unless it passes" {
+  curve = typed_curve("x^2 - 2.0002x + 1.0002")
+  for multiplier in [1, 5] {
+    words = typed_verdict("x^2 - 2.0002x + 1.0002", 1.0001, multiplier)
+    expect words.headline == "Stalls on a flat tangent"
+    expect words.detail.starts_with(
+      "At x₀ = 1.0001 the tangent runs level, 1.00×10⁻⁸ below the axis"
+    )
+  }
+
+  expect verdict_from(curve, 1.0001, Stopping { digits: 3 }).headline.starts_with("Starts on root")
+}
