@@ -3,8 +3,11 @@
 // A drawn guess would hardly ever be a special one, so these curves are built around their guesses.
 import ./curve { Curve, Peg, Pegged, pegged }
 import ./newton
+import ./notation { guess_text }
 import ./polynomial { Coefficient, Polynomial }
 import ./problem { Multiplier, Problem, Stopping }
+import ./roots
+import ./safeguard { Bracket, follow_guarded }
 import ./samples { Sketch, typed_curve }
 import ./start { Start }
 import ./sturm
@@ -20,6 +23,11 @@ fn curve_of(take terms: List<Int>) -> Curve? {
   var coefficients = List<Coefficient>()
   for term in terms { coefficients.push(try Coefficient.of(term)) }
   :typed(Typed(Polynomial { coefficients }) catch _ { return none })
+}
+
+// It has another guess on each side.
+fn nearest_guess(x: F64) -> Start {
+  (x * 1e5).round().to_int_clamped(-start.limit + 1, start.limit - 1)
 }
 
 // Returns whether the guess comes back.
@@ -75,8 +83,7 @@ test "so it does on any curve, beside its roots too, where a doubled step all bu
     _ = check_return(Problem(curve, multiplier: multiplier), guess)
     problem = Problem(curve, multiplier: 2)
     for root in problem.roots {
-      nearest = (root.x * 1e5).round().to_int_clamped(-start.limit + 1, start.limit - 1)
-      for gap in -1..=1 { _ = check_return(problem, nearest + gap) }
+      for gap in -1..=1 { _ = check_return(problem, nearest_guess(root.x) + gap) }
     }
   }
 }
@@ -107,4 +114,67 @@ test "an exact cycle doesn't outlast the step limit, or a success at x₁" {
   // The doubled step goes from 0.0025 to 0.0004, which is 0.0006 from the root.
   run = newton.follow(Problem(typed_curve("10x^2 - 0.00001"), Stopping { digits: 3 }, 2), 0.0025)
   expect run.outcome == :root(1) and run.steps() == 1
+}
+
+type Nudge = Int where -30 <= it <= 30
+
+// A curve that's level at `guess` and at the `others`, and is `lift` above the axis at `whole`. If
+// the guess is close to that, its valley all but touches the axis.
+fn valley_curve(guess: Int, others: [Small], whole: Small, lift: Small) -> Curve? {
+  // The factorial keeps each coefficient whole.
+  size = [2, 6, 24][others.size]
+  var slope: List<Int> = [-guess * size, 100_000 * size]
+  for other in others {
+    slope.insert(0, 0)
+    for power in 0..slope.size - 1 { slope[power] -= slope[power + 1] * other }
+  }
+
+  var terms: List<Int> = [lift]
+  for power, term in slope {
+    terms.push(term / (power + 1))
+    terms[0] -= terms[power + 1] * whole.pow(power + 1)
+  }
+
+  curve_of(terms)
+}
+
+// A level tangent is never followed, and any other is if it meets the axis well within the horizon.
+fn check_first_step(problem: Problem, guess: Int) {
+  x = start.x_of(guess)
+  plain = newton.follow(problem, x)
+  if plain.steps() == 0 and plain.outcome is :root(_) { return }
+  (height, slope) = sturm.true_tangent(problem.curve, x)
+  is_level = sturm.is_level_by_hand(problem.curve, guess_text(guess))
+  if not is_level and height.abs() > slope.abs() * 0.9e9 { return }
+
+  expect (plain.steps() == 0 and plain.outcome == :flat) == is_level
+  guarded = follow_guarded(problem, Bracket { low: -3.0, high: 3.0 }, x)
+  expect (guarded.steps[0].move == :too_flat) == is_level
+}
+
+test "both methods find a guess's tangent flat just when its exact slope is zero" (
+  whole: Small,
+  nudge: Nudge,
+  others: [Small; 2],
+  lift: Small,
+  multiplier: Multiplier,
+) {
+  guess = whole * 100_000 + nudge
+  for count in 0..=2 {
+    curve = valley_curve(guess, others[..count], whole, lift / 2) else continue
+    expect sturm.is_level_by_hand(curve, guess_text(guess))
+    for gap in -1..=1 {
+      check_first_step(Problem(curve, multiplier: multiplier), guess + gap)
+    }
+  }
+}
+
+test "so they do at the guesses around a pegged curve's flat spots" (
+  shape: Pegged,
+  multiplier: Multiplier,
+) {
+  problem = Problem(:pegged(shape), multiplier: multiplier)
+  for spot in roots.flat_spots(problem.curve) {
+    for gap in -1..=1 { check_first_step(problem, nearest_guess(spot) + gap) }
+  }
 }

@@ -127,21 +127,30 @@ pub fn true_tangent(curve: Curve, x: F64) -> (F64, F64) {
   (height else panic("it's finite"), slope else panic("it's finite"))
 }
 
+// A number such as "−2.0257", as −20257 and 4 places.
+fn units_and_places(number: Str) -> (Integer, Size) {
+  (whole, some(decimals)) = number.replace("−", "-").cut('.') else panic("it has a point")
+  (Integer.parse_decimal(whole + decimals) else panic("it's a number"), decimals.size)
+}
+
+// Whether the slope at such a number is exactly zero.
+pub fn is_level_by_hand(curve: Curve, number: Str) -> Bool {
+  (units, places) = units_and_places(number)
+  value_at(derivative_of(whole_coefficients(curve)), units, ten_to(places - 1)).is_zero()
+}
+
 // What a reader finds who checks a number such as "−2.0257": is it within 10 to the minus `digits`
 // of the root at `index`, and is f of it that near to zero? The very edge counts as within.
 pub fn passes_by_hand(curve: Curve, index: Size, digits: Size, number: Str) -> Bool {
-  (whole, some(decimals)) = number.replace("−", "-").cut('.') else panic("it has a point")
-  units = Integer.parse_decimal(whole + decimals) else panic("it's a number")
+  (units, places) = units_and_places(number)
   chain = chain_of(whole_coefficients(curve))
   degree = chain[0].size - 1
-  height = value_at(chain[0], units, ten_to(decimals.size - 1))
-  if height.abs().compare(ten_to(decimals.size * degree - digits).mul_int(scale)) > 0 {
-    return false
-  }
+  height = value_at(chain[0], units, ten_to(places - 1))
+  if height.abs().compare(ten_to(places * degree - digits).mul_int(scale)) > 0 { return false }
 
   // Each end is moved out by 1 in a far later place, so that a root on the edge is between them.
-  (middle, bottom) = (units.mul(ten_to(20)), ten_to(decimals.size + 19))
-  reach = ten_to(decimals.size + 20 - digits).add_int(1)
+  (middle, bottom) = (units.mul(ten_to(20)), ten_to(places + 19))
+  reach = ten_to(places + 20 - digits).add_int(1)
   roots_before(chain, middle.sub(reach), bottom)
     <= index
     < roots_before(chain, middle.add(reach), bottom)

@@ -42,3 +42,9 @@ test "x² + 0.03 sends 0.1 to −0.1 and back, and a doubled step on x² − 1 s
   expect [0, 30_000, 100_000].map(x => comes_back_by_hand(pegged([-10, 10]), 2, x))
     == [false, true, false]
 }
+
+test "x³(x − 0.5) is level at 0 and 0.375, and not beside them" {
+  curve = pegged([0, 0, 0, 5])
+  expect ["0.0", "0.375", "0.37500000000000001", "−0.375"].map(x => is_level_by_hand(curve, x))
+    == [true, true, false, false]
+}
