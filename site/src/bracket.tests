@@ -147,5 +147,5 @@ test "a guess that's exactly on a flat spot has a slope of 0, and its step goes 
   expect explain_step(tab, 1)
     .ends_with("The tangent at x₀ is flat and has no crossing, so the step goes to the middle.")
   tab.click("Show the numbers")
-  expect tab.texts(css(".numbers tbody tr")) == ["0 1.000100000000000 −3.95×10⁻⁸ 0 3"]
+  expect tab.texts(css(".numbers tbody tr")) == ["0 1.000100000000000 −3.95×10⁻⁸ 0 4"]
 }

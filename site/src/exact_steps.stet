@@ -63,6 +63,12 @@ pub fn ExactSteps.new(take sum: Polynomial, multiplier: Multiplier) -> ExactStep
   ExactSteps { sum, multiplier, never_misses }
 }
 
+// Whether the slope at the guess is zero.
+pub fn ExactSteps.is_level_at(self, guess: Start) -> Bool {
+  quick_step(@sum, @multiplier, Ratio { top: guess, bottom: per_unit }).bottom == 0
+    and step(@sum, @multiplier, ratio_of(guess)).bottom.is_zero()
+}
+
 // Whether two steps from the guess lead back to it.
 pub fn ExactSteps.come_back_to(self, guess: Start) -> Bool {
   first = quick_step(@sum, @multiplier, Ratio { top: guess, bottom: per_unit })

@@ -2,8 +2,9 @@
 import ./curve { Tangent }
 import ./problem { Multiplier, Problem }
 
-// A tangent that wouldn't meet the axis within this distance counts as flat. A start such as 0.3
-// isn't exact as a float, so the slope at a flat spot there is tiny and not quite zero.
+// A tangent that wouldn't meet the axis within this distance counts as flat. A point such as 0.3
+// isn't exact as a float, so if a step lands on a flat spot there, the slope is tiny and not quite
+// zero.
 pub const horizon = 1e9
 
 // No curve has a flat spot this far from zero. If the horizon stops a run out here, it has run
@@ -73,8 +74,10 @@ pub spec fn is_justified(problem: Problem, run: Run) -> Bool {
   match run.outcome {
     :root(index) => problem.passes(run.end(), index)
     :cycle(period) => 0 < period <= run.steps() and run.points[run.steps() - period] == run.end()
-    :flat => crossing(problem.curve.tangent(run.end())) is none and not (run.end().abs() > 1e6)
-    :runaway => crossing(problem.curve.tangent(run.end())) is none and run.end().abs() > 1e6
+    :flat =>
+      crossing(problem.tangent(run.end(), run.points[0])) is none and not (run.end().abs() > 1e6)
+    :runaway =>
+      crossing(problem.tangent(run.end(), run.points[0])) is none and run.end().abs() > 1e6
     :undecided => run.steps() == problem.stopping.step_limit
   }
 }
@@ -91,11 +94,16 @@ pub fn follow(problem: Problem, start: F64) -> Run {
   claim is_justified(problem, result)
   claim identical(result.points[0], start) and result.steps() <= problem.stopping.step_limit
   claim every i in 0..result.steps() {
-    landing(problem.curve.tangent(result.points[i]), problem.multiplier) is some(next)
+    landing(problem.tangent(result.points[i], start), problem.multiplier) is some(next)
       and identical(
         result.points[i + 1],
         if i == 1 and problem.comes_back(start) == true { start } else { next },
       )
+  }
+
+  // A guess that's exactly on a flat spot takes no step.
+  claim if problem.is_level_guess(start) {
+    result.steps() == 0 and result.outcome is :root(_) | :flat
   }
 
   // A run that gets as far as x₂ ends there as a cycle just when exact steps from its guess would.
@@ -114,18 +122,20 @@ pub fn follow(problem: Problem, start: F64) -> Run {
   }
 
   claim if result.outcome is :undecided {
-    crossing(problem.curve.tangent(result.end())) is not none
+    crossing(problem.tangent(result.end(), start)) is not none
   }
 
   var points: List<F64> = [start]
   loop {
+    invariant if problem.is_level_guess(start) { points.size == 1 }
+
     x = points[points.size - 1]
     if problem.root_reached(x) is some(index) { return Run { points, outcome: :root(index) } }
     if period_of(points) is some(period) and not is_false_return(problem, points) {
       return Run { points, outcome: :cycle(period) }
     }
 
-    next = landing(problem.curve.tangent(x), problem.multiplier)
+    next = landing(problem.tangent(x, start), problem.multiplier)
       else return Run { points, outcome: if x.abs() > far_out { :runaway } else { :flat } }
     if points.size > problem.stopping.step_limit { return Run { points, outcome: :undecided } }
 

@@ -80,7 +80,7 @@ const table_columns = [
 
 fn rows_of(problem: Problem, run: Run) -> List<Row> {
   List.filled_by(run.points.size, step => {
-    tangent = problem.curve.tangent(run.points[step])
+    tangent = problem.tangent(run.points[step], run.points[0])
     Row {
       step,
       x: tangent.x,

@@ -1,5 +1,5 @@
 // Newton's method inside a bracket, which halves the bracket whenever the tangent can't be trusted.
-import ./curve { Curve }
+import ./curve { Curve, Tangent }
 import ./newton { Run, landing }
 import ./problem { Problem }
 
@@ -55,12 +55,12 @@ pub type Move = tangent | too_flat | too_far | on_wall | too_slow
 pub data Step { bracket: Bracket, move: Move }
 pub data GuardedRun { run: Run, steps: List<Step> } where steps.size == run.points.size - 1
 
-// What each move tells the reader about the tangent at x. The five cases don't overlap, so a good
+// What each move tells the reader about a tangent. The five cases don't overlap, so a good
 // tangent is never turned down.
-spec fn has_true_reason(step: Step, problem: Problem, x: F64, last_length: F64) -> Bool {
-  next = landing(problem.curve.tangent(x), problem.multiplier) else return step.move == :too_flat
+spec fn has_true_reason(step: Step, problem: Problem, tangent: Tangent, last_length: F64) -> Bool {
+  next = landing(tangent, problem.multiplier) else return step.move == :too_flat
   is_inside = step.bracket.low < next < step.bracket.high
-  is_slow = (next - x).abs() > last_length / 2.0
+  is_slow = (next - tangent.x).abs() > last_length / 2.0
   match step.move {
     :tangent => is_inside and not is_slow
     :too_flat => false
@@ -70,10 +70,10 @@ spec fn has_true_reason(step: Step, problem: Problem, x: F64, last_length: F64) 
   }
 }
 
-// A step from x goes to the tangent's landing, stretch and all, or else to its bracket's middle.
-spec fn lands_as_told(step: Step, problem: Problem, x: F64, next: F64) -> Bool {
+// A step goes to the tangent's landing, stretch and all, or else to its bracket's middle.
+spec fn lands_as_told(step: Step, problem: Problem, tangent: Tangent, next: F64) -> Bool {
   if step.move == :tangent {
-    identical(landing(problem.curve.tangent(x), problem.multiplier), some(next))
+    identical(landing(tangent, problem.multiplier), some(next))
   } else {
     (low, high) = (step.bracket.low, step.bracket.high)
     next == ((low + high) / 2.0).clamp(low, high)
@@ -106,20 +106,25 @@ fn narrowed(bracket: Bracket, curve: Curve, x: F64) -> Bracket {
   }
 }
 
-// Chooses the step from x. A tangent's step may be at most half as long as the step before, or the
-// method could creep or bounce inside the bracket.
-fn choose_step(problem: Problem, bracket: Bracket, x: F64, last_length: F64) -> (F64, Move) {
+// Chooses the step from a tangent's point. A tangent's step may be at most half as long as the step
+// before, or the method could creep or bounce inside the bracket.
+fn choose_step(
+  problem: Problem,
+  bracket: Bracket,
+  tangent: Tangent,
+  last_length: F64,
+) -> (F64, Move) {
   claim bracket.holds(result.0)
   claim if bracket.width() > 1e-14 { bracket.low < result.0 < bracket.high }
   claim if result.1 != :tangent { bracket.is_halved_at(result.0) }
-  claim has_true_reason(Step { bracket, move: result.1 }, problem, x, last_length)
-  claim lands_as_told(Step { bracket, move: result.1 }, problem, x, result.0)
+  claim has_true_reason(Step { bracket, move: result.1 }, problem, tangent, last_length)
+  claim lands_as_told(Step { bracket, move: result.1 }, problem, tangent, result.0)
 
   middle = bracket.middle()
-  next = landing(problem.curve.tangent(x), problem.multiplier) else return (middle, :too_flat)
+  next = landing(tangent, problem.multiplier) else return (middle, :too_flat)
   if not bracket.holds(next) { return (middle, :too_far) }
   if next == bracket.low or next == bracket.high { return (middle, :on_wall) }
-  if (next - x).abs() > last_length / 2.0 { return (middle, :too_slow) }
+  if (next - tangent.x).abs() > last_length / 2.0 { return (middle, :too_slow) }
   (next, :tangent)
 }
 
@@ -160,11 +165,26 @@ pub fn follow_guarded(problem: Problem, walls: Bracket, start: F64) -> GuardedRu
   }
 
   claim every i, step in result.steps {
-    lands_as_told(step, problem, result.run.points[i], result.run.points[i + 1])
+    lands_as_told(
+      step,
+      problem,
+      problem.tangent(result.run.points[i], result.run.points[0]),
+      result.run.points[i + 1],
+    )
   }
 
   claim every i, step in result.steps {
-    has_true_reason(step, problem, result.run.points[i], length_before(result.run.points, i))
+    has_true_reason(
+      step,
+      problem,
+      problem.tangent(result.run.points[i], result.run.points[0]),
+      length_before(result.run.points, i),
+    )
+  }
+
+  // From a guess that's exactly on a flat spot, it goes to the middle for that reason.
+  claim if problem.is_level_guess(result.run.points[0]) and result.steps.size > 0 {
+    result.steps[0].move == :too_flat
   }
 
   // It never stands still while there's room to move, and going to the middle does halve the
@@ -224,7 +244,7 @@ pub fn follow_guarded(problem: Problem, walls: Bracket, start: F64) -> GuardedRu
     }
 
     bracket = narrowed(bracket, problem.curve, x)
-    (next, move) = choose_step(problem, bracket, x, last_length)
+    (next, move) = choose_step(problem, bracket, problem.tangent(x, points[0]), last_length)
     steps.push(Step { bracket, move })
     points.push(next)
     last_length = (next - x).abs()

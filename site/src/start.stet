@@ -13,6 +13,8 @@ pub fn x_of(start: Int) -> F64 { F64(start) / F64(per_unit) }
 
 // The guess that x stands for, if it's the float of one.
 pub fn guess_at(x: F64) -> Start? {
+  claim if result is some(guess) { x_of(guess) == x and x.abs() <= 3.0 }
+
   guess: Start = (x * F64(per_unit)).round().to_int_clamped(-limit, limit)
   if x_of(guess) == x { guess } else { none }
 }

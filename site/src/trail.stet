@@ -40,7 +40,7 @@ pub view Trail(
             share={min(progress - F64(i), 1.0)}
           />
         } else if i < @landed {
-          <Halving problem={problem} frame={frame} from={from} to={to}/>
+          <Halving problem={problem} frame={frame} first={run.points[0]} from={from} to={to}/>
         }
       }
       if @is_finished { <Ending problem={problem} run={run} frame={frame}/> }
@@ -83,8 +83,8 @@ view StepLines(problem: Problem, frame: Frame, from: F64, to: F64, share: F64) {
 }
 
 // The tangent that was turned down, with any stretch, and a hop along the axis in its place.
-view Halving(problem: Problem, frame: Frame, from: F64, to: F64) {
-  live tangent = problem.curve.tangent(from)
+view Halving(problem: Problem, frame: Frame, first: F64, from: F64, to: F64) {
+  live tangent = problem.tangent(from, first)
   live touch = frame.spot(from, @tangent.height)
   live aim = if newton.crossing(@tangent) is some(x) {
     frame.spot(x, 0.0)

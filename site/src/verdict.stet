@@ -121,9 +121,8 @@ fn flat_text(curve: Curve, x: F64) -> Text {
   for places in 2..most_places {
     rounded = x.to_fixed(places).to_float() else panic("it's printed in digits")
     tangent = curve.tangent(rounded)
-    if newton.crossing(tangent) is none and tangent.height.is_near(height, height.abs() * 1e-6) {
-      return fixed(x, places)
-    }
+    is_flat = newton.crossing(tangent) is none or printed.is_level(curve, fixed(x, places))
+    if is_flat and tangent.height.is_near(height, height.abs() * 1e-6) { return fixed(x, places) }
   }
 
   fixed(x, most_places)
