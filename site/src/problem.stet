@@ -47,9 +47,12 @@ pub fn Problem.new(
 }
 
 // Whether two exact steps lead back to x, or none if x isn't a guess, and has no decimals to go by.
-pub fn Problem.comes_back(self, x: F64) -> Bool? { @exact_steps.come_back_to(try start.guess_at(x)) }
+pub fn Problem.comes_back(self, x: F64) -> Bool? {
+  @exact_steps.come_back_to(try start.guess_at(x))
+}
 
-// Whether x is a guess whose decimals are exactly on a flat spot, though its float may be beside it.
+// Whether x is a guess whose decimals are exactly on a flat spot, though its float may be beside
+// it.
 pub fn Problem.is_level_guess(self, x: F64) -> Bool {
   claim if result { x.abs() <= 3.0 }
 
@@ -59,7 +62,10 @@ pub fn Problem.is_level_guess(self, x: F64) -> Bool {
 // The tangent at a point of the run that began at `first`.
 pub fn Problem.tangent(self, x: F64, first: F64) -> Tangent {
   spec rounded = @curve.tangent(x)
-  claim identical(result, if x == first and @is_level_guess(x) { Tangent { ..rounded, slope: 0.0 } } else { rounded })
+  claim identical(
+    result,
+    if x == first and @is_level_guess(x) { Tangent { ..rounded, slope: 0.0 } } else { rounded },
+  )
 
   var tangent = @curve.tangent(x)
   if x == first and @is_level_guess(x) { tangent.slope = 0.0 }

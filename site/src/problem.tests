@@ -1,6 +1,6 @@
 import ./curve { Pegged, pegged }
 import ./notation { fixed, most_places }
-import ./samples { Sketch, hard_curves }
+import ./samples { Sketch, hard_curves, typed_curve }
 import ./start
 import ./sturm { passes_by_hand }
 
@@ -117,4 +117,10 @@ test "so it does on a lifted curve whose roots are tenths" {
     check_guesses(pegged([peg, peg], lift: -10), [peg - 10, peg + 10])
     check_guesses(pegged([peg - 10, peg + 10], lift: 10), [peg])
   }
+}
+
+test "a guess that's exactly 10⁻ⁿ from a typed root has n correct digits" {
+  problem = Problem(typed_curve("x^2 - 1.5625"))
+  expect [1.35, 1.35001].map(x => problem.correct_digits(x)) == [1, 0]
+  expect Problem(typed_curve("0.5x - 0.25025")).correct_digits(0.5015) == 3
 }

@@ -338,3 +338,18 @@ test "a guess that's exactly on a flat spot stalls there, unless it passes" {
 
   expect verdict_from(curve, 1.0001, Stopping { digits: 3 }).headline.starts_with("Starts on root")
 }
+
+test "a guess on the edge of a typed curve's tolerance passes, with or without walls" {
+  problem = Problem(typed_curve("x - 1"), Stopping { digits: 3 }, 3)
+  for x in [0.999, 1.001] {
+    detail = "After 0 steps, x = {x} passes the tolerance of 10⁻³."
+    expect verdict_of(problem, newton.follow(problem, x))
+      == Verdict { headline: "Starts on root A", detail }
+    guarded = safeguard.follow_guarded(problem, Bracket { low: -2.5, high: 2.5 }, x).run
+    expect guarded_verdict(problem, guarded).detail == detail
+  }
+
+  expect newton.follow(problem, 0.99899).outcome == :runaway
+  expect verdict_from(typed_curve("0.5x - 0.25025"), 0.5015, Stopping { digits: 3 }).headline
+    == "Starts on root A"
+}
