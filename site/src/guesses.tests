@@ -3,11 +3,11 @@
 // A drawn guess would hardly ever be a special one, so these curves are built around their guesses.
 import ./curve { Curve, Peg, Pegged, pegged }
 import ./newton
-import ./notation { guess_text }
+import ./notation { fixed, guess_text }
 import ./polynomial { Coefficient, Polynomial }
-import ./problem { Multiplier, Problem, Stopping }
+import ./problem { Multiplier, Problem, Stopping, ToleranceDigits, most_digits }
 import ./roots
-import ./safeguard { Bracket, follow_guarded }
+import ./safeguard { Bracket, follow_guarded, refusal_of }
 import ./samples { Sketch, typed_curve }
 import ./start { Start }
 import ./sturm
@@ -176,5 +176,65 @@ test "so they do at the guesses around a pegged curve's flat spots" (
   problem = Problem(:pegged(shape), multiplier: multiplier)
   for spot in roots.flat_spots(problem.curve) {
     for gap in -1..=1 { check_first_step(problem, nearest_guess(spot) + gap) }
+  }
+}
+
+// Checks both methods, a wall that stands at the guess, and the count of correct digits.
+fn check_edge(problem: Problem, guess: Int) {
+  x = start.x_of(guess)
+  (curve, number) = (problem.curve, fixed(x, most_digits))
+  indexes = List.filled_by(problem.roots.size, index => index)
+  passed =
+    indexes.filter(index => sturm.passes_by_hand(curve, index, problem.stopping.digits, number))
+  for run in [
+    newton.follow(problem, x),
+    follow_guarded(problem, Bracket { low: -10.0, high: 10.0 }, x).run,
+  ] {
+    expect (run.steps() == 0 and run.outcome is :root(index) and passed.has(index))
+      == not passed.is_empty()
+    expect run.steps() > 0 or run.outcome == :flat or not passed.is_empty()
+  }
+
+  expect (refusal_of(problem, Bracket { low: x, high: x }) != :same_side) == not passed.is_empty()
+
+  digits = problem.correct_digits(x)
+  expect digits == 0 or indexes.any(index => sturm.is_within_by_hand(curve, index, digits, number))
+  expect digits == most_digits
+    or not indexes.any(index => sturm.is_within_by_hand(curve, index, digits + 1, number))
+}
+
+type Root = Int where -189_999 <= it <= 189_999
+type Slope = Int where it is 1 | 2 | 4 | 5 | 10 | 20 | 25 | 50
+type Coarse = Int where 3 <= it <= 5
+
+test "a guess passes, and has its digits, just as its decimals do on each side of each edge" (
+  root: Root,
+  slope: Slope,
+  digits: Coarse,
+  multiplier: Multiplier,
+) {
+  // The line's height reaches the edge before its distance does, or with it, and the other's after.
+  tolerance = 10.pow(5 - digits)
+  for curve in [curve_of([-root * slope, 100_000 * slope]), curve_of([0, 0, -root, 100_000])] {
+    problem = Problem(curve else continue, Stopping { digits }, multiplier)
+    for edge in [tolerance / slope, 1, 10, 100, 1000, 10_000] {
+      for gap in edge - 1..=edge + 1 {
+        check_edge(problem, root - gap)
+        check_edge(problem, root + gap)
+      }
+    }
+  }
+}
+
+test "so does one beside any root, at any tolerance" (
+  shape: Pegged,
+  sketch: Sketch,
+  digits: ToleranceDigits,
+) {
+  for curve in [Curve.pegged(shape), sketch.curve() else pegged(shape.pegs)] {
+    problem = Problem(curve, Stopping { digits })
+    for root in problem.roots {
+      for gap in -1..=1 { check_edge(problem, nearest_guess(root.x) + gap) }
+    }
   }
 }

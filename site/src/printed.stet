@@ -40,7 +40,9 @@ fn exact_tangent(curve: Curve, x: Numeral) -> (Numeral, Integer) {
 }
 
 // Whether the slope at the number in `text` is exactly zero.
-pub fn is_level(curve: Curve, text: Str) -> Bool { exact_tangent(curve, read_numeral(text)).1.is_zero() }
+pub fn is_level(curve: Curve, text: Str) -> Bool {
+  exact_tangent(curve, read_numeral(text)).1.is_zero()
+}
 
 // −1 to the left of the true root, 1 to its right, and 0 on it.
 fn side_of_root(curve: Curve, root: Root, x: Numeral) -> Int {

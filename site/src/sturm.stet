@@ -139,14 +139,11 @@ pub fn is_level_by_hand(curve: Curve, number: Str) -> Bool {
   value_at(derivative_of(whole_coefficients(curve)), units, ten_to(places - 1)).is_zero()
 }
 
-// What a reader finds who checks a number such as "−2.0257": is it within 10 to the minus `digits`
-// of the root at `index`, and is f of it that near to zero? The very edge counts as within.
-pub fn passes_by_hand(curve: Curve, index: Size, digits: Size, number: Str) -> Bool {
+// Whether such a number is within 10 to the minus `digits` of the root at `index`. The very edge
+// counts as within.
+pub fn is_within_by_hand(curve: Curve, index: Size, digits: Size, number: Str) -> Bool {
   (units, places) = units_and_places(number)
   chain = chain_of(whole_coefficients(curve))
-  degree = chain[0].size - 1
-  height = value_at(chain[0], units, ten_to(places - 1))
-  if height.abs().compare(ten_to(places * degree - digits).mul_int(scale)) > 0 { return false }
 
   // Each end is moved out by 1 in a far later place, so that a root on the edge is between them.
   (middle, bottom) = (units.mul(ten_to(20)), ten_to(places + 19))
@@ -154,6 +151,15 @@ pub fn passes_by_hand(curve: Curve, index: Size, digits: Size, number: Str) -> B
   roots_before(chain, middle.sub(reach), bottom)
     <= index
     < roots_before(chain, middle.add(reach), bottom)
+}
+
+// What a reader finds who checks it: is it that near to the root, and is f of it that near to zero?
+pub fn passes_by_hand(curve: Curve, index: Size, digits: Size, number: Str) -> Bool {
+  (units, places) = units_and_places(number)
+  terms = whole_coefficients(curve)
+  height = value_at(terms, units, ten_to(places - 1))
+  height.abs().compare(ten_to(places * (terms.size - 1) - digits).mul_int(scale)) <= 0
+    and is_within_by_hand(curve, index, digits, number)
 }
 
 // Whether two steps lead from a guess, in hundred-thousandths, to somewhere else and back. They do
