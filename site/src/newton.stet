@@ -72,7 +72,7 @@ fn is_false_return(problem: Problem, points: [F64]) -> Bool {
 // What each outcome tells the reader about a run.
 pub spec fn is_justified(problem: Problem, run: Run) -> Bool {
   match run.outcome {
-    :root(index) => problem.passes(run.end(), index)
+    :root(index) => problem.passes(run.end(), run.points[0], index)
     :cycle(period) => 0 < period <= run.steps() and run.points[run.steps() - period] == run.end()
     :flat =>
       crossing(problem.tangent(run.end(), run.points[0])) is none and not (run.end().abs() > 1e6)
@@ -112,8 +112,8 @@ pub fn follow(problem: Problem, start: F64) -> Run {
   }
 
   // A success is never missed, or stepped past.
-  claim every i in 0..result.steps() { problem.root_reached(result.points[i]) is none }
-  claim (result.outcome is :root(_)) == (problem.root_reached(result.end()) is not none)
+  claim every i in 0..result.steps() { problem.root_reached(result.points[i], start) is none }
+  claim (result.outcome is :root(_)) == (problem.root_reached(result.end(), start) is not none)
 
   // Nor is a repeat or a flat tangent, so a run is undecided only if nothing else happened.
   claim every i in 0..result.steps() { is_new(problem, result.points, i) }
@@ -130,7 +130,10 @@ pub fn follow(problem: Problem, start: F64) -> Run {
     invariant if problem.is_level_guess(start) { points.size == 1 }
 
     x = points[points.size - 1]
-    if problem.root_reached(x) is some(index) { return Run { points, outcome: :root(index) } }
+    if problem.root_reached(x, start) is some(index) {
+      return Run { points, outcome: :root(index) }
+    }
+
     if period_of(points) is some(period) and not is_false_return(problem, points) {
       return Run { points, outcome: :cycle(period) }
     }

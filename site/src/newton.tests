@@ -57,7 +57,7 @@ test "a valley that skims the axis isn't taken for a root" {
   // The floor of this valley is 0.0007 above the axis, which is within the tolerance.
   problem = Problem(pegged([-20, 9, 16], lift: 4), Stopping { digits: 3 })
   expect 0.0 < problem.curve.height(1.2687) < 0.001
-  expect problem.root_reached(1.2687) is none
+  expect problem.root_reached(1.2687, 0.0) is none
 }
 
 test "every run stays finite, and a success really is at a zero" (
@@ -77,7 +77,7 @@ test "every run stays finite, and a success really is at a zero" (
 test "a small error in x isn't enough where the curve is steep" {
   // The slope at 2 is 256, so this x is within the tolerance and its height isn't.
   problem = Problem(pegged([-20, -20, -20, -20, 20]), Stopping { digits: 3 })
-  expect problem.root_reached(2.0001) is none and problem.root_reached(2.000_001) == 1
+  expect problem.root_reached(2.0001, 0.0) is none and problem.root_reached(2.000_001, 0.0) == 1
 }
 
 // The claims take this limit from the code.

@@ -56,15 +56,20 @@ fn side_of_root(curve: Curve, root: Root, x: Numeral) -> Int {
   height.units.sign() * slope.sign()
 }
 
-// Whether the number in `text` is within 10 to the power of minus `digits` of the true root, with a
-// height that's within that of zero. The very edge is within.
-pub fn passes_as_printed(curve: Curve, root: Root, digits: Size, text: Str) -> Bool {
+// Whether the number in `text` is within 10 to the power of minus `digits` of the true root. The
+// very edge is within.
+pub fn is_within(curve: Curve, root: Root, digits: Size, text: Str) -> Bool {
   x = read_numeral(text)
-  (height, _) = exact_tangent(curve, x)
   tolerance = ten_to(x.places - digits)
-  height.units.abs().compare(ten_to(height.places - digits)) <= 0
-    and side_of_root(curve, root, Numeral { ..x, units: x.units.sub(tolerance) }) <= 0
+  side_of_root(curve, root, Numeral { ..x, units: x.units.sub(tolerance) }) <= 0
     and side_of_root(curve, root, Numeral { ..x, units: x.units.add(tolerance) }) >= 0
+}
+
+// Whether it's so near, with a height that's as near to zero.
+pub fn passes_as_printed(curve: Curve, root: Root, digits: Size, text: Str) -> Bool {
+  (height, _) = exact_tangent(curve, read_numeral(text))
+  height.units.abs().compare(ten_to(height.places - digits)) <= 0
+    and is_within(curve, root, digits, text)
 }
 
 // Whether x is the float of a number that's exactly 10 to the power of minus `digits` from a true

@@ -1,6 +1,7 @@
 // A curve, its roots, how far a step goes, and the test that a success has to pass.
 import ./curve { Curve, Tangent }
 import ./exact_steps { ExactSteps }
+import ./notation { fixed }
 import ./printed
 import ./roots { Root, find_roots }
 import ./start
@@ -9,6 +10,10 @@ import ./start
 pub const most_digits = 15
 
 const negative_powers: List<F64> = List.filled_by(most_digits + 1, n => F64.from_decimal(1, -n))
+
+// A guess's float is at most 2.3e-16 from its decimals, and beside a root the slope is under 1,100.
+// So floats that are further than this from an edge are on the same side of it as the decimals.
+const guess_blur = 1e-12
 
 pub type ToleranceDigits = Int where 3 <= it <= 12
 pub type StepLimit = Int where 1 <= it <= 100
@@ -95,8 +100,20 @@ fn Problem.is_within(self, x: F64, index: Size, digits: Size) -> Bool {
   error <= edge or (error <= edge + printed.blur and printed.is_on_edge(@curve, digits, x))
 }
 
-// The stated tolerance. A small height alone isn't enough, since a valley can skim the axis.
-pub spec fn Problem.passes(self, x: F64, index: Size) -> Bool {
+// The stated tolerance, for a point of the run that began at `first`. A small height alone isn't
+// enough, since a valley can skim the axis.
+pub spec fn Problem.passes(self, x: F64, first: F64, index: Size) -> Bool {
+  if is_guess(x, first) { @guess_passes(x, index) } else { @float_passes(x, index) }
+}
+
+spec fn Problem.guess_passes(self, x: F64, index: Size) -> Bool {
+  clear = @stopping.tolerance() - 1e-12
+  index < @roots.size
+    and (((x - @roots[index].x).abs() <= clear and @curve.height(x).abs() <= clear)
+      or printed.passes_as_printed(@curve, @roots[index], @stopping.digits, fixed(x, most_digits)))
+}
+
+spec fn Problem.float_passes(self, x: F64, index: Size) -> Bool {
   index < @roots.size
     and ((x - @roots[index].x).abs() <= @stopping.tolerance()
       or ((x - @roots[index].x).abs() <= @stopping.tolerance() + 1e-15
@@ -117,11 +134,42 @@ fn Problem.is_clear_of_edge(self, x: F64, height: F64, index: Size) -> Bool {
   max((x - @roots[index].x).abs(), height.abs()) <= @stopping.tolerance() - printed.blur
 }
 
-// The root that x has reached, if it passes the tolerance. Every success on the page comes from
-// here.
-pub fn Problem.root_reached(self, x: F64) -> Size? {
-  claim if result is some(index) { @passes(x, index) }
-  claim if @nearest_root(x) is some(index) and @passes(x, index) { result == index }
+// The root that x has reached in the run that began at `first`, if it passes the tolerance. Every
+// success on the page comes from here.
+pub fn Problem.root_reached(self, x: F64, first: F64) -> Size? {
+  claim if result is some(index) { @passes(x, first, index) }
+
+  if is_guess(x, first) { @root_at_guess(x) } else { @root_at_float(x) }
+}
+
+// Only a run's start has decimals of its own. Any other point is the float that a step gave.
+fn is_guess(x: F64, first: F64) -> Bool { x == first and start.guess_at(x) is not none }
+
+fn Problem.root_at_guess(self, x: F64) -> Size? {
+  claim if result is some(index) { @guess_passes(x, index) }
+
+  // Floats alone can turn a guess down only if it's well outside.
+  claim if @nearest_root(x) is some(index) and @guess_passes(x, index) {
+    outside = @stopping.tolerance() + 1e-12
+    result == index or (x - @roots[index].x).abs() > outside or @curve.height(x).abs() > outside
+  }
+
+  index = try @nearest_root(x)
+  (error, edge) = ((x - @roots[index].x).abs(), @stopping.tolerance())
+  if error > edge + guess_blur { return none }
+  height = @curve.height(x).abs()
+  if height > edge + guess_blur { return none }
+  if error <= edge - guess_blur and height <= edge - guess_blur { return index }
+  if printed.passes_as_printed(@curve, @roots[index], @stopping.digits, fixed(x, most_digits)) {
+    index
+  } else {
+    none
+  }
+}
+
+fn Problem.root_at_float(self, x: F64) -> Size? {
+  claim if result is some(index) { @float_passes(x, index) }
+  claim if @nearest_root(x) is some(index) and @float_passes(x, index) { result == index }
 
   // The check of its roundings can only turn a point down at the very edge.
   claim if @nearest_root(x) is some(index) {
@@ -143,6 +191,17 @@ pub fn Problem.root_reached(self, x: F64) -> Size? {
 pub fn Problem.correct_digits(self, x: F64) -> Size {
   index = @nearest_root(x) else return 0
   var digits: Size = 0
-  while digits < most_digits and @is_within(x, index, digits + 1) { digits += 1 }
+  while digits < most_digits and @has_digits(x, index, digits + 1) { digits += 1 }
   digits
+}
+
+// A point that could be a guess is shown as just those decimals, so at an edge it's they that
+// count.
+fn Problem.has_digits(self, x: F64, index: Size, digits: Size) -> Bool {
+  margin = (x - @roots[index].x).abs() - negative_powers[digits]
+  if margin.abs() <= 2.0 * printed.blur and start.guess_at(x) is not none {
+    printed.is_within(@curve, @roots[index], digits, fixed(x, most_digits))
+  } else {
+    @is_within(x, index, digits)
+  }
 }

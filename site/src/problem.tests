@@ -21,7 +21,7 @@ test "a guess that's exactly a hundredth or a tenth from a root has its digits" 
 
 test "a curve with no root has no correct digits, and no success" {
   problem = Problem(pegged([0, 0], lift: 1), Stopping { digits: 3 })
-  expect problem.correct_digits(0.0) == 0 and problem.root_reached(0.0) is none
+  expect problem.correct_digits(0.0) == 0 and problem.root_reached(0.0, 0.0) is none
 }
 
 // The last float on the way from `inside` to `outside` that's accepted.
@@ -40,7 +40,7 @@ fn furthest(inside: F64, outside: F64, is_accepted: fn(F64) -> Bool) -> F64 {
 fn check_shortcut(curve: Curve, digits: ToleranceDigits) {
   problem = Problem(curve, Stopping { digits })
   for index, root in problem.roots {
-    expect problem.root_reached(root.x) == index
+    expect problem.root_at_float(root.x) == index and problem.root_reached(root.x, root.x) == index
     for side in [-2.0, 2.0] {
       last = furthest(root.x, root.x + side * problem.stopping.tolerance(), x => {
         problem.is_clear_of_edge(x, curve.height(x), index)
@@ -100,8 +100,9 @@ fn check_guesses(curve: Curve, true_roots: [Int]) {
           expect problem.correct_digits(x)
             == [10_000, 1000, 100, 10, 1].count(edge => error <= edge)
           index = problem.nearest_root(x) else panic("there's a root")
-          expect (problem.root_reached(x) == index)
-            == passes_by_hand(curve, index, digits, fixed(x, 5))
+          passes = passes_by_hand(curve, index, digits, fixed(x, 5))
+          expect (problem.root_reached(x, x) == index) == passes
+          expect (problem.root_at_float(x) == index) == passes
         }
       }
     }

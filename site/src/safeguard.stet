@@ -33,8 +33,10 @@ pub fn Bracket.traps_root(self, curve: Curve) -> Bool {
 // Why two walls can't be used.
 pub type Refusal = wall_on_root(index: Size) | same_side
 
+// A run can start from a wall, so each is judged as a guess there would be.
 pub fn refusal_of(problem: Problem, walls: Bracket) -> Refusal? {
-  spec on_root = problem.root_reached(walls.low) else problem.root_reached(walls.high)
+  spec on_root =
+    problem.root_reached(walls.low, walls.low) else problem.root_reached(walls.high, walls.high)
   claim if on_root is some(index) { result == :wall_on_root(index) }
   claim if on_root is none {
     result == (if walls.traps_root(problem.curve) { none } else { :same_side })
@@ -43,8 +45,8 @@ pub fn refusal_of(problem: Problem, walls: Bracket) -> Refusal? {
   claim if result is none { walls.traps_root(problem.curve) }
 
   // On a root, the sign of the height is only a matter of rounding.
-  if problem.root_reached(walls.low) is some(index) { return :wall_on_root(index) }
-  if problem.root_reached(walls.high) is some(index) { return :wall_on_root(index) }
+  if problem.root_reached(walls.low, walls.low) is some(index) { return :wall_on_root(index) }
+  if problem.root_reached(walls.high, walls.high) is some(index) { return :wall_on_root(index) }
   if walls.traps_root(problem.curve) { none } else { :same_side }
 }
 
@@ -130,13 +132,13 @@ fn choose_step(
 
 // The root that x has reached, unless that's beyond a wall. Only a wall that's refused for standing
 // on a root lets x so near to one outside, but the rule shouldn't rest on that.
-fn root_reached_within(problem: Problem, walls: Bracket, x: F64) -> Size? {
-  claim if result is not none { result == problem.root_reached(x) }
-  claim if problem.root_reached(x) is some(index) {
+fn root_reached_within(problem: Problem, walls: Bracket, x: F64, first: F64) -> Size? {
+  claim if result is not none { result == problem.root_reached(x, first) }
+  claim if problem.root_reached(x, first) is some(index) {
     (result is not none) == walls.holds(problem.roots[index].x)
   }
 
-  index = try problem.root_reached(x)
+  index = try problem.root_reached(x, first)
   if walls.holds(problem.roots[index].x) { index } else { none }
 }
 
@@ -202,11 +204,11 @@ pub fn follow_guarded(problem: Problem, walls: Bracket, start: F64) -> GuardedRu
   // It only reports a root that's between the walls, and never misses one or steps past it.
   claim if result.run.outcome is :root(index) { walls.holds(problem.roots[index].x) }
   claim every i in 0..result.steps.size {
-    root_reached_within(problem, walls, result.run.points[i]) is none
+    root_reached_within(problem, walls, result.run.points[i], result.run.points[0]) is none
   }
 
   claim (result.run.outcome is :root(_))
-    == (root_reached_within(problem, walls, result.run.end()) is not none)
+    == (root_reached_within(problem, walls, result.run.end(), result.run.points[0]) is not none)
 
   claim newton.is_justified(problem, result.run) and result.run.outcome is :root(_) | :undecided
   claim result.steps.size <= problem.stopping.step_limit
@@ -235,7 +237,7 @@ pub fn follow_guarded(problem: Problem, walls: Bracket, start: F64) -> GuardedRu
       if steps.is_empty() { walls } else { steps[steps.size - 1].bracket },
     )
 
-    if root_reached_within(problem, walls, x) is some(index) {
+    if root_reached_within(problem, walls, x, points[0]) is some(index) {
       return GuardedRun { run: Run { points, outcome: :root(index) }, steps }
     }
 
