@@ -353,3 +353,14 @@ test "a guess on the edge of a typed curve's tolerance passes, with or without w
   expect verdict_from(typed_curve("0.5x - 0.25025"), 0.5015, Stopping { digits: 3 }).headline
     == "Starts on root A"
 }
+
+test "a tangent that's only shallow isn't called level, and is at the run's own x" {
+  expect typed_verdict("x^5 + 1", 0.001) == Verdict {
+    headline: "Stalls on a flat tangent",
+    detail: "At x₀ = 0.001 the tangent is too shallow to meet the axis within a billion units, so the method stops, 1.00 above the axis.",
+  }
+
+  expect typed_verdict("0.00001x^2 + 100", 0.004).detail
+    .starts_with("At x₀ = 0.004 the tangent is too shallow")
+  expect typed_verdict("x^2 + 0.09", 0.3).detail.starts_with("At x₁ = 0.00 the tangent runs level")
+}
