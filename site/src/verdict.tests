@@ -159,23 +159,67 @@ test "so does one beside a shallow root, at every tolerance" {
   }
 }
 
-// Starts on each flat spot, and checks the x in the words with its true height and slope.
+// Whether a stall at x may be said to be at this number, going by its true height and slope.
+fn may_stand_for(curve: Curve, number: Str, x: F64) -> Bool {
+  rounded = number.replace("−", "-").to_float() else panic("it's a number")
+  (height, slope) = sturm.true_tangent(curve, rounded)
+  (rounded - x).abs() <= 1e-9
+    and (height.abs() >= slope.abs() * 1e9 or sturm.is_level_by_hand(curve, number))
+    and height.is_near(sturm.true_tangent(curve, x).0, height.abs() * 1e-6)
+}
+
+// Copies the x out of a stall's words, and checks it and them. Returns whether the run stalls.
+fn check_stall(problem: Problem, first: F64) -> Bool {
+  run = newton.follow(problem, first)
+  if run.outcome != :flat { return false }
+  detail = verdict_of(problem, run).detail
+  (_, some(rest)) = detail.cut_text("At {x_name(run.steps())} = ") else panic("it gives its x")
+  (number, _) = rest.cut(' ')
+  places = (number.cut('.').1 else "").size
+  expect places >= 2 and number == fixed(run.end(), places)
+  expect may_stand_for(problem.curve, number, run.end())
+  for fewer in 2..places {
+    expect not may_stand_for(problem.curve, fixed(run.end(), fewer), run.end())
+  }
+
+  is_level = sturm.is_level_by_hand(problem.curve, number)
+  expect detail.contains("level") == is_level and detail.contains("a slope of zero") == is_level
+  expect detail.contains("too shallow to meet the axis within a billion units") == not is_level
+  true
+}
+
+// Starts on each flat spot, and at guesses beside it, where a broad one is still too shallow.
 fn check_stalls(curve: Curve) {
   problem = Problem(curve)
   for spot in roots.flat_spots(curve) {
-    run = newton.follow(problem, spot)
-    if run.outcome is :root(_) { continue }
-    (_, some(rest)) = verdict_of(problem, run).detail.cut_text("At x₀ = ") else panic("it stalls")
-    (number, _) = rest.cut_text(" the tangent runs level")
-    x = number.replace("−", "-").to_float() else panic("it's a number")
-    (height, slope) = sturm.true_tangent(curve, x)
-    expect height.abs() >= slope.abs() * 1e9
-    expect number == fixed(spot, (number.cut('.').1 else "").size)
+    _ = check_stall(problem, spot)
+    for gap in [-100, -1, 0, 7, 400] {
+      _ = check_stall(problem, start.x_of(start.near(spot) + gap))
+    }
   }
 }
 
-test "any x where the tangent is said to run level is flat just as it's printed" (shape: Pegged) {
-  check_stalls(:pegged(shape))
+test "a stall's x is the shortest that's flat and at its point, and is level only if it truly is" (
+  shape: Pegged,
+  sketch: Sketch,
+) {
+  curve = Curve.pegged(shape)
+  for spot in roots.flat_spots(curve) {
+    run = newton.follow(Problem(curve), spot)
+    expect run.steps() == 0 and run.outcome is :root(_) | :flat
+  }
+
+  check_stalls(curve)
+  check_stalls(sketch.curve() else return)
+}
+
+test "so it is on the hardest typed curves, and on broad flats" {
+  for curve in hard_curves() { check_stalls(curve) }
+  for text in ["x^5 + 1", "0.00001x^2 + 100", "0.00001x^4 + 100"] {
+    for guess in [-1, 0, 30, 100] {
+      expect check_stall(Problem(typed_curve(text)), start.x_of(guess))
+    }
+  }
 }
 
 // Counts each cycle's points as a reader would, by their first few places in the table. Returns how
