@@ -10,8 +10,8 @@ pub data Verdict { headline: Text, detail: Text }
 // A run has strayed if it went this much further from its root than it began.
 const straying = 1.5
 
-// Points of a cycle that are nearer than this are one point. On drawn curves with no stretch,
-// rounding parts them by less than 1e-13, and true points are at least 1e-4 apart.
+// Points that are nearer than this are one point. On drawn curves with no stretch, rounding parts a
+// cycle's laps by less than 1e-13, and its true points are at least 1e-4 apart.
 const same_point = 1e-9
 
 pub fn tolerance_text(problem: Problem) -> Text { notation.power_of_ten(-problem.stopping.digits) }
@@ -114,15 +114,17 @@ fn bounce(problem: Problem, run: Run, period: Int) -> Verdict {
   }
 }
 
-// x rounded to the fewest places at which its tangent is still flat, and no fewer than two. A typed
-// curve's flat spots can be very close, so a rounding that's at another height is on the wrong one.
+// x rounded to the fewest places at which it's the same point and its tangent is still flat, and no
+// fewer than two. A typed curve's flat spots can be very close, so a rounding that's at another
+// height is on the wrong one.
 fn flat_text(curve: Curve, x: F64) -> Text {
   height = curve.height(x)
   for places in 2..most_places {
     rounded = x.to_fixed(places).to_float() else panic("it's printed in digits")
-    tangent = curve.tangent(rounded)
-    is_flat = newton.crossing(tangent) is none or printed.is_level(curve, fixed(x, places))
-    if is_flat and tangent.height.is_near(height, height.abs() * 1e-6) { return fixed(x, places) }
+    if (rounded - x).abs() > same_point { continue }
+    (tangent, text) = (curve.tangent(rounded), fixed(x, places))
+    is_flat = newton.crossing(tangent) is none or printed.is_level(curve, text)
+    if is_flat and tangent.height.is_near(height, height.abs() * 1e-6) { return text }
   }
 
   fixed(x, most_places)
@@ -130,12 +132,17 @@ fn flat_text(curve: Curve, x: F64) -> Text {
 
 fn stall(problem: Problem, run: Run) -> Verdict {
   height = problem.curve.height(run.end())
-  side = if height < 0.0 { "below" } else { "above" }
+  place = "{rough(height.abs())} {if height < 0.0 { "below" } else { "above" }} the axis"
   x = flat_text(problem.curve, run.end())
+  reason = if printed.is_level(problem.curve, x) {
+    "runs level, {place}, so there’s no crossing to follow. The method stops rather than divide by a "
+      + "slope of zero."
+  } else {
+    "is too shallow to meet the axis within a billion units, so the method stops, {place}."
+  }
+
   Verdict {
     headline: "Stalls on a flat tangent",
-    detail: "At {x_name(run.steps())} = {x} the tangent runs level, {rough(height.abs())} "
-      + "{side} the axis, so there’s no crossing to follow. The method stops rather than divide by a "
-      + "slope of zero.",
+    detail: "At {x_name(run.steps())} = {x} the tangent {reason}",
   }
 }
