@@ -22,21 +22,29 @@ fn step(sum: Polynomial, multiplier: Multiplier, x: Ratio<Integer>) -> Ratio<Int
   Ratio { top: x.top.mul(slope).sub(height.mul_int(multiplier)), bottom: x.bottom.mul(slope) }
 }
 
-// It's larger than any coefficient, and small enough that a browser's numbers hold each product.
-const prime = 33_554_393
-type Remainder = Int where -prime < it < prime
+// It's larger than any coefficient, and small enough that a float holds a sum of two products
+// exactly.
+const prime = 33_554_393.0
+
+// Remainders are kept in floats, since a browser's own `%` is several times as slow.
+fn remainder(whole: F64) -> F64 { whole - (whole / prime).floor() * prime }
 
 // The remainders of what `step` gives.
-fn quick_step(sum: Polynomial, multiplier: Multiplier, x: Ratio<Remainder>) -> Ratio<Remainder> {
-  var height: Remainder = 0, slope: Remainder = 0, scale: Remainder = 1
+fn quick_step(sum: Polynomial, multiplier: Multiplier, x: Ratio<F64>) -> Ratio<F64> {
+  var height = 0.0, slope = 0.0, scale = 1.0
   for _, coefficient in reverse sum.coefficients {
-    slope = (slope * x.top + height) % prime
-    height = (height * x.top + scale * coefficient) % prime
-    scale = scale * x.bottom % prime
+    slope = remainder(slope * x.top + height)
+    height = remainder(height * x.top + scale * F64(coefficient))
+    scale = remainder(scale * x.bottom)
   }
 
-  Ratio { top: (x.top * slope - height * multiplier) % prime, bottom: x.bottom * slope % prime }
+  Ratio {
+    top: remainder(x.top * slope - height * F64(multiplier)),
+    bottom: remainder(x.bottom * slope),
+  }
 }
+
+fn quick_ratio_of(guess: Start) -> Ratio<F64> { Ratio { top: F64(guess), bottom: F64(per_unit) } }
 
 fn ratio_of(guess: Start) -> Ratio<Integer> {
   Ratio { top: Integer.from_int(guess), bottom: Integer.from_int(per_unit) }
@@ -65,16 +73,16 @@ pub fn ExactSteps.new(take sum: Polynomial, multiplier: Multiplier) -> ExactStep
 
 // Whether the slope at the guess is zero.
 pub fn ExactSteps.is_level_at(self, guess: Start) -> Bool {
-  quick_step(@sum, @multiplier, Ratio { top: guess, bottom: per_unit }).bottom == 0
+  quick_step(@sum, @multiplier, quick_ratio_of(guess)).bottom == 0.0
     and step(@sum, @multiplier, ratio_of(guess)).bottom.is_zero()
 }
 
 // Whether two steps from the guess lead back to it.
 pub fn ExactSteps.come_back_to(self, guess: Start) -> Bool {
-  first = quick_step(@sum, @multiplier, Ratio { top: guess, bottom: per_unit })
+  first = quick_step(@sum, @multiplier, quick_ratio_of(guess))
   end = quick_step(@sum, @multiplier, first)
-  if (end.bottom * guess - end.top * per_unit) % prime != 0 { return false }
-  if @never_misses and end.bottom != 0 { return true }
+  if remainder(end.bottom * F64(guess) - end.top * F64(per_unit)) != 0.0 { return false }
+  if @never_misses and end.bottom != 0.0 { return true }
 
   gap = miss(@sum, @multiplier, guess)
   gap.top.is_zero() and not gap.bottom.is_zero()
