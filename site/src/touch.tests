@@ -198,3 +198,19 @@ test "a finger that heads down a plot doesn't move the guess even for a moment" 
   tab.finger_move(surfaces[2], 13.0, 16.0)
   expect reading(tab, surfaces[2]) == "0.04"
 }
+
+test "a drag whose slider goes from under the finger is canceled then, and not by a later scroll" {
+  tab = open_phone("/")
+  (plot, grip) = (surfaces[8], knobs[2].1)
+  touch(tab, plot, 220.0)
+  tab.finger_move(plot, 240.0, 8.0)
+  expect reading(tab, surfaces[2]) != "0.04"
+  tab.finger_down(grip, 8.0, 8.0, finger: 2)
+  tab.finger_move(grip, -50.0, 8.0, finger: 2)
+  tab.finger_up(finger: 2)
+  tab.finger_up()
+  expect tab.count(css(".refusal")) == 1
+  before = reading(tab, surfaces[2])
+  scroll_from(tab, surfaces[2])
+  expect [before, reading(tab, surfaces[2])] == ["0.04", "0.04"]
+}
