@@ -58,7 +58,7 @@ The brief leaves these words open, so the page defines them:
 - **A guess passes** just when its own decimals do, in exact arithmetic, with the edge included. Its run then has 0 steps, with or without walls. A wall is judged the same way, since a run can start from it.
 - **An x that's said to pass** does so just as it's printed. It's the run's last point, rounded to the fewest decimal places at which it passes, and never fewer than the tolerance has (three for 10⁻³). A number that's exactly on the edge passes, as 0.501 does for the triple root 0.5.
 - **Bounces forever** means that x has repeated exactly. A run that only looks like a cycle is undecided. When a cycle's points are counted, a lap ends where x is within 10⁻⁹ of the run's last point. A stretched step can hop across a root by less than that, and those are still two points.
-- **A guess comes back** if two exact steps from its decimals lead back to it. A plain run that hasn't already stopped then ends at x₂, which is exactly x₀ again. If only rounding brings x₂ back, that isn't a repeat, and the run goes on. This is as far as exact steps go. A longer cycle, or one that a run joins later, is found only if the computer's numbers repeat, so rounding can carry a run out of a true one, or hold it in a near one.
+- **A guess comes back** if two exact steps from its decimals lead back to it. A plain run that hasn't already stopped then ends at x₂, which is exactly x₀ again, and the table and the digit chart give the exact x₁. If only rounding brings x₂ back, that isn't a repeat, and the run goes on. This is as far as exact steps go. A longer cycle, or one that a run joins later, is found only if the computer's numbers repeat, so rounding can carry a run out of a true one, or hold it in a near one.
 - **A flat tangent** is one that wouldn't meet the axis within a billion units, whatever m is. A stall's x is printed to the fewest places, two or more, at which it's still flat, at the same height, and within 10⁻⁹ of the run's point. The tangent is said to run level only if the slope at that printed x is exactly zero. Otherwise it's too shallow to meet the axis within a billion units.
 - **A guess on a flat spot** is one whose decimals have a slope of exactly zero, and the table gives it as 0. Unless it already passes, it stalls at x₀, and between walls its step goes to the middle because the tangent is flat.
 - **Runs away** means that the billion-unit rule stopped a plain run more than a million from zero. It has its own color and count, and isn't called a flat tangent. A run that's still on its way out at the step limit is undecided.

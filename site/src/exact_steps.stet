@@ -77,6 +77,12 @@ pub fn ExactSteps.is_level_at(self, guess: Start) -> Bool {
     and step(@sum, @multiplier, ratio_of(guess)).bottom.is_zero()
 }
 
+// The float that's nearest to where a step from the guess lands, or none if the slope there is zero.
+pub fn ExactSteps.landing(self, guess: Start) -> F64? {
+  next = step(@sum, @multiplier, ratio_of(guess))
+  if next.bottom.is_zero() { none } else { next.top.divide_to_float(next.bottom) }
+}
+
 // Whether two steps from the guess lead back to it.
 pub fn ExactSteps.come_back_to(self, guess: Start) -> Bool {
   first = quick_step(@sum, @multiplier, quick_ratio_of(guess))

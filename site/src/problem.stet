@@ -56,6 +56,12 @@ pub fn Problem.comes_back(self, x: F64) -> Bool? {
   @exact_steps.come_back_to(try start.guess_at(x))
 }
 
+// Where an exact step from x lands, if x is a guess that comes back from there.
+pub fn Problem.far_end(self, x: F64) -> F64? {
+  guess = try start.guess_at(x)
+  if @exact_steps.come_back_to(guess) { @exact_steps.landing(guess) } else { none }
+}
+
 // Whether x is a guess whose decimals are exactly on a flat spot, though its float may be beside
 // it.
 pub fn Problem.is_level_guess(self, x: F64) -> Bool {

@@ -13,8 +13,16 @@ const fewest_columns = 16
 
 fn percent_of(digits: Int) -> F64 { F64(digits) / F64(most_digits) * 100.0 }
 
+// A reader checks both points of an exact cycle by hand, so x₁ is given without its step's
+// rounding. That's too slow to do in every run on a strip.
+fn points_of(problem: Problem, run: Run) -> List<F64> {
+  var points = copy run.points
+  if run.steps() == 2 and problem.far_end(points[0]) is some(x) { points[1] = x }
+  points
+}
+
 pub view DigitChart(problem: Problem, run: Run) {
-  live digits = run.points.map(x => problem.correct_digits(x))
+  live digits = points_of(problem, run).map(x => problem.correct_digits(x))
   live columns = max(fewest_columns, run.points.size)
 
   <figure class="chart {trail.tone_of(run)}">
@@ -79,8 +87,9 @@ const table_columns = [
 ]
 
 fn rows_of(problem: Problem, run: Run) -> List<Row> {
-  List.filled_by(run.points.size, step => {
-    tangent = problem.tangent(run.points[step], run.points[0])
+  points = points_of(problem, run)
+  List.filled_by(points.size, step => {
+    tangent = problem.tangent(points[step], points[0])
     Row {
       step,
       x: tangent.x,

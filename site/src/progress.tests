@@ -105,3 +105,17 @@ test "every multiplicity has its pace at every multiplier" {
     }
   }
 }
+
+test "both points of an exact cycle have the places and the digits that they have by hand" {
+  tab = open_tab("/")
+  tab.click("Show the numbers")
+  enter(tab, "#reshape", "Curve", "x^3 - 0.05x")
+  enter(tab, "#reshape", "Guess", "0.1")
+  expect tab.name_of(css(".bars")) == "1, 1, 1"
+  expect tab.texts(css(".numbers tbody tr"))[1] == "1 −0.100000000000000 0.00400 −0.0200 1"
+
+  enter(tab, "#reshape", "Curve", "x^3 - 26.45x")
+  enter(tab, "#reshape", "Guess", "2.3")
+  expect tab.texts(css(".numbers .digits"))
+    == ["2.300000000000000", "−2.300000000000000", "2.300000000000000"]
+}
