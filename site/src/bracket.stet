@@ -133,7 +133,8 @@ view Readings() {
   }
 }
 
-// The plot's guess goes when this comes, so a finger that was dragging it would never be heard to lift.
+// The plot's guess goes when this comes, so a finger that was dragging it would never be heard to
+// lift.
 view NoBracket(refusal: Refusal) {
   <div class="refusal" role="status" on.mount={lab.put_back_guess()}>
     <h3>"No bracket yet"</h3>

@@ -50,7 +50,7 @@ fn ratio_of(guess: Start) -> Ratio<Integer> {
   Ratio { top: Integer.from_int(guess), bottom: Integer.from_int(per_unit) }
 }
 
-// The guess less where two steps from it land.
+// How far two steps from the guess land from it.
 fn miss(sum: Polynomial, multiplier: Multiplier, guess: Start) -> Ratio<Integer> {
   end = step(sum, multiplier, step(sum, multiplier, ratio_of(guess)))
   Ratio {
@@ -77,7 +77,8 @@ pub fn ExactSteps.is_level_at(self, guess: Start) -> Bool {
     and step(@sum, @multiplier, ratio_of(guess)).bottom.is_zero()
 }
 
-// The float that's nearest to where a step from the guess lands, or none if the slope there is zero.
+// The float that's nearest to where a step from the guess lands, or none if the slope there is
+// zero.
 pub fn ExactSteps.landing(self, guess: Start) -> F64? {
   next = step(@sum, @multiplier, ratio_of(guess))
   if next.bottom.is_zero() { none } else { next.top.divide_to_float(next.bottom) }

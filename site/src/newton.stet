@@ -82,6 +82,7 @@ pub spec fn is_justified(problem: Problem, run: Run) -> Bool {
   }
 }
 
+// No earlier point is the same as point i, unless that's an x₂ which only rounding brought back.
 spec fn is_new(problem: Problem, points: [F64], i: Size) -> Bool {
   require i < points.size
 

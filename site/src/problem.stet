@@ -145,6 +145,20 @@ fn Problem.is_clear_of_edge(self, x: F64, height: F64, index: Size) -> Bool {
 pub fn Problem.root_reached(self, x: F64, first: F64) -> Size? {
   claim if result is some(index) { @passes(x, first, index) }
 
+  // A point that passes is never missed, unless it's a guess whose floats are well outside.
+  claim if @nearest_root(x) is some(index) and @passes(x, first, index) {
+    outside = @stopping.tolerance() + 1e-12
+    result == index
+      or (is_guess(x, first)
+        and ((x - @roots[index].x).abs() > outside or @curve.height(x).abs() > outside))
+  }
+
+  // Exact checks can only turn a point down at the very edge.
+  claim if @nearest_root(x) is some(index) {
+    clear = @stopping.tolerance() - (if is_guess(x, first) { 1e-12 } else { 1e-15 })
+    if (x - @roots[index].x).abs() <= clear and @curve.height(x).abs() <= clear { result == index }
+  }
+
   if is_guess(x, first) { @root_at_guess(x) } else { @root_at_float(x) }
 }
 
@@ -152,14 +166,6 @@ pub fn Problem.root_reached(self, x: F64, first: F64) -> Size? {
 fn is_guess(x: F64, first: F64) -> Bool { x == first and start.guess_at(x) is not none }
 
 fn Problem.root_at_guess(self, x: F64) -> Size? {
-  claim if result is some(index) { @guess_passes(x, index) }
-
-  // Floats alone can turn a guess down only if it's well outside.
-  claim if @nearest_root(x) is some(index) and @guess_passes(x, index) {
-    outside = @stopping.tolerance() + 1e-12
-    result == index or (x - @roots[index].x).abs() > outside or @curve.height(x).abs() > outside
-  }
-
   index = try @nearest_root(x)
   (error, edge) = ((x - @roots[index].x).abs(), @stopping.tolerance())
   if error > edge + guess_blur { return none }
@@ -174,15 +180,6 @@ fn Problem.root_at_guess(self, x: F64) -> Size? {
 }
 
 fn Problem.root_at_float(self, x: F64) -> Size? {
-  claim if result is some(index) { @float_passes(x, index) }
-  claim if @nearest_root(x) is some(index) and @float_passes(x, index) { result == index }
-
-  // The check of its roundings can only turn a point down at the very edge.
-  claim if @nearest_root(x) is some(index) {
-    clear = @stopping.tolerance() - 1e-15
-    if (x - @roots[index].x).abs() <= clear and @curve.height(x).abs() <= clear { result == index }
-  }
-
   index = try @nearest_root(x)
   if not @is_within(x, index, @stopping.digits) { return none }
   height = @curve.height(x)
