@@ -70,12 +70,12 @@ The step limit starts at 60. Walls stand on tenths from −3 to 3. Undo restores
 
 These hold for every curve, pegged or typed, and every start, tolerance, step limit and multiplier, unless the code panics.
 
-They're about the computer's rounded numbers, and not exact arithmetic. A guess such as 1.0001 is held as the nearest float, and its height and slope are worked out there. So it isn't proved that a guess exactly on a flat spot stalls, or that one exactly on the tolerance's edge passes. On a typed curve both can fail, as [REVIEWS.md](REVIEWS.md) shows.
+They're about the computer's rounded numbers. A guess such as 1.0001 is held as the nearest float, and the steps are worked out from there. Three exact checks ask whether its decimals pass, are on a flat spot, or come back in two steps. It's proved that the runs follow those checks' answers, and only tested that the answers are right.
 
 The proofs also rely on these, which are only tested:
 
 - Reading typed text, and multiplying out pegs.
-- The curve's heights, slopes and roots, and the exact check of a printed number.
+- The curve's heights, slopes and roots, and the exact checks of a printed number and of a guess.
 - That the start, walls, tolerance and m in use are the ones that are shown.
 - How the answers are drawn and worded, including each outcome's color.
 
@@ -85,11 +85,13 @@ The proofs also rely on these, which are only tested:
 | The colored bands cover a strip with no gap or overlap, and neighbors differ. | basins.stet |
 | Each magnified strip is a tenth of the one above, and lies inside it. Aiming at a guess on one strip moves only the strips below, and puts the guess on all four. | lenses.stet |
 | Every run ends within the step limit, and is undecided only if it has used all its steps. | newton.stet, safeguard.stet |
-| Success is claimed only when the last point passes the tolerance. A point that's 10⁻¹⁵ or more inside the tolerance, in both distance and height, always passes. | problem.stet, newton.stet, safeguard.stet |
+| Success is claimed only when the last point passes the tolerance. A point that's 10⁻¹⁵ or more inside the tolerance, in both distance and height, always passes. For a guess that margin is 10⁻¹², and within it on either side, the exact check decides. | problem.stet, newton.stet, safeguard.stet |
 | The x in a success sentence is the shortest rounding that passes, with at least the tolerance's places. | printed.stet, verdict.stet |
-| Each plain step is x − m·f(x)/f′(x), and never divides by a slope of zero. With m at 1 it's x − f(x)/f′(x), to the last bit. | newton.stet |
+| Each plain step is x − m·f(x)/f′(x), and never divides by a slope of zero. With m at 1 it's x − f(x)/f′(x), to the last bit. The one exception is the second step from a guess that comes back, which lands on that guess. | newton.stet |
+| A plain run that gets as far as x₂ ends there, as a bounce between two points, just when the exact check finds that its guess comes back. | newton.stet |
+| From a guess that the exact check finds on a flat spot, a plain run passes or stalls at x₀, and a guarded one's first step goes to the middle because the tangent is flat. | newton.stet, safeguard.stet |
 | Whether a tangent is flat doesn't depend on m. | newton.stet |
-| A plain run stops as soon as it passes for its nearest root, repeats a point exactly, or has a tangent that wouldn't meet the axis within a billion units. Its outcome says truly which happened. | newton.stet |
+| A plain run stops as soon as it passes for its nearest root, repeats a point exactly, or has a tangent that wouldn't meet the axis within a billion units. Its outcome says truly which happened. An x₂ that only rounding brings back to the guess isn't a repeat. | newton.stet |
 | A run that such a tangent stops "Runs away" if x is more than a million from zero, and otherwise stalls on a flat tangent. | newton.stet |
 | The safeguarded method never steps outside its bracket. Each bracket is the one before, with one wall moved in to the current point. | safeguard.stet |
 | If the curve is on opposite sides of the axis at the two walls, it is so in every bracket. | safeguard.stet |
@@ -103,7 +105,7 @@ The proofs also rely on these, which are only tested:
 
 ### Checked on every call
 
-Before the page writes a success sentence, it finds a rounding of x that passes in exact arithmetic. If there were none it would panic, and leave the caption blank. The strips don't make this check, except within 10⁻¹⁵ of the tolerance's edge.
+Before the page writes a success sentence, it finds a rounding of x that passes in exact arithmetic. If there were none it would panic, and leave the caption blank. The strips don't make this check, except within 10⁻¹⁵ of the tolerance's edge. They check a guess's own decimals within 10⁻¹² of it.
 
 ### Only tested
 
@@ -113,13 +115,14 @@ Before the page writes a success sentence, it finds a rounding of x that passes 
 - Heights and slopes are right. They're worked out to about 32 digits, and on a typed curve from the nearest root or flat spot, so that rounding doesn't hide a multiple root. Tests compare them with exact fractions to the last digit or two.
 - The roots are all found, none is invented, each has the right multiplicity, and each is within 4.5×10⁻¹⁶ of the true root. On a typed curve each is the nearest float, which beyond ±8 may be 8.9×10⁻¹⁶ off. Tests check that by Sturm's exact count, on drawn curves and on the hardest ones. slow/every_curve.stet checks all 83,613,432 pegged curves, each with its pegs in one order.
 - The check of a printed x is right, and each sentence gives its own run's x. Tests copy the number out of the sentence, and check it again in whole numbers, with Sturm's count for its distance from the root.
-- Every success has a rounding that passes, so that panic never happens. The code looks for one before it accepts a point within 10⁻¹⁵ of the edge. Any other point has one because heights and roots are as exact as the lines above say, and tests try the last such point on each side of each root.
+- Every success has a rounding that passes, so that panic never happens. The code looks for one before it accepts a point within 10⁻¹⁵ of the edge, and a guess that passes is its own. Any other point has one because heights and roots are as exact as the lines above say, and tests try the last such point on each side of each root.
 - The safeguarded method does arrive at a root, given 100 steps, and between walls that aren't refused no point passes for a root outside them. Tests draw the curve, walls, guess, tolerance and multiplier. slow/arrivals.stet tries 16 million more runs at each multiplier, on pegged and typed curves, of which the longest takes 74 steps.
 - With m at 1 nothing runs away. Tests start a million and a billion units out, and check that the step heads back.
 - The link carries m, Undo and a change of curve keep it, and the first two figures ignore it. The digit chart's words are tried for all 25 pairs of m and k.
 - A guess that's moved along a strip stays on that strip. Page tests check after every event that it's on all four.
-- A guess that's exactly on the edge of the tolerance passes. Tests try the guesses on and beside each edge, on pegged curves whose roots are tenths. On a typed curve it can fail, as REVIEWS.md shows.
-- The x in a stall's sentence is flat as it's printed, a cycle's points are counted rightly, and the advice about walls and the step limit can be followed.
+- Whether a guess passes, is on a flat spot or comes back in two steps, and its count of correct digits, are what exact arithmetic says of its decimals. Tests build curves around such guesses, and judge them and their neighbors separately in whole numbers.
+- The x in a stall's sentence is the shortest that's flat as it's printed and within 10⁻⁹ of the run's point, and is called level only if its slope is zero.
+- A cycle's points are counted rightly, and the advice about walls and the step limit can be followed.
 - A typed curve's plot has the axis and every turning point from −3 to 3 in view.
 - The tolerance's ten values, the billion units of a flat tangent, and the count of correct digits.
 - Scrolling never changes the guess, the curve or the walls. Page tests scroll from each plot, strip and setting, and cancel a drag on those and on each kind of knob, and compare the whole page before and after.
@@ -129,7 +132,7 @@ Before the page writes a success sentence, it finds a rounding of x that passes 
 
 ## The code
 
-It's all in site/src, with each view's styles and tests beside it.
+It's all in site/src, with each view's styles and tests beside it. Two files of tests go across the rest: touch.tests for fingers, and guesses.tests for exact guesses.
 
 | | Files |
 |-|-|
