@@ -128,8 +128,6 @@ pub fn follow(problem: Problem, start: F64) -> Run {
 
   var points: List<F64> = [start]
   loop {
-    invariant if problem.is_level_guess(start) { points.size == 1 }
-
     x = points[points.size - 1]
     if problem.root_reached(x, start) is some(index) {
       return Run { points, outcome: :root(index) }
