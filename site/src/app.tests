@@ -1,5 +1,5 @@
 import test_tabs { css, open_blank_tab, open_tab, wait }
-import ./helpers { button, slider }
+import ./helpers { button, formula, open_still, slider }
 
 with test_tabs
 
@@ -9,20 +9,16 @@ test "the page opens on a curve with its roots" {
 }
 
 test "a link goes to its chapter, and keeps what the reader has made" {
-  tab = open_blank_tab()
-  tab.set_reduced_motion(true)
-  tab.visit("/")
+  tab = open_still("/")
   tab.click(button("#reshape", "Triple root"))
   tab.click("4 · Build two walls")
   wait(1s)
   expect tab.bounding_box(css("#bracket")).y.abs() < 2.0
-  expect tab.texts(css("#bracket .formula")) == ["f(x) = (x − 0.5)³"]
+  expect formula(tab, "#bracket") == "f(x) = (x − 0.5)³"
 }
 
 test "a shared link opens at the reader's curve" {
-  tab = open_blank_tab()
-  tab.set_reduced_motion(true)
-  tab.visit("/?setup=200000_12_7_0_5_5_5#reshape")
+  tab = open_still("/?setup=200000_12_7_0_5_5_5#reshape")
   wait(1s)
   expect tab.bounding_box(css("#reshape")).y.abs() < 2.0
 }
@@ -41,9 +37,7 @@ test "it fits a phone, even with the guess and the walls at the edges" {
 }
 
 test "a reload that shortens the page doesn't hold it at its foot" {
-  tab = open_blank_tab()
-  tab.set_reduced_motion(true)
-  tab.visit("/")
+  tab = open_still("/")
   tab.click("Root C")
   tab.click("Copy a link to my curve and guess")
   tab.reload()
@@ -55,8 +49,6 @@ test "a reload that shortens the page doesn't hold it at its foot" {
 
 test "a random session breaks nothing" {
   set_time_limit(3m)
-  tab = open_blank_tab()
-  tab.set_reduced_motion(true)
-  tab.visit("/")
+  tab = open_still("/")
   tab.run_random_steps(60)
 }

@@ -1,5 +1,7 @@
 import test_tabs { BrowserTab, css, open_tab, wait }
-import ./helpers { x_middle, x_range, button, field, headlines, point_in, reading, slider }
+import ./helpers {
+  button, field, headlines, point_in, reading, slider, type_curve, type_guess, x_middle, x_range,
+}
 
 with test_tabs
 
@@ -94,10 +96,10 @@ test "a guess that's pushed past a strip's end stops there, and stays on every s
 
 test "the key counts the two starts of an exact cycle as their captions do" {
   tab = open_tab("/")
-  helpers.enter(tab, chapter, "Curve", "x^3 - 0.05x")
+  type_curve(tab, "x^3 - 0.05x", chapter: chapter)
   expect census(tab)[..4] == ["root A 290", "root B 19", "root C 290", "bounces forever 2"]
   for guess in ["0.1", "-0.1"] {
-    helpers.enter(tab, chapter, "Guess", guess)
+    type_guess(tab, guess, chapter: chapter)
     expect headlines(tab, chapter) == ["Bounces forever"]
     expect tab.count(css("#atlas .stretch, #atlas .crossing")) == 0
   }

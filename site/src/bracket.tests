@@ -1,5 +1,7 @@
 import test_tabs { BrowserTab, css, open_tab, wait }
-import ./helpers { x_range, button, field, headlines, point_in, reading, share_of, slider }
+import ./helpers {
+  button, field, headlines, point_in, reading, share_of, slider, type_curve, type_guess, x_range,
+}
 
 with test_tabs
 
@@ -139,8 +141,8 @@ test "a halving is drawn as a hop from the guess to the middle" {
 
 test "a guess that's exactly on a flat spot has a slope of 0, and its step goes to the middle" {
   tab = open_tab("/")
-  helpers.enter(tab, chapter, "Curve", "x^3 + 0.94985x^2 - 4.90049x + 2.95064")
-  helpers.enter(tab, chapter, "Guess", "1.0001")
+  type_curve(tab, "x^3 + 0.94985x^2 - 4.90049x + 2.95064", chapter: chapter)
+  type_guess(tab, "1.0001", chapter: chapter)
   tab.press_in(left_wall, "home")
   tab.press_in(right_wall, "end")
   expect tab.texts(css(".unguarded")) == ["Stalls on a flat tangent"]

@@ -1,9 +1,7 @@
 import test_tabs { BrowserTab, css, open_tab }
-import ./helpers { button, field, headlines, reading, slider }
+import ./helpers { button, detail, field, headlines, reading, slider }
 
 with test_tabs
-
-fn detail(tab: BrowserTab, chapter: Str) -> Text { tab.texts(css("{chapter} .caption p")).join("") }
 
 fn open_trap(guess: Int, digits: Int) -> BrowserTab {
   open_tab("/?setup={guess}_{digits}_60_23_-19_-8_-8_10_20")
@@ -68,9 +66,9 @@ test "a long x fits on a phone" {
     tab.resize(width, 740)
     expect not tab.overflows_horizontally(css("html"))
     for chapter in [".hero", ".answer", "#reshape", "#atlas", "#bracket"] {
-      words = css("{chapter} .caption p")
-      (box, caption) = (tab.bounding_box(words), tab.bounding_box(css("{chapter} .caption")))
-      expect not tab.overflows_horizontally(words)
+      sentence = css("{chapter} .caption p")
+      (box, caption) = (tab.bounding_box(sentence), tab.bounding_box(css("{chapter} .caption")))
+      expect not tab.overflows_horizontally(sentence)
         and 0.0 <= box.x
         and box.x + box.width <= F64(width)
       expect box.y + box.height <= caption.y + caption.height + 0.5

@@ -1,21 +1,13 @@
 import test_tabs { BrowserTab, css, open_tab, wait }
-import ./helpers { button, enter, field, headlines, reading, slider, x_middle }
+import ./helpers {
+  button, chapters, detail, field, headlines, slider, table_points, type_curve, type_guess,
+  wall_readings, words, x_middle,
+}
 
 with test_tabs
 
-const chapters: List<Text> = ["#reshape", "#atlas", "#bracket"]
-
-fn words(tab: BrowserTab, selector: Str) -> Text { tab.texts(css(selector)).join(" | ") }
-fn detail(tab: BrowserTab, chapter: Str) -> Text { words(tab, "{chapter} .caption p") }
-fn table_points(tab: BrowserTab) -> List<Text> { tab.texts(css(".numbers .digits")) }
-
 fn set_multiplier(tab: BrowserTab, chapter: Str, multiplier: Int) {
   tab.type(field(chapter, "Step multiplier"), "{multiplier}")
-}
-
-fn type_in(tab: BrowserTab, curve: Str, start: Str) {
-  enter(tab, "#reshape", "Curve", curve)
-  enter(tab, "#reshape", "Guess", start)
 }
 
 fn expect_multiplier(tab: BrowserTab, multiplier: Int) {
@@ -54,14 +46,14 @@ test "a multiplier of 3 takes every start to the triple root, with or without wa
   }
 
   expect tab.texts(css(".census li"))[0] == "triple root A 601"
-  expect ["Left wall", "Right wall"].map(label => reading(tab, slider("#bracket", label)))
-    == ["−2.5", "2.5"]
+  expect wall_readings(tab) == ["−2.5", "2.5"]
   expect words(tab, ".outcomes .key") == "triple root A 501 | triple root A 501"
 }
 
 test "a flat tangent still stalls, and the walls' step to the middle isn't stretched" {
   tab = open_tab("/")
-  type_in(tab, "6x^5 - 15x^4 + 10x^3", "1")
+  type_curve(tab, "6x^5 - 15x^4 + 10x^3")
+  type_guess(tab, "1")
   tab.press_in(slider("#bracket", "Left wall"), "home")
   tab.press_in(slider("#bracket", "Right wall"), "end")
   set_multiplier(tab, "#bracket", 3)
@@ -77,7 +69,8 @@ test "a flat tangent still stalls, and the walls' step to the middle isn't stret
 
 test "a run that runs away has its own caption, color and count" {
   tab = open_tab("/")
-  type_in(tab, "2x - 1", "2")
+  type_curve(tab, "2x - 1")
+  type_guess(tab, "2")
   set_multiplier(tab, "#reshape", 3)
   expect words(tab, ".caption.tone-runaway strong, .unguarded")
     == "Runs away | Runs away | Runs away"
@@ -98,7 +91,8 @@ test "a run that runs away has its own caption, color and count" {
 test "a typed curve, a link and Undo all keep the multiplier" {
   tab = open_tab("/")
   set_multiplier(tab, "#reshape", 2)
-  type_in(tab, "x^4 - 4x^2 + 4", "2")
+  type_curve(tab, "x^4 - 4x^2 + 4")
+  type_guess(tab, "2")
   tab.click("Copy a link to my curve and guess")
   link = "/?setup=m2_200000_12_60_t_400000_0_-400000_0_100000#reshape"
   expect tab.copied()?.ends_with(link) == true

@@ -1,5 +1,5 @@
 import test_tabs { css, open_tab, wait }
-import ./helpers { button, field, headlines }
+import ./helpers { button, field, formula, headlines }
 
 with test_tabs
 
@@ -12,7 +12,7 @@ test "a copied link brings back the curve, the guess and the stopping rule" {
 
   tab.visit("/?setup=200000_12_7_0_5_5_5#reshape")
   wait(100ms)
-  expect tab.texts(css("#reshape .formula")) == ["f(x) = (x − 0.5)³"]
+  expect formula(tab, "#reshape") == "f(x) = (x − 0.5)³"
   expect headlines(tab, "#reshape") == ["Undecided after 7 steps"] and tab.is_disabled("Undo")
 }
 

@@ -1,4 +1,16 @@
-import test_tabs { BrowserTab, css }
+// What the page tests share: ways to find the page's parts, to read them and to work them.
+import test_tabs { BrowserTab, css, open_blank_tab }
+
+// The chapters that share the reader's curve.
+pub const chapters: List<Text> = ["#reshape", "#atlas", "#bracket"]
+
+// With reduced motion nothing is animated, and scrolling is instant.
+pub fn open_still(address: Str) -> BrowserTab {
+  tab = open_blank_tab()
+  tab.set_reduced_motion(true)
+  tab.visit(address)
+  tab
+}
 
 // Moves the pointer over an element, to shares of its width and height.
 pub fn point_in(tab: BrowserTab, target: Str, across: F64, down: F64 = 0.9) {
@@ -17,9 +29,21 @@ pub fn reading(tab: BrowserTab, target: Str) -> Text {
   tab.attribute(target, "aria-valuetext") else panic("a slider says what its value is")
 }
 
+pub fn wall_readings(tab: BrowserTab) -> List<Text> {
+  ["Left wall", "Right wall"].map(label => reading(tab, slider("#bracket", label)))
+}
+
+// The text of every element that matches, with bars between them.
+pub fn words(tab: BrowserTab, selector: Str) -> Text { tab.texts(css(selector)).join(" | ") }
+
 pub fn headlines(tab: BrowserTab, chapter: Str) -> List<Text> {
   tab.texts(css("{chapter} .caption strong"))
 }
+
+pub fn detail(tab: BrowserTab, chapter: Str) -> Text { words(tab, "{chapter} .caption p") }
+pub fn formula(tab: BrowserTab, chapter: Str) -> Text { words(tab, "{chapter} .formula") }
+pub fn root_list(tab: BrowserTab) -> List<Text> { tab.texts(css(".root-list li")) }
+pub fn table_points(tab: BrowserTab) -> List<Text> { tab.texts(css(".numbers .digits")) }
 
 pub fn button(chapter: Str, label: Str) -> Text { css("{chapter} button", text: label) }
 
@@ -38,7 +62,15 @@ pub fn x_middle(tab: BrowserTab, target: Str, within: Str) -> F64 {
 }
 
 // Types in one of a chapter's two fields, and presses Enter.
-pub fn enter(tab: BrowserTab, chapter: Str, label: Str, text: Str) {
+pub fn submit_field(tab: BrowserTab, chapter: Str, label: Str, text: Str) {
   tab.type(field(chapter, label), text)
   tab.press_in(field(chapter, label), "enter")
+}
+
+pub fn type_curve(tab: BrowserTab, text: Str, chapter: Str = "#reshape") {
+  submit_field(tab, chapter, "Curve", text)
+}
+
+pub fn type_guess(tab: BrowserTab, text: Str, chapter: Str = "#reshape") {
+  submit_field(tab, chapter, "Guess", text)
 }

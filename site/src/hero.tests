@@ -1,5 +1,5 @@
 import test_tabs { css, open_tab, wait }
-import ./helpers { x_middle, headlines, point_in, reading, share_of, slider }
+import ./helpers { headlines, point_in, reading, share_of, slider, x_middle }
 
 with test_tabs
 

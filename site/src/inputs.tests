@@ -1,21 +1,10 @@
 import test_tabs { BrowserTab, css, open_tab, wait }
-import ./helpers { button, field, headlines, point_in, reading, share_of, slider }
+import ./helpers {
+  button, chapters, detail, field, formula, headlines, point_in, reading, root_list, share_of,
+  slider, submit_field, type_curve, type_guess, wall_readings, words, x_middle,
+}
 
 with test_tabs
-
-const chapters: List<Text> = ["#reshape", "#atlas", "#bracket"]
-
-fn type_curve(tab: BrowserTab, text: Str) { helpers.enter(tab, "#reshape", "Curve", text) }
-fn type_guess(tab: BrowserTab, text: Str) { helpers.enter(tab, "#reshape", "Guess", text) }
-
-fn words(tab: BrowserTab, selector: Str) -> Text { tab.texts(css(selector)).join(" | ") }
-fn formula(tab: BrowserTab) -> Text { words(tab, "#reshape .formula") }
-fn detail(tab: BrowserTab) -> Text { words(tab, "#reshape .caption p") }
-fn root_list(tab: BrowserTab) -> Text { words(tab, ".root-list li") }
-
-fn walls(tab: BrowserTab) -> List<Text> {
-  ["Left wall", "Right wall"].map(label => reading(tab, slider("#bracket", label)))
-}
 
 fn expect_shown(tab: BrowserTab, curve: Str, guess: Str) {
   for chapter in chapters {
@@ -28,7 +17,7 @@ test "the classic bounce can be typed, and walls cure it" {
   tab = open_tab("/")
   type_curve(tab, "x^3 - 2x + 2")
   type_guess(tab, "0")
-  expect root_list(tab) == "A −1.769" and headlines(tab, "#reshape") == ["Bounces forever"]
+  expect root_list(tab) == ["A −1.769"] and headlines(tab, "#reshape") == ["Bounces forever"]
   tab.click("Show the numbers")
   expect tab.texts(css(".numbers tbody tr")) == [
     "0 0.000000000000000 2.00 −2.00 0",
@@ -38,10 +27,10 @@ test "the classic bounce can be typed, and walls cure it" {
 
   tab.press_in(slider("#bracket", "Left wall"), "home")
   tab.press_in(slider("#bracket", "Right wall"), "end")
-  expect words(tab, "#bracket .caption p").starts_with("After 6 steps, x = −1.7692923542386 passes")
+  expect detail(tab, "#bracket").starts_with("After 6 steps, x = −1.7692923542386 passes")
   tab.type("Guarded step", "1")
   expect words(tab, ".walk .hint").ends_with("so the step goes to the middle.")
-  expect helpers.x_middle(tab, css(".tier:first-child .mark"), css(".funnel")) == -1.5
+  expect x_middle(tab, css(".tier:first-child .mark"), css(".funnel")) == -1.5
 }
 
 test "Newton's own cubic is tidied, and its link opens on the same run" {
@@ -54,8 +43,8 @@ test "Newton's own cubic is tidied, and its link opens on the same run" {
 
   for each in [tab, open_tab(link)] {
     wait(100ms)
-    expect formula(each) == "f(x) = x³ − 2x − 5"
-    expect detail(each).starts_with("After 4 steps, x = 2.0945514815423 passes")
+    expect formula(each, "#reshape") == "f(x) = x³ − 2x − 5"
+    expect detail(each, "#reshape").starts_with("After 4 steps, x = 2.0945514815423 passes")
     expect_shown(each, "x³ − 2x − 5", "2.00")
     each.click("Show the numbers")
     expect each.texts(css(".numbers tbody tr"))[1].starts_with("1 2.100000000000000 ")
@@ -73,30 +62,30 @@ test "typed triple and double roots are found as such" {
   tab = open_tab("/")
   type_curve(tab, "27x^3 - 27x^2 + 9x - 1")
   type_guess(tab, "1")
-  expect root_list(tab) == "A 0.333, triple"
+  expect root_list(tab) == ["A 0.333, triple"]
   expect headlines(tab, "#reshape") == ["Undecided after 60 steps"]
   tab.type(field("#reshape", "Step limit"), "100")
-  expect detail(tab).starts_with("After 68 steps, x = 0.333333333334 passes")
+  expect detail(tab, "#reshape").starts_with("After 68 steps, x = 0.333333333334 passes")
 
   type_curve(tab, "x^4 - 4x^2 + 4")
-  expect root_list(tab) == "A −1.414, double | B 1.414, double"
+  expect root_list(tab) == ["A −1.414, double", "B 1.414, double"]
   expect tab.has_text(css(".refusal"), "no bracket can catch")
   type_guess(tab, "0")
   expect headlines(tab, "#reshape") == ["Stalls on a flat tangent"]
   type_guess(tab, "2")
-  expect detail(tab).starts_with("After 40 steps, x = 1.414213562374 passes")
+  expect detail(tab, "#reshape").starts_with("After 40 steps, x = 1.414213562374 passes")
   type_curve(tab, "x^4 - 4x^2 + 4.00001")
-  expect root_list(tab) == "The curve never meets the axis."
+  expect root_list(tab) == ["The curve never meets the axis."]
 }
 
 test "a typed guess is used exactly, and the strips move to it" {
   tab = open_tab("/")
-  helpers.enter(tab, "#atlas", "Curve", "x^3 - 2x^2 - 11x + 12")
-  expect root_list(tab) == "A −3.000 | B 1.000 | C 4.000"
+  type_curve(tab, "x^3 - 2x^2 - 11x + 12", chapter: "#atlas")
+  expect root_list(tab) == ["A −3.000", "B 1.000", "C 4.000"]
   for (guess, root, steps) in [("2.35287", "C", 15), ("2.35284", "A", 14), ("2.35283", "B", 10)] {
-    helpers.enter(tab, "#atlas", "Guess", guess)
+    type_guess(tab, guess, chapter: "#atlas")
     expect words(tab, "#atlas .caption strong").ends_with("root {root}")
-    expect words(tab, "#atlas .caption p").contains("After {steps} steps")
+    expect detail(tab, "#atlas").contains("After {steps} steps")
   }
 
   expect tab.texts(css(".beam span"))[4..] == ["2.34983", "2.35583"]
@@ -110,13 +99,13 @@ test "entering the curve in use keeps its pegs, and another is one step to undo"
   tab.click(css("#reshape .entry-curve button"))
   type_curve(tab, "0.96 - 1.76x - 0.1x^2 + x^3")
   expect_shown(tab, "x³ − 0.1x² − 1.76x + 0.96", "1.75")
-  expect tab.count(css(".peg")) == 3 and walls(tab) == ["−2.5", "3"]
+  expect tab.count(css(".peg")) == 3 and wall_readings(tab) == ["−2.5", "3"]
 
   line = "A typed curve has no pegs or rail. A ready-made curve brings them back."
   type_curve(tab, "2x - 1")
   expect tab.count(css(".peg, .rail")) == 0 and tab.is_visible(line)
   expect tab.is_disabled("Add a peg") and tab.is_disabled("Remove a peg")
-  expect detail(tab).starts_with("After 1 step, x = 0.500000000000 passes")
+  expect detail(tab, "#reshape").starts_with("After 1 step, x = 0.500000000000 passes")
   expect_shown(tab, "2x − 1", "1.75")
 
   type_curve(tab, "-1 + 2x")
@@ -129,7 +118,7 @@ test "entering the curve in use keeps its pegs, and another is one step to undo"
 
 test "a refusal says why, keeps her text, and changes nothing else" {
   tab = open_tab("/")
-  before = (formula(tab), detail(tab))
+  before = (formula(tab, "#reshape"), detail(tab, "#reshape"))
   for (label, text, reason) in [
     ("Curve", "sin(x)", "“sin(x)” couldn’t be read."),
     ("Curve", "(x-1)^2", "“(x-1)^2” couldn’t be read."),
@@ -145,11 +134,11 @@ test "a refusal says why, keeps her text, and changes nothing else" {
     ("Guess", "0.123456", "The guess can have at most five decimal places."),
     ("Guess", "two", "That couldn’t be read."),
   ] {
-    helpers.enter(tab, "#atlas", label, text)
+    submit_field(tab, "#atlas", label, text)
     expect words(tab, "#atlas-{label.lower_ascii()}-note").starts_with(reason)
     expect tab.value(field("#atlas", label)) == text
     expect tab.attribute(field("#atlas", label), "aria-invalid") == "true"
-    expect (formula(tab), detail(tab)) == before and tab.is_disabled("Undo")
+    expect (formula(tab, "#reshape"), detail(tab, "#reshape")) == before and tab.is_disabled("Undo")
     expect reading(tab, slider("#atlas", "Starting guess")) == "0.04"
   }
 }
@@ -178,11 +167,12 @@ test "a typed curve keeps the stopping rule, and its walls are suggested afresh 
   tab = open_tab("/?setup=290000_5_7_0_0_10")
   tab.type(field("#bracket", "Curve"), "x - 1")
   tab.click(css("#bracket .entry-curve button"))
-  expect words(tab, "#bracket .stopping b") == "10⁻⁵ | 7 | 1" and walls(tab) == ["−2.5", "2.5"]
+  expect words(tab, "#bracket .stopping b") == "10⁻⁵ | 7 | 1"
+    and wall_readings(tab) == ["−2.5", "2.5"]
   tab.press_in(slider("#bracket", "Left wall"), "home")
   type_curve(tab, "x - 2")
   type_curve(tab, "x - 1")
-  expect walls(tab) == ["−2.5", "2.5"]
+  expect wall_readings(tab) == ["−2.5", "2.5"]
 }
 
 test "a guess that's typed outside the walls starts from the nearer one, in that chapter alone" {

@@ -1,9 +1,7 @@
 import test_tabs { css, open_tab }
-import ./helpers { enter, x_middle }
+import ./helpers { chapters, type_curve, x_middle }
 
 with test_tabs
-
-const chapters: List<Text> = ["#reshape", "#atlas", "#bracket"]
 
 test "only chapters 2 to 4 have a vertical scale" {
   tab = open_tab("/?setup=0_12_60_0_-15_8_8")
@@ -16,7 +14,7 @@ test "only chapters 2 to 4 have a vertical scale" {
 
 test "a turning point is drawn at its height on the scale" {
   tab = open_tab("/")
-  enter(tab, "#reshape", "Curve", "20x^2 - 40")
+  type_curve(tab, "20x^2 - 40")
   valley = tab.bounding_box(css(".flat-spot"))
   label = tab.bounding_box(css("#reshape .gridline span", text: "−40"))
   expect (valley.y + valley.height / 2.0).is_near(label.y + label.height / 2.0, 1.5)
@@ -24,7 +22,7 @@ test "a turning point is drawn at its height on the scale" {
 
 test "a root that's beyond the plot is marked at that edge, with its letter and color" {
   tab = open_tab("/")
-  enter(tab, "#reshape", "Curve", "x^3 - 2x^2 - 11x + 12")
+  type_curve(tab, "x^3 - 2x^2 - 11x + 12")
   for chapter in chapters {
     expect tab.texts(css("{chapter} .root-pin")) == ["A", "B"]
     mark = css("{chapter} .beyond.tone-c")
@@ -32,7 +30,7 @@ test "a root that's beyond the plot is marked at that edge, with its letter and 
   }
 
   // The roots are −5, −4 and 1.
-  enter(tab, "#reshape", "Curve", "x^3 + 8x^2 + 11x - 20")
+  type_curve(tab, "x^3 + 8x^2 + 11x - 20")
   expect tab.texts(css("#reshape .beyond")) == ["A", "B"]
   expect tab.name_of(css("#reshape .beyond.tone-b")) == "Root B is beyond the left edge"
   expect x_middle(tab, css("#reshape .beyond.tone-a"), css("#reshape .plot")) < -2.8
@@ -47,7 +45,7 @@ test "the scale's labels fit on a phone's sheet, however large or tiny the curve
   tab = open_tab("/")
   tab.resize(320, 740)
   for text in ["100x^5", "0.00001x^5 - 0.00001x^4", "x^2 - 100", "100x^4 - 100x^2 - 100"] {
-    enter(tab, "#reshape", "Curve", text)
+    type_curve(tab, text)
     sheet = tab.bounding_box(css("#reshape .sheet"))
     for label in tab.texts(css("#reshape .gridline")) {
       expect tab.bounding_box(css("#reshape .gridline span", text: label)).x > sheet.x

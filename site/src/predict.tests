@@ -1,17 +1,9 @@
-import test_tabs { BrowserTab, css, open_blank_tab, wait }
-import ./helpers { reading, slider }
+import test_tabs { BrowserTab, css, wait }
+import ./helpers { open_still, reading, slider }
 
 with test_tabs
 
 const guess_slider = slider("#predict", "Starting guess")
-
-// Scrolling is instant with reduced motion.
-fn open_still() -> BrowserTab {
-  tab = open_blank_tab()
-  tab.set_reduced_motion(true)
-  tab.visit("/")
-  tab
-}
 
 fn press(tab: BrowserTab, button: Str) {
   tab.click(button)
@@ -19,7 +11,7 @@ fn press(tab: BrowserTab, button: Str) {
 }
 
 test "nothing is given away before a prediction, and the guess is locked after it" {
-  tab = open_still()
+  tab = open_still("/")
   tab.press_in(guess_slider, "right")
   expect tab.is_visible("Where will −1.72 end up?") and tab.is_disabled("Next step")
   expect tab.count(css("#predict .trail, #predict .step-card, #predict .answer")) == 0
@@ -29,7 +21,7 @@ test "nothing is given away before a prediction, and the guess is locked after i
 }
 
 test "the digits multiply from card to card" {
-  tab = open_still()
+  tab = open_still("/")
   press(tab, "Root A")
   expect tab.texts(css(".gain")) == [
     "0 correct digits",
@@ -47,7 +39,7 @@ test "the digits multiply from card to card" {
 }
 
 test "scrolling draws the steps and zooms in, and scrolling back undoes them" {
-  tab = open_still()
+  tab = open_still("/")
   press(tab, "Root A")
   press(tab, "Next step")
   expect tab.count(css(".ledger small")) == 2 and tab.count(css(".zoom")) == 0
@@ -61,7 +53,7 @@ test "scrolling draws the steps and zooms in, and scrolling back undoes them" {
 }
 
 test "each round is marked once, and leads on to the next challenge" {
-  tab = open_still()
+  tab = open_still("/")
   tab.double_click("Root A")
   press(tab, "Try another guess")
   expect reading(tab, guess_slider) == "1.50" and tab.count(css(".ledger small")) == 1
@@ -87,7 +79,7 @@ test "with smooth scrolling too, a new round starts at its question" {
 }
 
 test "a double click on the next round's button doesn't make its prediction too" {
-  tab = open_still()
+  tab = open_still("/")
   press(tab, "Root A")
   press(tab, "Skip to the end")
   tab.double_click("Try another guess")

@@ -1,5 +1,5 @@
 import test_tabs { css, open_tab }
-import ./helpers { button, enter, field, slider }
+import ./helpers { button, field, slider, table_points, type_curve, type_guess }
 
 with test_tabs
 
@@ -50,7 +50,7 @@ test "no digit in the table is cut off, even on a phone" {
 
 test "the chart's words follow the multiplier" {
   tab = open_tab("/")
-  for (shape, multiplier, words) in [
+  for (shape, multiplier, sentence) in [
     ("Double root", 2, "Close to a double root, each step about doubles the correct digits."),
     (
       "Triple root",
@@ -71,7 +71,7 @@ test "the chart's words follow the multiplier" {
   ] {
     tab.click(button("#reshape", shape))
     tab.type(field("#reshape", "Step multiplier"), "{multiplier}")
-    expect tab.texts(css(".chart .hint")) == [words]
+    expect tab.texts(css(".chart .hint")) == [sentence]
   }
 
   expect tab.count(css(".bar")) == 61 and tab.texts(css(".bar b")) == ["10"]
@@ -81,7 +81,7 @@ test "an overshoot is explained whether or not a digit is correct" {
   tab = open_tab("/?setup=m2_100000_12_60_-20_0_0")
   overshoot = "At a simple root each step overshoots by about the whole error or more."
   expect tab.texts(css(".chart .hint")) == ["No digit is correct where this run stops. {overshoot}"]
-  enter(tab, "#reshape", "Guess", "1.41")
+  type_guess(tab, "1.41")
   expect tab.texts(css(".chart .hint")) == [overshoot]
 }
 
@@ -96,12 +96,12 @@ test "every multiplicity has its pace at every multiplier" {
   ]
   for i, row in rows {
     for j, cell in row.split(',').list() {
-      words = match cell.trim().cut(' ') {
+      phrase = match cell.trim().cut(' ') {
         (share, some(steps)) => "leaves {share} of the error, so every digit costs {steps} steps."
         (word, none) => " {word} "
       }
 
-      expect pace_at_root(i + 1, j + 1).contains(words)
+      expect pace_at_root(i + 1, j + 1).contains(phrase)
     }
   }
 }
@@ -109,13 +109,12 @@ test "every multiplicity has its pace at every multiplier" {
 test "both points of an exact cycle have the places and the digits that they have by hand" {
   tab = open_tab("/")
   tab.click("Show the numbers")
-  enter(tab, "#reshape", "Curve", "x^3 - 0.05x")
-  enter(tab, "#reshape", "Guess", "0.1")
+  type_curve(tab, "x^3 - 0.05x")
+  type_guess(tab, "0.1")
   expect tab.name_of(css(".bars")) == "1, 1, 1"
   expect tab.texts(css(".numbers tbody tr"))[1] == "1 −0.100000000000000 0.00400 −0.0200 1"
 
-  enter(tab, "#reshape", "Curve", "x^3 - 26.45x")
-  enter(tab, "#reshape", "Guess", "2.3")
-  expect tab.texts(css(".numbers .digits"))
-    == ["2.300000000000000", "−2.300000000000000", "2.300000000000000"]
+  type_curve(tab, "x^3 - 26.45x")
+  type_guess(tab, "2.3")
+  expect table_points(tab) == ["2.300000000000000", "−2.300000000000000", "2.300000000000000"]
 }

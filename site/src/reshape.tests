@@ -1,12 +1,12 @@
-import test_tabs { BrowserTab, css, open_tab }
-import ./helpers { button, field, headlines, point_in, reading, share_of, slider }
+import test_tabs { css, open_tab }
+import ./helpers {
+  button, detail, field, formula, headlines, point_in, reading, root_list, share_of, slider,
+  type_curve,
+}
 
 with test_tabs
 
 const chapter = "#reshape"
-
-fn formula(tab: BrowserTab) -> Text { tab.texts(css("#reshape .formula")).join("") }
-fn root_list(tab: BrowserTab) -> List<Text> { tab.texts(css(".root-list li")) }
 
 test "each ready-made curve does what its name says" {
   tab = open_tab("/")
@@ -32,7 +32,7 @@ test "dragging one peg onto another makes a double root, and is one step to undo
   point_in(tab, peg, share_of(0.0), 0.5)
   point_in(tab, peg, share_of(0.52), 0.2)
   tab.pointer_up()
-  expect formula(tab) == "f(x) = (x + 1.8)(x − 0.5)²(x − 1.7)"
+  expect formula(tab, chapter) == "f(x) = (x + 1.8)(x − 0.5)²(x − 1.7)"
   expect root_list(tab) == ["A −1.800", "B 0.500, double", "C 1.700"]
   tab.click("Undo")
   expect reading(tab, peg) == "−0.7" and tab.is_disabled("Undo")
@@ -45,7 +45,7 @@ test "a peg that's a tenth from another is the one that moves when it's dragged"
   tab.pointer_down()
   point_in(tab, peg, share_of(0.5), 0.5)
   tab.pointer_up()
-  expect formula(tab) == "f(x) = (x − 0.5)²"
+  expect formula(tab, chapter) == "f(x) = (x − 0.5)²"
 }
 
 test "lifting the rail turns a double root into a flat spot" {
@@ -58,7 +58,7 @@ test "lifting the rail turns a double root into a flat spot" {
   tab.pointer_down()
   point_in(tab, rail, 0.02, 0.25)
   tab.pointer_up()
-  expect formula(tab) == "f(x) = (x + 1.5)(x − 0.8)² + 2"
+  expect formula(tab, chapter) == "f(x) = (x + 1.5)(x − 0.8)² + 2"
   expect root_list(tab) == ["A −1.797"] and tab.count(css(".flat-spot")) == 2
 }
 
@@ -67,7 +67,7 @@ test "pegs come and go, from two to five" {
   tab.click("Add a peg")
   expect root_list(tab).size == 5 and tab.is_disabled("Add a peg")
   for _ in 0..3 { tab.click("Remove a peg") }
-  expect formula(tab) == "f(x) = (x + 1.8)(x + 0.7)" and tab.is_disabled("Remove a peg")
+  expect formula(tab, chapter) == "f(x) = (x + 1.8)(x + 0.7)" and tab.is_disabled("Remove a peg")
   tab.press_in(slider(chapter, "Lift"), "end")
   expect root_list(tab) == ["The curve never meets the axis."]
 }
@@ -82,14 +82,13 @@ test "more steps or a looser tolerance settle an undecided run" {
   tab.type(field(chapter, "Step limit"), "70")
   expect headlines(tab, chapter) == ["Homes in on triple root A"]
   tab.type(field(chapter, "Digits of tolerance"), "3")
-  expect tab.texts(css("#reshape .caption p"))
-    == ["After 19 steps, x = 0.501 passes the tolerance of 10⁻³."]
+  expect detail(tab, chapter) == "After 19 steps, x = 0.501 passes the tolerance of 10⁻³."
 }
 
 test "the list of roots has as many places as it takes to tell them apart" {
   tab = open_tab("/")
-  helpers.enter(tab, chapter, "Curve", "x^2 - 100")
+  type_curve(tab, "x^2 - 100")
   expect root_list(tab) == ["A −10.000", "B 10.000"]
-  helpers.enter(tab, chapter, "Curve", "x^2 - 0.00001x")
+  type_curve(tab, "x^2 - 0.00001x")
   expect root_list(tab) == ["A 0.00000", "B 0.00001"]
 }

@@ -1,7 +1,48 @@
 import test_tabs { BrowserTab, css, open_blank_tab, wait }
-import ./helpers { enter, field, headlines, reading, slider }
+import ./helpers { field, headlines, reading, slider, type_curve, type_guess, wall_readings }
 
 with test_tabs
+
+const hero_plot = slider(".hero", "Starting guess")
+const reshape_plot = slider("#reshape", "Starting guess")
+const bracket_plot = slider("#bracket", "Starting guess")
+const top_strip = slider("#atlas", "Guess, magnified 1×")
+const second_strip = slider("#atlas", "Guess, magnified 10×")
+const bottom_strip = slider("#atlas", "Guess, magnified 1000×")
+
+// Each slider that takes a press anywhere on it.
+const surfaces: List<Text> = [
+  hero_plot,
+  slider("#predict", "Starting guess"),
+  reshape_plot,
+  slider("#atlas", "Starting guess"),
+  top_strip,
+  second_strip,
+  slider("#atlas", "Guess, magnified 100×"),
+  bottom_strip,
+  bracket_plot,
+]
+
+// A slider that's only taken by its knob.
+data Handle { slider: Text, knob: Text }
+
+fn handle(chapter: Str, label: Str) -> Handle {
+  Handle { slider: slider(chapter, label), knob: css("{chapter} [aria-label='{label}'] .knob") }
+}
+
+const rail = handle("#reshape", "Lift")
+const second_peg = handle("#reshape", "Peg 2")
+const left_wall = handle("#bracket", "Left wall")
+const right_wall = handle("#bracket", "Right wall")
+const handles: List<Handle> = [rail, second_peg, left_wall, right_wall]
+const knobs = handles.map(each => each.knob)
+
+const ranges: List<Text> = [
+  field("#reshape", "Digits of tolerance"),
+  field("#atlas", "Step limit"),
+  field("#bracket", "Step multiplier"),
+  field("#bracket", "Guarded step"),
+]
 
 fn open_phone(address: Str) -> BrowserTab {
   tab = open_blank_tab()
@@ -28,13 +69,13 @@ fn swipe_up(tab: BrowserTab, target: Str) {
 
 test "scrolling over chapter 4's plot keeps a guess that's outside its walls" {
   tab = open_phone("/")
-  enter(tab, "#reshape", "Guess", "-2")
-  swipe_up(tab, slider("#bracket", "Starting guess"))
-  expect reading(tab, slider("#reshape", "Starting guess")) == "−2.00"
+  type_guess(tab, "-2")
+  swipe_up(tab, bracket_plot)
+  expect reading(tab, reshape_plot) == "−2.00"
 
-  enter(tab, "#reshape", "Curve", "x^2 - 2")
-  enter(tab, "#reshape", "Guess", "1")
-  swipe_up(tab, slider("#bracket", "Starting guess"))
+  type_curve(tab, "x^2 - 2")
+  type_guess(tab, "1")
+  swipe_up(tab, bracket_plot)
   expect tab.value(field("#bracket", "Guess")) == "1.00"
   expect headlines(tab, "#reshape") == ["Homes in on root B"]
   tab.click("Copy a link to my curve and guess")
@@ -46,45 +87,16 @@ test "scrolling over chapter 4's plot keeps a guess that's outside its walls" {
 fn open_untidy() -> BrowserTab {
   tab = open_phone("/?setup=m2_-200000_9_50_0_-18_-7_5_17")
   wait(5s)
-  tab.press_in(slider("#atlas", "Guess, magnified 1000×"), "shift+right")
-  enter(tab, "#atlas", "Curve", "sin(x)")
+  tab.press_in(bottom_strip, "shift+right")
+  type_curve(tab, "sin(x)", chapter: "#atlas")
   tab.type(field("#bracket", "Guess"), "1.2")
   tab
 }
 
 // All that the page says, and the value of each slider, since a peg or a wall has no words.
 fn state_of(tab: BrowserTab) -> List<Text> {
-  tab.screen().lines().map(line => "{line}") + knobs.map(((target, _)) => reading(tab, target))
+  tab.screen().lines().map(line => "{line}") + handles.map(each => reading(tab, each.slider))
 }
-
-const surfaces: List<Text> = [
-  slider(".hero", "Starting guess"),
-  slider("#predict", "Starting guess"),
-  slider("#reshape", "Starting guess"),
-  slider("#atlas", "Starting guess"),
-  slider("#atlas", "Guess, magnified 1×"),
-  slider("#atlas", "Guess, magnified 10×"),
-  slider("#atlas", "Guess, magnified 100×"),
-  slider("#atlas", "Guess, magnified 1000×"),
-  slider("#bracket", "Starting guess"),
-]
-
-// Each slider that's only taken by its knob, and that knob.
-const knobs: List<(Text, Text)> = [
-  ("#reshape", "Lift"),
-  ("#reshape", "Peg 2"),
-  ("#bracket", "Left wall"),
-  ("#bracket", "Right wall"),
-].map(((chapter, label)) => {
-  (slider(chapter, label), css("{chapter} [aria-label='{label}'] .knob"))
-})
-
-const ranges: List<Text> = [
-  field("#reshape", "Digits of tolerance"),
-  field("#atlas", "Step limit"),
-  field("#bracket", "Step multiplier"),
-  field("#bracket", "Guarded step"),
-]
 
 // A real finger seldom starts straight up or down.
 fn scroll_from(tab: BrowserTab, target: Str) {
@@ -108,7 +120,7 @@ test "so does a drag that's canceled, on those or on any knob" {
   set_time_limit(5m)
   tab = open_untidy()
   before = state_of(tab)
-  for target in surfaces + ranges + knobs.map(((_, knob)) => knob) {
+  for target in surfaces + ranges + knobs {
     touch(tab, target, 8.0)
     tab.finger_move(target, if ranges.has(target) { 90.0 } else { 50.0 }, 28.0)
     expect state_of(tab) != before
@@ -122,9 +134,9 @@ test "so do two fingers that are canceled together" {
   tab = open_untidy()
   before = state_of(tab)
   for (one, other) in [
-    (surfaces[4], surfaces[5]),
-    (knobs[0].1, knobs[1].1),
-    (knobs[2].1, knobs[3].1),
+    (top_strip, second_strip),
+    (rail.knob, second_peg.knob),
+    (left_wall.knob, right_wall.knob),
   ] {
     tab.finger_down(one, 8.0, 8.0)
     tab.finger_move(one, 50.0, 28.0)
@@ -139,7 +151,7 @@ test "so do two fingers that are canceled together" {
 test "a tap or a finished drag stays, through a later touch that's canceled" {
   set_time_limit(5m)
   tab = open_untidy()
-  for i, target in surfaces + ranges + knobs.map(((_, knob)) => knob) {
+  for i, target in surfaces + ranges + knobs {
     before = state_of(tab)
     if surfaces.has(target) {
       touch(tab, target, 100.0 + 15.0 * F64(i))
@@ -159,34 +171,32 @@ test "a tap or a finished drag stays, through a later touch that's canceled" {
 
 test "a wall that's let go stays, though the other wall's finger is canceled" {
   tab = open_phone("/")
-  (left, right) = (knobs[2], knobs[3])
-  tab.finger_down(left.1, 8.0, 8.0)
-  tab.finger_move(left.1, 30.0, 8.0)
-  tab.finger_down(right.1, 8.0, 8.0, finger: 2)
-  tab.finger_move(right.1, -14.0, 8.0, finger: 2)
+  tab.finger_down(left_wall.knob, 8.0, 8.0)
+  tab.finger_move(left_wall.knob, 30.0, 8.0)
+  tab.finger_down(right_wall.knob, 8.0, 8.0, finger: 2)
+  tab.finger_move(right_wall.knob, -14.0, 8.0, finger: 2)
   tab.finger_up(finger: 2)
-  let_go = reading(tab, right.0)
+  let_go = reading(tab, right_wall.slider)
   tab.cancel_touch()
-  expect let_go != "2.5" and [left.0, right.0].map(wall => reading(tab, wall)) == ["−1.3", let_go]
+  expect let_go != "2.5" and wall_readings(tab) == ["−1.3", let_go]
 }
 
 test "suggested walls still follow the tolerance after a canceled drag" {
   // At 10⁻³ a wall at −3 would stand on the root −2.9996.
   tab = open_phone("/")
-  enter(tab, "#bracket", "Curve", "0.1x^3 - 0.89976x")
-  (wall, knob) = knobs[2]
-  tab.finger_down(knob, 8.0, 8.0)
-  tab.finger_move(knob, 40.0, 8.0)
+  type_curve(tab, "0.1x^3 - 0.89976x", chapter: "#bracket")
+  tab.finger_down(left_wall.knob, 8.0, 8.0)
+  tab.finger_move(left_wall.knob, 40.0, 8.0)
   tab.cancel_touch()
-  expect reading(tab, wall) == "−3"
+  expect reading(tab, left_wall.slider) == "−3"
   tab.type(field("#bracket", "Digits of tolerance"), "3")
-  expect reading(tab, wall) == "−1.5"
+  expect reading(tab, left_wall.slider) == "−1.5"
 }
 
 test "a scroll doesn't cut short the opening figure's animation" {
   tab = open_phone("/")
   tab.click("Bounce")
-  scroll_from(tab, surfaces[0])
+  scroll_from(tab, hero_plot)
   expect tab.count(css(".hero .orbit")) == 0
   wait(10s)
   expect tab.count(css(".hero .orbit")) == 1
@@ -194,23 +204,22 @@ test "a scroll doesn't cut short the opening figure's animation" {
 
 test "a finger that heads down a plot doesn't move the guess even for a moment" {
   tab = open_phone("/")
-  touch(tab, surfaces[2], 12.0)
-  tab.finger_move(surfaces[2], 13.0, 16.0)
-  expect reading(tab, surfaces[2]) == "0.04"
+  touch(tab, reshape_plot, 12.0)
+  tab.finger_move(reshape_plot, 13.0, 16.0)
+  expect reading(tab, reshape_plot) == "0.04"
 }
 
 test "a drag whose slider goes from under the finger is canceled then, and not by a later scroll" {
   tab = open_phone("/")
-  (plot, grip) = (surfaces[8], knobs[2].1)
-  touch(tab, plot, 220.0)
-  tab.finger_move(plot, 240.0, 8.0)
-  expect reading(tab, surfaces[2]) != "0.04"
-  tab.finger_down(grip, 8.0, 8.0, finger: 2)
-  tab.finger_move(grip, -50.0, 8.0, finger: 2)
+  touch(tab, bracket_plot, 220.0)
+  tab.finger_move(bracket_plot, 240.0, 8.0)
+  expect reading(tab, reshape_plot) != "0.04"
+  tab.finger_down(left_wall.knob, 8.0, 8.0, finger: 2)
+  tab.finger_move(left_wall.knob, -50.0, 8.0, finger: 2)
   tab.finger_up(finger: 2)
   tab.finger_up()
   expect tab.count(css(".refusal")) == 1
-  before = reading(tab, surfaces[2])
-  scroll_from(tab, surfaces[2])
-  expect [before, reading(tab, surfaces[2])] == ["0.04", "0.04"]
+  before = reading(tab, reshape_plot)
+  scroll_from(tab, reshape_plot)
+  expect [before, reading(tab, reshape_plot)] == ["0.04", "0.04"]
 }

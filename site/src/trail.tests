@@ -1,5 +1,5 @@
 import test_tabs { BrowserTab, css, open_tab }
-import ./helpers { x_middle }
+import ./helpers { headlines, x_middle }
 
 with test_tabs
 
@@ -15,7 +15,7 @@ fn xs_of(tab: BrowserTab, selector: Str) -> List<F64> {
 test "a doubled step on x² − 2 is a tangent from 1 to 1.5, and a stretch from there to 2" {
   tab = open_tab("/?setup=m2_100000_12_60_t_-200000_0_100000")
   for chapter in ["#reshape", "#atlas"] {
-    expect helpers.headlines(tab, chapter) == ["Bounces forever"]
+    expect headlines(tab, chapter) == ["Bounces forever"]
     expect xs_of(tab, "{chapter} .tangent:nth-child(2)") == [1.0, 1.5]
     expect xs_of(tab, "{chapter} .stretch:nth-child(3)") == [1.5, 2.0]
     expect xs_of(tab, "{chapter} .tangent:nth-child(5)") == [2.0, 1.5]
