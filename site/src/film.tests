@@ -1,11 +1,10 @@
-import ./curve { pegged }
 import ./problem { Problem }
+import ./samples { quiz_curve }
 
-const quintic = pegged([-20, -9, 4, 10, 18], lift: -23)
 const whole_curve = frame.overview(-6.0, 4.0)
 
 fn film_from(start: F64) -> List<Scene> {
-  scenes(quintic, newton.follow(Problem(quintic), start), whole_curve)
+  scenes(quiz_curve, newton.follow(Problem(quiz_curve), start), whole_curve)
 }
 
 test "a short run has a scene for each step, and a long one skips its middle" {
@@ -15,13 +14,13 @@ test "a short run has a scene for each step, and a long one skips its middle" {
 
 test "from any guess, each scene shows its step, and the camera is never lost between them" {
   for hundredths in -300..=300 {
-    run = newton.follow(Problem(quintic), F64(hundredths) / 100.0)
-    film = scenes(quintic, run, whole_curve)
+    run = newton.follow(Problem(quiz_curve), F64(hundredths) / 100.0)
+    film = scenes(quiz_curve, run, whole_curve)
     for i in 1..film.size - 1 {
       (from, to) = (run.points[film[i].step - 1], run.points[film[i].step])
       shot = shot_at(film, F64(i))
       expect shot.progress == F64(film[i].step)
-      expect shot.frame.spot(from, quintic.height(from)).is_in_view()
+      expect shot.frame.spot(from, quiz_curve.height(from)).is_in_view()
       expect shot.frame.spot(to, 0.0).is_in_view()
 
       between = shot_at(film, F64(i) + 0.3).frame

@@ -1,4 +1,4 @@
-import ./curve { pegged }
+import ./samples { square_minus_two }
 
 fn path_between(from: (F64, F64), to: (F64, F64)) -> Text {
   line_path(Spot { across: from.0, down: from.1 }, Spot { across: to.0, down: to.1 })
@@ -14,7 +14,7 @@ test "a line is cut to what's in view" {
 
 test "the curve is drawn through its own points" {
   // x² − 2 is at (−3, 7), (0, −2) and (1.5, 0.25).
-  path = overview(-3.0, 7.0).curve_path(pegged([0, 0], lift: -20))
+  path = overview(-3.0, 7.0).curve_path(square_minus_two)
   expect path.starts_with("M0 0L") and path.contains("L50 90L") and path.contains("L75 67.5L")
 }
 

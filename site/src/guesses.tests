@@ -4,26 +4,15 @@
 import ./curve { Curve, Peg, Pegged, pegged }
 import ./newton
 import ./notation { fixed, guess_text }
-import ./polynomial { Coefficient, Polynomial }
 import ./problem { Multiplier, Problem, Stopping, ToleranceDigits, most_digits }
 import ./roots
 import ./safeguard { Bracket, follow_guarded, refusal_of }
-import ./samples { Sketch, typed_curve }
+import ./samples { Sketch, curve_of, typed_curve }
 import ./start { Start }
 import ./sturm
-import ./typed { Typed }
 
 type Small = Int where -2 <= it <= 2
 type Tenths = Int where -9 <= it <= 9
-
-// The curve with these coefficients, in hundred-thousandths, if the reader could type it.
-fn curve_of(take terms: List<Int>) -> Curve? {
-  while terms.last() == 0 { _ = terms.pop() }
-  if terms.size < 2 { return none }
-  var coefficients = List<Coefficient>()
-  for term in terms { coefficients.push(try Coefficient.of(term)) }
-  :typed(Typed(Polynomial { coefficients }) catch _ { return none })
-}
 
 // It has another guess on each side.
 fn nearest_guess(x: F64) -> Start {

@@ -1,26 +1,25 @@
 import ./curve { Curve, Lift, Peg, Pegged, pegged }
 import ./problem { Stopping, ToleranceDigits }
-import ./samples { Sketch }
+import ./samples { Sketch, quiz_curve, square_minus_two }
 import ./walls { Walls, wall_limit }
 
-const quintic = Problem(pegged([-20, -9, 4, 10, 18], lift: -23))
-
 test "a step's arithmetic is told from the point that it left" {
-  problem = Problem(pegged([0, 0], lift: -20))
+  problem = Problem(square_minus_two)
   expect arithmetic(problem, newton.follow(problem, 1.0), 2)
     == "At x₁ the height is 0.250 and the slope is 3.00, so the tangent meets the axis 0.0833 to the left."
 }
 
 test "a leap, the crawl back and a bounce are each remarked on" {
-  leap = newton.follow(quintic, 1.5)
-  expect remark(quintic, leap, 1).contains("a long way")
-  expect remark(quintic, leap, 2).contains("a fifth")
-  expect remark(quintic, newton.follow(quintic, 0.2), 3).contains("two steps ago")
+  problem = Problem(quiz_curve)
+  leap = newton.follow(problem, 1.5)
+  expect remark(problem, leap, 1).contains("a long way")
+  expect remark(problem, leap, 2).contains("a fifth")
+  expect remark(problem, newton.follow(problem, 0.2), 3).contains("two steps ago")
 }
 
 test "a tangent that lands right on a wall isn't said to leave the bracket" {
   // The tangent of x² − 2 at 1 meets the axis at 1.5.
-  problem = Problem(pegged([0, 0], lift: -20))
+  problem = Problem(square_minus_two)
   reasons = [1.4999, 1.5, 1.5001].map(high => {
     guarded_step(problem, safeguard.follow_guarded(problem, Bracket { low: 0.5, high }, 1.0), 1)
   })
@@ -79,7 +78,7 @@ test "so she is on a typed curve" (sketch: Sketch, digits: ToleranceDigits) {
 }
 
 test "a stretched step is said to leave the bracket, and not its tangent, which crosses inside" {
-  problem = Problem(pegged([0, 0], lift: -20), multiplier: 2)
+  problem = Problem(square_minus_two, multiplier: 2)
   reasons = [1.0, 0.0].map(x => {
     guarded_step(problem, safeguard.follow_guarded(problem, Bracket { low: 0.0, high: 1.9 }, x), 1)
   })

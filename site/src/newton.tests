@@ -1,11 +1,6 @@
 import ./curve { Curve, Pegged, pegged }
 import ./problem { Stopping }
-import ./samples { Sketch, hard_curves, typed_curve }
-
-const square_minus_two = pegged([0, 0], lift: -20)
-
-// The expected runs on this curve were worked out separately, in exact fractions.
-const quintic = pegged([-19, -8, -8, 10, 20], lift: 23)
+import ./samples { Sketch, hard_curves, square_minus_two, trap_curve, typed_curve }
 
 test "from 1, the steps toward the square root of 2 are Heron's, and the digits double" {
   problem = Problem(square_minus_two)
@@ -30,7 +25,7 @@ test "a success on the last allowed step counts, and one step fewer is undecided
 }
 
 test "one curve has starts that home in, leap, bounce and stall" {
-  problem = Problem(quintic)
+  problem = Problem(trap_curve)
   outcomes = [2.3, -1.5, 0.1, -0.2, -0.8].map(start => follow(problem, start).outcome)
   expect outcomes == [:root(2), :root(1), :root(2), :cycle(2), :flat]
   expect follow(problem, 0.1).points[2].is_near(250.79, 0.005)

@@ -1,8 +1,9 @@
 import ./curve { Pegged, pegged }
+import ./samples { square_minus_two }
 import ./sturm { are_the_roots }
 
 test "the roots of x² − 2 are right to the last digit or so" {
-  [left, right] = find_roots(pegged([0, 0], lift: -20)) else panic("two roots")
+  [left, right] = find_roots(square_minus_two) else panic("two roots")
   expect left.x.is_near(-(2.0.sqrt()), 3e-16) and right.x.is_near(2.0.sqrt(), 3e-16)
 }
 

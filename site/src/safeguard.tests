@@ -1,12 +1,9 @@
 import ./curve { Peg, Pegged, pegged }
 import ./problem { Multiplier, Stopping, ToleranceDigits }
-import ./samples { Sketch, hard_curves, typed_curve }
+import ./samples { Sketch, hard_curves, square_minus_two, trap_curve, typed_curve }
 import ./start { Start }
 import ./sturm
 import ./walls { Walls }
-
-const square_minus_two = pegged([0, 0], lift: -20)
-const quintic = pegged([-19, -8, -8, 10, 20], lift: 23)
 
 test "a good start is left to Newton's method" {
   problem = Problem(square_minus_two)
@@ -36,7 +33,7 @@ test "a tangent that creeps toward a triple root gives way too" {
 }
 
 test "a start that bounces for ever is brought to a root" {
-  guarded = follow_guarded(Problem(quintic), Bracket { low: -2.5, high: 0.5 }, -0.2)
+  guarded = follow_guarded(Problem(trap_curve), Bracket { low: -2.5, high: 0.5 }, -0.2)
   expect guarded.run.outcome == :root(0)
 }
 

@@ -1,10 +1,28 @@
-// Typed curves for other files' tests.
-import ./curve { Curve }
+// Curves for other files' tests.
+import ./curve { Curve, pegged }
 import ./entry
 import ./polynomial { Coefficient, Polynomial }
 import ./typed { Typed }
 
+pub const square_minus_two = pegged([0, 0], lift: -20)
+
+// The opening figure's curve, which is also "A trap". The runs that tests expect on it were worked
+// out separately, in exact fractions.
+pub const trap_curve = pegged([-19, -8, -8, 10, 20], lift: 23)
+
+// Chapter 1's curve.
+pub const quiz_curve = pegged([-20, -9, 4, 10, 18], lift: -23)
+
 pub fn typed_curve(text: Str) -> Curve { :typed(Typed(entry.read_polynomial(text))) }
+
+// The curve with these coefficients, in hundred-thousandths, if the reader could type it.
+pub fn curve_of(take terms: List<Int>) -> Curve? {
+  while terms.last() == 0 { _ = terms.pop() }
+  if terms.size < 2 { return none }
+  var coefficients = List<Coefficient>()
+  for term in terms { coefficients.push(try Coefficient.of(term)) }
+  :typed(Typed(Polynomial { coefficients }) catch _ { return none })
+}
 
 pub fn hard_curves() -> List<Curve> {
   [
@@ -59,12 +77,7 @@ pub fn Sketch.curve(self) -> Curve? {
 
   largest = product.map(each => each.abs()).max() else 1
   scale = if @is_large { max(1, 9_999_990 / largest) } else { 1 }
-  var coefficients = List<Coefficient>()
-  for power, each in product {
-    coefficients.push(
-      try Coefficient.of(each * scale + (if power == 0 { @nudge else 0 } else { 0 }))
-    )
-  }
-
-  :typed(Typed(Polynomial { coefficients }) catch _ { return none })
+  var terms = product.map(each => each * scale)
+  terms[0] += @nudge else 0
+  curve_of(terms)
 }

@@ -2,30 +2,33 @@ import ./curve { Curve, Pegged, pegged }
 import ./problem { Multiplier, Stopping }
 import ./roots
 import ./safeguard { Bracket }
-import ./samples { Sketch, hard_curves, typed_curve }
+import ./samples { Sketch, hard_curves, square_minus_two, trap_curve, typed_curve }
 import ./shapes { Shape }
 import ./start { Start }
 import ./sturm { passes_by_hand }
 import ./walls
 
-const quintic = pegged([-19, -8, -8, 10, 20], lift: 23)
-
-fn verdict_from(curve: Curve, start: F64, stopping: Stopping = Stopping {}) -> Verdict {
-  problem = Problem(curve, stopping)
+fn verdict_from(
+  curve: Curve,
+  start: F64,
+  stopping: Stopping = Stopping {},
+  multiplier: Multiplier = 1,
+) -> Verdict {
+  problem = Problem(curve, stopping, multiplier)
   verdict_of(problem, newton.follow(problem, start))
 }
 
 test "a success gives its steps, its result and the tolerance" {
-  expect verdict_from(pegged([0, 0], lift: -20), 1.0, Stopping { digits: 9 }) == Verdict {
+  expect verdict_from(square_minus_two, 1.0, Stopping { digits: 9 }) == Verdict {
     headline: "Homes in on root B",
     detail: "After 4 steps, x = 1.4142135624 passes the tolerance of 10⁻⁹.",
   }
 }
 
 test "the headline tells a leap from a detour" {
-  expect verdict_from(quintic, -1.5).headline == "Leaps to root B"
-  expect verdict_from(quintic, -1.5).detail.starts_with("It began nearer to root A.")
-  expect verdict_from(quintic, -1.6).headline == "Strays, then returns to root A"
+  expect verdict_from(trap_curve, -1.5).headline == "Leaps to root B"
+  expect verdict_from(trap_curve, -1.5).detail.starts_with("It began nearer to root A.")
+  expect verdict_from(trap_curve, -1.6).headline == "Strays, then returns to root A"
   expect verdict_from(pegged([3, 3]), 0.3).headline == "Starts on double root A"
 }
 
@@ -307,30 +310,29 @@ test "typed curves give the textbook's runs" {
 }
 
 test "a run that runs away gives its steps, and roughly where it is" {
-  problem = Problem(typed_curve("2x - 1"), multiplier: 3)
-  words = verdict_of(problem, newton.follow(problem, 2.0))
+  words = verdict_from(typed_curve("2x - 1"), 2.0, multiplier: 3)
   expect words.headline == "Runs away"
   expect words.detail.starts_with("After 30 steps, x is out at about 1.61×10⁹.")
 }
 
 test "a flat tangent is the same stall at every multiplier" {
-  problem = Problem(typed_curve("6x^5 - 15x^4 + 10x^3"), multiplier: each(1, 2, 3, 4, 5))
-  expect verdict_of(problem, newton.follow(problem, 1.0)).detail
-    .starts_with("At x₀ = 1.00 the tangent runs level, 1.00 above the axis")
+  expect verdict_from(
+    typed_curve("6x^5 - 15x^4 + 10x^3"),
+    1.0,
+    multiplier: each(1, 2, 3, 4, 5),
+  ).detail.starts_with("At x₀ = 1.00 the tangent runs level, 1.00 above the axis")
 }
 
 test "a hop across a root and back has two points, however close they are" {
   // The root is 5×10⁻¹¹ left of this guess.
-  problem = Problem(typed_curve("x^2 - 1.00002"), multiplier: 2)
-  expect verdict_of(problem, newton.follow(problem, 1.00001)).detail
+  expect verdict_from(typed_curve("x^2 - 1.00002"), 1.00001, multiplier: 2).detail
     == "x₂ is exactly x₀ again, so it goes round the same 2 points without end."
 }
 
 test "so has a bounce to far away, where rounding parts the laps by more" {
   // In exact numbers this goes to −13,750.6 and back. It has too many places to be a guess, so
   // it's left to floats, as a cycle that's joined later would be, and the far point wobbles.
-  problem = Problem(pegged([5, -17]), multiplier: 2)
-  expect verdict_of(problem, newton.follow(problem, -0.600088)).detail
+  expect verdict_from(pegged([5, -17]), -0.600088, multiplier: 2).detail
     .ends_with("the same 2 points without end. Only rounding tells one lap from the next.")
 }
 
@@ -345,11 +347,6 @@ test "at any multiplier, an x that's said to pass does so as it's printed" (
   check_both_methods(Problem(sketch.curve() else return, stopping, multiplier), start.x_of(guess))
 }
 
-fn typed_verdict(text: Str, guess: F64, multiplier: Multiplier = 1) -> Verdict {
-  problem = Problem(typed_curve(text), multiplier: multiplier)
-  verdict_of(problem, newton.follow(problem, guess))
-}
-
 test "a guess that two exact steps lead back to bounces forever, whatever rounding would do" {
   for (text, guess, multiplier) in [
     ("x^3 - 5x", 1.0, 1),
@@ -357,7 +354,7 @@ test "a guess that two exact steps lead back to bounces forever, whatever roundi
     ("x^3 - 2.45x", 0.7, 1),
     ("x^2 - 2", 0.3, 2),
   ] {
-    expect typed_verdict(text, guess, multiplier) == Verdict {
+    expect verdict_from(typed_curve(text), guess, multiplier: multiplier) == Verdict {
       headline: "Bounces forever",
       detail: "x₂ is exactly x₀ again, so it goes round the same 2 points without end.",
     }
@@ -365,7 +362,8 @@ test "a guess that two exact steps lead back to bounces forever, whatever roundi
 }
 
 test "the guesses on each side of that one still reach their roots" {
-  (inside, outside) = (typed_verdict("x^3 - 0.05x", 0.09999), typed_verdict("x^3 - 0.05x", 0.10001))
+  curve = typed_curve("x^3 - 0.05x")
+  (inside, outside) = (verdict_from(curve, 0.09999), verdict_from(curve, 0.10001))
   expect inside.headline.ends_with("root B") and inside.detail.contains("After 8 steps")
   expect outside.headline.ends_with("root A") and outside.detail.contains("After 10 steps")
 }
@@ -373,7 +371,7 @@ test "the guesses on each side of that one still reach their roots" {
 test "a guess that's exactly on a flat spot stalls there, unless it passes" {
   curve = typed_curve("x^2 - 2.0002x + 1.0002")
   for multiplier in [1, 5] {
-    words = typed_verdict("x^2 - 2.0002x + 1.0002", 1.0001, multiplier)
+    words = verdict_from(curve, 1.0001, multiplier: multiplier)
     expect words.headline == "Stalls on a flat tangent"
     expect words.detail.starts_with(
       "At x₀ = 1.0001 the tangent runs level, 1.00×10⁻⁸ below the axis"
@@ -399,12 +397,13 @@ test "a guess on the edge of a typed curve's tolerance passes, with or without w
 }
 
 test "a tangent that's only shallow isn't called level, and is at the run's own x" {
-  expect typed_verdict("x^5 + 1", 0.001) == Verdict {
+  expect verdict_from(typed_curve("x^5 + 1"), 0.001) == Verdict {
     headline: "Stalls on a flat tangent",
     detail: "At x₀ = 0.001 the tangent is too shallow to meet the axis within a billion units, so the method stops, 1.00 above the axis.",
   }
 
-  expect typed_verdict("0.00001x^2 + 100", 0.004).detail
+  expect verdict_from(typed_curve("0.00001x^2 + 100"), 0.004).detail
     .starts_with("At x₀ = 0.004 the tangent is too shallow")
-  expect typed_verdict("x^2 + 0.09", 0.3).detail.starts_with("At x₁ = 0.00 the tangent runs level")
+  expect verdict_from(typed_curve("x^2 + 0.09"), 0.3).detail
+    .starts_with("At x₁ = 0.00 the tangent runs level")
 }
