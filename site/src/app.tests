@@ -23,7 +23,7 @@ test "a shared link opens at the reader's curve" {
   expect tab.bounding_box(css("#reshape")).y.abs() < 2.0
 }
 
-test "it fits a phone, even with the guess and the walls at the edges" {
+test "the page fits a phone, even with the guess and the walls at the edges" {
   tab = open_blank_tab()
   tab.set_reduced_motion(true)
   tab.resize(360, 740)

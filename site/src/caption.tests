@@ -13,7 +13,7 @@ test "the opening figure's x passes as it's printed" {
     == "After 6 steps, x = 1.2315782723782 passes the tolerance of 10⁻¹²."
 }
 
-test "so does the x on the last card of a prediction" {
+test "the x on the last card of a prediction passes as it's printed" {
   tab = open_tab("/")
   tab.click("Root A")
   expect detail(tab, ".answer")
@@ -44,7 +44,7 @@ test "the x that's reached with the walls passes as it's printed" {
   expect detail(tab, "#bracket") == "After 6 steps, x = −2.0257 passes the tolerance of 10⁻³."
 }
 
-test "a start that passes already is rounded in the same way" {
+test "a start that passes already is given to the fewest places that pass" {
   tab = open_trap(123_158, 3)
   expect headlines(tab, "#reshape") == ["Starts on root B"]
   expect detail(tab, "#reshape") == "After 0 steps, x = 1.2316 passes the tolerance of 10⁻³."

@@ -49,7 +49,7 @@ test "the height and slope are right to the last digit or two, even beside a roo
 }
 
 // Two polynomials of degree five that agree at six places are the same.
-test "multiplied out, it's exactly the same curve" (shape: Pegged) {
+test "a pegged curve is exactly the same curve when it's multiplied out" (shape: Pegged) {
   curve = Curve.pegged(shape)
   for x in -2..=3 {
     var product = 10.pow(5 - shape.pegs.size), sum = 0

@@ -62,7 +62,8 @@ test "a run ends at x₂ as x₀ again just when two exact steps lead back" (
   }
 }
 
-test "so it does on any curve, beside its roots too, where a doubled step all but comes back" (
+// Beside a simple root, a doubled step all but comes back.
+test "a guess comes back just when exact steps do, on any curve and beside its roots" (
   shape: Pegged,
   sketch: Sketch,
   multiplier: Multiplier,
@@ -77,7 +78,10 @@ test "so it does on any curve, beside its roots too, where a doubled step all bu
   }
 }
 
-test "so it does on the curves where nearly every start comes back" (one: Peg, other: Peg) {
+test "a guess comes back just when exact steps do, where nearly every start does" (
+  one: Peg,
+  other: Peg,
+) {
   if one == other { return }
   for (curve, multiplier) in [
     (pegged([one, other], lift: 7), 2),
@@ -158,7 +162,7 @@ test "both methods find a guess's tangent flat just when its exact slope is zero
   }
 }
 
-test "so they do at the guesses around a pegged curve's flat spots" (
+test "a guess beside a pegged curve's flat spot is flat just when its exact slope is zero" (
   shape: Pegged,
   multiplier: Multiplier,
 ) {
@@ -215,7 +219,7 @@ test "a guess passes, and has its digits, just as its decimals do on each side o
   }
 }
 
-test "so does one beside any root, at any tolerance" (
+test "a guess beside any root passes, and has its digits, just as its decimals do" (
   shape: Pegged,
   sketch: Sketch,
   digits: ToleranceDigits,

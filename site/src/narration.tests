@@ -68,12 +68,18 @@ test "the reader is told to drag a wall just when some walls would be accepted" 
 }
 
 // Few drawn curves cross the axis only where no walls can trap it.
-test "so she is with roots that are close together, or far out" (peg: Peg, lift: Lift) {
+test "the advice to drag a wall is right where roots are close together, or far out" (
+  peg: Peg,
+  lift: Lift,
+) {
   check_advice(pegged([peg, min(peg + 1, 20)]), 12)
   check_advice(pegged([20, 20, 20], lift: lift), 12)
 }
 
-test "so she is on a typed curve" (sketch: Sketch, digits: ToleranceDigits) {
+test "the advice to drag a wall is right on any typed curve" (
+  sketch: Sketch,
+  digits: ToleranceDigits,
+) {
   check_advice(sketch.curve() else return, digits)
 }
 

@@ -162,6 +162,6 @@ test "with a multiplier of 1, nothing runs away" (shape: Pegged, sketch: Sketch)
   check_way_back(sketch.curve() else return)
 }
 
-test "nor does it on the hardest typed curves" {
+test "with a multiplier of 1, nothing runs away on the hardest typed curves" {
   for curve in hard_curves() { check_way_back(curve) }
 }

@@ -24,7 +24,7 @@ test "a number at the edge of the tolerance is judged as it is by hand" (
   check_edges(:pegged(shape), digits)
 }
 
-test "so is one beside a multiple root, or between two roots that nearly touch" {
+test "a number at the edge is judged as by hand beside a multiple root, or two that nearly touch" {
   for curve in [
     pegged([5, 5, 5]),
     pegged([-3, -3, -3, -3, 20]),
@@ -36,11 +36,14 @@ test "so is one beside a multiple root, or between two roots that nearly touch" 
   }
 }
 
-test "so is one on any typed curve" (sketch: Sketch, digits: ToleranceDigits) {
+test "a number at the edge is judged as by hand on any typed curve" (
+  sketch: Sketch,
+  digits: ToleranceDigits,
+) {
   check_edges(sketch.curve() else return, digits)
 }
 
-test "so is one on the hardest typed curves" {
+test "a number at the edge is judged as by hand on the hardest typed curves" {
   for curve in hard_curves() {
     for digits in 3..=12 { check_edges(curve, digits) }
   }

@@ -60,7 +60,7 @@ test "a point that's only just clear of the edge passes exactly, and can be prin
 }
 
 // It's the distance that counts at a shallow root, and a root's float is least exact beyond 2.
-test "so does one beside a shallow or a multiple root, at every tolerance" {
+test "a point that's just clear of the edge can be printed, beside a shallow or a multiple root" {
   for digits in 3..=12 {
     for peg in [-20, -19, -18, 0, 7, 18, 19, 20] {
       for lift in -2..=0 {
@@ -76,11 +76,14 @@ test "so does one beside a shallow or a multiple root, at every tolerance" {
 }
 
 // This also finds that each root's own float passes, however steep and far out it is.
-test "so does one on any typed curve" (sketch: Sketch, digits: ToleranceDigits) {
+test "a point that's just clear of the edge can be printed, on any typed curve" (
+  sketch: Sketch,
+  digits: ToleranceDigits,
+) {
   check_shortcut(sketch.curve() else return, digits)
 }
 
-test "so does one on the hardest typed curves, at every tolerance" {
+test "a point that's just clear of the edge can be printed, on the hardest typed curves" {
   for curve in hard_curves() {
     for digits in 3..=12 { check_shortcut(curve, digits) }
   }
@@ -113,7 +116,7 @@ test "any guess has the digits and the success that its own decimals give it" (s
   check_guesses(pegged(shape.pegs), shape.pegs.map(peg => Int(peg)))
 }
 
-test "so it does on a lifted curve whose roots are tenths" {
+test "a guess on a lifted curve has the digits and the success that its own decimals give it" {
   for peg in -10..=10 {
     check_guesses(pegged([peg, peg], lift: -10), [peg - 10, peg + 10])
     check_guesses(pegged([peg - 10, peg + 10], lift: 10), [peg])

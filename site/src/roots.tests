@@ -36,7 +36,7 @@ test "no root is missed, invented or misplaced, by Sturm's exact count" (shape: 
 }
 
 // These have many double roots, which random curves seldom do.
-test "nor is one on any symmetric quartic with pegs on the halves" {
+test "the roots are right on any symmetric quartic with pegs on the halves" {
   for inner in 0..=20 by 5 {
     for outer in inner..=20 by 5 {
       for lift in -30..=30 {
@@ -47,7 +47,7 @@ test "nor is one on any symmetric quartic with pegs on the halves" {
 }
 
 // Floats are furthest apart beyond 2, and a root is worst conditioned where pegs crowd together.
-test "nor on any curve whose pegs are all near one end" {
+test "the roots are right on any curve whose pegs are all near one end" {
   for end in [-1, 1] {
     for count in curve.fewest_pegs..=curve.most_pegs {
       for gap in 0..=2 {

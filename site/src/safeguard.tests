@@ -25,7 +25,7 @@ test "a flat tangent, and one that leaves the bracket, give way to halving" {
   expect from_shallow.run.points[1] == 1.625
 }
 
-test "a tangent that creeps toward a triple root gives way too" {
+test "a tangent that creeps toward a triple root gives way to halving" {
   // On x³ each step is two thirds of the one before: 3, 2, and then 4/3 if it were allowed.
   guarded = follow_guarded(Problem(pegged([0, 0, 0])), Bracket { low: -1.0, high: 3.0 }, 3.0)
   expect guarded.run.points[..3] == [3.0, 2.0, 0.5]
@@ -43,7 +43,7 @@ test "a start outside the walls is moved to the nearer one" {
   expect starts == [1.0, 2.0]
 }
 
-test "the step limit leaves it undecided" {
+test "the step limit leaves a guarded run undecided" {
   problem = Problem(square_minus_two, Stopping { step_limit: 2 })
   run = follow_guarded(problem, Bracket { low: 0.0, high: 3.0 }, 1.0).run
   expect run.outcome == :undecided and run.steps() == 2
@@ -109,7 +109,7 @@ fn check_starts(problem: Problem, standing: Walls, offset: Size) {
   }
 }
 
-test "it arrives within 100 steps from any guess, at any tolerance" (
+test "a guarded run arrives within 100 steps from any guess, at any tolerance" (
   shape: Pegged,
   digits: ToleranceDigits,
   standing: Walls,
@@ -123,7 +123,12 @@ test "it arrives within 100 steps from any guess, at any tolerance" (
 }
 
 // These take the most steps, and few drawn curves have one.
-test "so it does at a multiple root, or with one in its way" (a: Peg, b: Peg, c: Peg, offset: u16) {
+test "a guarded run arrives at a multiple root, or with one in its way" (
+  a: Peg,
+  b: Peg,
+  c: Peg,
+  offset: u16,
+) {
   stacks: List<List<Peg>> = [
     [a, a, a],
     [a, a, a, a, a],
@@ -137,7 +142,7 @@ test "so it does at a multiple root, or with one in its way" (a: Peg, b: Peg, c:
   }
 }
 
-test "so it does between any walls, on a curve whose roots nearly touch" {
+test "a guarded run arrives between any walls, on a curve whose roots nearly touch" {
   for left in -30..30 {
     for right in left + 1..=30 by 7 {
       for digits in [3, 12] {
@@ -147,7 +152,7 @@ test "so it does between any walls, on a curve whose roots nearly touch" {
   }
 }
 
-test "so it does on any typed curve" (
+test "a guarded run arrives on any typed curve" (
   sketch: Sketch,
   digits: ToleranceDigits,
   standing: Walls,
@@ -160,7 +165,7 @@ test "so it does on any typed curve" (
   }
 }
 
-test "so it does on the hardest typed curves" (
+test "a guarded run arrives on the hardest typed curves" (
   digits: ToleranceDigits,
   standing: Walls,
   offset: u16,

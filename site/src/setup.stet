@@ -77,7 +77,7 @@ test "a damaged code is refused" {
   }
 }
 
-test "so is a code for a curve that couldn't be typed" {
+test "a code for a curve that couldn't be typed is refused" {
   expect parse("0_12_60_t_-10_1") is not none
   for coefficients in [
     "", "1", "1_0", "1_x", "0_0_0_0_0_0_1", "0_10000001", "-11_1", "0_0_0_0_-900000_100000",
@@ -87,7 +87,7 @@ test "so is a code for a curve that couldn't be typed" {
   }
 }
 
-test "so is a multiplier outside 1 to 5, and a code without one means 1" {
+test "a code with a multiplier outside 1 to 5 is refused, and a code without one means 1" {
   expect ["", "m1_", "m5_"].map(front => parse("{front}0_12_60_0_5_5")?.multiplier) == [1, 1, 5]
   for front in ["m0_", "m6_", "m-1_", "m2.5_", "m_", "m", "m2_m2_", "m99999999999999999999_"] {
     expect parse("{front}0_12_60_0_5_5") is none

@@ -23,7 +23,7 @@ test "a typed curve's frame has the axis and every turning point in it" (sketch:
   check_frame(sketch.curve() else return)
 }
 
-test "so does the frame of each of the hardest" {
+test "the frame of each of the hardest typed curves has the axis and every turning point in it" {
   for shown in hard_curves() { check_frame(shown) }
 }
 

@@ -116,7 +116,7 @@ test "a scroll that starts on any plot, strip or setting leaves the whole page a
   }
 }
 
-test "so does a drag that's canceled, on those or on any knob" {
+test "a canceled drag on any plot, strip, setting or knob leaves the whole page as it was" {
   set_time_limit(5m)
   tab = open_untidy()
   before = state_of(tab)
@@ -129,7 +129,7 @@ test "so does a drag that's canceled, on those or on any knob" {
   }
 }
 
-test "so do two fingers that are canceled together" {
+test "two fingers that are canceled together leave the whole page as it was" {
   set_time_limit(5m)
   tab = open_untidy()
   before = state_of(tab)

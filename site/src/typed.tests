@@ -110,7 +110,7 @@ test "no root is missed, invented or misplaced, and heights and slopes are right
   check_tangent(curve, start.x_of(guess))
 }
 
-test "so it is on the hardest curves" {
+test "the roots, heights and slopes are right on the hardest typed curves" {
   for curve in hard_curves() {
     check_roots(curve)
     check_tangents(curve)

@@ -123,7 +123,7 @@ test "any x that's said to pass is the shortest rounding of the last point that 
   check_both_methods(Problem(:pegged(shape), stopping), start.x_of(guess))
 }
 
-test "so is each one on the ready-made curves, at every tolerance" {
+test "an x that's said to pass does so on the ready-made curves, at every tolerance" {
   for shape in Shape.all {
     for digits in 3..=12 {
       problem = Problem(shape.curve, Stopping { digits, step_limit: 100 })
@@ -152,7 +152,7 @@ test "a success at the very edge of the tolerance has an x that passes" (
 }
 
 // Distance is what counts where the slope is under 1, and few drawn curves have such a root.
-test "so does one beside a shallow root, at every tolerance" {
+test "a success at the very edge beside a shallow root has an x that passes, at every tolerance" {
   for peg in -20..=20 by 5 {
     for lift in -2..=0 {
       for digits in 3..=12 {
@@ -216,7 +216,7 @@ test "a stall's x is the shortest that's flat and at its point, and is level onl
   check_stalls(sketch.curve() else return)
 }
 
-test "so it is on the hardest typed curves, and on broad flats" {
+test "a stall's x and its words are right on the hardest typed curves, and on broad flats" {
   for curve in hard_curves() { check_stalls(curve) }
   for text in ["x^5 + 1", "0.00001x^2 + 100", "0.00001x^4 + 100"] {
     for guess in [-1, 0, 30, 100] {
@@ -248,7 +248,7 @@ test "any cycle is said to have as many points as a reader can tell apart" (shap
 
 // Few drawn curves have a cycle. The first three here take several laps to repeat, and the last two
 // have true points that are less than a hundredth apart.
-test "so is one that's slow to repeat, and one whose points are close together" {
+test "a cycle's points are counted rightly if it's slow to repeat, or they're close together" {
   for curve in [
     pegged([15, 8, -18, -8, -9], lift: 12),
     pegged([-2, 10, 14, -15], lift: -12),
@@ -276,7 +276,7 @@ test "between walls, any undecided run says to raise the step limit, and that do
   expect safeguard.follow_guarded(patient, bracket, start.x_of(guess)).run.outcome is :root(_)
 }
 
-test "on a typed curve too, any x that's said to pass does so as it's printed" (
+test "an x that's said to pass does so on any typed curve" (
   sketch: Sketch,
   stopping: Stopping,
   guess: Start,
@@ -286,7 +286,7 @@ test "on a typed curve too, any x that's said to pass does so as it's printed" (
   check_edges(problem)
 }
 
-test "so it does on the hardest typed curves, at every tolerance" {
+test "an x that's said to pass does so on the hardest typed curves, at every tolerance" {
   for curve in hard_curves() {
     for digits in 3..=12 {
       problem = Problem(curve, Stopping { digits, step_limit: 100 })
@@ -329,14 +329,14 @@ test "a hop across a root and back has two points, however close they are" {
     == "x₂ is exactly x₀ again, so it goes round the same 2 points without end."
 }
 
-test "so has a bounce to far away, where rounding parts the laps by more" {
+test "a bounce to far away has two points, though rounding parts its laps by more" {
   // In exact numbers this goes to −13,750.6 and back. It has too many places to be a guess, so
   // it's left to floats, as a cycle that's joined later would be, and the far point wobbles.
   expect verdict_from(pegged([5, -17]), -0.600088, multiplier: 2).detail
     .ends_with("the same 2 points without end. Only rounding tells one lap from the next.")
 }
 
-test "at any multiplier, an x that's said to pass does so as it's printed" (
+test "an x that's said to pass does so at any multiplier" (
   shape: Pegged,
   sketch: Sketch,
   stopping: Stopping,
@@ -361,7 +361,7 @@ test "a guess that two exact steps lead back to bounces forever, whatever roundi
   }
 }
 
-test "the guesses on each side of that one still reach their roots" {
+test "the guesses on each side of an exact cycle's still reach their roots" {
   curve = typed_curve("x^3 - 0.05x")
   (inside, outside) = (verdict_from(curve, 0.09999), verdict_from(curve, 0.10001))
   expect inside.headline.ends_with("root B") and inside.detail.contains("After 8 steps")
