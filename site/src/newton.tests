@@ -2,6 +2,39 @@ import ./curve { Curve, Pegged, pegged }
 import ./problem { Stopping }
 import ./samples { Sketch, hard_curves, square_minus_two, trap_curve, typed_curve }
 
+test "one curve has starts that home in, leap, bounce and stall" {
+  problem = Problem(trap_curve)
+  outcomes = [2.3, -1.5, 0.1, -0.2, -0.8].map(start => follow(problem, start).outcome)
+  expect outcomes == [:root(2), :root(1), :root(2), :cycle(2), :flat]
+  expect follow(problem, 0.1).points[2].is_near(250.79, 0.005)
+}
+
+test "three guesses that are all but the same reach three roots" {
+  problem = Problem(typed_curve("x^3 - 2x^2 - 11x + 12"))
+  runs = [2.35287, 2.35284, 2.35283].map(start => follow(problem, start))
+  expect runs.map(run => (run.outcome, run.steps()))
+    == [(:root(2), 15), (:root(0), 14), (:root(1), 10)]
+}
+
+test "every run stays finite, and a success really is at a zero" (
+  shape: Pegged,
+  sketch: Sketch,
+  stopping: Stopping,
+  multiplier: Multiplier,
+  thousandths: i16,
+) {
+  for drawn in [some(Curve.pegged(shape)), sketch.curve()] {
+    curve = drawn else continue
+    run = follow(Problem(curve, stopping, multiplier), F64(thousandths % 3001) / 1000.0)
+    expect run.points.all(x => x.is_finite() and curve.height(x).is_finite())
+    if run.outcome is :root(_) {
+      expect curve.height(run.end()).abs() <= 10.0.powi(-stopping.digits)
+    }
+  }
+}
+
+// Reaching a root.
+
 test "from 1, the steps toward the square root of 2 are Heron's, and the digits double" {
   problem = Problem(square_minus_two)
   run = follow(problem, 1.0)
@@ -24,18 +57,6 @@ test "a success on the last allowed step counts, and one step fewer is undecided
   expect follow(Problem(square_minus_two, Stopping { step_limit: 4 }), 1.0).outcome == :undecided
 }
 
-test "one curve has starts that home in, leap, bounce and stall" {
-  problem = Problem(trap_curve)
-  outcomes = [2.3, -1.5, 0.1, -0.2, -0.8].map(start => follow(problem, start).outcome)
-  expect outcomes == [:root(2), :root(1), :root(2), :cycle(2), :flat]
-  expect follow(problem, 0.1).points[2].is_near(250.79, 0.005)
-}
-
-test "a tangent can turn flat after a step" {
-  run = follow(Problem(pegged([0, 0], lift: 10)), 1.0)
-  expect run == Run { points: [1.0, 0.0], outcome: :flat }
-}
-
 test "a start on a double root is a success, though the tangent is flat there" {
   expect follow(Problem(pegged([3, 3])), 0.3) == Run { points: [0.3], outcome: :root(0) }
 }
@@ -48,59 +69,7 @@ test "at a double root each step halves the error, however the root was made" {
   }
 }
 
-test "a valley that skims the axis isn't taken for a root" {
-  // The floor of this valley is 0.0007 above the axis, which is within the tolerance.
-  problem = Problem(pegged([-20, 9, 16], lift: 4), Stopping { digits: 3 })
-  expect 0.0 < problem.curve.height(1.2687) < 0.001
-  expect problem.root_reached(1.2687, 0.0) is none
-}
-
-test "every run stays finite, and a success really is at a zero" (
-  shape: Pegged,
-  stopping: Stopping,
-  multiplier: Multiplier,
-  thousandths: i16,
-) {
-  curve = Curve.pegged(shape)
-  run = follow(Problem(curve, stopping, multiplier), F64(thousandths % 3001) / 1000.0)
-  expect run.points.all(x => x.is_finite() and curve.height(x).is_finite())
-  if run.outcome is :root(_) {
-    expect curve.height(run.end()).abs() <= 10.0.powi(-stopping.digits)
-  }
-}
-
-test "a small error in x isn't enough where the curve is steep" {
-  // The slope at 2 is 256, so this x is within the tolerance and its height isn't.
-  problem = Problem(pegged([-20, -20, -20, -20, 20]), Stopping { digits: 3 })
-  expect problem.root_reached(2.0001, 0.0) is none and problem.root_reached(2.000_001, 0.0) == 1
-}
-
-// The claims take this limit from the code.
-test "a tangent is flat if it wouldn't meet the axis within a billion units" {
-  expect crossing(Tangent { x: 0.0, height: 999_999_999.0, slope: -1.0 }) == 999_999_999.0
-  expect crossing(Tangent { x: 0.0, height: 1_000_000_001.0, slope: -1.0 }) is none
-}
-
-test "on a typed curve, every run stays finite, and a success really is at a zero" (
-  sketch: Sketch,
-  stopping: Stopping,
-  multiplier: Multiplier,
-  thousandths: i16,
-) {
-  curve = sketch.curve() else return
-  run = follow(Problem(curve, stopping, multiplier), F64(thousandths % 3001) / 1000.0)
-  expect run.points.all(x => x.is_finite() and curve.height(x).is_finite())
-  if run.outcome is :root(_) {
-    expect curve.height(run.end()).abs() <= 10.0.powi(-stopping.digits)
-  }
-}
-
-test "three guesses that are all but the same reach three roots" {
-  problem = Problem(typed_curve("x^3 - 2x^2 - 11x + 12"))
-  runs = [2.35287, 2.35284, 2.35283].map(start => follow(problem, start))
-  expect runs.map(run => (run.outcome, run.steps()))
-    == [(:root(2), 15), (:root(0), 14), (:root(1), 10)]
-}
+// Stretched steps.
 
 test "a multiplier of 2 ends the crawl at a double root" {
   curve = pegged([-15, 8, 8])
@@ -125,10 +94,25 @@ test "a doubled step bounces across a simple root" {
     == Run { points: [1.0, 2.0, 1.0], outcome: :cycle(2) }
 }
 
+// Flat tangents.
+
+test "a tangent can turn flat after a step" {
+  run = follow(Problem(pegged([0, 0], lift: 10)), 1.0)
+  expect run == Run { points: [1.0, 0.0], outcome: :flat }
+}
+
+// The claims take this limit from the code.
+test "a tangent is flat if it wouldn't meet the axis within a billion units" {
+  expect crossing(Tangent { x: 0.0, height: 999_999_999.0, slope: -1.0 }) == 999_999_999.0
+  expect crossing(Tangent { x: 0.0, height: 1_000_000_001.0, slope: -1.0 }) is none
+}
+
 test "the billion units are measured to the crossing, and not to the end of the stretch" {
   expect landing(Tangent { x: 0.0, height: 999_999_999.0, slope: -1.0 }, 5) == 4_999_999_995.0
   expect landing(Tangent { x: 0.0, height: 1_000_000_001.0, slope: -1.0 }, 5) is none
 }
+
+// Running away.
 
 test "a tripled step doubles a line's error until the run has run away" {
   run = follow(Problem(typed_curve("2x - 1"), multiplier: 3), 2.0)

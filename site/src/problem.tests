@@ -24,6 +24,19 @@ test "a curve with no root has no correct digits, and no success" {
   expect problem.correct_digits(0.0) == 0 and problem.root_reached(0.0, 0.0) is none
 }
 
+test "a valley that skims the axis isn't taken for a root" {
+  // The floor of this valley is 0.0007 above the axis, which is within the tolerance.
+  problem = Problem(pegged([-20, 9, 16], lift: 4), Stopping { digits: 3 })
+  expect 0.0 < problem.curve.height(1.2687) < 0.001
+  expect problem.root_reached(1.2687, 0.0) is none
+}
+
+test "a small error in x isn't enough where the curve is steep" {
+  // The slope at 2 is 256, so this x is within the tolerance and its height isn't.
+  problem = Problem(pegged([-20, -20, -20, -20, 20]), Stopping { digits: 3 })
+  expect problem.root_reached(2.0001, 0.0) is none and problem.root_reached(2.000_001, 0.0) == 1
+}
+
 // The last float on the way from `inside` to `outside` that's accepted.
 fn furthest(inside: F64, outside: F64, is_accepted: fn(F64) -> Bool) -> F64 {
   var good = inside, bad = outside
