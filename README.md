@@ -139,7 +139,7 @@ It's all in site/src, with each view's styles and tests beside it. Two files of 
 | The mathematics | wide, polynomial, exact, exact_steps, typed, curve, roots, printed, problem, newton, safeguard, basins |
 | Other plain functions | start, shapes, lenses, walls, setup, entry, frame, film, notation, verdict, narration |
 | Exact answers, for tests alone | sturm |
-| State | quiz (chapter 1), lab (chapters 2 to 4), fence (chapter 4) |
+| State | quiz (chapter 1), lab (chapters 2 to 4), fence (chapter 4), link |
 | The essay | app, hero, predict, reshape, atlas, bracket, ending |
 | Its parts | plot, trail, slider, guess, pegs, funnel, ribbon, caption, digits, progress, range, controls, inputs |
 

@@ -5,11 +5,14 @@ import ./atlas { Atlas }
 import ./bracket { SafeBracket }
 import ./ending { Ending }
 import ./hero { Hero }
+import ./link
 import ./predict { Predict }
 import ./reshape { Reshape }
 
 // A lecturer can put the built page in any folder.
 const config = site.Config { base: "./" }
+
+task open_link { link.load_setup() }
 
 // A reload drops chapter 1's cards, so the reader's old place may be past the end. The page would
 // keep trying to scroll there, and undo other scrolls. So it opens with room to get there once.

@@ -8,19 +8,13 @@ test "the page opens on a curve with its roots" {
   expect tab.texts(css(".hero .root-pin")) == ["A", "B", "C"]
 }
 
-test "a link goes to its chapter, and keeps what the reader has made" {
+test "a chapter's name at the top goes to that chapter, and keeps what the reader has made" {
   tab = open_still("/")
   tab.click(button("#reshape", "Triple root"))
   tab.click("4 · Build two walls")
   wait(1s)
   expect tab.bounding_box(css("#bracket")).y.abs() < 2.0
   expect formula(tab, "#bracket") == "f(x) = (x − 0.5)³"
-}
-
-test "a shared link opens at the reader's curve" {
-  tab = open_still("/?setup=200000_12_7_0_5_5_5#reshape")
-  wait(1s)
-  expect tab.bounding_box(css("#reshape")).y.abs() < 2.0
 }
 
 test "the page fits a phone, even with the guess and the walls at the edges" {

@@ -1,21 +1,10 @@
 import test_tabs { BrowserTab, css, open_tab, wait }
 import ./helpers {
-  button, chapters, detail, field, headlines, slider, table_points, type_curve, type_guess,
-  wall_readings, words, x_middle,
+  button, chapters, detail, expect_multiplier, field, headlines, set_multiplier, slider,
+  table_points, type_curve, type_guess, wall_readings, words, x_middle,
 }
 
 with test_tabs
-
-fn set_multiplier(tab: BrowserTab, chapter: Str, multiplier: Int) {
-  tab.type(field(chapter, "Step multiplier"), "{multiplier}")
-}
-
-fn expect_multiplier(tab: BrowserTab, multiplier: Int) {
-  for chapter in chapters {
-    expect tab.value(field(chapter, "Step multiplier")) == "{multiplier}"
-    expect tab.texts(css("{chapter} .stopping label")).has("Step multiplier {multiplier}")
-  }
-}
 
 test "a multiplier of 2 cures the double root in chapters 2 to 4, and changes nothing above them" {
   tab = open_tab("/")
@@ -86,42 +75,6 @@ test "a run that runs away has its own caption, color and count" {
   tab.hover(css("#rung-1"))
   wait(100ms)
   expect tab.count(css("#rung-0 rect")) == 3 and tab.count(css("#rung-0 rect.tone-runaway")) == 2
-}
-
-test "a typed curve, a link and Undo all keep the multiplier" {
-  tab = open_tab("/")
-  set_multiplier(tab, "#reshape", 2)
-  type_curve(tab, "x^4 - 4x^2 + 4")
-  type_guess(tab, "2")
-  tab.click("Copy a link to my curve and guess")
-  link = "/?setup=m2_200000_12_60_t_400000_0_-400000_0_100000#reshape"
-  expect tab.copied()?.ends_with(link) == true
-  for each in [tab, open_tab(link)] {
-    wait(100ms)
-    expect_multiplier(each, 2)
-    expect detail(each, "#reshape").starts_with("After 5 steps, x = 1.414213562373 passes")
-    each.click("Show the numbers")
-    expect table_points(each)[1] == "1.500000000000000"
-  }
-
-  tab.click("Undo")
-  expect words(tab, "#reshape .shapes [aria-pressed=true]") == "Four roots"
-  expect_multiplier(tab, 2)
-}
-
-test "an old link means a multiplier of 1" {
-  tab = open_tab("/?setup=200000_12_60_t_-500000_-200000_0_100000")
-  wait(100ms)
-  expect_multiplier(tab, 1)
-  expect detail(tab, "#reshape").starts_with("After 4 steps, x = 2.0945514815423 passes")
-}
-
-test "a link with a multiplier of 6 is damaged" {
-  tab = open_tab("/?setup=m6_200000_12_60_0_5_5_5")
-  wait(100ms)
-  expect tab.has_text(css(".toasts"), "couldn’t be read")
-  expect headlines(tab, "#reshape") == ["Leaps to root B"]
-  expect_multiplier(tab, 1)
 }
 
 test "the multiplier stands beside the step limit, even on a phone" {

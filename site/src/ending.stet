@@ -1,30 +1,5 @@
 // The end of the page: a link to the reader's own curve, and what the page's words mean.
-import browser
-import router
-import widgets/toasts
-import ./lab
-import ./setup
-
-task open_link {
-  code = router.query("setup") else return
-  if setup.parse(code) is some(shared) {
-    lab.load(shared)
-  } else {
-    toasts.show("That link’s curve couldn’t be read, so here’s the usual one.", kind: :warning)
-  }
-}
-
-action copy_link() {
-  skip if running
-
-  link =
-    "{window.location.origin}{window.location.pathname}?setup={lab.current_setup.code()}#reshape"
-  if await Clipboard.write(link) {
-    toasts.show("Link copied", kind: :success)
-  } else {
-    toasts.show("This browser wouldn’t copy the link: {link}", kind: :error, duration: 0s)
-  }
-}
+import ./link
 
 pub view Ending() {
   <footer class="chapter">
@@ -36,7 +11,7 @@ pub view Ending() {
         "a bracket for safety."
       </p>
     </hgroup>
-    <button on.click={copy_link()}>"Copy a link to my curve and guess"</button>
+    <button on.click={link.copy_to_clipboard()}>"Copy a link to my curve and guess"</button>
     <dl aria-label="What the five outcomes mean">
       <div class="tone-a">
         <dt>"Reaches a root"</dt>

@@ -74,3 +74,22 @@ pub fn type_curve(tab: BrowserTab, text: Str, chapter: Str = "#reshape") {
 pub fn type_guess(tab: BrowserTab, text: Str, chapter: Str = "#reshape") {
   submit_field(tab, chapter, "Guess", text)
 }
+
+// Each chapter's two fields show this curve and this guess.
+pub fn expect_shown(tab: BrowserTab, curve: Str, guess: Str) {
+  for chapter in chapters {
+    expect tab.value(field(chapter, "Curve")) == curve
+    expect tab.value(field(chapter, "Guess")) == guess
+  }
+}
+
+pub fn set_multiplier(tab: BrowserTab, chapter: Str, multiplier: Int) {
+  tab.type(field(chapter, "Step multiplier"), "{multiplier}")
+}
+
+pub fn expect_multiplier(tab: BrowserTab, multiplier: Int) {
+  for chapter in chapters {
+    expect tab.value(field(chapter, "Step multiplier")) == "{multiplier}"
+    expect tab.texts(css("{chapter} .stopping label")).has("Step multiplier {multiplier}")
+  }
+}

@@ -1,17 +1,10 @@
 import test_tabs { BrowserTab, css, open_tab, wait }
 import ./helpers {
-  button, chapters, detail, field, formula, headlines, point_in, reading, root_list, share_of,
-  slider, submit_field, type_curve, type_guess, wall_readings, words, x_middle,
+  button, chapters, detail, expect_shown, field, formula, headlines, point_in, reading, root_list,
+  share_of, slider, submit_field, type_curve, type_guess, wall_readings, words, x_middle,
 }
 
 with test_tabs
-
-fn expect_shown(tab: BrowserTab, curve: Str, guess: Str) {
-  for chapter in chapters {
-    expect tab.value(field(chapter, "Curve")) == curve
-    expect tab.value(field(chapter, "Guess")) == guess
-  }
-}
 
 test "the classic bounce can be typed, and walls cure it" {
   tab = open_tab("/")
@@ -31,31 +24,6 @@ test "the classic bounce can be typed, and walls cure it" {
   tab.type("Guarded step", "1")
   expect words(tab, ".walk .hint").ends_with("so the step goes to the middle.")
   expect x_middle(tab, css(".tier:first-child .mark"), css(".funnel")) == -1.5
-}
-
-test "Newton's own cubic is tidied, and its link opens on the same run" {
-  tab = open_tab("/")
-  type_curve(tab, "-5 - x + x³ − 1*x")
-  type_guess(tab, "2")
-  tab.click("Copy a link to my curve and guess")
-  link = "/?setup=200000_12_60_t_-500000_-200000_0_100000#reshape"
-  expect tab.copied()?.ends_with(link) == true
-
-  for each in [tab, open_tab(link)] {
-    wait(100ms)
-    expect formula(each, "#reshape") == "f(x) = x³ − 2x − 5"
-    expect detail(each, "#reshape").starts_with("After 4 steps, x = 2.0945514815423 passes")
-    expect_shown(each, "x³ − 2x − 5", "2.00")
-    each.click("Show the numbers")
-    expect each.texts(css(".numbers tbody tr"))[1].starts_with("1 2.100000000000000 ")
-  }
-}
-
-test "a link to a curve that would be refused is damaged" {
-  tab = open_tab("/?setup=0_12_60_t_-6000000_0_50000")
-  wait(100ms)
-  expect tab.has_text(css(".toasts"), "couldn’t be read")
-  expect_shown(tab, "x⁴ + 0.3x³ − 3.39x² − 0.647x + 1.071", "0.04")
 }
 
 test "typed triple and double roots are found as such" {
