@@ -73,6 +73,12 @@ test "at a tangled border, the next start along ends somewhere else" {
   expect tab.attribute(css("#atlas .caption"), "class") != before
 }
 
+test "a line's starts all reach its root, so there's no border to find" {
+  tab = open_tab("/")
+  type_curve(tab, "2x - 1", chapter: chapter)
+  expect census(tab)[0] == "root A 601" and tab.is_disabled("Find a tangled border")
+}
+
 test "the strip lines up with the plot, and its lens is around the guess" {
   tab = open_tab("/")
   tab.click(button(chapter, "Five roots"))

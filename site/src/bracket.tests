@@ -1,6 +1,7 @@
 import test_tabs { BrowserTab, css, open_tab, wait }
 import ./helpers {
-  button, field, headlines, point_in, reading, share_of, slider, type_curve, type_guess, x_range,
+  button, detail, field, headlines, point_in, reading, share_of, slider, type_curve, type_guess,
+  wall_readings, x_range,
 }
 
 with test_tabs
@@ -83,6 +84,19 @@ test "walls that trap nothing are explained, and nothing is run between them" {
   expect reading(tab, left_wall) == "−1.3"
   for _ in 0..5 { tab.press_in(left_wall, "left") }
   expect tab.has_text(css(".refusal"), "A wall is standing on root A")
+}
+
+test "a wall that's exactly on the tolerance's edge is refused, until the tolerance is finer" {
+  tab = open_tab("/")
+  tab.type(field(chapter, "Digits of tolerance"), "3")
+  type_curve(tab, "x - 2.999", chapter: chapter)
+  type_guess(tab, "0", chapter: chapter)
+  tab.press_in(right_wall, "end")
+  expect tab.has_text(css(".refusal"), "A wall is standing on root A")
+  standing = wall_readings(tab)
+  tab.type(field(chapter, "Digits of tolerance"), "4")
+  expect wall_readings(tab) == standing and standing[1] == "3"
+  expect detail(tab, chapter).starts_with("After 1 step, x = 2.9990 passes")
 }
 
 test "a curve that only touches the axis, or misses it, has no bracket" {

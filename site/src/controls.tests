@@ -1,6 +1,6 @@
 import test_tabs { BrowserTab, css, open_tab, wait }
 import ./helpers {
-  button, chapters, detail, expect_multiplier, field, headlines, set_multiplier, slider,
+  button, chapters, detail, expect_multiplier, field, headlines, root_list, set_multiplier, slider,
   table_points, type_curve, type_guess, wall_readings, words, x_middle,
 }
 
@@ -37,6 +37,16 @@ test "a multiplier of 3 takes every start to the triple root, with or without wa
   expect tab.texts(css(".census li"))[0] == "triple root A 601"
   expect wall_readings(tab) == ["−2.5", "2.5"]
   expect words(tab, ".outcomes .key") == "triple root A 501 | triple root A 501"
+}
+
+test "a multiplier of 5 reaches a quintuple root in one step" {
+  tab = open_tab("/")
+  set_multiplier(tab, "#reshape", 5)
+  type_curve(tab, "x^5")
+  type_guess(tab, "1")
+  expect headlines(tab, "#reshape") == ["Homes in on quintuple root A"]
+  expect detail(tab, "#reshape").starts_with("After 1 step, ")
+  expect root_list(tab) == ["A 0.000, quintuple"]
 }
 
 test "a flat tangent still stalls, and the walls' step to the middle isn't stretched" {

@@ -1,5 +1,5 @@
 import test_tabs { css, open_tab, wait }
-import ./helpers { headlines, point_in, reading, share_of, slider, x_middle }
+import ./helpers { headlines, open_still, point_in, reading, share_of, slider, x_middle }
 
 with test_tabs
 
@@ -26,6 +26,13 @@ test "the opening run is drawn a step at a time, and a move shows the new run at
   expect tab.count(css(".hero .tangent")) == 8
   wait(100ms)
   expect tab.count(css(".hero .tangent")) == 8
+}
+
+test "with reduced motion, a run is drawn whole at once" {
+  tab = open_still("/")
+  expect tab.count(css(".hero .tangent")) == 6
+  tab.click("Bounce")
+  expect tab.count(css(".hero .orbit")) == 1
 }
 
 test "the first tangent goes from the curve to where it should meet the axis" {
@@ -58,6 +65,19 @@ test "the keys move the guess" {
   tab.press("home")
   tab.press("left")
   expect reading(tab, guess_slider) == "−3.00"
+}
+
+test "Page Up and Page Down move the guess a tenth, and an arrow with Ctrl doesn't move it" {
+  tab = open_tab("/")
+  for (key, after) in [
+    ("pageup", "0.80"),
+    ("pagedown", "0.70"),
+    ("pagedown", "0.60"),
+    ("ctrl+right", "0.60"),
+  ] {
+    tab.press_in(guess_slider, key)
+    expect reading(tab, guess_slider) == after
+  }
 }
 
 test "an interrupted touch puts the guess back, and a second finger is ignored" {

@@ -1,5 +1,7 @@
 import test_tabs { css, open_tab }
-import ./helpers { button, field, slider, table_points, type_curve, type_guess }
+import ./helpers {
+  button, detail, field, headlines, slider, table_points, type_curve, type_guess, words,
+}
 
 with test_tabs
 
@@ -30,6 +32,19 @@ test "the table has each step's numbers, and follows the curve" {
     "2 1.414215686274510 6.01×10⁻⁶ 2.83 5",
   ]
   expect tab.texts(css(".bar b")) == ["1", "2", "5", "11", "15"]
+}
+
+test "a leap far to the left has its sign on the plot, and fewer places in the table" {
+  tab = open_tab("/")
+  type_curve(tab, "x^2 - 2")
+  type_guess(tab, "-0.001")
+  expect headlines(tab, "#reshape") == ["Strays, then returns to root A"]
+  expect detail(tab, "#reshape").starts_with("After 15 steps")
+  expect words(tab, "#reshape .off-plot") == "← out to −1000"
+  tab.click("Show the numbers")
+  points = table_points(tab)
+  expect points[2] == "−500.001"
+  expect points[5].starts_with("−62.51") and points[5].cut('.').1?.size == 15
 }
 
 test "the chart's goal line follows the tolerance" {

@@ -1,5 +1,7 @@
 import test_tabs { BrowserTab, css, open_blank_tab, wait }
-import ./helpers { field, headlines, reading, slider, type_curve, type_guess, wall_readings }
+import ./helpers {
+  button, field, headlines, reading, slider, type_curve, type_guess, wall_readings, words,
+}
 
 with test_tabs
 
@@ -179,6 +181,55 @@ test "a wall that's let go stays, though the other wall's finger is canceled" {
   let_go = reading(tab, right_wall.slider)
   tab.cancel_touch()
   expect let_go != "2.5" and wall_readings(tab) == ["−1.3", let_go]
+}
+
+test "a peg that's let go stays, though the rail's finger is canceled" {
+  tab = open_phone("/")
+  touch(tab, rail.knob, 8.0)
+  tab.finger_move(rail.knob, 8.0, 40.0)
+  tab.finger_down(second_peg.knob, 8.0, 8.0, finger: 2)
+  tab.finger_move(second_peg.knob, 40.0, 8.0, finger: 2)
+  tab.finger_up(finger: 2)
+  let_go = reading(tab, second_peg.slider)
+  expect let_go != "−0.7" and reading(tab, rail.slider) != "0"
+  tab.cancel_touch()
+  expect reading(tab, second_peg.slider) == let_go and reading(tab, rail.slider) == "0"
+}
+
+test "a guess that's let go on one strip stays, though the finger on another is canceled" {
+  tab = open_phone("/")
+  touch(tab, top_strip, 8.0)
+  tab.finger_move(top_strip, 50.0, 8.0)
+  tab.finger_down(second_strip, 8.0, 8.0, finger: 2)
+  tab.finger_move(second_strip, 90.0, 8.0, finger: 2)
+  tab.finger_up(finger: 2)
+  let_go = state_of(tab)
+  tab.cancel_touch()
+  expect reading(tab, top_strip) != "0.04" and state_of(tab) == let_go
+}
+
+test "a canceled drag of a peg brings back the reader's wall, and leaves nothing to undo" {
+  tab = open_phone("/")
+  tab.press_in(right_wall.slider, "end")
+  touch(tab, second_peg.knob, 8.0)
+  tab.finger_move(second_peg.knob, 40.0, 8.0)
+  expect reading(tab, second_peg.slider) != "−0.7" and reading(tab, right_wall.slider) != "3"
+  tab.cancel_touch()
+  expect reading(tab, second_peg.slider) == "−0.7" and reading(tab, right_wall.slider) == "3"
+  expect tab.is_disabled("Undo")
+}
+
+test "a canceled drag of the rail adds no step to undo" {
+  tab = open_phone("/")
+  tab.click(button("#reshape", "Double root"))
+  touch(tab, rail.knob, 8.0)
+  tab.finger_move(rail.knob, 8.0, 40.0)
+  expect reading(tab, rail.slider) != "0"
+  tab.cancel_touch()
+  expect reading(tab, rail.slider) == "0"
+  tab.click("Undo")
+  expect words(tab, "#reshape .shapes [aria-pressed=true]") == "Four roots"
+  expect tab.is_disabled("Undo")
 }
 
 test "suggested walls still follow the tolerance after a canceled drag" {

@@ -331,6 +331,11 @@ test "the guesses on each side of an exact cycle's still reach their roots" {
   expect outside.headline.ends_with("root A") and outside.detail.contains("After 10 steps")
 }
 
+test "an x₂ that only rounding brings back to the guess isn't the repeat that's reported" {
+  words = verdict_from(typed_curve("x^3 - 2x - 5"), 2.09455, multiplier: 2)
+  expect words.headline == "Bounces forever" and words.detail.starts_with("x₃ is exactly x₁ again")
+}
+
 test "a cycle's points are counted once, though rounding takes two laps to repeat them" {
   // The points are −2.519, −1.741 and −0.543, whose last digit differs from one lap to the next.
   expect verdict_from(pegged([10, -13, -13], lift: -26), -1.74).detail
