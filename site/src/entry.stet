@@ -3,6 +3,7 @@ import big { Integer }
 import unicode
 import ./curve { Curve }
 import ./notation { superscripts }
+import ./numeral { Numeral, ten_to }
 import ./polynomial { Coefficient, Polynomial, most_degree }
 import ./start { Start }
 import ./typed { Limit, Typed }
@@ -10,22 +11,6 @@ import ./typed { Limit, Typed }
 // `unreadable` has the text from the term that went wrong to the end.
 pub type CurveRefusal = empty | unreadable(rest: Text) | broken(Limit)
 pub type GuessRefusal = unreadable | too_far | too_fine
-
-// The number `units` / 10 to the power of `places`. Terms may cancel, so it can be of any size.
-data Number { units: Integer, places: Size = 0 }
-
-fn ten_to(power: Size) -> Integer { Integer.from_int(10).pow(power) }
-
-fn Number.plus(self, other: Number) -> Number {
-  if @places < other.places { return other.plus(self) }
-  Number { units: @units.add(other.units.mul(ten_to(@places - other.places))), places: @places }
-}
-
-// It's none if there's a sixth decimal place, or if no Int is so large.
-fn Number.hundred_thousandths(self) -> Int? {
-  division = try @units.mul_int(polynomial.per_unit).div_rem_floor(ten_to(@places))
-  if division.remainder.is_zero() { division.quotient.to_int() } else { none }
-}
 
 // What's still to be read, which never begins with a space.
 type Reader { rest: Str }
@@ -47,15 +32,13 @@ fn Reader.sign(edit self) -> Int? {
 
 const digits = ascii_set("0123456789")
 
-fn whole_number(text: Str) -> Integer? { Integer.parse_decimal(text, max_digits: text.size) }
-
-fn Reader.number(edit self) -> Number? {
+fn Reader.number(edit self) -> Numeral? {
   point = @rest.bytes.skip(0, digits)
   after_point = if @rest[point..].starts_with(".") { point + 1 } else { point }
   end = @rest.bytes.skip(after_point, digits)
-  units = try whole_number(@rest[..point] + @rest[after_point..end])
+  number = try Numeral.of_digits(@rest[..point], @rest[after_point..end])
   @advance(end)
-  Number { units, places: end - after_point }
+  number
 }
 
 // The power that follows an x, which is 1 if none is written.
@@ -74,10 +57,10 @@ fn Reader.power(edit self) -> Integer? {
   }
 
   @advance(end)
-  whole_number(written)
+  Integer.parse_decimal(written, max_digits: written.size)
 }
 
-data Term { coefficient: Number, power: Integer }
+data Term { coefficient: Numeral, power: Integer }
 
 // A term has to run up to the next one's sign, so "x2" and "1 2x" aren't taken for anything.
 fn Reader.term(edit self) -> Term? {
@@ -90,18 +73,18 @@ fn Reader.term(edit self) -> Term? {
 
   var ahead = Reader { rest: @rest }
   if not @rest.is_empty() and ahead.sign() is none { return none }
-  size = number else Number { units: Integer.from_int(1) }
-  Term { coefficient: Number { ..size, units: size.units.mul_int(sign) }, power }
+  size = number else Numeral(1)
+  Term { coefficient: Numeral { ..size, units: size.units.mul_int(sign) }, power }
 }
 
 // Adds like terms, and then checks the limits on the degree and the coefficients.
 pub fn read_polynomial(text: Str) -> Polynomial fails CurveRefusal {
-  var reader = Reader(text), sums = Map<Integer, Number>()
+  var reader = Reader(text), sums = Map<Integer, Numeral>()
   if reader.rest.is_empty() { fail CurveRefusal.empty }
   while not reader.rest.is_empty() {
     before = reader.rest
     term = reader.term() else fail CurveRefusal.unreadable(before)
-    edit sum = sums.get_or_insert(term.power, Number { units: Integer.from_int(0) })
+    edit sum = sums.get_or_insert(term.power, Numeral(0))
     sum = sum.plus(term.coefficient)
   }
 

@@ -3,6 +3,7 @@
 // A typed curve can have a root on the very edge of a limit, or miss the axis by less than any
 // float could show. So what's true of its roots is decided here, with no rounding.
 import big { Integer }
+import ./numeral { ten_to }
 import ./polynomial { Polynomial }
 
 // The term in xⁿ is at position n. The last isn't zero, so zero itself has no terms.
@@ -75,7 +76,7 @@ pub fn Exact.at(self, x: Fraction) -> Fraction {
 // Roots are found on a grid of cells that are 10⁻⁴⁰ wide. By Mahler's bound, no two roots of a
 // typed curve, or of its slope, are within 10⁻³⁵ of each other, so each has a cell to itself.
 const grid_places = 40
-const cells_per_unit = Integer.from_int(10).pow(grid_places)
+const cells_per_unit = ten_to(grid_places)
 
 // The sign just to the right of a cell's end, which is never zero.
 fn Exact.sign_after(self, cell: Integer) -> Int {
@@ -168,5 +169,5 @@ pub fn ExactRoot.multiplicity(self) -> Int {
 // Whether `next` is at least 10 to the power of minus `places` further right, to the nearest cell.
 // Roots that are exactly so far apart always count.
 pub fn ExactRoot.is_clear_of(self, next: ExactRoot, places: Size) -> Bool {
-  next.cell.sub(@cell).compare(Integer.from_int(10).pow(grid_places - places)) >= 0
+  next.cell.sub(@cell).compare(ten_to(grid_places - places)) >= 0
 }

@@ -5,6 +5,7 @@
 import big { Integer }
 import ./curve { Curve }
 import ./notation { fixed, most_places }
+import ./numeral { Numeral, ten_to }
 import ./polynomial
 import ./roots { Root }
 
@@ -13,17 +14,6 @@ import ./roots { Root }
 // at most 2.3e-16 from that number. On a typed one each is the nearest float, at most 8.9e-16 off,
 // so they can't be in the wrong order. No other root or flat spot is nearly so close.
 pub const blur = 1e-15
-
-// The number `units` / 10 to the power of `places`.
-data Numeral { units: Integer, places: Size } where places >= 1
-
-fn ten_to(power: Size) -> Integer { Integer.from_int(10).pow(power) }
-
-fn read_numeral(text: Str) -> Numeral {
-  (whole, some(decimals)) = text.replace("−", "-").cut('.') else panic("it's printed with a point")
-  units = Integer.parse_decimal(whole + decimals) else panic("it's printed in digits")
-  Numeral { units, places: decimals.size }
-}
 
 // The height at x, and a positive multiple of the slope there.
 fn exact_tangent(curve: Curve, x: Numeral) -> (Numeral, Integer) {
@@ -41,7 +31,7 @@ fn exact_tangent(curve: Curve, x: Numeral) -> (Numeral, Integer) {
 
 // Whether the slope at the number in `text` is exactly zero.
 pub fn is_level(curve: Curve, text: Str) -> Bool {
-  exact_tangent(curve, read_numeral(text)).1.is_zero()
+  exact_tangent(curve, Numeral.of_printed(text)).1.is_zero()
 }
 
 // −1 to the left of the true root, 1 to its right, and 0 on it.
@@ -59,7 +49,7 @@ fn side_of_root(curve: Curve, root: Root, x: Numeral) -> Int {
 // Whether the number in `text` is within 10 to the power of minus `digits` of the true root. The
 // very edge is within.
 pub fn is_within(curve: Curve, root: Root, digits: Size, text: Str) -> Bool {
-  x = read_numeral(text)
+  x = Numeral.of_printed(text)
   tolerance = ten_to(x.places - digits)
   side_of_root(curve, root, Numeral { ..x, units: x.units.sub(tolerance) }) <= 0
     and side_of_root(curve, root, Numeral { ..x, units: x.units.add(tolerance) }) >= 0
@@ -67,7 +57,7 @@ pub fn is_within(curve: Curve, root: Root, digits: Size, text: Str) -> Bool {
 
 // Whether it's so near, with a height that's as near to zero.
 pub fn passes_as_printed(curve: Curve, root: Root, digits: Size, text: Str) -> Bool {
-  (height, _) = exact_tangent(curve, read_numeral(text))
+  (height, _) = exact_tangent(curve, Numeral.of_printed(text))
   height.units.abs().compare(ten_to(height.places - digits)) <= 0
     and is_within(curve, root, digits, text)
 }
@@ -76,7 +66,7 @@ pub fn passes_as_printed(curve: Curve, root: Root, digits: Size, text: Str) -> B
 // root, as 0.51 is from 0.5. The floats themselves may be a hair further apart.
 pub fn is_on_edge(curve: Curve, digits: Size, x: F64) -> Bool {
   if x.to_fixed(digits).to_float() != x { return false }
-  number = read_numeral(fixed(x, digits))
+  number = Numeral.of_printed(fixed(x, digits))
   [-1, 1].any(side => {
     (height, _) = exact_tangent(curve, Numeral { ..number, units: number.units.add_int(side) })
     height.units.is_zero()

@@ -1,6 +1,7 @@
 // A starting guess, as a whole number of hundred-thousandths. A guess and a sample on a strip can
 // then be the very same number, and each is printed exactly.
 
+pub const places = 5
 pub const per_unit = 100_000
 pub const hundredth = 1000
 
