@@ -3,7 +3,7 @@
 // A typed curve can have a root on the very edge of a limit, or miss the axis by less than any
 // float could show. So what's true of its roots is decided here, with no rounding.
 import big { Integer }
-import ./numeral { ten_to }
+import ./numeral { Numeral, ten_to }
 import ./polynomial { Polynomial }
 
 // The term in xⁿ is at position n. The last isn't zero, so zero itself has no terms.
@@ -48,6 +48,10 @@ pub fn Fraction.of(x: F64) -> Fraction {
   }
 }
 
+pub fn Fraction.of_numeral(x: Numeral) -> Fraction {
+  Fraction { top: x.units, bottom: ten_to(x.places) }
+}
+
 pub fn Fraction.minus(self, other: Fraction) -> Fraction {
   Fraction {
     top: @top.mul(other.bottom).sub(other.top.mul(@bottom)),
@@ -63,6 +67,7 @@ pub fn Fraction.nearest_float(self) -> F64 {
   @top.divide_to_float(@bottom) else panic("it's finite")
 }
 
+// The result isn't reduced, so its bottom is x's to the power of the degree.
 pub fn Exact.at(self, x: Fraction) -> Fraction {
   var top = @terms.last() else Integer.from_int(0), bottom = Integer.from_int(1)
   for power in reverse 0..@terms.size - 1 {
@@ -73,6 +78,8 @@ pub fn Exact.at(self, x: Fraction) -> Fraction {
   Fraction { top, bottom }
 }
 
+pub fn Exact.sign_at(self, x: Fraction) -> Int { @at(x).top.sign() }
+
 // Roots are found on a grid of cells that are 10⁻⁴⁰ wide. By Mahler's bound, no two roots of a
 // typed curve, or of its slope, are within 10⁻³⁵ of each other, so each has a cell to itself.
 const grid_places = 40
@@ -80,7 +87,7 @@ const cells_per_unit = ten_to(grid_places)
 
 // The sign just to the right of a cell's end, which is never zero.
 fn Exact.sign_after(self, cell: Integer) -> Int {
-  sign = @at(Fraction { top: copy cell, bottom: cells_per_unit }).top.sign()
+  sign = @sign_at(Fraction { top: copy cell, bottom: cells_per_unit })
   if sign == 0 { @derivative().sign_after(cell) } else { sign }
 }
 

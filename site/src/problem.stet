@@ -1,7 +1,9 @@
 // A curve, its roots, how far a step goes, and the test that a success has to pass.
 import ./curve { Curve, Tangent }
+import ./exact_checks
 import ./exact_steps { ExactSteps }
 import ./notation { fixed }
+import ./numeral { Numeral }
 import ./printed
 import ./roots { Root, find_roots }
 import ./start
@@ -103,7 +105,8 @@ pub fn Problem.nearest_root(self, x: F64) -> Size? {
 // Whether x is within 10 to the power of minus `digits` of a root. The very edge is within.
 fn Problem.is_within(self, x: F64, index: Size, digits: Size) -> Bool {
   (error, edge) = ((x - @roots[index].x).abs(), negative_powers[digits])
-  error <= edge or (error <= edge + printed.blur and printed.is_on_edge(@curve, digits, x))
+  error <= edge
+    or (error <= edge + exact_checks.blur and exact_checks.is_on_edge(@curve, digits, x))
 }
 
 // The stated tolerance, for a point of the run that began at `first`. A small height alone isn't
@@ -123,7 +126,7 @@ spec fn Problem.float_passes(self, x: F64, index: Size) -> Bool {
   index < @roots.size
     and ((x - @roots[index].x).abs() <= @stopping.tolerance()
       or ((x - @roots[index].x).abs() <= @stopping.tolerance() + 1e-15
-        and printed.is_on_edge(@curve, @stopping.digits, x)))
+        and exact_checks.is_on_edge(@curve, @stopping.digits, x)))
     and @curve.height(x).abs() <= @stopping.tolerance()
     and @can_be_printed(x, @curve.height(x), index)
 }
@@ -137,7 +140,7 @@ fn Problem.can_be_printed(self, x: F64, height: F64, index: Size) -> Bool {
 }
 
 fn Problem.is_clear_of_edge(self, x: F64, height: F64, index: Size) -> Bool {
-  max((x - @roots[index].x).abs(), height.abs()) <= @stopping.tolerance() - printed.blur
+  max((x - @roots[index].x).abs(), height.abs()) <= @stopping.tolerance() - exact_checks.blur
 }
 
 // The root that x has reached in the run that began at `first`, if it passes the tolerance. Every
@@ -202,8 +205,8 @@ pub fn Problem.correct_digits(self, x: F64) -> Size {
 // count.
 fn Problem.has_digits(self, x: F64, index: Size, digits: Size) -> Bool {
   margin = (x - @roots[index].x).abs() - negative_powers[digits]
-  if margin.abs() <= 2.0 * printed.blur and start.guess_at(x) is not none {
-    printed.is_within(@curve, @roots[index], digits, fixed(x, most_digits))
+  if margin.abs() <= 2.0 * exact_checks.blur and start.guess_at(x) is some(guess) {
+    exact_checks.is_near_root(@curve, @roots[index], digits, Numeral.of_guess(guess))
   } else {
     @is_within(x, index, digits)
   }

@@ -1,7 +1,9 @@
 // Says in words how a run ended.
 import ./curve { Curve }
+import ./exact_checks
 import ./newton { Run }
 import ./notation { fixed, most_places, root_letter, rough, x_name }
+import ./numeral { Numeral }
 import ./printed
 import ./problem { Problem }
 
@@ -123,7 +125,8 @@ fn flat_text(curve: Curve, x: F64) -> Text {
     rounded = x.to_fixed(places).to_float() else panic("it's printed in digits")
     if (rounded - x).abs() > same_point { continue }
     (tangent, text) = (curve.tangent(rounded), fixed(x, places))
-    is_flat = newton.crossing(tangent) is none or printed.is_level(curve, text)
+    is_flat =
+      newton.crossing(tangent) is none or exact_checks.is_level(curve, Numeral.of_printed(text))
     if is_flat and tangent.height.is_near(height, height.abs() * 1e-6) { return text }
   }
 
@@ -134,7 +137,7 @@ fn stall(problem: Problem, run: Run) -> Verdict {
   height = problem.curve.height(run.end())
   place = "{rough(height.abs())} {if height < 0.0 { "below" } else { "above" }} the axis"
   x = flat_text(problem.curve, run.end())
-  reason = if printed.is_level(problem.curve, x) {
+  reason = if exact_checks.is_level(problem.curve, Numeral.of_printed(x)) {
     "runs level, {place}, so there’s no crossing to follow. The method stops rather than divide by a "
       + "slope of zero."
   } else {
