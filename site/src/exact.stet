@@ -52,6 +52,13 @@ pub fn Fraction.of_numeral(x: Numeral) -> Fraction {
   Fraction { top: x.units, bottom: ten_to(x.places) }
 }
 
+// It's none if the bottom is zero.
+pub fn Fraction.of_ratio(take top: Integer, take bottom: Integer) -> Fraction? {
+  if bottom.is_zero() { return none }
+  if bottom.sign() > 0 { return Fraction { top, bottom } }
+  Fraction { top: top.neg(), bottom: bottom.neg() }
+}
+
 pub fn Fraction.minus(self, other: Fraction) -> Fraction {
   Fraction {
     top: @top.mul(other.bottom).sub(other.top.mul(@bottom)),

@@ -4,22 +4,48 @@
 // their remainders by a prime. A number whose remainder isn't zero isn't zero, and that settles
 // nearly every start.
 import big { Integer }
+import ./exact { Exact, Fraction }
 import ./polynomial { Polynomial }
 import ./problem { Multiplier }
 import ./start { Start, per_unit }
 
-// After a step from a flat spot, the bottom is zero, and stays so.
-data Ratio<T> { top: T, bottom: T }
+pub type ExactSteps {
+  sum: Polynomial,
+  height: Exact,
+  slope: Exact,
+  multiplier: Multiplier,
+  // On some curves no start misses, as with a doubled step on any parabola. Remainders would rule
+  // out none of those, so that's found once for the curve.
+  never_misses: Bool = false,
+}
 
-fn step(sum: Polynomial, multiplier: Multiplier, x: Ratio<Integer>) -> Ratio<Integer> {
-  var height = Integer.from_int(0), slope = Integer.from_int(0), scale = Integer.from_int(1)
-  for _, coefficient in reverse sum.coefficients {
-    slope = slope.mul(x.top).add(height)
-    height = height.mul(x.top).add(scale.mul_int(coefficient))
-    scale = scale.mul(x.bottom)
-  }
+pub fn ExactSteps.new(take sum: Polynomial, multiplier: Multiplier) -> ExactSteps {
+  (degree, height) = (sum.degree(), Exact.of(sum))
+  var steps = ExactSteps { sum, slope: height.derivative(), height, multiplier }
 
-  Ratio { top: x.top.mul(slope).sub(height.mul_int(multiplier)), bottom: x.bottom.mul(slope) }
+  // Two steps miss by a fraction whose top is a polynomial in the guess, of degree at most the
+  // square of the curve's, plus one. If that's zero at more guesses, it's zero at all of them. Up
+  // to `degree` − 1 of these may be flat spots, which have no step.
+  guesses = List.filled_by(degree * degree + degree + 1, i => fraction_of(Start(i + 1)))
+  steps.never_misses = guesses.all(x => steps.lead_back_to(x) or steps.step(x) is none)
+  steps
+}
+
+fn fraction_of(guess: Start) -> Fraction {
+  Fraction { top: Integer.from_int(guess), bottom: Integer.from_int(per_unit) }
+}
+
+// Where a step from x lands, or none if the slope there is zero.
+fn ExactSteps.step(self, x: Fraction) -> Fraction? {
+  // The height's bottom is x's times the slope's, so only their tops are needed.
+  (height, slope) = (@height.at(x).top, @slope.at(x).top)
+  Fraction.of_ratio(x.top.mul(slope).sub(height.mul_int(@multiplier)), x.bottom.mul(slope))
+}
+
+fn ExactSteps.lead_back_to(self, x: Fraction) -> Bool {
+  next = @step(x) else return false
+  end = @step(next) else return false
+  end.top.mul(x.bottom) == x.top.mul(end.bottom)
 }
 
 // It's larger than any coefficient, and small enough that a float holds a sum of two products
@@ -29,68 +55,40 @@ const prime = 33_554_393.0
 // Remainders are kept in floats, since a browser's own `%` is several times as slow.
 fn remainder(whole: F64) -> F64 { whole - (whole / prime).floor() * prime }
 
+// Those of a fraction. After a step from a flat spot, the bottom is zero, and stays so.
+data Remainders { top: F64, bottom: F64 }
+
+fn remainders_of(guess: Start) -> Remainders {
+  Remainders { top: F64(guess), bottom: F64(per_unit) }
+}
+
 // The remainders of what `step` gives.
-fn quick_step(sum: Polynomial, multiplier: Multiplier, x: Ratio<F64>) -> Ratio<F64> {
+fn ExactSteps.quick_step(self, x: Remainders) -> Remainders {
   var height = 0.0, slope = 0.0, scale = 1.0
-  for _, coefficient in reverse sum.coefficients {
+  for _, coefficient in reverse @sum.coefficients {
     slope = remainder(slope * x.top + height)
     height = remainder(height * x.top + scale * F64(coefficient))
     scale = remainder(scale * x.bottom)
   }
 
-  Ratio {
-    top: remainder(x.top * slope - height * F64(multiplier)),
+  Remainders {
+    top: remainder(x.top * slope - height * F64(@multiplier)),
     bottom: remainder(x.bottom * slope),
   }
 }
 
-fn quick_ratio_of(guess: Start) -> Ratio<F64> { Ratio { top: F64(guess), bottom: F64(per_unit) } }
-
-fn ratio_of(guess: Start) -> Ratio<Integer> {
-  Ratio { top: Integer.from_int(guess), bottom: Integer.from_int(per_unit) }
-}
-
-// How far two steps from the guess land from it.
-fn miss(sum: Polynomial, multiplier: Multiplier, guess: Start) -> Ratio<Integer> {
-  end = step(sum, multiplier, step(sum, multiplier, ratio_of(guess)))
-  Ratio {
-    top: end.bottom.mul_int(guess).sub(end.top.mul_int(per_unit)),
-    bottom: end.bottom.mul_int(per_unit),
-  }
-}
-
-// On some curves no start misses, as with a doubled step on any parabola. Remainders would rule out
-// none of those, so that's found once for the curve.
-pub type ExactSteps { sum: Polynomial, multiplier: Multiplier, never_misses: Bool }
-
-pub fn ExactSteps.new(take sum: Polynomial, multiplier: Multiplier) -> ExactSteps {
-  // The top of the miss is a polynomial in the guess, whose degree is at most the square of the
-  // curve's, plus one. If it's zero at more guesses than that, it's zero at all of them.
-  guesses = List.filled_by(sum.degree() * sum.degree() + 2, i => Start(i + 1))
-  never_misses = guesses.all(guess => miss(sum, multiplier, guess).top.is_zero())
-  ExactSteps { sum, multiplier, never_misses }
-}
-
-// Whether the slope at the guess is zero.
-pub fn ExactSteps.is_level_at(self, guess: Start) -> Bool {
-  quick_step(@sum, @multiplier, quick_ratio_of(guess)).bottom == 0.0
-    and step(@sum, @multiplier, ratio_of(guess)).bottom.is_zero()
+// Whether the remainders alone show that the slope at the guess isn't zero.
+pub fn ExactSteps.is_surely_sloped_at(self, guess: Start) -> Bool {
+  @quick_step(remainders_of(guess)).bottom != 0.0
 }
 
 // The float that's nearest to where a step from the guess lands, or none if the slope there is
 // zero.
-pub fn ExactSteps.landing(self, guess: Start) -> F64? {
-  next = step(@sum, @multiplier, ratio_of(guess))
-  if next.bottom.is_zero() { none } else { next.top.divide_to_float(next.bottom) }
-}
+pub fn ExactSteps.landing(self, guess: Start) -> F64? { @step(fraction_of(guess))?.nearest_float() }
 
 // Whether two steps from the guess lead back to it.
 pub fn ExactSteps.come_back_to(self, guess: Start) -> Bool {
-  first = quick_step(@sum, @multiplier, quick_ratio_of(guess))
-  end = quick_step(@sum, @multiplier, first)
+  end = @quick_step(@quick_step(remainders_of(guess)))
   if remainder(end.bottom * F64(guess) - end.top * F64(per_unit)) != 0.0 { return false }
-  if @never_misses and end.bottom != 0.0 { return true }
-
-  gap = miss(@sum, @multiplier, guess)
-  gap.top.is_zero() and not gap.bottom.is_zero()
+  (@never_misses and end.bottom != 0.0) or @lead_back_to(fraction_of(guess))
 }

@@ -69,7 +69,9 @@ pub fn Problem.far_end(self, x: F64) -> F64? {
 pub fn Problem.is_level_guess(self, x: F64) -> Bool {
   claim if result { x.abs() <= 3.0 }
 
-  start.guess_at(x) is some(guess) and @exact_steps.is_level_at(guess)
+  start.guess_at(x) is some(guess)
+    and not @exact_steps.is_surely_sloped_at(guess)
+    and exact_checks.is_level(@curve, Numeral.of_guess(guess))
 }
 
 // The tangent at a point of the run that began at `first`.
