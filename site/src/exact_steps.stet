@@ -25,9 +25,10 @@ pub fn ExactSteps.new(take sum: Polynomial, multiplier: Multiplier) -> ExactStep
 
   // Two steps miss by a fraction whose top is a polynomial in the guess, of degree at most the
   // square of the curve's, plus one. If that's zero at more guesses, it's zero at all of them. Up
-  // to `degree` − 1 of these may be flat spots, which have no step.
-  guesses = List.filled_by(degree * degree + degree + 1, i => fraction_of(Start(i + 1)))
-  steps.never_misses = guesses.all(x => steps.lead_back_to(x) or steps.step(x) is none)
+  // to `degree` − 1 of these may be flat spots, or have the remainders of one, and are passed over.
+  guesses = List.filled_by(degree * degree + degree + 1, i => Start(i + 1))
+  steps.never_misses =
+    guesses.all(guess => steps.come_back_to(guess) or not steps.is_surely_sloped_at(guess))
   steps
 }
 

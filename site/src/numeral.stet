@@ -29,9 +29,11 @@ pub fn Numeral.of_printed(text: Str) -> Numeral {
 }
 
 pub fn Numeral.plus(self, other: Numeral) -> Numeral {
-  if @places < other.places { return other.plus(self) }
-  Numeral { units: @units.add(other.units.mul(ten_to(@places - other.places))), places: @places }
+  places = max(@places, other.places)
+  Numeral { units: @units_at(places).add(other.units_at(places)), places }
 }
+
+fn Numeral.units_at(self, places: Size) -> Integer { @units.mul(ten_to(places - @places)) }
 
 // It's none if there's a sixth decimal place, or if no Int is so large.
 pub fn Numeral.hundred_thousandths(self) -> Int? {
