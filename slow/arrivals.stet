@@ -70,7 +70,8 @@ fn search(seed: Int, multiplier: Multiplier) -> Findings {
       run = safeguard.follow_guarded(problem, standing.bracket(), start.x_of(guess)).run
       findings.runs += 1
       findings.most_steps = max(findings.most_steps, run.steps())
-      first_pass = run.points.find_where(x => problem.root_reached(x, run.points[0]) is not none)
+      origin = run.point(0)
+      first_pass = run.points.find_where(x => problem.root_reached(origin.along_run(x)) is not none)
       if run.outcome is :undecided or first_pass != run.steps() {
         code = Setup { curve: copy problem.curve, guess, stopping, multiplier }.code()
         findings.faults.push(

@@ -2,11 +2,11 @@
 import ./curve { Curve, Tangent }
 import ./exact_checks
 import ./exact_steps { ExactSteps }
-import ./notation { fixed }
 import ./numeral { Numeral }
+import ./point { Point }
 import ./printed
 import ./roots { Root, find_roots }
-import ./start
+import ./start { Start }
 
 // A float has no more trustworthy decimal places than this, at the size of these roots.
 pub const most_digits = 15
@@ -14,7 +14,7 @@ pub const most_digits = 15
 const negative_powers: List<F64> = List.filled_by(most_digits + 1, n => F64.from_decimal(1, -n))
 
 // A guess's float is at most 2.3e-16 from its decimals, and beside a root the slope is under 1,100.
-// So floats that are further than this from an edge are on the same side of it as the decimals.
+// So its height may be off by far more than its distance is, but not by this much.
 const guess_blur = 1e-12
 
 pub type ToleranceDigits = Int where 3 <= it <= 12
@@ -53,37 +53,35 @@ pub fn Problem.new(
   Problem { roots: find_roots(curve), curve, stopping, multiplier, exact_steps }
 }
 
-// Whether two exact steps lead back to x, or none if x isn't a guess, and has no decimals to go by.
-pub fn Problem.comes_back(self, x: F64) -> Bool? {
-  @exact_steps.come_back_to(try start.guess_at(x))
+// Whether the point is a guess that two exact steps lead back to.
+pub fn Problem.comes_back(self, point: Point) -> Bool {
+  point.guess is some(guess) and @exact_steps.come_back_to(guess)
 }
 
-// Where an exact step from x lands, if x is a guess that comes back from there.
-pub fn Problem.far_end(self, x: F64) -> F64? {
-  guess = try start.guess_at(x)
-  if @exact_steps.come_back_to(guess) { @exact_steps.landing(guess) } else { none }
+// Where an exact step lands, from a guess that comes back from there.
+pub fn Problem.other_point_of_cycle(self, point: Point) -> F64? {
+  if @comes_back(point) { @exact_steps.landing(try point.guess) } else { none }
 }
 
-// Whether x is a guess whose decimals are exactly on a flat spot, though its float may be beside
-// it.
-pub fn Problem.is_level_guess(self, x: F64) -> Bool {
-  claim if result { x.abs() <= 3.0 }
+// Whether the point is a guess whose decimals are exactly on a flat spot, though its float may be
+// beside it.
+pub fn Problem.is_level_guess(self, point: Point) -> Bool {
+  claim if result { point.x.abs() <= 3.0 }
 
-  start.guess_at(x) is some(guess)
+  point.guess is some(guess)
     and not @exact_steps.is_surely_sloped_at(guess)
     and exact_checks.is_level(@curve, Numeral.of_guess(guess))
 }
 
-// The tangent at a point of the run that began at `first`.
-pub fn Problem.tangent(self, x: F64, first: F64) -> Tangent {
-  spec rounded = @curve.tangent(x)
+pub fn Problem.tangent(self, point: Point) -> Tangent {
+  spec rounded = @curve.tangent(point.x)
   claim identical(
     result,
-    if x == first and @is_level_guess(x) { Tangent { ..rounded, slope: 0.0 } } else { rounded },
+    if @is_level_guess(point) { Tangent { ..rounded, slope: 0.0 } } else { rounded },
   )
 
-  var tangent = @curve.tangent(x)
-  if x == first and @is_level_guess(x) { tangent.slope = 0.0 }
+  var tangent = @curve.tangent(point.x)
+  if @is_level_guess(point) { tangent.slope = 0.0 }
   tangent
 }
 
@@ -104,112 +102,114 @@ pub fn Problem.nearest_root(self, x: F64) -> Size? {
   nearest
 }
 
-// Whether x is within 10 to the power of minus `digits` of a root. The very edge is within.
-fn Problem.is_within(self, x: F64, index: Size, digits: Size) -> Bool {
-  (error, edge) = ((x - @roots[index].x).abs(), negative_powers[digits])
-  error <= edge
-    or (error <= edge + exact_checks.blur and exact_checks.is_on_edge(@curve, digits, x))
+// Where a distance or a height lies, against an edge that's the most that it may be.
+type Side = inside | outside | too_close
+
+// Every edge is judged this way. Floats decide unless they're within `blur` of it, which is as far
+// off as they could be, and then the caller asks an exact check.
+fn side_of_edge(size: F64, edge: F64, blur: F64) -> Side {
+  if size > edge + blur { :outside } else if size <= edge - blur { :inside } else { :too_close }
 }
 
-// The stated tolerance, for a point of the run that began at `first`. A small height alone isn't
-// enough, since a valley can skim the axis.
-pub spec fn Problem.passes(self, x: F64, first: F64, index: Size) -> Bool {
-  if is_guess(x, first) { @guess_passes(x, index) } else { @float_passes(x, index) }
+// The stated tolerance. A small height alone isn't enough, since a valley can skim the axis.
+pub spec fn Problem.passes(self, point: Point, index: Size) -> Bool {
+  if point.guess is some(guess) {
+    @guess_passes(point.x, guess, index)
+  } else {
+    @float_passes(point.x, index)
+  }
 }
 
-spec fn Problem.guess_passes(self, x: F64, index: Size) -> Bool {
+spec fn Problem.guess_passes(self, x: F64, guess: Start, index: Size) -> Bool {
   clear = @stopping.tolerance() - 1e-12
   index < @roots.size
     and (((x - @roots[index].x).abs() <= clear and @curve.height(x).abs() <= clear)
-      or printed.passes_as_printed(@curve, @roots[index], @stopping.digits, fixed(x, most_digits)))
+      or exact_checks.passes(@curve, @roots[index], @stopping.digits, Numeral.of_guess(guess)))
 }
 
 spec fn Problem.float_passes(self, x: F64, index: Size) -> Bool {
+  clear = @stopping.tolerance() - 1e-15
   index < @roots.size
     and ((x - @roots[index].x).abs() <= @stopping.tolerance()
       or ((x - @roots[index].x).abs() <= @stopping.tolerance() + 1e-15
         and exact_checks.is_on_edge(@curve, @stopping.digits, x)))
     and @curve.height(x).abs() <= @stopping.tolerance()
-    and @can_be_printed(x, @curve.height(x), index)
+    and (((x - @roots[index].x).abs() <= clear and @curve.height(x).abs() <= clear)
+      or printed.passing_text(@curve, @roots[index], @stopping.digits, x) is not none)
 }
 
-// A root's float is a little off, so a point at the edge can seem to pass when no rounding of it
-// does. A point that's clear of the edge always has one, and the strips have no time to look for
-// it.
-fn Problem.can_be_printed(self, x: F64, height: F64, index: Size) -> Bool {
-  @is_clear_of_edge(x, height, index)
-    or printed.passing_text(@curve, @roots[index], @stopping.digits, x) is not none
-}
-
-fn Problem.is_clear_of_edge(self, x: F64, height: F64, index: Size) -> Bool {
-  max((x - @roots[index].x).abs(), height.abs()) <= @stopping.tolerance() - exact_checks.blur
-}
-
-// The root that x has reached in the run that began at `first`, if it passes the tolerance. Every
-// success on the page comes from here.
-pub fn Problem.root_reached(self, x: F64, first: F64) -> Size? {
-  claim if result is some(index) { @passes(x, first, index) }
+// The root that a point has reached, if it passes the tolerance. Every success on the page comes
+// from here.
+pub fn Problem.root_reached(self, point: Point) -> Size? {
+  spec x = point.x
+  claim if result is some(index) { @passes(point, index) }
 
   // A point that passes is never missed, unless it's a guess whose floats are well outside.
-  claim if @nearest_root(x) is some(index) and @passes(x, first, index) {
+  claim if @nearest_root(x) is some(index) and @passes(point, index) {
     outside = @stopping.tolerance() + 1e-12
     result == index
-      or (is_guess(x, first)
+      or (point.guess is not none
         and ((x - @roots[index].x).abs() > outside or @curve.height(x).abs() > outside))
   }
 
   // Exact checks can only turn a point down at the very edge.
   claim if @nearest_root(x) is some(index) {
-    clear = @stopping.tolerance() - (if is_guess(x, first) { 1e-12 } else { 1e-15 })
+    clear = @stopping.tolerance() - (if point.guess is not none { 1e-12 } else { 1e-15 })
     if (x - @roots[index].x).abs() <= clear and @curve.height(x).abs() <= clear { result == index }
   }
 
-  if is_guess(x, first) { @root_at_guess(x) } else { @root_at_float(x) }
-}
-
-// Only a run's start has decimals of its own. Any other point is the float that a step gave.
-fn is_guess(x: F64, first: F64) -> Bool { x == first and start.guess_at(x) is not none }
-
-fn Problem.root_at_guess(self, x: F64) -> Size? {
-  index = try @nearest_root(x)
-  (error, edge) = ((x - @roots[index].x).abs(), @stopping.tolerance())
-  if error > edge + guess_blur { return none }
-  height = @curve.height(x).abs()
-  if height > edge + guess_blur { return none }
-  if error <= edge - guess_blur and height <= edge - guess_blur { return index }
-  if printed.passes_as_printed(@curve, @roots[index], @stopping.digits, fixed(x, most_digits)) {
-    index
-  } else {
-    none
+  index = try @nearest_root(point.x)
+  match @side_of_tolerance(point, index) {
+    :inside => index
+    :outside => none
+    :too_close => if @passes_at_edge(point, index) { index } else { none }
   }
 }
 
-fn Problem.root_at_float(self, x: F64) -> Size? {
-  index = try @nearest_root(x)
-  if not @is_within(x, index, @stopping.digits) { return none }
-  height = @curve.height(x)
-  if height.abs() <= @stopping.tolerance() and @can_be_printed(x, height, index) {
-    index
-  } else {
-    none
-  }
+// The worse of the distance's side and the height's. Most points never need their height.
+fn Problem.side_of_tolerance(self, point: Point, index: Size) -> Side {
+  (edge, blur) =
+    (@stopping.tolerance(), if point.guess is none { exact_checks.blur } else { guess_blur })
+  by_distance = side_of_edge((point.x - @roots[index].x).abs(), edge, blur)
+  if by_distance == :outside { return :outside }
+  by_height = side_of_edge(@curve.height(point.x).abs(), edge, blur)
+  if by_height == :inside { by_distance } else { by_height }
 }
 
-// x has n correct digits when it's within 10 to the power of minus n of the nearest root.
+fn Problem.passes_at_edge(self, point: Point, index: Size) -> Bool {
+  (root, digits) = (@roots[index], @stopping.digits)
+  if point.guess is some(guess) {
+    return exact_checks.passes(@curve, root, digits, Numeral.of_guess(guess))
+  }
+
+  // A root's float is a little off, so a float here can seem to pass when no rounding of it does.
+  // One that's clear of the edge always has such a rounding, and the strips have no time to look.
+  @has_digits(point, index, digits)
+    and @curve.height(point.x).abs() <= @stopping.tolerance()
+    and printed.passing_text(@curve, root, digits, point.x) is not none
+}
+
+// x has n correct digits when it's within 10 to the power of minus n of the nearest root. The count
+// stands beside x as it's shown, so it goes by those decimals even where a step gave them.
 pub fn Problem.correct_digits(self, x: F64) -> Size {
   index = @nearest_root(x) else return 0
+  point = Point.as_written(x)
   var digits: Size = 0
-  while digits < most_digits and @has_digits(x, index, digits + 1) { digits += 1 }
+  while digits < most_digits and @has_digits(point, index, digits + 1) { digits += 1 }
   digits
 }
 
-// A point that could be a guess is shown as just those decimals, so at an edge it's they that
-// count.
-fn Problem.has_digits(self, x: F64, index: Size, digits: Size) -> Bool {
-  margin = (x - @roots[index].x).abs() - negative_powers[digits]
-  if margin.abs() <= 2.0 * exact_checks.blur and start.guess_at(x) is some(guess) {
-    exact_checks.is_near_root(@curve, @roots[index], digits, Numeral.of_guess(guess))
-  } else {
-    @is_within(x, index, digits)
+// Whether a point is within 10 to the power of minus `digits` of a root. The very edge is within.
+fn Problem.has_digits(self, point: Point, index: Size, digits: Size) -> Bool {
+  (distance, edge) = ((point.x - @roots[index].x).abs(), negative_powers[digits])
+  if distance.is_nan() { return false }
+  match side_of_edge(distance, edge, exact_checks.blur) {
+    :inside => true
+    :outside => false
+    :too_close => if point.guess is some(guess) {
+      exact_checks.is_near_root(@curve, @roots[index], digits, Numeral.of_guess(guess))
+    } else {
+      distance <= edge or exact_checks.is_on_edge(@curve, digits, point.x)
+    }
   }
 }

@@ -21,20 +21,21 @@ test "a guess that's exactly a hundredth or a tenth from a root has its digits" 
 
 test "a curve with no root has no correct digits, and no success" {
   problem = Problem(pegged([0, 0], lift: 1), Stopping { digits: 3 })
-  expect problem.correct_digits(0.0) == 0 and problem.root_reached(0.0, 0.0) is none
+  expect problem.correct_digits(0.0) == 0 and problem.root_reached(Point.as_written(0.0)) is none
 }
 
 test "a valley that skims the axis isn't taken for a root" {
   // The floor of this valley is 0.0007 above the axis, which is within the tolerance.
   problem = Problem(pegged([-20, 9, 16], lift: 4), Stopping { digits: 3 })
   expect 0.0 < problem.curve.height(1.2687) < 0.001
-  expect problem.root_reached(1.2687, 0.0) is none
+  expect problem.root_reached(Point.as_computed(1.2687)) is none
 }
 
 test "a small error in x isn't enough where the curve is steep" {
   // The slope at 2 is 256, so this x is within the tolerance and its height isn't.
   problem = Problem(pegged([-20, -20, -20, -20, 20]), Stopping { digits: 3 })
-  expect problem.root_reached(2.0001, 0.0) is none and problem.root_reached(2.000_001, 0.0) == 1
+  expect problem.root_reached(Point.as_computed(2.0001)) is none
+  expect problem.root_reached(Point.as_computed(2.000_001)) == 1
 }
 
 // The last float on the way from `inside` to `outside` that's accepted.
@@ -53,10 +54,11 @@ fn furthest(inside: F64, outside: F64, is_accepted: fn(F64) -> Bool) -> F64 {
 fn check_shortcut(curve: Curve, digits: ToleranceDigits) {
   problem = Problem(curve, Stopping { digits })
   for index, root in problem.roots {
-    expect problem.root_at_float(root.x) == index and problem.root_reached(root.x, root.x) == index
+    expect problem.root_reached(Point.as_computed(root.x)) == index
+    expect problem.root_reached(Point.as_written(root.x)) == index
     for side in [-2.0, 2.0] {
       last = furthest(root.x, root.x + side * problem.stopping.tolerance(), x => {
-        problem.is_clear_of_edge(x, curve.height(x), index)
+        problem.side_of_tolerance(Point.as_computed(x), index) == :inside
       })
 
       expect passes_by_hand(curve, index, digits, fixed(last, most_places))
@@ -117,8 +119,8 @@ fn check_guesses(curve: Curve, true_roots: [Int]) {
             == [10_000, 1000, 100, 10, 1].count(edge => error <= edge)
           index = problem.nearest_root(x) else panic("there's a root")
           passes = passes_by_hand(curve, index, digits, fixed(x, 5))
-          expect (problem.root_reached(x, x) == index) == passes
-          expect (problem.root_at_float(x) == index) == passes
+          expect (problem.root_reached(Point.as_written(x)) == index) == passes
+          expect (problem.root_reached(Point.as_computed(x)) == index) == passes
         }
       }
     }

@@ -15,14 +15,14 @@ fn percent_of(digits: Int) -> F64 { F64(digits) / F64(most_digits) * 100.0 }
 
 // A reader checks both points of an exact cycle by hand, so x₁ is given without its step's
 // rounding. That's too slow to do in every run on a strip.
-fn points_of(problem: Problem, run: Run) -> List<F64> {
+fn as_shown(problem: Problem, run: Run) -> Run {
   var points = copy run.points
-  if run.steps() == 2 and problem.far_end(points[0]) is some(x) { points[1] = x }
-  points
+  if run.steps() == 2 and problem.other_point_of_cycle(run.point(0)) is some(x) { points[1] = x }
+  Run { points, outcome: run.outcome }
 }
 
 pub view DigitChart(problem: Problem, run: Run) {
-  live digits = points_of(problem, run).map(x => problem.correct_digits(x))
+  live digits = as_shown(problem, run).points.map(x => problem.correct_digits(x))
   live columns = max(fewest_columns, run.points.size)
 
   <figure class="chart {trail.tone_of(run)}">
@@ -87,9 +87,9 @@ const table_columns = [
 ]
 
 fn rows_of(problem: Problem, run: Run) -> List<Row> {
-  points = points_of(problem, run)
-  List.filled_by(points.size, step => {
-    tangent = problem.tangent(points[step], points[0])
+  shown = as_shown(problem, run)
+  List.filled_by(shown.points.size, step => {
+    tangent = problem.tangent(shown.point(step))
     Row {
       step,
       x: tangent.x,

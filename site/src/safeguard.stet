@@ -1,6 +1,7 @@
 // Newton's method inside a bracket, which halves the bracket whenever the tangent can't be trusted.
 import ./curve { Curve, Tangent }
 import ./newton { Run, landing }
+import ./point { Point }
 import ./problem { Problem }
 
 pub data Bracket { low: F64, high: F64 } where -10.0 <= low <= high <= 10.0
@@ -35,8 +36,8 @@ pub type Refusal = wall_on_root(index: Size) | same_side
 
 // A run can start from a wall, so each is judged as a guess there would be.
 pub fn refusal_of(problem: Problem, walls: Bracket) -> Refusal? {
-  spec on_root =
-    problem.root_reached(walls.low, walls.low) else problem.root_reached(walls.high, walls.high)
+  spec on_root = problem.root_reached(Point.as_written(walls.low))
+    else problem.root_reached(Point.as_written(walls.high))
   claim if on_root is some(index) { result == :wall_on_root(index) }
   claim if on_root is none {
     result == (if walls.traps_root(problem.curve) { none } else { :same_side })
@@ -45,8 +46,9 @@ pub fn refusal_of(problem: Problem, walls: Bracket) -> Refusal? {
   claim if result is none { walls.traps_root(problem.curve) }
 
   // On a root, the sign of the height is only a matter of rounding.
-  if problem.root_reached(walls.low, walls.low) is some(index) { return :wall_on_root(index) }
-  if problem.root_reached(walls.high, walls.high) is some(index) { return :wall_on_root(index) }
+  (low, high) = (Point.as_written(walls.low), Point.as_written(walls.high))
+  if problem.root_reached(low) is some(index) { return :wall_on_root(index) }
+  if problem.root_reached(high) is some(index) { return :wall_on_root(index) }
   if walls.traps_root(problem.curve) { none } else { :same_side }
 }
 
@@ -130,15 +132,15 @@ fn choose_step(
   (next, :tangent)
 }
 
-// The root that x has reached, unless that's beyond a wall. Only a wall that's refused for standing
-// on a root lets x so near to one outside, but the rule shouldn't rest on that.
-fn root_reached_within(problem: Problem, walls: Bracket, x: F64, first: F64) -> Size? {
-  claim if result is not none { result == problem.root_reached(x, first) }
-  claim if problem.root_reached(x, first) is some(index) {
+// The root that a point has reached, unless that's beyond a wall. Only a wall that's refused for
+// standing on a root lets it so near to one outside, but the rule shouldn't rest on that.
+fn root_reached_within(problem: Problem, walls: Bracket, point: Point) -> Size? {
+  claim if result is not none { result == problem.root_reached(point) }
+  claim if problem.root_reached(point) is some(index) {
     (result is not none) == walls.holds(problem.roots[index].x)
   }
 
-  index = try problem.root_reached(x, first)
+  index = try problem.root_reached(point)
   if walls.holds(problem.roots[index].x) { index } else { none }
 }
 
@@ -167,25 +169,20 @@ pub fn follow_guarded(problem: Problem, walls: Bracket, start: F64) -> GuardedRu
   }
 
   claim every i, step in result.steps {
-    lands_as_told(
-      step,
-      problem,
-      problem.tangent(result.run.points[i], result.run.points[0]),
-      result.run.points[i + 1],
-    )
+    lands_as_told(step, problem, problem.tangent(result.run.point(i)), result.run.points[i + 1])
   }
 
   claim every i, step in result.steps {
     has_true_reason(
       step,
       problem,
-      problem.tangent(result.run.points[i], result.run.points[0]),
+      problem.tangent(result.run.point(i)),
       length_before(result.run.points, i),
     )
   }
 
   // From a guess that's exactly on a flat spot, it goes to the middle for that reason.
-  claim if problem.is_level_guess(result.run.points[0]) and result.steps.size > 0 {
+  claim if problem.is_level_guess(result.run.point(0)) and result.steps.size > 0 {
     result.steps[0].move == :too_flat
   }
 
@@ -204,11 +201,11 @@ pub fn follow_guarded(problem: Problem, walls: Bracket, start: F64) -> GuardedRu
   // It only reports a root that's between the walls, and never misses one or steps past it.
   claim if result.run.outcome is :root(index) { walls.holds(problem.roots[index].x) }
   claim every i in 0..result.steps.size {
-    root_reached_within(problem, walls, result.run.points[i], result.run.points[0]) is none
+    root_reached_within(problem, walls, result.run.point(i)) is none
   }
 
   claim (result.run.outcome is :root(_))
-    == (root_reached_within(problem, walls, result.run.end(), result.run.points[0]) is not none)
+    == (root_reached_within(problem, walls, result.run.point(result.steps.size)) is not none)
 
   claim newton.is_justified(problem, result.run) and result.run.outcome is :root(_) | :undecided
   claim result.steps.size <= problem.stopping.step_limit
@@ -221,6 +218,7 @@ pub fn follow_guarded(problem: Problem, walls: Bracket, start: F64) -> GuardedRu
     walls.low
   }
 
+  first = Point.as_written(x)
   var points: List<F64> = [x], steps = List<Step>()
   var bracket = walls, last_length = F64.infinity()
   loop {
@@ -237,7 +235,8 @@ pub fn follow_guarded(problem: Problem, walls: Bracket, start: F64) -> GuardedRu
       if steps.is_empty() { walls } else { steps[steps.size - 1].bracket },
     )
 
-    if root_reached_within(problem, walls, x, points[0]) is some(index) {
+    point = first.along_run(x)
+    if root_reached_within(problem, walls, point) is some(index) {
       return GuardedRun { run: Run { points, outcome: :root(index) }, steps }
     }
 
@@ -246,7 +245,7 @@ pub fn follow_guarded(problem: Problem, walls: Bracket, start: F64) -> GuardedRu
     }
 
     bracket = narrowed(bracket, problem.curve, x)
-    (next, move) = choose_step(problem, bracket, problem.tangent(x, points[0]), last_length)
+    (next, move) = choose_step(problem, bracket, problem.tangent(point), last_length)
     steps.push(Step { bracket, move })
     points.push(next)
     last_length = (next - x).abs()

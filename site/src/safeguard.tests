@@ -171,7 +171,7 @@ fn check_starts(problem: Problem, standing: Walls, offset: Size) {
     expect run.outcome is :root(_)
 
     // No earlier point passed, even for a root beyond the walls.
-    expect run.points[..run.steps()].all(x => problem.root_reached(x, run.points[0]) is none)
+    for step in 0..run.steps() { expect problem.root_reached(run.point(step)) is none }
   }
 }
 

@@ -6,6 +6,7 @@ import ./frame { Frame, Spot, line_path }
 import ./newton { Run }
 import ./notation { rough, x_name }
 import ./plot { Dot, Layer, tone }
+import ./point { Point }
 import ./problem { Problem }
 
 // The share of a step's time that goes to its riser.
@@ -40,7 +41,7 @@ pub view Trail(
             share={min(progress - F64(i), 1.0)}
           />
         } else if i < @landed {
-          <Halving problem={problem} frame={frame} first={run.points[0]} from={from} to={to}/>
+          <Halving problem={problem} frame={frame} from={run.point(i)} to={to}/>
         }
       }
       if @is_finished { <Ending problem={problem} run={run} frame={frame}/> }
@@ -83,23 +84,23 @@ view StepLines(problem: Problem, frame: Frame, from: F64, to: F64, share: F64) {
 }
 
 // The tangent that was turned down, with any stretch, and a hop along the axis in its place.
-view Halving(problem: Problem, frame: Frame, first: F64, from: F64, to: F64) {
-  live tangent = problem.tangent(from, first)
-  live touch = frame.spot(from, @tangent.height)
+view Halving(problem: Problem, frame: Frame, from: Point, to: F64) {
+  live tangent = problem.tangent(from)
+  live touch = frame.spot(from.x, @tangent.height)
   live aim = if newton.crossing(@tangent) is some(x) {
     frame.spot(x, 0.0)
   } else {
     frame.spot(frame.right, @tangent.height)
   }
 
-  <path class="riser" d={line_path(frame.spot(from, 0.0), @touch)}/>
+  <path class="riser" d={line_path(frame.spot(from.x, 0.0), @touch)}/>
   <path class="refused tone-flat" d={line_path(@touch, @aim)}/>
   if problem.multiplier > 1
       and newton.crossing(@tangent) is some(crossing)
       and newton.landing(@tangent, problem.multiplier) is some(landing) {
     <path class="refused stretch tone-flat" d={frame.axis_path(crossing, landing)}/>
   }
-  <path class="hop" d={frame.hop_path(from, to)}/>
+  <path class="hop" d={frame.hop_path(from.x, to)}/>
 }
 
 // A flat tangent is drawn right across the plot, and a cycle's loop is set moving.
