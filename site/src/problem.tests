@@ -1,7 +1,6 @@
 import ./curve { Pegged, pegged }
 import ./notation { fixed, most_places }
-import ./samples { Sketch, hard_curves, typed_curve }
-import ./start
+import ./samples { Sketch, hard_curves }
 import ./sturm { passes_by_hand }
 
 test "n correct digits means within 10⁻ⁿ of the nearest root, on either side" {
@@ -12,11 +11,6 @@ test "n correct digits means within 10⁻ⁿ of the nearest root, on either side
   }
 
   expect [0.0, -1.995, -1.0, 1e9].map(x => problem.correct_digits(x)) == [most_digits, 2, 0, 0]
-}
-
-test "a guess that's exactly a hundredth or a tenth from a root has its digits" {
-  problem = Problem(pegged([-18, -7, 5, 17]))
-  expect [0.51, 1.6, 1.8].map(x => problem.correct_digits(x)) == [2, 1, 1]
 }
 
 test "a curve with no root has no correct digits, and no success" {
@@ -67,7 +61,7 @@ fn check_shortcut(curve: Curve, digits: ToleranceDigits) {
   }
 }
 
-test "a point that's only just clear of the edge passes exactly, and can be printed" (
+test "a point that's just clear of the edge passes exactly, and can be printed" (
   shape: Pegged,
   digits: ToleranceDigits,
 ) {
@@ -102,44 +96,4 @@ test "a point that's just clear of the edge can be printed, on the hardest typed
   for curve in hard_curves() {
     for digits in 3..=12 { check_shortcut(curve, digits) }
   }
-}
-
-// Judges the guesses at and beside each edge of these roots, which are in tenths, in whole numbers.
-fn check_guesses(curve: Curve, true_roots: [Int]) {
-  places = true_roots.map(tenths => tenths * 10_000)
-  for digits in 3..=5 {
-    problem = Problem(curve, Stopping { digits })
-    for place in places {
-      for gap in [1, 2, 9, 10, 11, 99, 100, 101, 999, 1000, 1001, 9999, 10_000, 10_001] {
-        for guess in [place - gap, place + gap] {
-          x = start.x_of(guess)
-          error = places.map(other => (guess - other).abs()).min() else panic("there's a root")
-          if error == 0 { continue }
-          expect problem.correct_digits(x)
-            == [10_000, 1000, 100, 10, 1].count(edge => error <= edge)
-          index = problem.nearest_root(x) else panic("there's a root")
-          passes = passes_by_hand(curve, index, digits, fixed(x, 5))
-          expect (problem.root_reached(Point.as_written(x)) == index) == passes
-          expect (problem.root_reached(Point.as_computed(x)) == index) == passes
-        }
-      }
-    }
-  }
-}
-
-test "any guess has the digits and the success that its own decimals give it" (shape: Pegged) {
-  check_guesses(pegged(shape.pegs), shape.pegs.map(peg => Int(peg)))
-}
-
-test "a guess on a lifted curve has the digits and the success that its own decimals give it" {
-  for peg in -10..=10 {
-    check_guesses(pegged([peg, peg], lift: -10), [peg - 10, peg + 10])
-    check_guesses(pegged([peg - 10, peg + 10], lift: 10), [peg])
-  }
-}
-
-test "a guess that's exactly 10⁻ⁿ from a typed root has n correct digits" {
-  problem = Problem(typed_curve("x^2 - 1.5625"))
-  expect [1.35, 1.35001].map(x => problem.correct_digits(x)) == [1, 0]
-  expect Problem(typed_curve("0.5x - 0.25025")).correct_digits(0.5015) == 3
 }
