@@ -92,7 +92,7 @@ view Rung(level: Level) {
       is_surface={true}
       on.change={lab.drag_guess(start.limited(value), level: level)}
       on.settle={lab.settle_guess()}
-      on.cancel={lab.put_back_guess()}
+      on.cancel={lab.cancel_guess()}
     >
       if lab.ladder.strips.get(level + 1) is some(inner) {
         <span class="lens" style.left="{@scale.percent(inner.first)}%"></span>

@@ -68,7 +68,7 @@ view Figure() {
           guess={fence.guess}
           on.change={lab.drag_guess(fence.current.confine(value))}
           on.settle={lab.settle_guess()}
-          on.cancel={lab.put_back_guess()}
+          on.cancel={lab.cancel_guess()}
         />
       }
       <WallHandles/>
@@ -136,7 +136,7 @@ view Readings() {
 // The plot's guess goes when this comes, so a finger that was dragging it would never be heard to
 // lift.
 view NoBracket(refusal: Refusal) {
-  <div class="refusal" role="status" on.mount={lab.put_back_guess()}>
+  <div class="refusal" role="status" on.mount={lab.cancel_guess()}>
     <h3>"No bracket yet"</h3>
     <p class="hint">{narration.refusal_text(lab.problem, fence.current.bracket(), refusal)}</p>
     if fence.suggestion is not none {

@@ -70,6 +70,6 @@ pub view PlainRun() {
     guess={lab.guess}
     on.change={lab.drag_guess(value)}
     on.settle={lab.settle_guess()}
-    on.cancel={lab.put_back_guess()}
+    on.cancel={lab.cancel_guess()}
   />
 }

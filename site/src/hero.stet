@@ -1,6 +1,7 @@
 // The opening figure, where one curve shows all the ways that a run can go.
 import ./caption { Caption }
 import ./curve { pegged }
+import ./draggable { Draggable }
 import ./frame
 import ./guess { Guess }
 import ./newton
@@ -20,18 +21,15 @@ table Example | label: Str | guess: Start {
   stall       | "Stall"    | -80_000
 }
 
-var guess: Start = Example.home.guess
-
-// The guess as it was when the last drag ended.
-var settled: Start = Example.home.guess
-
+var knob = Draggable<Start>(Example.home.guess)
+live guess = @knob.now
 live run = newton.follow(showpiece, start.x_of(@guess))
 
 // How many steps are drawn while the run is being played. Otherwise all of them are.
 var playhead: F64? = none
 
 // A run that's being dragged is drawn whole, but the play goes on in case the drag is canceled.
-live progress = if @guess == @settled and @playhead is some(steps) {
+live progress = if @guess == @knob.settled and @playhead is some(steps) {
   steps
 } else {
   F64(@run.steps())
@@ -54,10 +52,15 @@ action play() {
 
 task opening { play() }
 
-fn place(moved: Start) {
+fn settle_guess() {
   play.stop()
   @playhead = none
-  (@guess, @settled) = (moved, moved)
+  @knob.settle()
+}
+
+fn place(moved: Start) {
+  @knob.drag(moved)
+  settle_guess()
 }
 
 pub view Hero() {
@@ -83,9 +86,9 @@ pub view Hero() {
           curve={showpiece.curve}
           frame={whole_curve}
           guess={@guess}
-          on.change={@guess = value}
-          on.settle={place(@guess)}
-          on.cancel={@guess = @settled}
+          on.change={@knob.drag(value)}
+          on.settle={settle_guess()}
+          on.cancel={@knob.cancel()}
         />
       </Plot>
       <figcaption>

@@ -1,18 +1,27 @@
 // The curve, the guess, the stopping rule and the multiplier that the last three chapters share.
 import extra/undo
 import ./curve { Curve, Lift, Peg, Pegged, fewest_pegs, most_pegs }
-import ./lenses { Level }
+import ./draggable { Draggable }
+import ./lenses { Ladder, Level }
 import ./newton
 import ./problem { Multiplier, Problem, StepLimit, Stopping, ToleranceDigits }
 import ./setup { Setup }
 import ./shapes { Shape }
 import ./start { Start }
 
+// The guess, and the strips that are aimed at it.
+data Aim { guess: Start, ladder: Ladder }
+
+const first_guess = Shape.four_roots.guess
+
 pub var curve = Shape.four_roots.curve
-pub var guess: Start = Shape.four_roots.guess
+var aim = Draggable(Aim { guess: first_guess, ladder: lenses.ladder_around(first_guess) })
 pub var stopping = Stopping {}
 pub var multiplier: Multiplier = 1
-pub var ladder = lenses.ladder_around(Shape.four_roots.guess)
+
+pub live guess = @aim.now.guess
+pub live settled_guess = @aim.settled.guess
+pub live ladder = @aim.now.ladder
 
 // A strip's slider stops at its ends, so the needle is on every strip.
 tested claim @ladder.strips.all(strip => strip.first <= @guess <= strip.last())
@@ -37,19 +46,13 @@ pub fn undo_change() {
   @settled = @curve
 }
 
-// The guess and its strips as they were when the last drag ended. A canceled drag goes back to
-// them.
-pub var settled_guess: Start = Shape.four_roots.guess
-var settled_ladder = lenses.ladder_around(Shape.four_roots.guess)
-
 // A guess that's moved along a strip leaves that strip, and those above it, where they are.
 pub fn drag_guess(moved: Start, level: Level = 0) {
-  @guess = moved
-  @ladder = lenses.aimed(@ladder, level, moved)
+  @aim.drag(Aim { guess: moved, ladder: lenses.aimed(@ladder, level, moved) })
 }
 
-pub fn settle_guess() { (@settled_guess, @settled_ladder) = (@guess, @ladder) }
-pub fn put_back_guess() { (@guess, @ladder) = (@settled_guess, @settled_ladder) }
+pub fn settle_guess() { @aim.settle() }
+pub fn cancel_guess() { @aim.cancel() }
 
 pub fn place(moved: Start) {
   drag_guess(moved)

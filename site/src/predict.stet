@@ -91,8 +91,8 @@ view Stage() {
           frame={@shot.frame}
           guess={quiz.guess}
           on.change={quiz.drag_guess(value)}
-          on.settle={quiz.settle()}
-          on.cancel={quiz.put_back()}
+          on.settle={quiz.settle_guess()}
+          on.cancel={quiz.cancel_guess()}
         />
       }
     </Plot>

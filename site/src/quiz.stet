@@ -1,5 +1,6 @@
 // The state of the chapter in which the reader predicts where a guess will end up.
 import ./curve { pegged }
+import ./draggable { Draggable }
 import ./film
 import ./frame
 import ./newton { Outcome }
@@ -21,11 +22,9 @@ fn right_answer(outcome: Outcome) -> Prediction {
   if outcome is :root(index) { :root(index) } else { :no_root }
 }
 
-pub var guess: Start = Challenge.gentle.guess
+var knob = Draggable<Start>(Challenge.gentle.guess)
+pub live guess = @knob.now
 pub var prediction: Prediction? = none
-
-// The guess as it was when the last drag ended.
-var settled: Start = Challenge.gentle.guess
 
 // Whether each prediction so far was right.
 pub var marks = List<Bool>()
@@ -42,20 +41,20 @@ pub live magnification = whole_curve.width() / @shot.frame.width()
 
 // A prediction is about one guess, so that stays put until the next round.
 pub fn drag_guess(moved: Start) {
-  if @prediction is none { @guess = moved }
+  if @prediction is none { @knob.drag(moved) }
 }
 
-pub fn settle() { @settled = @guess }
-pub fn put_back() { drag_guess(@settled) }
+pub fn settle_guess() { @knob.settle() }
+pub fn cancel_guess() { @knob.cancel() }
 
 pub fn place(moved: Start) {
   drag_guess(moved)
-  settle()
+  settle_guess()
 }
 
 pub fn predict(choice: Prediction) {
   if @prediction is not none { return }
-  settle()
+  settle_guess()
   @prediction = choice
   @marks.push(choice == right_answer(@run.outcome))
 }
