@@ -72,6 +72,12 @@ fn Pegged.multiplied_out(self) -> Polynomial {
   Polynomial { coefficients: product.map(each => Coefficient(each)) }
 }
 
+pub fn Pegged.with_peg(self, index: Size, place: Peg) -> Pegged {
+  var pegs = copy @pegs
+  pegs[index] = place
+  Pegged { pegs, lift: @lift }
+}
+
 // The places that have a peg, from left to right, and how many pegs each one has.
 pub fn Pegged.stacks(self) -> List<(Peg, Int)> {
   var counts = Map<Peg, Int>()

@@ -1,23 +1,23 @@
 // The state of the chapter on the bracket.
 import ./curve { Curve }
+import ./draggable { Draggable }
 import ./lab
 import ./newton
 import ./safeguard
 import ./start
-import ./walls { Wall, Walls }
+import ./walls { Side, Wall, Walls }
+
+data Moved { curve: Curve, walls: Walls }
 
 // The reader's walls last until the curve changes, and her place in the steps until the run does.
-var moved: (Curve, Walls)? = none
+var moved = Draggable<Moved?>(none)
 var paused: (newton.Run, Size)? = none
 
-// `moved` as it was when the last drag ended.
-var settled: (Curve, Walls)? = none
-
 pub live suggestion = walls.suggested(lab.problem)
+pub live current = standing(@moved.now)
 
-pub live current = if @moved is some((shape, own)) and shape == lab.curve {
-  own
-} else {
+fn standing(own: Moved?) -> Walls {
+  if own is some(last) and last.curve == lab.curve { return last.walls }
   @suggestion else Walls { left: -25, right: 25 }
 }
 
@@ -37,31 +37,19 @@ pub live shown: Size = if @paused is some((run, step)) and run == @guarded.run {
 
 pub fn show_step(step: Int) { @paused = (@guarded.run, step.clamp(0, @guarded.steps.size)) }
 
-// A wall stops a tenth short of the other.
-pub fn move_left(to: Wall) {
-  @moved = (lab.curve, Walls { ..@current, left: min(to, @current.right - 1) })
+pub fn drag_wall(side: Side, to: Wall) {
+  @moved.drag(Moved { curve: lab.curve, walls: @current.dragged(side, to) })
 }
 
-pub fn move_right(to: Wall) {
-  @moved = (lab.curve, Walls { ..@current, right: max(to, @current.left + 1) })
+pub fn settle_wall(side: Side) { @moved.settle_part((from, onto) => carry(side, from, onto)) }
+pub fn cancel_wall(side: Side) { @moved.cancel_part((from, onto) => carry(side, from, onto)) }
+
+// If the other wall is the same in both, `from` is taken whole, so suggested walls stay suggested.
+fn carry(side: Side, from: Moved?, onto: Moved?) -> Moved? {
+  carried = standing(onto).placed(side, standing(from).at(side))
+  if carried == standing(from) { from } else { Moved { curve: lab.curve, walls: carried } }
 }
 
-pub fn settle() { @settled = @moved }
-
-// A wall whose drag is canceled goes back to where it `stood`, even if another finger has since let
-// go of the other wall, and settled both.
-pub fn put_back_left(stood: Wall) {
-  @moved = @settled
-  if @current.left != stood { move_left(stood) }
-  settle()
-}
-
-pub fn put_back_right(stood: Wall) {
-  @moved = @settled
-  if @current.right != stood { move_right(stood) }
-  settle()
-}
-
-pub fn take_suggestion() { (@moved, @settled) = (none, none) }
+pub fn take_suggestion() { @moved = Draggable<Moved?>(none) }
 
 pub fn pick_worst_start() { lab.place(walls.worst_start(lab.problem, @current)) }

@@ -4,45 +4,33 @@ import ./frame { Frame }
 import ./notation { tenths_text }
 import ./safeguard { Bracket, GuardedRun }
 import ./slider { Slider, tenths_across }
-import ./walls { Wall, wall_limit }
+import ./walls { Side, wall_limit }
 
 pub view WallHandles() {
   live (left, right) = (fence.current.left, fence.current.right)
 
   <span class="outside" style.left="0" style.width="{tenths_across.percent(@left)}%"></span>
   <span class="outside" style.right="0" style.left="{tenths_across.percent(@right)}%"></span>
-  <WallHandle
-    label="Left wall"
-    at={@left}
-    low={-wall_limit}
-    high={@right - 1}
-    on.change={fence.move_left(value)}
-    on.cancel={fence.put_back_left(value)}
-  />
-  <WallHandle
-    label="Right wall"
-    at={@right}
-    low={@left + 1}
-    high={wall_limit}
-    on.change={fence.move_right(value)}
-    on.cancel={fence.put_back_right(value)}
-  />
+  <WallHandle side={:left} label="Left wall" low={-wall_limit} high={@right - 1}/>
+  <WallHandle side={:right} label="Right wall" low={@left + 1} high={wall_limit}/>
 }
 
-view WallHandle(label: Str, at: Wall, low: Int, high: Int, on.change: Wall, on.cancel: Wall) {
+view WallHandle(side: Side, label: Str, low: Int, high: Int) {
+  live at = fence.current.at(side)
+
   <Slider
     label={label}
-    value={at}
-    value_text={tenths_text(at)}
+    value={@at}
+    value_text={tenths_text(@at)}
     low={low}
     high={high}
     scale={tenths_across}
-    on.change={on.change(value)}
-    on.settle={fence.settle()}
-    on.cancel={on.cancel(value)}
+    on.change={fence.drag_wall(side, value)}
+    on.settle={fence.settle_wall(side)}
+    on.cancel={fence.cancel_wall(side)}
   >
-    <span class="wall" style.left="{tenths_across.percent(at)}%"></span>
-    <span class="knob grip" style.left="{tenths_across.percent(at)}%">"↔"</span>
+    <span class="wall" style.left="{tenths_across.percent(@at)}%"></span>
+    <span class="knob grip" style.left="{tenths_across.percent(@at)}%">"↔"</span>
   </Slider>
 }
 

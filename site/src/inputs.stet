@@ -47,7 +47,7 @@ view Field(id: HtmlName, subject: Subject) {
 
   // A drag may yet be canceled, so it only hides her text until it has settled.
   live draft: Draft? = if @typed is some(own) and own.over == @shown { own } else { none }
-  live settled_curve: Curve? = if subject == :curve { lab.settled } else { none }
+  live settled_curve: Curve? = if subject == :curve { lab.settled_curve } else { none }
   live settled_guess: Start? = if subject == :guess { lab.settled_guess } else { none }
   live refusal = @draft?.refusal
 

@@ -14,11 +14,13 @@ data Aim { guess: Start, ladder: Ladder }
 
 const first_guess = Shape.four_roots.guess
 
-pub var curve = Shape.four_roots.curve
+var bent = Draggable(Shape.four_roots.curve)
 var aim = Draggable(Aim { guess: first_guess, ladder: lenses.ladder_around(first_guess) })
 pub var stopping = Stopping {}
 pub var multiplier: Multiplier = 1
 
+pub live curve = @bent.now
+pub live settled_curve = @bent.settled
 pub live guess = @aim.now.guess
 pub live settled_guess = @aim.settled.guess
 pub live ladder = @aim.now.ladder
@@ -30,20 +32,20 @@ pub live problem = Problem(@curve, @stopping, @multiplier)
 pub live run = newton.follow(@problem, start.x_of(@guess))
 pub live frame = shapes.frame_for(@curve)
 
-// The curve as it was when the last drag ended. A whole drag is one step to undo.
-pub var settled = Shape.four_roots.curve
+// The curve as it was after the last step that can be undone. A whole drag is one step.
+var recorded = Shape.four_roots.curve
 var history = undo.History<Curve>.new()
 pub live can_undo = @history.can_undo()
 
-pub fn settle() {
-  if @curve != @settled { @history.record(@settled) }
-  @settled = @curve
+fn record_undo_step() {
+  if @curve != @recorded { @history.record(@recorded) }
+  @recorded = @curve
 }
 
 pub fn undo_change() {
-  settle()
-  @history.undo(edit @curve)
-  @settled = @curve
+  record_undo_step()
+  @history.undo(edit @recorded)
+  @bent = Draggable(@recorded)
 }
 
 // A guess that's moved along a strip leaves that strip, and those above it, where they are.
@@ -60,8 +62,8 @@ pub fn place(moved: Start) {
 }
 
 pub fn replace_curve(take next: Curve) {
-  @curve = next
-  settle()
+  @bent = Draggable(next)
+  record_undo_step()
 }
 
 pub fn choose(shape: Shape) {
@@ -71,16 +73,33 @@ pub fn choose(shape: Shape) {
 
 pub live pegged: Pegged? = if @curve is :pegged(shape) { shape } else { none }
 
-pub fn move_peg(index: Size, place: Peg) {
+pub fn drag_peg(index: Size, place: Peg) {
   shape = @pegged else return
-  var pegs = copy shape.pegs
-  pegs[index] = place
-  @curve = :pegged(Pegged { ..shape, pegs })
+  @bent.drag(:pegged(shape.with_peg(index, place)))
 }
 
-pub fn set_lift(lift: Lift) {
+pub fn drag_rail(lift: Lift) {
   shape = @pegged else return
-  @curve = :pegged(Pegged { ..shape, lift })
+  @bent.drag(:pegged(Pegged { ..shape, lift }))
+}
+
+// Each moves its own part of a pegged curve.
+pub type Knob = peg(index: Size) | rail
+
+pub fn settle_knob(knob: Knob) {
+  @bent.settle_part((from, onto) => carry(knob, from, onto))
+  record_undo_step()
+}
+
+pub fn cancel_knob(knob: Knob) { @bent.cancel_part((from, onto) => carry(knob, from, onto)) }
+
+// The curve may have been replaced during the drag, by one that doesn't have this knob.
+fn carry(knob: Knob, from: Curve, onto: Curve) -> Curve {
+  (:pegged(source), :pegged(target)) = (from, onto) else return onto
+  match knob {
+    :peg(index) => :pegged(target.with_peg(index, source.pegs.get(index) else return onto))
+    :rail => :pegged(Pegged { ..target, lift: source.lift })
+  }
 }
 
 pub live can_add_peg = @pegged is some(shape) and shape.pegs.size < most_pegs
@@ -89,15 +108,13 @@ pub live can_remove_peg = @pegged is some(shape) and shape.pegs.size > fewest_pe
 pub fn add_peg() {
   shape = @pegged else return
   if not @can_add_peg { return }
-  @curve = :pegged(Pegged { ..shape, pegs: shape.pegs + [shapes.roomiest_place(shape)] })
-  settle()
+  replace_curve(:pegged(Pegged { ..shape, pegs: shape.pegs + [shapes.roomiest_place(shape)] }))
 }
 
 pub fn remove_peg() {
   shape = @pegged else return
   if not @can_remove_peg { return }
-  @curve = :pegged(Pegged { ..shape, pegs: shape.pegs[..shape.pegs.size - 1] })
-  settle()
+  replace_curve(:pegged(Pegged { ..shape, pegs: shape.pegs[..shape.pegs.size - 1] }))
 }
 
 pub fn set_tolerance(digits: ToleranceDigits) { @stopping.digits = digits }
@@ -112,7 +129,7 @@ pub live current_setup = Setup {
 }
 
 pub fn load(shared: Setup) {
-  (@curve, @settled, @stopping) = (shared.curve, shared.curve, shared.stopping)
-  @multiplier = shared.multiplier
+  (@bent, @recorded) = (Draggable(shared.curve), shared.curve)
+  (@stopping, @multiplier) = (shared.stopping, shared.multiplier)
   place(shared.guess)
 }

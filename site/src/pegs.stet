@@ -18,9 +18,9 @@ pub view Pegs(shape: Pegged) {
     high={lift_limit}
     scale={Scale { from: @reach, to: -@reach, step: 1 }}
     is_vertical={true}
-    on.change={lab.set_lift(value)}
-    on.settle={lab.settle()}
-    on.cancel={lab.set_lift(value)}
+    on.change={lab.drag_rail(value)}
+    on.settle={lab.settle_knob(:rail)}
+    on.cancel={lab.cancel_knob(:rail)}
   >
     <span class="rail" style.top="{@rail}%"></span>
     <span class="knob lift" style.top="{@rail}%">"↕ lift"</span>
@@ -34,9 +34,9 @@ pub view Pegs(shape: Pegged) {
       low={-peg_limit}
       high={peg_limit}
       scale={tenths_across}
-      on.change={lab.move_peg(i, value)}
-      on.settle={lab.settle()}
-      on.cancel={lab.move_peg(i, value)}
+      on.change={lab.drag_peg(i, value)}
+      on.settle={lab.settle_knob(:peg(i))}
+      on.cancel={lab.cancel_knob(:peg(i))}
     >
       <span class="knob peg" style.left="{tenths_across.percent(peg)}%" style.top="{@rail}%">
         if stacked > 1 { "{stacked}" }

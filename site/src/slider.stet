@@ -10,12 +10,12 @@ pub const tenths_across = Scale { from: -30, to: 30, step: 1 }
 
 // A finger on a surface may be about to scroll the page, so it's `waiting_at` the place in the
 // window where it came down, until it heads sideways.
-data Grip { pointer: Int, value_before: Int, offset: F64, waiting_at: (F64, F64)? }
+data Grip { pointer: Int, offset: F64, waiting_at: (F64, F64)? }
 
 // It covers its parent, and its children are its knobs. If it `is_surface`, a press anywhere on it
 // moves the value there. `on.settle` follows the last change of a drag, or a key's change. If the
-// browser cancels a drag, as it does to scroll, `on.cancel` follows instead, with the value before.
-// It has to put back all that `on.change` touched, which may be more than that value.
+// browser cancels a drag, as it does to scroll, `on.cancel` follows instead. Hand all three to a
+// Draggable, which puts back all that the drag changed.
 pub view Slider(
   label: Str,
   value: Int,
@@ -28,7 +28,7 @@ pub view Slider(
   children: view(),
   on.change: Int,
   on.settle,
-  on.cancel: Int,
+  on.cancel,
   ...div,
 ) {
   var grip: Grip? = none
@@ -50,7 +50,7 @@ pub view Slider(
       none
     }
 
-    @grip = Grip { pointer: event.id, value_before: value, offset, waiting_at }
+    @grip = Grip { pointer: event.id, offset, waiting_at }
     if not event.touch { drag(event) }
   }
 
@@ -75,7 +75,7 @@ pub view Slider(
     if held.pointer != event.id { return }
     @grip = none
     if is_canceled {
-      on.cancel(held.value_before)
+      on.cancel()
     } else {
       move_to(event, held)
       on.settle()

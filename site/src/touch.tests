@@ -1,6 +1,6 @@
 import test_tabs { BrowserTab, css, open_blank_tab, wait }
 import ./helpers {
-  button, field, headlines, reading, slider, type_curve, type_guess, wall_readings, words,
+  button, field, headlines, reading, share_of, slider, type_curve, type_guess, wall_readings, words,
 }
 
 with test_tabs
@@ -181,6 +181,20 @@ test "a wall that's let go stays, though the other wall's finger is canceled" {
   let_go = reading(tab, right_wall.slider)
   tab.cancel_touch()
   expect let_go != "2.5" and wall_readings(tab) == ["−1.3", let_go]
+}
+
+test "a wall that's let go where the other one stood stays, and the canceled one stops beside it" {
+  // Each grip is taken by its left edge, so its wall stays a tenth to the right of the finger.
+  tab = open_phone("/")
+  (plot, width) = (css("#bracket .plot"), tab.bounding_box(css("#bracket .plot")).width)
+  touch(tab, left_wall.knob, 8.0)
+  tab.finger_move(plot, 2.0, 30.0)
+  tab.finger_down(right_wall.knob, 8.0, 8.0, finger: 2)
+  tab.finger_move(plot, width * share_of(-2.2), 30.0, finger: 2)
+  tab.finger_up(finger: 2)
+  expect wall_readings(tab) == ["−2.9", "−2.1"]
+  tab.cancel_touch()
+  expect wall_readings(tab) == ["−2.2", "−2.1"]
 }
 
 test "a peg that's let go stays, though the rail's finger is canceled" {

@@ -12,6 +12,28 @@ const start_per_tenth = 10_000
 pub type Wall = Int where -wall_limit <= it <= wall_limit
 pub data Walls { left: Wall, right: Wall } where left < right
 
+pub type Side = left | right
+
+pub fn Walls.at(self, side: Side) -> Wall {
+  if side == :left { @left } else { @right }
+}
+
+// A wall stops a tenth short of the other.
+pub fn Walls.dragged(self, side: Side, to: Wall) -> Walls {
+  match side {
+    :left => Walls { ..self, left: min(to, @right - 1) }
+    :right => Walls { ..self, right: max(to, @left + 1) }
+  }
+}
+
+// A wall goes just there, and pushes the other ahead of it if need be.
+pub fn Walls.placed(self, side: Side, at: Wall) -> Walls {
+  match side {
+    :left => Walls { left: at, right: max(@right, at + 1) }
+    :right => Walls { left: min(@left, at - 1), right: at }
+  }
+}
+
 pub fn Walls.bracket(self) -> Bracket {
   Bracket { low: from_tenths(@left), high: from_tenths(@right) }
 }
