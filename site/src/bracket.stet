@@ -133,10 +133,8 @@ view Readings() {
   }
 }
 
-// The plot's guess goes when this comes, so a finger that was dragging it would never be heard to
-// lift.
 view NoBracket(refusal: Refusal) {
-  <div class="refusal" role="status" on.mount={lab.cancel_guess()}>
+  <div class="refusal" role="status">
     <h3>"No bracket yet"</h3>
     <p class="hint">{narration.refusal_text(lab.problem, fence.current.bracket(), refusal)}</p>
     if fence.suggestion is not none {

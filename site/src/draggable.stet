@@ -3,7 +3,8 @@
 // To add a knob, keep all that it changes in a Draggable. Then have the Slider's `on.change` call
 // `drag`, its `on.settle` call `settle`, and its `on.cancel` call `cancel`. If several knobs each
 // move a part of one value, as pegs do of the curve, call `settle_part` and `cancel_part` instead,
-// since another finger may be holding another part.
+// since another finger may be holding another part. Whatever removes a Slider has to settle or
+// cancel its drag.
 
 // The page shows `now`. `settled` is the same, but for the drags that are still going on.
 pub type Draggable<T> { pub readonly now: T, pub readonly settled: T }

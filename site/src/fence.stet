@@ -23,6 +23,14 @@ fn standing(own: Moved?) -> Walls {
 
 pub live refusal = safeguard.refusal_of(lab.problem, @current.bracket())
 
+// Refused walls take the guess off the plot, so a finger that was dragging it would never be heard
+// to lift. A Slider that has gone can't call `on.cancel`, so its drag is canceled here.
+task cancel_hidden_guess {
+  run while @refusal is not none
+
+  lab.cancel_guess()
+}
+
 // Both methods start from the shared guess, or from the nearer wall if it's outside them.
 pub live guess = @current.confine(lab.guess)
 pub live plain = newton.follow(lab.problem, start.x_of(@guess))

@@ -93,11 +93,10 @@ pub fn settle_knob(knob: Knob) {
 
 pub fn cancel_knob(knob: Knob) { @bent.cancel_part((from, onto) => carry(knob, from, onto)) }
 
-// The curve may have been replaced during the drag, by one that doesn't have this knob.
 fn carry(knob: Knob, from: Curve, onto: Curve) -> Curve {
   (:pegged(source), :pegged(target)) = (from, onto) else return onto
   match knob {
-    :peg(index) => :pegged(target.with_peg(index, source.pegs.get(index) else return onto))
+    :peg(index) => :pegged(target.with_peg(index, source.pegs[index]))
     :rail => :pegged(Pegged { ..target, lift: source.lift })
   }
 }
