@@ -4,7 +4,7 @@ import ./caption { Caption }
 import ./controls { PlainRun, ShapePicker, MethodControls }
 import ./inputs { Inputs }
 import ./lab
-import ./lenses { Level }
+import ./lenses { Depth }
 import ./notation { guess_text }
 import ./plot { Plot }
 import ./ribbon { Key, Ribbon }
@@ -35,11 +35,11 @@ pub view Atlas() {
         <p class="formula">{notation.formula(lab.curve)}</p>
         <Plot problem={lab.problem} frame={lab.frame} is_labeled={true}><PlainRun/></Plot>
         <div>
-          for level in 0..lenses.levels {
-            if level > 0 {
-              <Beam outer={lab.ladder.strips[level - 1]} inner={lab.ladder.strips[level]}/>
+          for depth in 0..lenses.strip_count {
+            if depth > 0 {
+              <Beam outer={lab.ladder.strips[depth - 1]} inner={lab.ladder.strips[depth]}/>
             }
-            <Rung level={level}/>
+            <Rung depth={depth}/>
           }
         </div>
       </figure>
@@ -76,25 +76,25 @@ view Beam(outer: Strip, inner: Strip) {
   </div>
 }
 
-view Rung(level: Level) {
-  live strip = lab.ladder.strips[level]
+view Rung(depth: Depth) {
+  live strip = lab.ladder.strips[depth]
   live scale = scale_of(@strip)
 
-  <div class="rung" id="rung-{level}">
+  <div class="rung" id="rung-{depth}">
     <Ribbon problem={lab.problem} strip={@strip}/>
     <Slider
-      label="Guess, magnified {10.pow(level)}×"
+      label="Guess, magnified {10.pow(depth)}×"
       value={lab.guess}
       value_text={guess_text(lab.guess)}
       low={@strip.first}
       high={@strip.last()}
       scale={@scale}
       is_surface={true}
-      on.change={lab.drag_guess(start.limited(value), level: level)}
+      on.change={lab.drag_guess(start.limited(value), depth: depth)}
       on.settle={lab.settle_guess()}
       on.cancel={lab.cancel_guess()}
     >
-      if lab.ladder.strips.get(level + 1) is some(inner) {
+      if lab.ladder.strips.get(depth + 1) is some(inner) {
         <span class="lens" style.left="{@scale.percent(inner.first)}%"></span>
       }
       <span class="knob needle" style.left="{@scale.percent(lab.guess)}%"></span>

@@ -17,7 +17,7 @@ pub view ShapePicker() {
 }
 
 pub view MethodControls() {
-  <div class="stopping">
+  <div class="method-controls">
     <label class="tolerance">
       <span>"Tolerance " <b>{notation.power_of_ten(-lab.stopping.digits)}</b></span>
       <Range

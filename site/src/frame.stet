@@ -91,17 +91,17 @@ pub fn Frame.ticks(self) -> List<Tick> {
     .map(x => Tick { across: @across(x), label: notation.fixed(x, max(0, -exponent)) })
 }
 
-pub data Level { down: F64, label: Text }
+pub data Gridline { down: F64, label: Text }
 
 // Round heights to label, from the top down.
-pub fn Frame.levels(self) -> List<Level> {
+pub fn Frame.gridlines(self) -> List<Gridline> {
   (digit, exponent) = round_gap((@top - @bottom) / 8.5)
   first = (@top / F64.from_decimal(digit, exponent)).floor().to_int_clamped()
   List
     .filled_by(9, i => (first - i) * digit)
-    .map(units => Level {
+    .map(units => Gridline {
       down: @down(F64.from_decimal(units, exponent)),
       label: notation.round_text(units, exponent),
     })
-    .filter(level => 2.0 < level.down < 98.0)
+    .filter(gridline => 2.0 < gridline.down < 98.0)
 }

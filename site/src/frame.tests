@@ -24,15 +24,15 @@ test "ticks are round numbers at any magnification" {
   expect close_up.ticks().map(tick => tick.label) == ["1.4142135", "1.4142140"]
 }
 
-test "levels are round numbers at any size" {
+test "gridlines are round numbers at any size" {
   for (bottom, top, labels) in [
     (-4.0, 4.0, "3 2 1 0 −1 −2 −3"),
     (-0.3, 1.2, "1.0 0.8 0.6 0.4 0.2 0 −0.2"),
     (-31_000.0, 14_000.0, "10000 0 −10000 −20000 −30000"),
     (-1.3e-7, 1.3e-7, "10×10⁻⁸ 5×10⁻⁸ 0 −5×10⁻⁸ −10×10⁻⁸"),
   ] {
-    expect overview(bottom, top).levels().map(level => level.label).join(" ") == labels
+    expect overview(bottom, top).gridlines().map(gridline => gridline.label).join(" ") == labels
   }
 
-  expect overview(-1.0, 7.0).levels()[0] == Level { down: 12.5, label: "6" }
+  expect overview(-1.0, 7.0).gridlines()[0] == Gridline { down: 12.5, label: "6" }
 }

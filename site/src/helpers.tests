@@ -90,6 +90,6 @@ pub fn set_multiplier(tab: BrowserTab, chapter: Str, multiplier: Int) {
 pub fn expect_multiplier(tab: BrowserTab, multiplier: Int) {
   for chapter in chapters {
     expect tab.value(field(chapter, "Step multiplier")) == "{multiplier}"
-    expect tab.texts(css("{chapter} .stopping label")).has("Step multiplier {multiplier}")
+    expect tab.texts(css("{chapter} .method-controls label")).has("Step multiplier {multiplier}")
   }
 }

@@ -135,7 +135,7 @@ test "a typed curve keeps the stopping rule, and its walls are suggested afresh 
   tab = open_tab("/?setup=290000_5_7_0_0_10")
   tab.type(field("#bracket", "Curve"), "x - 1")
   tab.click(css("#bracket .entry-curve button"))
-  expect words(tab, "#bracket .stopping b") == "10⁻⁵ | 7 | 1"
+  expect words(tab, "#bracket .method-controls b") == "10⁻⁵ | 7 | 1"
     and wall_readings(tab) == ["−2.5", "2.5"]
   tab.press_in(slider("#bracket", "Left wall"), "home")
   type_curve(tab, "x - 2")

@@ -2,7 +2,7 @@
 import extra/undo
 import ./curve { Curve, Lift, Peg, Pegged, fewest_pegs, most_pegs }
 import ./draggable { Draggable }
-import ./lenses { Ladder, Level }
+import ./lenses { Ladder, Depth }
 import ./newton
 import ./problem { Multiplier, Problem, StepLimit, Stopping, ToleranceDigits }
 import ./setup { Setup }
@@ -14,13 +14,13 @@ data Aim { guess: Start, ladder: Ladder }
 
 const first_guess = Shape.four_roots.guess
 
-var bent = Draggable(Shape.four_roots.curve)
+var reader_curve = Draggable(Shape.four_roots.curve)
 var aim = Draggable(Aim { guess: first_guess, ladder: lenses.ladder_around(first_guess) })
 pub var stopping = Stopping {}
 pub var multiplier: Multiplier = 1
 
-pub live curve = @bent.now
-pub live settled_curve = @bent.settled
+pub live curve = @reader_curve.now
+pub live settled_curve = @reader_curve.settled
 pub live guess = @aim.now.guess
 pub live settled_guess = @aim.settled.guess
 pub live ladder = @aim.now.ladder
@@ -45,12 +45,12 @@ fn record_undo_step() {
 pub fn undo_change() {
   record_undo_step()
   @history.undo(edit @recorded)
-  @bent = Draggable(@recorded)
+  @reader_curve = Draggable(@recorded)
 }
 
 // A guess that's moved along a strip leaves that strip, and those above it, where they are.
-pub fn drag_guess(moved: Start, level: Level = 0) {
-  @aim.drag(Aim { guess: moved, ladder: lenses.aimed(@ladder, level, moved) })
+pub fn drag_guess(moved: Start, depth: Depth = 0) {
+  @aim.drag(Aim { guess: moved, ladder: lenses.aimed(@ladder, depth, moved) })
 }
 
 pub fn settle_guess() { @aim.settle() }
@@ -62,7 +62,7 @@ pub fn place(moved: Start) {
 }
 
 pub fn replace_curve(take next: Curve) {
-  @bent = Draggable(next)
+  @reader_curve = Draggable(next)
   record_undo_step()
 }
 
@@ -75,23 +75,25 @@ pub live pegged: Pegged? = if @curve is :pegged(shape) { shape } else { none }
 
 pub fn drag_peg(index: Size, place: Peg) {
   shape = @pegged else return
-  @bent.drag(:pegged(shape.with_peg(index, place)))
+  @reader_curve.drag(:pegged(shape.with_peg(index, place)))
 }
 
 pub fn drag_rail(lift: Lift) {
   shape = @pegged else return
-  @bent.drag(:pegged(Pegged { ..shape, lift }))
+  @reader_curve.drag(:pegged(Pegged { ..shape, lift }))
 }
 
 // Each moves its own part of a pegged curve.
 pub type Knob = peg(index: Size) | rail
 
 pub fn settle_knob(knob: Knob) {
-  @bent.settle_part((from, onto) => carry(knob, from, onto))
+  @reader_curve.settle_part((from, onto) => carry(knob, from, onto))
   record_undo_step()
 }
 
-pub fn cancel_knob(knob: Knob) { @bent.cancel_part((from, onto) => carry(knob, from, onto)) }
+pub fn cancel_knob(knob: Knob) {
+  @reader_curve.cancel_part((from, onto) => carry(knob, from, onto))
+}
 
 fn carry(knob: Knob, from: Curve, onto: Curve) -> Curve {
   (:pegged(source), :pegged(target)) = (from, onto) else return onto
@@ -128,7 +130,7 @@ pub live current_setup = Setup {
 }
 
 pub fn load(shared: Setup) {
-  (@bent, @recorded) = (Draggable(shared.curve), shared.curve)
+  (@reader_curve, @recorded) = (Draggable(shared.curve), shared.curve)
   (@stopping, @multiplier) = (shared.stopping, shared.multiplier)
   place(shared.guess)
 }

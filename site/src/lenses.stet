@@ -3,8 +3,10 @@ import ./basins { Sample, Strip }
 import ./problem { Problem }
 import ./start { Start }
 
-pub const levels = 4
-pub type Level = Int where 0 <= it < levels
+pub const strip_count = 4
+
+// How far down the ladder a strip is. The top one is at 0.
+pub type Depth = Int where 0 <= it < strip_count
 
 // A strip has this many starts on each side of its middle one.
 const half = 300
@@ -35,7 +37,7 @@ spec fn magnifies(inner: Strip, outer: Strip) -> Bool {
 
 // The top of a ladder, or all of one.
 spec fn are_nested(strips: [Strip]) -> Bool {
-  1 <= strips.size <= levels
+  1 <= strips.size <= strip_count
     and strips[0] == whole_range
     and (every strip in strips { is_rung(strip) })
     and (every i in 1..strips.size { magnifies(strips[i], strips[i - 1]) })
@@ -43,7 +45,7 @@ spec fn are_nested(strips: [Strip]) -> Bool {
 
 // Only this file can make a ladder, so no handler can put a strip outside the one above it.
 pub type Ladder { pub readonly strips: List<Strip> }
-  claim @strips.size == levels and are_nested(@strips)
+  claim @strips.size == strip_count and are_nested(@strips)
 
 // The strip that magnifies `outer` around a start, or as near to it as will fit.
 fn closer(outer: Strip, around: Start) -> Strip {
@@ -59,14 +61,14 @@ fn closer(outer: Strip, around: Start) -> Strip {
 // Fills in the strips below `top`.
 fn extended(top: [Strip], around: Start) -> List<Strip> {
   proved require are_nested(top)
-  claim result.size == levels and are_nested(result)
+  claim result.size == strip_count and are_nested(result)
   claim every i, strip in top { result[i] == strip }
   claim if covers(top[top.size - 1], around) {
     every strip in result { covers(strip, around) }
   }
 
   var strips: List<Strip> = top
-  while strips.size < levels { strips.push(closer(strips[strips.size - 1], around)) }
+  while strips.size < strip_count { strips.push(closer(strips[strips.size - 1], around)) }
   strips
 }
 
@@ -76,14 +78,14 @@ pub fn ladder_around(around: Start) -> Ladder {
   Ladder { strips: extended([whole_range], around) }
 }
 
-// Aims the strips below `level` at a start, and leaves the others where they are.
-pub fn aimed(ladder: Ladder, level: Level, around: Start) -> Ladder {
-  claim every i in 0..=level { result.strips[i] == ladder.strips[i] }
-  claim if covers(ladder.strips[level], around) {
+// Aims the strips below `depth` at a start, and leaves the others where they are.
+pub fn aimed(ladder: Ladder, depth: Depth, around: Start) -> Ladder {
+  claim every i in 0..=depth { result.strips[i] == ladder.strips[i] }
+  claim if covers(ladder.strips[depth], around) {
     every strip in result.strips { covers(strip, around) }
   }
 
-  Ladder { strips: extended(ladder.strips[..level + 1], around) }
+  Ladder { strips: extended(ladder.strips[..depth + 1], around) }
 }
 
 // The border that has the most others near enough to share the next strip with it.
@@ -95,7 +97,7 @@ fn busiest_border(samples: [Sample]) -> Size? {
 // A start with borders around it at every magnification, or none if all starts end alike.
 pub fn tangled_start(problem: Problem) -> Start? {
   var strip = whole_range, found: Start? = none
-  for _ in 0..levels {
+  for _ in 0..strip_count {
     if found is some(around) { strip = closer(strip, around) }
     border = busiest_border(basins.survey(problem, strip)) else break
     found = start.limited(strip.start(border))

@@ -2,13 +2,13 @@ import ./curve { pegged }
 
 test "each strip is a tenth of the one above, and lies inside it" (
   around: Start,
-  level: Level,
+  depth: Depth,
   moved: Start,
 ) {
-  ladder = aimed(ladder_around(around), level, moved).strips
+  ladder = aimed(ladder_around(around), depth, moved).strips
   expect ladder.map(strip => strip.spacing) == [1000, 100, 10, 1]
-  expect ladder[..level + 1] == ladder_around(around).strips[..level + 1]
-  for i in 1..levels {
+  expect ladder[..depth + 1] == ladder_around(around).strips[..depth + 1]
+  for i in 1..strip_count {
     expect ladder[i - 1].first <= ladder[i].first and ladder[i].last() <= ladder[i - 1].last()
   }
 }

@@ -1,4 +1,5 @@
-// What the reader is told about each step as she scrolls.
+// What the reader is told along the way: about each step that she scrolls through in chapter 1, and
+// about the walls in chapter 4, with the reason for each guarded step and for any refusal.
 import ./newton { Run }
 import ./notation { root_letter, rough, x_name }
 import ./problem { Problem, most_digits }

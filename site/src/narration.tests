@@ -3,6 +3,8 @@ import ./problem { Stopping, ToleranceDigits }
 import ./samples { Sketch, quiz_curve, square_minus_two }
 import ./walls { Walls, wall_limit }
 
+// Chapter 1's cards.
+
 test "a step's arithmetic is told from the point that it left" {
   problem = Problem(square_minus_two)
   expect arithmetic(problem, newton.follow(problem, 1.0), 2)
@@ -16,6 +18,8 @@ test "a leap, the crawl back and a bounce are each remarked on" {
   expect remark(problem, leap, 2).contains("a fifth")
   expect remark(problem, newton.follow(problem, 0.2), 3).contains("two steps ago")
 }
+
+// The reason for a guarded step.
 
 test "a tangent that lands right on a wall isn't said to leave the bracket" {
   // The tangent of x² − 2 at 1 meets the axis at 1.5.
@@ -42,6 +46,20 @@ test "a tangent that's too slow is explained" {
     == "The bracket is 3.00 wide. The tangent at x₁ would go more than half as far as the last step, "
       + "which is too slow, so the step goes to the middle."
 }
+
+test "a stretched step is said to leave the bracket, and not its tangent, which crosses inside" {
+  problem = Problem(square_minus_two, multiplier: 2)
+  reasons = [1.0, 0.0].map(x => {
+    guarded_step(problem, safeguard.follow_guarded(problem, Bracket { low: 0.0, high: 1.9 }, x), 1)
+  })
+
+  expect reasons == [
+    "The bracket is 0.900 wide. Stretched 2×, the step from the tangent at x₀ would leave it, so the step goes to the middle.",
+    "The bracket is 1.90 wide. The tangent at x₀ is flat and has no crossing, so the step goes to the middle.",
+  ]
+}
+
+// The advice about walls that are refused.
 
 // Tries every pair of walls, as a reader who takes the advice might.
 fn check_advice(curve: Curve, digits: ToleranceDigits) {
@@ -81,16 +99,4 @@ test "the advice to drag a wall is right on any typed curve" (
   digits: ToleranceDigits,
 ) {
   check_advice(sketch.curve() else return, digits)
-}
-
-test "a stretched step is said to leave the bracket, and not its tangent, which crosses inside" {
-  problem = Problem(square_minus_two, multiplier: 2)
-  reasons = [1.0, 0.0].map(x => {
-    guarded_step(problem, safeguard.follow_guarded(problem, Bracket { low: 0.0, high: 1.9 }, x), 1)
-  })
-
-  expect reasons == [
-    "The bracket is 0.900 wide. Stretched 2×, the step from the tangent at x₀ would leave it, so the step goes to the middle.",
-    "The bracket is 1.90 wide. The tangent at x₀ is flat and has no crossing, so the step goes to the middle.",
-  ]
 }

@@ -1,7 +1,7 @@
 // A curve on its axes. Lines are SVG stretched to fit, and text and dots are HTML laid over it, so
 // that a plot can take any shape and stay sharp.
 import ./basins { Fate }
-import ./frame { Frame, Level, Spot }
+import ./frame { Frame, Gridline, Spot }
 import ./notation
 import ./problem { Problem }
 
@@ -22,13 +22,13 @@ pub table tone(fate: Fate) -> Literal {
 // `is_labeled` with a vertical scale, and marks those roots at its edges.
 pub view Plot(problem: Problem, frame: Frame, is_labeled: Bool = false, children: view(), ...div) {
   live axis = frame.down(0.0)
-  live levels: List<Level> = if is_labeled { frame.levels() } else { [] }
-  live has_long_labels = @levels.any(level => level.label.char_count() > 4)
+  live gridlines: List<Gridline> = if is_labeled { frame.gridlines() } else { [] }
+  live has_long_labels = @gridlines.any(gridline => gridline.label.char_count() > 4)
 
   <div class="plot" class.labeled={is_labeled} class.long-labels={@has_long_labels} ...>
-    for i, level in @levels key i {
-      <div class="gridline" aria-hidden="true" style.top="{level.down}%">
-        <span>{level.label}</span>
+    for i, gridline in @gridlines key i {
+      <div class="gridline" aria-hidden="true" style.top="{gridline.down}%">
+        <span>{gridline.label}</span>
       </div>
     }
     for i, tick in frame.ticks() key i {

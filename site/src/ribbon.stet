@@ -9,8 +9,7 @@ import ./verdict
 fn veil_path(samples: [Sample], step_limit: Int) -> Text {
   var path = "M0 0"
   for i, sample in samples {
-    is_level = samples.get(i + 1)?.steps == sample.steps
-    if is_level { continue }
+    if samples.get(i + 1)?.steps == sample.steps { continue }
     share = F64(sample.steps + 1).ln() / F64(step_limit + 1).ln()
     path += "V{(100.0 - 100.0 * share).round()}H{i + 1}"
   }

@@ -4,7 +4,7 @@ import ./samples { Sketch, hard_curves, typed_curve }
 fn check_frame(shown: Curve) {
   seen = frame_for(shown)
   expect (seen.left, seen.right) == (-3.0, 3.0) and 15.0 < seen.down(0.0) < 85.0
-  expect seen.levels().size >= 3 and seen.levels().any(level => level.label == "0")
+  expect seen.gridlines().size >= 3 and seen.gridlines().any(gridline => gridline.label == "0")
   for x in roots.flat_spots(shown) {
     if x.abs() <= 3.0 { expect 5.0 < seen.down(shown.height(x)) < 95.0 }
   }
@@ -51,5 +51,5 @@ test "a dip that's too small to see doesn't set the scale, and a line is shown w
 
 // A longer one would widen the sheet's margin in the middle of a drag.
 test "a pegged curve's scale has only short labels" (shape: Pegged) {
-  expect frame_for(:pegged(shape)).levels().all(level => level.label.char_count() <= 4)
+  expect frame_for(:pegged(shape)).gridlines().all(gridline => gridline.label.char_count() <= 4)
 }

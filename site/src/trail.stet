@@ -44,7 +44,9 @@ pub view Trail(
           <Halving problem={problem} frame={frame} from={run.point(i)} to={to}/>
         }
       }
-      if @is_finished { <Ending problem={problem} run={run} frame={frame}/> }
+      if @is_finished {
+        <OutcomeLines problem={problem} run={run} frame={frame}/>
+      }
     </Layer>
     for i in 0..@landed {
       if halvings.has(i) { continue }
@@ -104,7 +106,7 @@ view Halving(problem: Problem, frame: Frame, from: Point, to: F64) {
 }
 
 // A flat tangent is drawn right across the plot, and a cycle's loop is set moving.
-view Ending(problem: Problem, run: Run, frame: Frame) {
+view OutcomeLines(problem: Problem, run: Run, frame: Frame) {
   match run.outcome {
     :flat => {
       touch = frame.spot(run.end(), problem.curve.height(run.end()))
