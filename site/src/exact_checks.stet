@@ -49,7 +49,7 @@ pub fn is_near_root(curve: Curve, root: Root, digits: Size, x: Numeral) -> Bool 
 }
 
 // Whether it's so near, with a height that's as near to zero.
-pub fn passes(curve: Curve, root: Root, digits: Size, x: Numeral) -> Bool {
+pub fn passes_exactly(curve: Curve, root: Root, digits: Size, x: Numeral) -> Bool {
   height = height_of(curve).at(Fraction.of_numeral(x)).over(polynomial.per_unit)
   height.top.abs().mul(ten_to(digits)).compare(height.bottom) <= 0
     and is_near_root(curve, root, digits, x)

@@ -6,7 +6,7 @@ import ./numeral { Numeral }
 import ./roots { Root }
 
 pub fn passes_as_printed(curve: Curve, root: Root, digits: Size, text: Str) -> Bool {
-  exact_checks.passes(curve, root, digits, Numeral.of_printed(text))
+  exact_checks.passes_exactly(curve, root, digits, Numeral.of_printed(text))
 }
 
 // x rounded to the fewest places at which it passes, and no fewer than the tolerance has.

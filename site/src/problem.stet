@@ -103,11 +103,11 @@ pub fn Problem.nearest_root(self, x: F64) -> Size? {
 }
 
 // Where a distance or a height lies, against an edge that's the most that it may be.
-type Side = inside | outside | too_close
+type EdgeSide = inside | outside | too_close
 
 // Every edge is judged this way. Floats decide unless they're within `blur` of it, which is as far
 // off as they could be, and then the caller asks an exact check.
-fn side_of_edge(size: F64, edge: F64, blur: F64) -> Side {
+fn side_of_edge(size: F64, edge: F64, blur: F64) -> EdgeSide {
   if size > edge + blur { :outside } else if size <= edge - blur { :inside } else { :too_close }
 }
 
@@ -124,7 +124,12 @@ spec fn Problem.guess_passes(self, x: F64, guess: Start, index: Size) -> Bool {
   clear = @stopping.tolerance() - 1e-12
   index < @roots.size
     and (((x - @roots[index].x).abs() <= clear and @curve.height(x).abs() <= clear)
-      or exact_checks.passes(@curve, @roots[index], @stopping.digits, Numeral.of_guess(guess)))
+      or exact_checks.passes_exactly(
+        @curve,
+        @roots[index],
+        @stopping.digits,
+        Numeral.of_guess(guess),
+      ))
 }
 
 spec fn Problem.float_passes(self, x: F64, index: Size) -> Bool {
@@ -167,7 +172,7 @@ pub fn Problem.root_reached(self, point: Point) -> Size? {
 }
 
 // The worse of the distance's side and the height's. Most points never need their height.
-fn Problem.side_of_tolerance(self, point: Point, index: Size) -> Side {
+fn Problem.side_of_tolerance(self, point: Point, index: Size) -> EdgeSide {
   (edge, blur) =
     (@stopping.tolerance(), if point.guess is none { exact_checks.blur } else { guess_blur })
   by_distance = side_of_edge((point.x - @roots[index].x).abs(), edge, blur)
@@ -179,7 +184,7 @@ fn Problem.side_of_tolerance(self, point: Point, index: Size) -> Side {
 fn Problem.passes_at_edge(self, point: Point, index: Size) -> Bool {
   (root, digits) = (@roots[index], @stopping.digits)
   if point.guess is some(guess) {
-    return exact_checks.passes(@curve, root, digits, Numeral.of_guess(guess))
+    return exact_checks.passes_exactly(@curve, root, digits, Numeral.of_guess(guess))
   }
 
   // A root's float is a little off, so a float here can seem to pass when no rounding of it does.
@@ -200,6 +205,7 @@ pub fn Problem.correct_digits(self, x: F64) -> Size {
 }
 
 // Whether a point is within 10 to the power of minus `digits` of a root. The very edge is within.
+// No height comes into it, so a guess needs no wider blur than any other point.
 fn Problem.has_digits(self, point: Point, index: Size, digits: Size) -> Bool {
   (distance, edge) = ((point.x - @roots[index].x).abs(), negative_powers[digits])
   if distance.is_nan() { return false }
