@@ -1,11 +1,29 @@
 import test_tabs { css, open_blank_tab, open_tab, wait }
-import ./helpers { button, formula, open_still, slider }
+import ./helpers {
+  button, detail, formula, headlines, open_still, slider, table_points, type_curve, type_guess,
+}
 
 with test_tabs
 
 test "the page opens on a curve with its roots" {
   tab = open_tab("/")
   expect tab.texts(css(".hero .root-pin")) == ["A", "B", "C"]
+}
+
+test "the example in README.md goes just as it's shown" {
+  tab = open_tab("/")
+  type_curve(tab, "x^2 - 2")
+  type_guess(tab, "1")
+  expect headlines(tab, "#reshape") == ["Homes in on root B"]
+  expect detail(tab, "#reshape")
+    == "After 5 steps, x = 1.414213562373 passes the tolerance of 10⁻¹²."
+  tab.click("Show the numbers")
+  expect table_points(tab)[..3] == ["1.000000000000000", "1.500000000000000", "1.416666666666667"]
+  expect tab.name_of(css(".bars")) == "0, 1, 2, 5, 11, 15"
+
+  type_guess(tab, "0")
+  expect headlines(tab, "#reshape") == ["Stalls on a flat tangent"]
+  expect headlines(tab, "#bracket") == ["Reaches root A"]
 }
 
 test "a chapter's name at the top goes to that chapter, and keeps what the reader has made" {
