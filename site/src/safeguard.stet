@@ -228,6 +228,16 @@ pub fn follow_guarded(problem: Problem, walls: Bracket, start: F64) -> GuardedRu
       bracket.is_halved_at(x)
     }
 
+    // Without this, the proof that each reason is true takes a long search.
+    invariant every i, step in steps {
+      has_true_reason(
+        step,
+        problem,
+        problem.tangent(first.along_run(points[i])),
+        length_before(points, i),
+      )
+    }
+
     // This is why no point is ever outside the walls.
     invariant bracket.holds(x) and bracket.is_inside(walls)
     invariant identical(
